@@ -1,0 +1,41 @@
+# Notes
+
+## Open questions
+- **Should an update that will be late anyway give way to one that could still be on time?** The brief says nearest deadline first, so it doesn't. The extra stop that's suggested makes room for both.
+- **Is an admin a workshop planner?** Not here. The brief says that only planners move visits, so an admin can't, and each person has one role.
+- **Can a truck visit the workshop twice in a day?** Not here. A day's work is one visit, with all of that day's spare minutes.
+- **Can an update go in on the day of its deadline?** Yes, and that counts as on time.
+
+## Rules that always hold
+
+Who may see and do what:
+- Nobody sees anything about the fleet without an account, and only an admin can invite someone.
+- Everyone with an account sees all the trucks, visits, updates and installations. A viewer changes none of them.
+- Only workshop planners add, change or retire trucks.
+- Only workshop planners book, move or cancel visits, or change their spare minutes.
+- Only the software team lists, changes or withdraws updates.
+- Only the software team ticks an installation off, corrects its day or takes the tick back.
+- Only admins see email addresses, give roles and set the mine's time zone.
+
+The plan:
+- An update is never split between visits. It's suggested whole for one visit, or reported as having no room.
+- The updates suggested for a visit never take more than its spare minutes, less what was installed on that truck that day.
+- The nearest deadline chooses first, and each update gets the earliest visit that still has room for it.
+- Nothing is suggested for a day that has passed, and nothing that's installed is suggested again.
+- A truck that would miss a deadline is always shown as needing an extra stop, unless the update is already overdue and goes in today.
+- The fleet has no finish date while any update has no room.
+
+The record:
+- Booking, moving or cancelling a visit, or changing its minutes, never disturbs an installation that's recorded.
+- An update is ticked off once for each truck, in the name of the person who did it, and never for a day that hasn't come.
+- No visit is booked for, or moved to, a day that has passed.
+- Trucks and updates are never deleted, so an installation always has its truck and its update.
+
+## Other rules
+- "Today" is the day at the mine, whatever the device says. The mine is on Perth time until an admin changes that.
+- Of two updates with the same deadline, the longer chooses first, and then the one that was listed first.
+- An update is for the whole fleet or for some models, and that includes trucks that are added later.
+- No two trucks have the same fleet number, and no two updates have the same name, whatever their capitals.
+- A retired truck or a withdrawn update leaves the plan and its figures. Its records stay, and it can be brought back.
+- An update that wasn't ticked off by the end of its visit's day moves to the next visit with room.
+- An installation uses up minutes on the day that it was done. If that day's visit is moved, the installation stays behind, and the visit has all its minutes again.
