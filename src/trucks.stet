@@ -1,0 +1,70 @@
+// The fleet's trucks, which workshop planners keep up to date.
+import calls { Edit }
+import unicode
+import server/backend { Tx, User }
+import ../share/fleet { TruckDetails }
+import ./access
+import ./state { State, Truck }
+
+pub data ListedTruck { key id: Text, details: TruckDetails, is_retired: Bool }
+pub data TruckList { trucks: List<ListedTruck>, models: List<Text>, may_change: Bool }
+
+export query list(user: User, db: State) -> TruckList {
+  trucks = db.trucks.all().map(row => {
+    ListedTruck { id: row.key(), details: row.value().details, is_retired: row.value().is_retired }
+  })
+
+  TruckList { trucks, models: models(db), may_change: access.may(user, :change_trucks) }
+}
+
+// The models that are in the fleet, in order.
+pub fn models(db: State) -> List<Text> {
+  var found = List<Text>()
+  for truck in db.trucks.all().values() {
+    if not found.has(truck.details.model) { found.push(truck.details.model) }
+  }
+
+  found.sorted()
+}
+
+export mutation add(user: User, edit db: State, edit tx: Tx, details: TruckDetails) -> Text {
+  access.permit(user, :change_trucks)
+  id = tx.new_id()
+  db.trucks.insert(id, Truck { details: tidied(db, id, details) })
+  id
+}
+
+export mutation change(
+  user: User,
+  edit db: State,
+  id: Text,
+  details: Edit<TruckDetails>,
+) -> TruckDetails {
+  access.permit(user, :change_trucks)
+  var truck = access.truck(db, user, id)
+  truck.details = tidied(db, id, details.over(truck.details))
+  db.trucks.put(id, truck)
+  truck.details
+}
+
+export mutation set_retired(user: User, edit db: State, id: Text, is_retired: Bool) {
+  access.permit(user, :change_trucks)
+  db.trucks.put(id, Truck { ..access.truck(db, user, id), is_retired })
+}
+
+// Returns the details as they should be saved, and refuses a number that another truck has. A model
+// takes the spelling that the rest of the fleet has, so that it's only listed once.
+fn tidied(db: State, id: Str, typed: TruckDetails) -> TruckDetails {
+  same_number = db.trucks.find(it => it.number, unicode.name_key(typed.number))
+  if same_number is some((other_id, other)) and other_id != id {
+    fail calls.invalid("{other.details.number} is already in the fleet.", field: "number")
+  }
+
+  var model = Text(unicode.trim(typed.model))
+  for row in db.trucks.all() {
+    known = row.value().details.model
+    if row.key() != id and unicode.name_key(known) == unicode.name_key(model) { model = known }
+  }
+
+  TruckDetails { number: unicode.trim(typed.number), model }
+}

@@ -1,0 +1,54 @@
+import test_tabs { css }
+import server/scenarios { TestClient }
+import ../share/roles { Role }
+import ./main { play }
+import ./people { invited }
+
+with scenarios
+
+pub fn add_truck(planner: TestClient, number: Str, model: Str = "Cat 793F") -> Text {
+  planner.send(Server.trucks.add(TruckDetails { number, model }))
+}
+
+test "a planner adds trucks, which everyone sees in order" with test_tabs {
+  play(() => {
+    (tab, onlooker) = (invited("pat", :planner).0.open_tab("/"), invited("viv").0.open_tab("/"))
+    expect tab.is_visible("No trucks yet. A workshop planner adds them.")
+    for (number, model) in [("HT-2", "Cat 793F"), (" HT-1 ", "cat 793f ")] {
+      tab.click("Add truck")
+      tab.type("Fleet number", number)
+      tab.type(css("[list=models]"), model)
+      tab.click("Add")
+    }
+
+    expect onlooker.texts(css("tbody td")) == ["HT-1", "Cat 793F", "HT-2", "Cat 793F"]
+    expect not onlooker.is_visible("Add truck")
+  })
+}
+
+test "no two trucks have the same number" {
+  play(() => {
+    (pat, _) = invited("pat", :planner)
+    (_, second) = (add_truck(pat, "HT-1"), add_truck(pat, "HT-2"))
+    expect add_truck(pat, "ht-1 ") fails e and e.message == "HT-1 is already in the fleet."
+
+    saved = TruckDetails { number: "HT-2", model: "Cat 793F" }
+    clash = Edit.of(saved, TruckDetails { ..saved, number: "HT-1" })
+    expect pat.send(Server.trucks.change(second, clash)) fails e and e.field == "number"
+    new_model = Edit.of(saved, TruckDetails { ..saved, model: "Cat 794" })
+    expect pat.send(Server.trucks.change(second, new_model)).model == "Cat 794"
+  })
+}
+
+test "nobody but a planner can add, change or retire a truck" {
+  play(() => {
+    truck = add_truck(invited("pat", :planner).0, "HT-1")
+    (other, _) = invited("other", each(Role.viewer, Role.software, Role.admin))
+    saved = TruckDetails { number: "HT-1", model: "Cat 793F" }
+    refusal = "Only workshop planners can change trucks."
+    expect add_truck(other, "HT-2") fails e and e.message == refusal
+    expect other.send(Server.trucks.change(truck, Edit.of(saved, saved))) fails e
+      and e.message == refusal
+    expect other.send(Server.trucks.set_retired(truck, true)) fails e and e.message == refusal
+  })
+}
