@@ -3,7 +3,7 @@
 /* A workshop's steel blue, which leaves amber and red to mean that something needs attention. */
 @palette { color: #1d5c8f; gray: warm }
 
-.brand svg { color: var(--warning-mark) }
+.brand svg { background: #f5b31b; color: #1c1a17 }
 .short-form { max-width: 28rem }
 .lobby { padding-top: 12vh }
 

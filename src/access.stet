@@ -3,10 +3,11 @@
 import calls
 import server/backend { User }
 import ../share/roles { Role }
-import ./state { State, Truck }
+import ./state { State, Truck, Visit }
 
 pub table Action | role: Role | refusal: Str {
   change_trucks  | :planner   | "Only workshop planners can change trucks."
+  change_visits  | :planner   | "Only workshop planners can change visits."
 }
 
 // Queries send the page this answer, so that it offers only what the server would allow.
@@ -18,4 +19,17 @@ pub fn permit(user: User, action: Action) {
 
 pub fn truck(db: State, _user: User, id: Str) -> Truck {
   db.trucks.get(id) else fail calls.not_found("There's no such truck.")
+}
+
+pub fn working_truck(db: State, user: User, id: Str) -> Truck {
+  saved = truck(db, user, id)
+  if saved.is_retired {
+    fail calls.invalid("{saved.details.number} has been retired.")
+  }
+
+  saved
+}
+
+pub fn visit(db: State, _user: User, id: Str) -> Visit {
+  db.visits.get(id) else fail calls.not_found("That visit has been cancelled.")
 }

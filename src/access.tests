@@ -11,7 +11,9 @@ test "each route refuses those who may not use it" with scenarios {
   set_time_limit(5m)
   access_test.run(play, set_up_users, [
     :shared("/_calls/reset/*"),
+    :shared("/_calls/truck_report/*"),
     :shared("/_calls/trucks/*"),
+    :shared("/_calls/visits/*"),
   ])
 }
 
@@ -31,7 +33,7 @@ test "only an admin can tell what someone's email address is" with scenarios {
 }
 
 // What a role may use is listed after `except`, so that a route that's added later is refused too.
-const only_for_planners = "/_calls/trucks/* except /_calls/trucks/list"
+const only_for_planners = "/_calls/trucks/* /_calls/visits/* except /_calls/trucks/list"
 
 // This is called for each of two users, on one server.
 fn set_up_users(name: Str) -> Customer {

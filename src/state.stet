@@ -1,10 +1,13 @@
 // What the server saves, and the rules that every change has to follow. Rows are held in memory,
 // and each change is synced to a log on disk before the reply is sent.
+import time { Date }
+import tzdata
 import unicode
 import server/members
 import server/saved_state
 import server/store
-import ../share/fleet { TruckDetails }
+import ../share/fleet { TruckDetails, VisitDetails }
+import ../share/regions { Region }
 import ../share/roles { Role }
 
 // A form shows the message that follows each `where`.
@@ -21,13 +24,33 @@ pub TruckIndexes is store.Indexes<Text, Truck> {
   }
 }
 
+pub data Visit { truck_id: Text, details: VisitDetails }
+
+pub data VisitIndexes { truck_and_day: store.Index<(Text, Date)> }
+
+pub VisitIndexes is store.Indexes<Text, Visit> {
+  fn add_keys(edit self, _id: Text, visit: Visit) {
+    @truck_and_day.add_unique((copy visit.truck_id, visit.details.day))
+  }
+}
+
 // Everyone who has been invited may see all of these rows. Email addresses aren't among them.
 pub type State {
+  pub region: Region = :western_australia,
   pub names: store.Table<Text, UserName> = store.Table(),  // by user id
   pub trucks: store.Table<Text, Truck, store.InMemory, TruckIndexes> = store.Table(),
+  pub visits: store.Table<Text, Visit, store.InMemory, VisitIndexes> = store.Table(),
 }
 
 pub State is store.Tables
+
+// The day that it is at the mine.
+pub fn State.today(self, now: Moment) -> Date { day_in(@region, now) }
+
+fn day_in(region: Region, now: Moment) -> Date {
+  zone = tzdata.load(region.zone) else panic("every region's zone is built in")
+  zone.to_local(now).date
+}
 
 pub const database = saved_state.Database<State>.new()
 
@@ -48,7 +71,8 @@ pub State is saved_state.Stored {
   // This runs after every change, and nothing is saved if a rule is broken. Each `proved require`
   // has `stet prove` show that no mutation can break its rule. state.tests breaks each on purpose.
   fn rules(before: State, after: State, edit tx: saved_state.Tx) {
-    State { names, trucks } = after
+    State { region, names, trucks, visits } = after
+    today = day_in(region, tx.now)
     is_planner = tx.role == Role.planner.rank()
 
     only_own_name = names.all_changes(before.names, (member_id, _, _) => member_id == tx.user_id)
@@ -64,5 +88,21 @@ pub State is saved_state.Stored {
     trucks_stay = trucks.all_changes(before.trucks, (_, _, truck) => truck is not none)
     kept_trucks_stay = tx.keeps_rule("a truck is never deleted", trucks_stay)
     proved require kept_trucks_stay
+
+    same_visits = visits.all_changes(before.visits, (_, _, _) => false)
+    kept_visits = tx.keeps_rule("only a planner changes a visit", is_planner or same_visits)
+    proved require kept_visits
+
+    is_to_come = visits.all_new_values(before.visits, it => it.details.day, day => day >= today)
+    kept_to_come = tx.keeps_rule("no visit is put on a day that has passed", is_to_come)
+    proved require kept_to_come
+  }
+
+  // A release also tests these on the rows that it starts with.
+  fn invariants(before: State, after: State, edit checks: saved_state.Checks) {
+    State { trucks, visits, .. } = after
+
+    has_truck = visits.all_new_values(before.visits, it => it.truck_id, id => trucks.has(id))
+    checks.guard_rule("a visit's truck exists", has_truck)
   }
 }

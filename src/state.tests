@@ -1,13 +1,22 @@
 // These tests break each rule on purpose. The mutations never do, so nothing else would notice if
 // one were weakened or removed.
+import ./visits { march, service }
 
 fn truck(number: Str) -> Truck {
   Truck { details: TruckDetails { number, model: "Cat 793F" } }
 }
 
+// The rules are run at noon on 1 March, Perth time.
+fn noon() -> Moment { march(1).start_of_day() + 4h }
+
+fn visit(day: Int, spare_minutes: Int) -> Visit {
+  Visit { truck_id: "t1", details: service(day, spare_minutes) }
+}
+
 fn sample_state() -> State {
   var sample = State {}
   sample.trucks.insert("t1", truck("HT-1"))
+  sample.visits.insert("v1", visit(4, 60))
   sample
 }
 
@@ -17,7 +26,7 @@ fn who_may(make_edit: fn(edit State)) -> List<Role> {
   var after = copy before
   make_edit(edit after)
   Role.all.filter(role => {
-    var tx = saved_state.fake_tx("ann", Moment.epoch(), role.rank())
+    var tx = saved_state.fake_tx("ann", noon(), role.rank())
     saved_state.run_rules(before, after, edit tx)
     tx.broken_rule is none
   })
@@ -31,4 +40,17 @@ test "only an admin can set someone else's name" {
 test "only a planner adds or changes a truck, and nobody deletes one" {
   expect who_may(db => db.trucks.put(each("t1", "t2"), truck("HT-2"))) == [:planner]
   expect who_may(db => db.trucks.remove("t1")).is_empty()
+}
+
+test "only a planner books, moves or cancels a visit, or changes its minutes" {
+  expect who_may(db => db.visits.put(each("v1", "v2"), visit(1, 60))) == [:planner]
+  expect who_may(db => db.visits.put("v1", visit(4, 90))) == [:planner]
+  expect who_may(db => db.visits.remove("v1")) == [:planner]
+}
+
+test "no visit is put on a day that has passed, or booked for a truck that doesn't exist" {
+  var missed = visit(1, 60)
+  missed.details.day = Date { year: 2027, month: 2, day: 28 }
+  expect who_may(db => db.visits.put(each("v1", "v2"), missed)).is_empty()
+  expect who_may(db => db.visits.put("v2", Visit { ..visit(5, 60), truck_id: "t9" })).is_empty()
 }
