@@ -21,6 +21,27 @@ pub type Times = Int where 2 <= it <= 52, "Enter from 2 to 52 visits."
 // `times` includes the first visit.
 pub data Repeat { days_apart: DaysApart, times: Times }
 
+pub type UpdateName = Text where is_name(it, 80), "Enter a name of up to 80 characters."
+pub type Minutes = Int where 1 <= it <= minutes_in_a_day, "Enter from 1 to 1,440 minutes."
+pub type Notes = Text where it.char_count() <= 1000, "Keep the notes to 1,000 characters."
+
+// An update with no `models` is for the whole fleet.
+pub data UpdateDetails {
+  name: UpdateName,
+  minutes: Minutes,
+  deadline: Date,
+  models: List<Text> = [],
+  notes: Notes = "",
+}
+
+pub fn UpdateDetails.is_for(self, truck: TruckDetails) -> Bool {
+  @models.is_empty() or @models.has(truck.model)
+}
+
+pub fn UpdateDetails.scope(self) -> Text {
+  if @models.is_empty() { "Whole fleet" } else { @models.join(", ") }
+}
+
 fn is_name(text: Str, longest: Int) -> Bool {
   not unicode.trim(text).is_empty() and text.char_count() <= longest
 }

@@ -5,6 +5,8 @@
 
 .brand svg { background: #f5b31b; color: #1c1a17 }
 .short-form { max-width: 28rem }
+.pair { display: grid; grid-template-columns: 1fr 1fr; gap: 1rem }
+.two-lines small { display: block; color: var(--muted-foreground); font-weight: 400 }
 .lobby { padding-top: 12vh }
 
 .sign-in { width: 100%; max-width: 24rem; margin-inline: auto }

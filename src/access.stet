@@ -3,11 +3,12 @@
 import calls
 import server/backend { User }
 import ../share/roles { Role }
-import ./state { State, Truck, Visit }
+import ./state { State, Truck, Update, Visit }
 
 pub table Action | role: Role | refusal: Str {
   change_trucks  | :planner   | "Only workshop planners can change trucks."
   change_visits  | :planner   | "Only workshop planners can change visits."
+  change_updates | :software  | "Only the software team can change updates."
 }
 
 // Queries send the page this answer, so that it offers only what the server would allow.
@@ -32,4 +33,8 @@ pub fn working_truck(db: State, user: User, id: Str) -> Truck {
 
 pub fn visit(db: State, _user: User, id: Str) -> Visit {
   db.visits.get(id) else fail calls.not_found("That visit has been cancelled.")
+}
+
+pub fn update(db: State, _user: User, id: Str) -> Update {
+  db.updates.get(id) else fail calls.not_found("There's no such update.")
 }

@@ -13,6 +13,8 @@ test "each route refuses those who may not use it" with scenarios {
     :shared("/_calls/reset/*"),
     :shared("/_calls/truck_report/*"),
     :shared("/_calls/trucks/*"),
+    :shared("/_calls/update_report/*"),
+    :shared("/_calls/updates/*"),
     :shared("/_calls/visits/*"),
   ])
 }
@@ -34,6 +36,7 @@ test "only an admin can tell what someone's email address is" with scenarios {
 
 // What a role may use is listed after `except`, so that a route that's added later is refused too.
 const only_for_planners = "/_calls/trucks/* /_calls/visits/* except /_calls/trucks/list"
+const only_for_software = "/_calls/updates/*"
 
 // This is called for each of two users, on one server.
 fn set_up_users(name: Str) -> Customer {
@@ -41,11 +44,18 @@ fn set_up_users(name: Str) -> Customer {
   expect signed_out.post("/_calls/sign_out", "").status() == 204
   ((planner, _), (leaver, leaver_id)) =
     (invited("planner-{name}", :planner), invited("left-{name}", :planner))
+  (software, _) = invited("software-{name}", :software)
   Customer {
-    people: [planner],
+    people: [copy planner, copy software],
     staff: [copy admin],
     staff_only: ["/_calls/people/*"],
-    refused: [(signed_out, "/_calls/account/me"), (viewer, only_for_planners)],
+    refused: [
+      (signed_out, "/_calls/account/me"),
+      (copy viewer, only_for_planners),
+      (software, only_for_planners),
+      (viewer, only_for_software),
+      (planner, only_for_software),
+    ],
     leavers: [(leaver, admin.new_call(Server.people.set_disabled(leaver_id, true)))],
   }
 }

@@ -8,6 +8,8 @@ import ./reset
 import ./state { database }
 import ./truck_report
 import ./trucks
+import ./update_report
+import ./updates
 import ./visits
 
 // To keep one user from filling the server, add `calls_per_tenant` (`stet doc OVERLOAD`).
@@ -24,6 +26,8 @@ pub fn add(edit router: backend.Router) {
   reset.add_routes(edit router)
   truck_report.add_routes(edit router)
   trucks.add_routes(edit router)
+  update_report.add_routes(edit router)
+  updates.add_routes(edit router)
   visits.add_routes(edit router)
   backend.add_sign_out(edit router, database)
   router.background(() => account_mail.send_links(database))

@@ -6,7 +6,7 @@ import unicode
 import server/members
 import server/saved_state
 import server/store
-import ../share/fleet { TruckDetails, VisitDetails }
+import ../share/fleet { TruckDetails, UpdateDetails, VisitDetails }
 import ../share/regions { Region }
 import ../share/roles { Role }
 
@@ -34,12 +34,23 @@ pub VisitIndexes is store.Indexes<Text, Visit> {
   }
 }
 
+pub data Update { details: UpdateDetails, is_withdrawn: Bool = false }
+
+pub data UpdateIndexes { name: store.Index<Text> }
+
+pub UpdateIndexes is store.Indexes<Text, Update> {
+  fn add_keys(edit self, _id: Text, update: Update) {
+    @name.add_unique(unicode.name_key(update.details.name))
+  }
+}
+
 // Everyone who has been invited may see all of these rows. Email addresses aren't among them.
 pub type State {
   pub region: Region = :western_australia,
   pub names: store.Table<Text, UserName> = store.Table(),  // by user id
   pub trucks: store.Table<Text, Truck, store.InMemory, TruckIndexes> = store.Table(),
   pub visits: store.Table<Text, Visit, store.InMemory, VisitIndexes> = store.Table(),
+  pub updates: store.Table<Text, Update, store.InMemory, UpdateIndexes> = store.Table(),
 }
 
 pub State is store.Tables
@@ -71,9 +82,10 @@ pub State is saved_state.Stored {
   // This runs after every change, and nothing is saved if a rule is broken. Each `proved require`
   // has `stet prove` show that no mutation can break its rule. state.tests breaks each on purpose.
   fn rules(before: State, after: State, edit tx: saved_state.Tx) {
-    State { region, names, trucks, visits } = after
+    State { region, names, trucks, visits, updates } = after
     today = day_in(region, tx.now)
     is_planner = tx.role == Role.planner.rank()
+    is_software = tx.role == Role.software.rank()
 
     only_own_name = names.all_changes(before.names, (member_id, _, _) => member_id == tx.user_id)
     tx.guard_rule(
@@ -96,6 +108,15 @@ pub State is saved_state.Stored {
     is_to_come = visits.all_new_values(before.visits, it => it.details.day, day => day >= today)
     kept_to_come = tx.keeps_rule("no visit is put on a day that has passed", is_to_come)
     proved require kept_to_come
+
+    same_updates = updates.all_changes(before.updates, (_, _, _) => false)
+    kept_updates =
+      tx.keeps_rule("only the software team changes an update", is_software or same_updates)
+    proved require kept_updates
+
+    updates_stay = updates.all_changes(before.updates, (_, _, update) => update is not none)
+    kept_updates_stay = tx.keeps_rule("an update is never deleted", updates_stay)
+    proved require kept_updates_stay
   }
 
   // A release also tests these on the rows that it starts with.

@@ -1,5 +1,6 @@
 // These tests break each rule on purpose. The mutations never do, so nothing else would notice if
 // one were weakened or removed.
+import ./updates { details_of }
 import ./visits { march, service }
 
 fn truck(number: Str) -> Truck {
@@ -17,6 +18,7 @@ fn sample_state() -> State {
   var sample = State {}
   sample.trucks.insert("t1", truck("HT-1"))
   sample.visits.insert("v1", visit(4, 60))
+  sample.updates.insert("u1", Update { details: details_of("Brakes", 30, 12) })
   sample
 }
 
@@ -53,4 +55,10 @@ test "no visit is put on a day that has passed, or booked for a truck that doesn
   missed.details.day = Date { year: 2027, month: 2, day: 28 }
   expect who_may(db => db.visits.put(each("v1", "v2"), missed)).is_empty()
   expect who_may(db => db.visits.put("v2", Visit { ..visit(5, 60), truck_id: "t9" })).is_empty()
+}
+
+test "only the software team lists or changes an update, and nobody deletes one" {
+  radar = Update { details: details_of("Radar", 45, 20) }
+  expect who_may(db => db.updates.put(each("u1", "u2"), radar)) == [:software]
+  expect who_may(db => db.updates.remove("u1")).is_empty()
 }

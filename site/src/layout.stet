@@ -37,6 +37,7 @@ pub view Shell(children: view()) in Layout {
       <a class="brand" href="/"><Icon name={icons.truck}/>"Service Updates"</a>
       <nav>
         <NavLink section="" href="/"><Icon name={icons.truck}/>"Trucks"</NavLink>
+        <NavLink section="updates" href="/updates"><Icon name={icons.cpu}/>"Updates"</NavLink>
         if @me.role is :admin {
           <NavLink section="people" href="/people"><Icon name={icons.users}/>"People"</NavLink>
         }

@@ -1,0 +1,49 @@
+// Software updates, which only the software team lists, changes and withdraws.
+import calls { Edit }
+import unicode
+import server/backend { Tx, User }
+import ../share/fleet { UpdateDetails }
+import ./access
+import ./state { State, Update }
+import ./trucks
+
+export mutation add(user: User, edit db: State, edit tx: Tx, details: UpdateDetails) -> Text {
+  access.permit(user, :change_updates)
+  id = tx.new_id()
+  db.updates.insert(id, Update { details: tidied(db, id, details) })
+  id
+}
+
+export mutation change(
+  user: User,
+  edit db: State,
+  id: Text,
+  details: Edit<UpdateDetails>,
+) -> UpdateDetails {
+  access.permit(user, :change_updates)
+  var update = access.update(db, user, id)
+  update.details = tidied(db, id, details.over(update.details))
+  db.updates.put(id, update)
+  update.details
+}
+
+export mutation set_withdrawn(user: User, edit db: State, id: Text, is_withdrawn: Bool) {
+  access.permit(user, :change_updates)
+  db.updates.put(id, Update { ..access.update(db, user, id), is_withdrawn })
+}
+
+// Returns the details as they should be saved. It refuses a name that another update has, and a
+// model that's new to this update if no truck has it.
+fn tidied(db: State, id: Str, typed: UpdateDetails) -> UpdateDetails {
+  same_name = db.updates.find(it => it.name, unicode.name_key(typed.name))
+  if same_name is some((other_id, other)) and other_id != id {
+    fail calls.invalid("“{other.details.name}” is already listed.", field: "name")
+  }
+
+  known = trucks.models(db) + (db.updates.get(id)?.details.models else [])
+  if typed.models.first_where(model => not known.has(model)) is some(unknown) {
+    fail calls.invalid("The fleet has no {unknown}.", field: "models")
+  }
+
+  UpdateDetails { ..typed, name: unicode.trim(typed.name), notes: unicode.trim(typed.notes) }
+}
