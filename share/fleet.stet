@@ -14,6 +14,7 @@ pub type Work = Text where it.char_count() <= 80, "Describe the work in up to 80
 
 // `work` is what the truck is in for, and `spare_minutes` is what's left over for software.
 pub data VisitDetails { day: Date, spare_minutes: SpareMinutes, work: Work }
+pub data BookedVisit { key id: Text, details: VisitDetails }
 
 pub type DaysApart = Int where 1 <= it <= 365, "Enter from 1 to 365 days."
 pub type Times = Int where 2 <= it <= 52, "Enter from 2 to 52 visits."

@@ -1,11 +1,11 @@
 // What the screen for one truck shows.
 import time { Date }
 import server/backend { Now, User }
-import ../share/fleet { TruckDetails }
+import ../share/fleet { BookedVisit, TruckDetails }
 import ./access
 import ./state { State }
 import ./trucks
-import ./visits { BookedVisit }
+import ./visits
 
 pub data TruckReport {
   details: TruckDetails,

@@ -3,12 +3,10 @@ import calls { Edit, Seen }
 import time { Date }
 import unicode
 import server/backend { Tx, User }
-import ../share/fleet { Repeat, VisitDetails }
+import ../share/fleet { BookedVisit, Repeat, VisitDetails }
 import ../share/words
 import ./access
 import ./state { State, Visit }
-
-pub data BookedVisit { key id: Text, details: VisitDetails }
 
 // Books one visit, or a run of them. If any of the days is refused, none is booked.
 export mutation book(

@@ -1,0 +1,139 @@
+// Fits one truck's outstanding updates into its visits. A plan is never saved. It's worked out
+// afresh from what is, so it can't fall behind, and making one can't disturb a record.
+import time { Date }
+import ./fleet { BookedVisit, Minutes }
+
+// An update that the truck still needs.
+pub data Job { key update_id: Text, name: Text, minutes: Minutes, deadline: Date }
+
+// The time that a recorded installation took.
+pub data Spent { day: Date, minutes: Minutes }
+
+// All that one truck's plan depends on. The lists may be in any order.
+pub data Workload { today: Date, visits: List<BookedVisit>, jobs: List<Job>, spent: List<Spent> }
+
+// `used` is the minutes that have already gone on installations that day.
+pub data PlannedVisit { booked: BookedVisit, used: Int, jobs: List<Job> }
+
+pub data Plan { today: Date, visits: List<PlannedVisit>, unplaced: List<Job> }
+
+pub fn total_minutes(jobs: [Job]) -> Int { jobs.sum(job => job.minutes) }
+
+pub fn PlannedVisit.day(self) -> Date { @booked.details.day }
+
+pub fn Workload.plan(self) -> Plan {
+  // Each update is whole in one visit or else has no room, and none is lost or made up.
+  claim is_permutation(result.visits.flat_map(visit => visit.jobs) + result.unplaced, @jobs)
+
+  // The plan has just the visits that are still to come, earliest first.
+  claim is_permutation(
+    result.visits.map(visit => visit.booked),
+    @visits.filter(visit => visit.details.day >= @today),
+  )
+  claim every i in 1..result.visits.size { result.visits[i - 1].day() <= result.visits[i].day() }
+
+  // No visit is given more than its spare minutes, even counting what's been installed that day.
+  claim every visit in result.visits { fits(self, visit) }
+
+  // An update only waits for a later visit, or goes without, if it's crowded out.
+  claim waits_only_if_crowded_out(self, result.visits, result.unplaced)
+
+  coming = @visits.filter(visit => visit.details.day >= @today).sorted_by(it => it.details.day)
+  var waiting = in_turn(@jobs)
+  var visits = List<PlannedVisit>()
+  for done, booked in coming {
+    invariant visits.map(visit => visit.booked) == coming[..done]
+    invariant is_permutation(visits.flat_map(visit => visit.jobs) + waiting, @jobs)
+    invariant is_by_deadline(waiting)
+    invariant every visit in visits { fits(self, visit) }
+    invariant waits_only_if_crowded_out(self, visits, waiting)
+
+    used = @spent_on(booked.details.day)
+    (jobs, passed_over) = fill(booked.details.spare_minutes - used, waiting)
+    visits.push(PlannedVisit { booked, used, jobs })
+    waiting = passed_over
+  }
+
+  Plan { today: @today, visits, unplaced: waiting }
+}
+
+fn Workload.spent_on(self, day: Date) -> Int {
+  claim result >= 0
+  claim result == @spent.sum(spent => if spent.day == day { spent.minutes } else { 0 })
+
+  @spent.filter(spent => spent.day == day).sum(spent => spent.minutes)
+}
+
+// The nearest deadline chooses first. Of equals, the longer goes first since it's harder to fit in
+// later, and then the one that was listed first.
+pub fn Job.turn(self) -> (Date, Int, Str) { (@deadline, -@minutes, @update_id[..]) }
+
+fn in_turn(jobs: [Job]) -> List<Job> {
+  claim is_permutation(result, jobs) and is_by_deadline(result)
+
+  jobs.sorted_by(job => job.turn())
+}
+
+// Offers `room` to each waiting update in turn. Returns those that fit, and those that don't.
+fn fill(room: Int, waiting: [Job]) -> (List<Job>, List<Job>) {
+  proved require is_by_deadline(waiting)
+  claim is_permutation(result.0 + result.1, waiting) and is_by_deadline(result.1)
+  claim result.0.is_empty() or result.0.sum(job => job.minutes) <= room
+  claim every job in result.1 { minutes_due_by(result.0, job.deadline) + job.minutes > room }
+
+  var taken = List<Job>(), passed_over = List<Job>(), left = room
+  for done, job in waiting {
+    invariant is_permutation(taken + passed_over, waiting[..done]) and is_by_deadline(passed_over)
+    invariant left == room - taken.sum(it => it.minutes) and (taken.is_empty() or left >= 0)
+    invariant every it in passed_over { minutes_due_by(taken, it.deadline) + it.minutes > room }
+
+    if job.minutes <= left {
+      left -= job.minutes
+      taken.push(job)
+    } else {
+      passed_over.push(job)
+    }
+  }
+
+  (taken, passed_over)
+}
+
+// ## What the claims mean
+
+spec fn room_in(workload: Workload, visit: BookedVisit) -> Int {
+  visit.details.spare_minutes - workload.spent_on(visit.details.day)
+}
+
+spec fn fits(workload: Workload, visit: PlannedVisit) -> Bool {
+  suggested = visit.jobs.sum(job => job.minutes)
+  suggested <= visit.booked.details.spare_minutes
+    and (visit.jobs.is_empty() or suggested <= room_in(workload, visit.booked))
+}
+
+spec fn waits_only_if_crowded_out(
+  workload: Workload,
+  visits: [PlannedVisit],
+  unplaced: [Job],
+) -> Bool {
+  every i in 0..visits.size {
+    (every job in unplaced { is_crowded_out(workload, job, visits[i]) })
+      and every later in i + 1..visits.size {
+        every job in visits[later].jobs { is_crowded_out(workload, job, visits[i]) }
+      }
+  }
+}
+
+// The update wouldn't fit even if every update with a later deadline gave way to it.
+spec fn is_crowded_out(workload: Workload, job: Job, visit: PlannedVisit) -> Bool {
+  minutes_due_by(visit.jobs, job.deadline) + job.minutes > room_in(workload, visit.booked)
+}
+
+spec fn minutes_due_by(jobs: [Job], deadline: Date) -> Int {
+  jobs.sum(job => if job.deadline <= deadline { job.minutes } else { 0 })
+}
+
+spec fn is_by_deadline(jobs: [Job]) -> Bool {
+  every i in 0..jobs.size {
+    every j in i..jobs.size { jobs[i].deadline <= jobs[j].deadline }
+  }
+}
