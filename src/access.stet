@@ -3,12 +3,13 @@
 import calls
 import server/backend { User }
 import ../share/roles { Role }
-import ./state { State, Truck, Update, Visit }
+import ./state { Installation, State, Truck, Update, Visit }
 
-pub table Action | role: Role | refusal: Str {
-  change_trucks  | :planner   | "Only workshop planners can change trucks."
-  change_visits  | :planner   | "Only workshop planners can change visits."
-  change_updates | :software  | "Only the software team can change updates."
+pub table Action       | role: Role | refusal: Str {
+  change_trucks        | :planner   | "Only workshop planners can change trucks."
+  change_visits        | :planner   | "Only workshop planners can change visits."
+  change_updates       | :software  | "Only the software team can change updates."
+  record_installations | :software  | "Only the software team can record installations."
 }
 
 // Queries send the page this answer, so that it offers only what the server would allow.
@@ -37,4 +38,18 @@ pub fn visit(db: State, _user: User, id: Str) -> Visit {
 
 pub fn update(db: State, _user: User, id: Str) -> Update {
   db.updates.get(id) else fail calls.not_found("There's no such update.")
+}
+
+pub fn current_update(db: State, user: User, id: Str) -> Update {
+  saved = update(db, user, id)
+  if saved.is_withdrawn {
+    fail calls.invalid("“{saved.details.name}” has been withdrawn.")
+  }
+
+  saved
+}
+
+pub fn installation(db: State, _user: User, truck_id: Str, update_id: Str) -> Installation {
+  db.installations.get((truck_id, update_id))
+    else fail calls.not_found("That tick has been taken back.")
 }

@@ -10,6 +10,7 @@ import ./people { invited }
 test "each route refuses those who may not use it" with scenarios {
   set_time_limit(5m)
   access_test.run(play, set_up_users, [
+    :shared("/_calls/installations/*"),
     :shared("/_calls/reset/*"),
     :shared("/_calls/truck_report/*"),
     :shared("/_calls/trucks/*"),
@@ -36,7 +37,7 @@ test "only an admin can tell what someone's email address is" with scenarios {
 
 // What a role may use is listed after `except`, so that a route that's added later is refused too.
 const only_for_planners = "/_calls/trucks/* /_calls/visits/* except /_calls/trucks/list"
-const only_for_software = "/_calls/updates/*"
+const only_for_software = "/_calls/updates/* /_calls/installations/*"
 
 // This is called for each of two users, on one server.
 fn set_up_users(name: Str) -> Customer {

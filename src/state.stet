@@ -6,7 +6,7 @@ import unicode
 import server/members
 import server/saved_state
 import server/store
-import ../share/fleet { TruckDetails, UpdateDetails, VisitDetails }
+import ../share/fleet { Minutes, TruckDetails, UpdateDetails, VisitDetails }
 import ../share/regions { Region }
 import ../share/roles { Role }
 
@@ -44,6 +44,9 @@ pub UpdateIndexes is store.Indexes<Text, Update> {
   }
 }
 
+// `minutes` is what the update was listed as taking when it was ticked off.
+pub data Installation { day: Date, minutes: Minutes, recorded_by: Text, recorded_at: Moment }
+
 // Everyone who has been invited may see all of these rows. Email addresses aren't among them.
 pub type State {
   pub region: Region = :western_australia,
@@ -51,6 +54,9 @@ pub type State {
   pub trucks: store.Table<Text, Truck, store.InMemory, TruckIndexes> = store.Table(),
   pub visits: store.Table<Text, Visit, store.InMemory, VisitIndexes> = store.Table(),
   pub updates: store.Table<Text, Update, store.InMemory, UpdateIndexes> = store.Table(),
+
+  // The key is the truck's id and the update's, so each pair has at most one.
+  pub installations: store.Table<(Text, Text), Installation> = store.Table(),
 }
 
 pub State is store.Tables
@@ -82,7 +88,7 @@ pub State is saved_state.Stored {
   // This runs after every change, and nothing is saved if a rule is broken. Each `proved require`
   // has `stet prove` show that no mutation can break its rule. state.tests breaks each on purpose.
   fn rules(before: State, after: State, edit tx: saved_state.Tx) {
-    State { region, names, trucks, visits, updates } = after
+    State { region, names, trucks, visits, updates, installations } = after
     today = day_in(region, tx.now)
     is_planner = tx.role == Role.planner.rank()
     is_software = tx.role == Role.software.rank()
@@ -117,13 +123,38 @@ pub State is saved_state.Stored {
     updates_stay = updates.all_changes(before.updates, (_, _, update) => update is not none)
     kept_updates_stay = tx.keeps_rule("an update is never deleted", updates_stay)
     proved require kept_updates_stay
+
+    same_records = installations.all_changes(before.installations, (_, _, _) => false)
+    kept_records =
+      tx.keeps_rule("only the software team changes an installation", is_software or same_records)
+    proved require kept_records
+
+    // The roles above imply this today. It has to hold even if someone is ever given both.
+    kept_undisturbed =
+      tx.keeps_rule("changing a visit never disturbs an installation", same_visits or same_records)
+    proved require kept_undisturbed
+
+    is_honest = installations.all_changes(before.installations, (_, _, saved) => {
+      record = saved else return true
+      record.recorded_by == tx.user_id and record.day <= today
+    })
+
+    kept_honest =
+      tx.keeps_rule("a tick is in its maker's name, and for a day that has come", is_honest)
+    proved require kept_honest
   }
 
   // A release also tests these on the rows that it starts with.
   fn invariants(before: State, after: State, edit checks: saved_state.Checks) {
-    State { trucks, visits, .. } = after
+    State { trucks, visits, updates, installations, .. } = after
 
     has_truck = visits.all_new_values(before.visits, it => it.truck_id, id => trucks.has(id))
     checks.guard_rule("a visit's truck exists", has_truck)
+
+    has_both = installations.all_changes(before.installations, ((truck_id, update_id), _, _) => {
+      trucks.has(truck_id) and updates.has(update_id)
+    })
+
+    checks.guard_rule("an installation's truck and update exist", has_both)
   }
 }

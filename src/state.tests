@@ -14,11 +14,17 @@ fn visit(day: Int, spare_minutes: Int) -> Visit {
   Visit { truck_id: "t1", details: service(day, spare_minutes) }
 }
 
+fn installed(day: Int, by: Str = "ann") -> Installation {
+  Installation { day: march(day), minutes: 30, recorded_by: by, recorded_at: noon() }
+}
+
 fn sample_state() -> State {
   var sample = State {}
   sample.trucks.insert("t1", truck("HT-1"))
   sample.visits.insert("v1", visit(4, 60))
   sample.updates.insert("u1", Update { details: details_of("Brakes", 30, 12) })
+  sample.updates.insert("u2", Update { details: details_of("Drive", 20, 9) })
+  sample.installations.insert(("t1", "u1"), installed(1, by: "sam"))
   sample
 }
 
@@ -59,6 +65,26 @@ test "no visit is put on a day that has passed, or booked for a truck that doesn
 
 test "only the software team lists or changes an update, and nobody deletes one" {
   radar = Update { details: details_of("Radar", 45, 20) }
-  expect who_may(db => db.updates.put(each("u1", "u2"), radar)) == [:software]
+  expect who_may(db => db.updates.put(each("u1", "u3"), radar)) == [:software]
   expect who_may(db => db.updates.remove("u1")).is_empty()
+}
+
+test "only the software team ticks off, corrects or takes back" {
+  key = (Text("t1"), Text(each("u1", "u2")))
+  expect who_may(db => db.installations.put(key, installed(1))) == [:software]
+  expect who_may(db => db.installations.remove(("t1", "u1"))) == [:software]
+}
+
+test "nobody changes a visit and an installation together" {
+  expect who_may(db => {
+    db.visits.put("v1", visit(5, 60))
+    db.installations.remove(("t1", "u1"))
+  }).is_empty()
+}
+
+test "a tick can't be in another's name, for tomorrow, or for something that doesn't exist" {
+  expect who_may(db => db.installations.put(("t1", "u2"), installed(1, by: "sam"))).is_empty()
+  expect who_may(db => db.installations.put(("t1", "u2"), installed(2))).is_empty()
+  expect who_may(db => db.installations.put(("t9", "u2"), installed(1))).is_empty()
+  expect who_may(db => db.installations.put(("t1", "u9"), installed(1))).is_empty()
 }

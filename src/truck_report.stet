@@ -1,32 +1,54 @@
 // What the screen for one truck shows.
 import time { Date }
 import server/backend { Now, User }
-import ../share/fleet { BookedVisit, TruckDetails }
+import ../share/fleet { TruckDetails }
+import ../share/planning { Workload }
 import ./access
+import ./installations { Record }
+import ./rollout
 import ./state { State }
 import ./trucks
-import ./visits
 
+pub data InstalledUpdate { key update_id: Text, name: Text, deadline: Date, record: Record }
+
+// The page makes the plan from `workload`, so that it can also try out a change before it's saved.
 pub data TruckReport {
   details: TruckDetails,
   is_retired: Bool,
-  today: Date,
-  visits: List<BookedVisit>,
+  workload: Workload,
+  installed: List<InstalledUpdate>,
   models: List<Text>,
   may_change_truck: Bool,
   may_change_visits: Bool,
+  may_record: Bool,
 }
 
 export query get(user: User, db: State, now: Now, id: Text) -> TruckReport {
-  saved = access.truck(db, user, id)
-  today = db.today(now)
+  truck = access.truck(db, user, id)
   TruckReport {
-    details: saved.details,
-    is_retired: saved.is_retired,
-    today,
-    visits: visits.starting(db, id, today),
+    details: truck.details,
+    is_retired: truck.is_retired,
+    workload: rollout.workload(db, id, truck, db.today(now)),
+    installed: installed_on(db, id),
     models: trucks.models(db),
     may_change_truck: access.may(user, :change_trucks),
     may_change_visits: access.may(user, :change_visits),
+    may_record: access.may(user, :record_installations),
   }
+}
+
+// The newest comes first.
+pub fn installed_on(db: State, truck_id: Str) -> List<InstalledUpdate> {
+  installed = db.installations.all().under(Text(truck_id)).map(row => {
+    update_id = row.key().1
+    update = db.updates.get(update_id) else panic("an update is never deleted")
+    InstalledUpdate {
+      update_id,
+      name: update.details.name,
+      deadline: update.details.deadline,
+      record: Record(db, truck_id, update_id, row.value()),
+    }
+  })
+
+  installed.sorted_by(it => (it.record.day, it.record.recorded_at)).reversed()
 }

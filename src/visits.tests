@@ -26,7 +26,7 @@ pub fn change_visit(planner: TestClient, visit: BookedVisit, details: VisitDetai
 }
 
 fn coming_visits(client: TestClient, truck: Str) -> List<BookedVisit> {
-  client.send(Server.truck_report.get(truck)).visits
+  client.send(Server.truck_report.get(truck)).workload.visits
 }
 
 fn coming_days(client: TestClient, truck: Str) -> List<Int> {
