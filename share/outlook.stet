@@ -1,0 +1,50 @@
+// What a truck's plan means for its deadlines.
+import time { Date }
+import ./planning { Job, Plan }
+
+pub type Standing = on_time | late | no_room
+
+// `day` is that of the visit that the update is suggested for, if one has room.
+pub data Forecast { job: Job, day: Date? }
+
+pub fn Forecast.standing(self) -> Standing {
+  day = @day else return :no_room
+  if day <= @job.deadline { :on_time } else { :late }
+}
+
+// The last day that will do. Once a deadline has passed, nothing can be sooner than today.
+pub fn last_day(job: Job, today: Date) -> Date {
+  if job.deadline < today { today } else { job.deadline }
+}
+
+pub fn forecasts(plan: Plan) -> List<Forecast> {
+  placed = plan.visits.flat_map(visit => visit.jobs.map(job => Forecast { job, day: visit.day() }))
+  placed + plan.unplaced.map(job => Forecast { job, day: none })
+}
+
+// The updates that the truck needs an extra stop for.
+pub fn at_risk(plan: Plan) -> List<Forecast> {
+  // No truck is passed as fine while an update has no room, or is late and could go in sooner.
+  claim result.is_empty()
+    == (plan.unplaced.is_empty() and every visit in plan.visits {
+      every job in visit.jobs { visit.day() <= job.deadline or visit.day() <= plan.today }
+    })
+
+  forecasts(plan).filter(it => not (it.day is some(day) and day <= last_day(it.job, plan.today)))
+}
+
+// When some outstanding updates will all be in. It's unknown while any of them has no room.
+pub type Finish = done | on(Date) | unknown
+
+pub fn finish(outstanding: [Forecast]) -> Finish {
+  claim match result {
+    :done => outstanding.is_empty()
+    :unknown => any it in outstanding { it.day is none }
+    :on(last) => (every it in outstanding { it.day is some(day) and day <= last })
+      and any it in outstanding { it.day == last }
+  }
+
+  if outstanding.any(it => it.day is none) { return :unknown }
+  last = outstanding.filter_map(it => it.day).max() else return :done
+  :on(last)
+}
