@@ -15,3 +15,23 @@
 .sign-in-again[open] { display: grid; gap: 1rem }
 .sign-in-again > .row { order: -1 }
 .sign-in-again::backdrop { background: var(--background) }
+
+/* The colours of an update's standing, wherever it's drawn. */
+.installed { --standing: var(--success-mark) }
+.on_time { --standing: var(--chart-1) }
+.late { --standing: var(--warning-mark) }
+.no_room { --standing: var(--destructive-fill) }
+
+.bar { display: flex; height: 0.5rem; overflow: hidden; border-radius: 0.25rem; background: var(--accent); print-color-adjust: exact }
+.bar > span { background: var(--standing) }
+.bar > span + span { border-inline-start: 2px solid var(--card) }
+
+.meter { display: grid; gap: 0.25rem; flex: 0 1 17rem }
+.visit { padding: 0.75rem 1rem; break-inside: avoid }
+.visit > header { display: flex; flex-wrap: wrap; align-items: center; gap: 0.5rem 1rem }
+.visit > header > :first-child { flex: 1 1 9rem }
+.visit h3 { margin: 0 }
+.visit > .list:not(:empty) { margin-top: 0.75rem; border-top: 1px solid var(--border) }
+.visit > .list > li { align-items: center }
+.visit > .list > li:last-child { padding-bottom: 0 }
+.unplaced { border-style: dashed; border-color: var(--destructive) }

@@ -6,6 +6,7 @@ import ./account_screen
 import ./people_screen
 import ./reset_screens
 import ./sign_in { SignInForm }
+import ./truck_screen
 import ./trucks_screen
 import ./updates_screen
 

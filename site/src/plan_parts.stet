@@ -1,0 +1,68 @@
+// The pieces of a plan that several screens draw.
+import time { Date }
+import ../../share/outlook { Finish, Forecast }
+import ../../share/planning { PlannedVisit }
+import ../../share/words
+
+pub fn finish_text(finish: Finish, today: Date) -> Text {
+  match finish {
+    :done => "Done"
+    :on(day) => words.day(day, today)
+    :unknown => "No date yet"
+  }
+}
+
+pub view StandingBadge(forecast: Forecast) {
+  match forecast.day {
+    none => <span class="badge danger">"No room"</span>
+    some(day) if forecast.standing() == :late => {
+      days = time.days_between(forecast.job.deadline, day)
+      <span class="badge warning">"{days.with_noun("day", "days")} late"</span>
+    }
+    else => <span class="badge primary">"On time"</span>
+  }
+}
+
+// An outstanding update. `children` holds any buttons.
+pub view JobRow(forecast: Forecast, today: Date, children: view()) {
+  job = forecast.job
+  due = if job.deadline < today { "was due" } else { "due" }
+
+  <li class="job">
+    <div>
+      <a href="/updates/{job.update_id}">{job.name}</a>
+      <small>"{job.minutes} min · {due} {words.day(job.deadline, today)}"</small>
+    </div>
+    <StandingBadge forecast={forecast}/>
+    children()
+  </li>
+}
+
+// How a visit's spare minutes are taken up, in words and as a bar.
+pub view MinutesMeter(visit: PlannedVisit) {
+  spare = visit.booked.details.spare_minutes
+  planned = planning.total_minutes(visit.jobs)
+
+  // What's been installed can be more than the visit had, and a visit may have no minutes at all.
+  whole = max(1, max(spare, visit.used))
+
+  <div class="meter">
+    <div class="bar" aria-hidden="true">
+      if visit.used > 0 {
+        <span class="installed" style.width="{percent(visit.used, whole)}%"></span>
+      }
+      for job in visit.jobs {
+        <span
+          class={if visit.day() > job.deadline { "late" } else { "on_time" }}
+          style.width="{percent(job.minutes, whole)}%"
+        ></span>
+      }
+    </div>
+    <small class="muted">
+      if visit.used > 0 { "{visit.used} installed, " }
+      "{planned} planned, {max(0, spare - visit.used - planned)} free of {spare} min"
+    </small>
+  </div>
+}
+
+pub fn percent(part: Int, whole: Int) -> F64 { 100.0 * F64(part) / F64(max(1, whole)) }

@@ -1,0 +1,137 @@
+// One truck: its coming visits with the updates that are suggested for each, and what's installed.
+import icons { Icon }
+import time { Date }
+import widgets/dialog
+import widgets/menus
+import ../../share/outlook { Forecast }
+import ../../share/planning { Plan, PlannedVisit }
+import ../../share/words
+import ../../src/truck_report { InstalledUpdate, TruckReport }
+import ../../src/trucks
+import ./layout { Shell }
+import ./plan_parts { JobRow, MinutesMeter, finish_text }
+import ./truck_forms { TruckDialog }
+
+view TruckScreen(id: Text) at "/trucks/{id}" in Shell {
+  live truck = await Server.truck_report.get(id)
+  live plan = @truck.workload.plan()
+
+  <title>{@truck.details.number}</title>
+  <header>
+    <hgroup><h1>{@truck.details.number}</h1><p>{@truck.details.model}</p></hgroup>
+    if @truck.may_change_truck { <TruckMenu id={id} truck={@truck}/> }
+  </header>
+  if @truck.is_retired {
+    <p class="alert">"This truck is retired, so it's left out of the plan."</p>
+  } else {
+    <Figures plan={@plan}/>
+  }
+  <div class="columns">
+    <section class="wide">
+      <h2>"Coming visits"</h2>
+      if @plan.visits.is_empty() { <p class="empty">"No visits are booked."</p> }
+      for visit in @plan.visits key visit.booked.id {
+        <VisitCard truck={@truck} visit={visit}/>
+      }
+      if not @plan.unplaced.is_empty() { <Unplaced plan={@plan}/> }
+    </section>
+    <section>
+      <h2>"Installed"</h2>
+      if @truck.installed.is_empty() { <p class="empty">"Nothing has been ticked off yet."</p> }
+      <ul class="list" id="installed">
+        for installed in @truck.installed {
+          <InstalledRow installed={installed} today={@plan.today}/>
+        }
+      </ul>
+    </section>
+  </div>
+}
+
+view Figures(plan: Plan) {
+  outstanding = outlook.forecasts(plan)
+
+  <dl class="stats">
+    <div><dt>"Updates to install"</dt><dd>{outstanding.size}</dd></div>
+    <div><dt>"Minutes of work"</dt><dd>{outstanding.sum(it => it.job.minutes)}</dd></div>
+    <div><dt>"Finished"</dt><dd>{finish_text(outlook.finish(outstanding), plan.today)}</dd></div>
+  </dl>
+}
+
+view TruckMenu(id: Text, truck: TruckReport) {
+  var is_editing = false
+
+  <menus.Menu class="icon" aria-label="More for {truck.details.number}">
+    view label() { <Icon name={icons.ellipsis}/> }
+    <menus.MenuItem on.click={@is_editing = true}>"Edit truck"</menus.MenuItem>
+    if truck.is_retired {
+      <menus.MenuItem on.click={await Server.trucks.set_retired(id, false)}>
+        "Return to service"
+      </menus.MenuItem>
+    } else {
+      <menus.MenuItem on.click={retire(id, truck.details.number)}>"Retire truck"</menus.MenuItem>
+    }
+  </menus.Menu>
+  if @is_editing {
+    <TruckDialog
+      id={id}
+      details={truck.details}
+      models={truck.models}
+      on.close={@is_editing = false}
+    />
+  }
+}
+
+action retire(id: Text, number: Text) {
+  skip if running
+
+  detail = "It leaves the plan and its figures. Its records stay, and you can return it to service."
+  if await dialog.confirm("Retire {number}?", detail: detail, accept: "Retire") {
+    await Server.trucks.set_retired(id, true)
+  }
+}
+
+view VisitCard(truck: TruckReport, visit: PlannedVisit) {
+  today = truck.workload.today
+  work = visit.booked.details.work
+
+  <article class="card visit">
+    <header>
+      <div class="two-lines">
+        <h3>{words.day(visit.day(), today)}</h3>
+        <small>
+          if not work.is_empty() { "{work} · " }
+          {words.days_away(visit.day(), today)}
+        </small>
+      </div>
+      <MinutesMeter visit={visit}/>
+    </header>
+    <ul class="list">
+      for job in visit.jobs {
+        <JobRow forecast={Forecast { job, day: visit.day() }} today={today}></JobRow>
+      }
+    </ul>
+  </article>
+}
+
+view Unplaced(plan: Plan) {
+  <article class="card visit unplaced">
+    <header><h3>"No visit has room for"</h3></header>
+    <ul class="list">
+      for job in plan.unplaced {
+        <JobRow forecast={Forecast { job, day: none }} today={plan.today}></JobRow>
+      }
+    </ul>
+  </article>
+}
+
+view InstalledRow(installed: InstalledUpdate, today: Date) {
+  record = installed.record
+
+  <li>
+    <div>
+      <a href="/updates/{installed.update_id}">{installed.name}</a>
+      <small>"{words.day(record.day, today)} · {record.recorded_by}"</small>
+    </div>
+    if record.day > installed.deadline { <span class="badge warning">"Late"</span> }
+  </li>
+}

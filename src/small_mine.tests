@@ -1,0 +1,49 @@
+// A mine that's small enough to plan by hand, for the tests of the screens. Today is Mon 1 March.
+//
+// Brakes takes 30 minutes and is due on the 10th. Radar takes 45, and is due on the 20th. Drive
+// takes 60, is due on the 15th, and is only for the Komatsus, HT-3 and HT-4.
+//
+//   HT-1  has 60 minutes on the 1st for Brakes, and 50 on the 8th for Radar.
+//   HT-2  has 90 on the 12th for both, so Brakes is two days late.
+//   HT-3  has 100 on the 3rd for Brakes and Drive, and no room for Radar.
+//   HT-4  has 150 on the 1st, and Sam has ticked off all three.
+//
+// HT-9 is retired and Maps is withdrawn, so neither should count anywhere.
+import server/scenarios { TestClient }
+import ../share/fleet { UpdateDetails }
+import ./installations { tick }
+import ./people { invited }
+import ./trucks { add_truck }
+import ./updates { add_update, details_of }
+import ./visits { book_visit }
+
+// Pat is a planner, and Sam is on the software team. `trucks[0]` is HT-1.
+pub data Mine {
+  pat: TestClient,
+  sam: TestClient,
+  trucks: List<Text>,
+  brakes: Text,
+  radar: Text,
+  drive: Text,
+}
+
+pub fn small_mine() -> Mine {
+  ((pat, _), (sam, _)) = (invited("pat", :planner), invited("sam", :software))
+  trucks =
+    [1, 2, 3, 4].map(n => add_truck(pat, "HT-{n}", if n < 3 { "Cat 793F" } else { "Komatsu 930E" }))
+  for (truck, day, minutes) in [(0, 8, 50), (0, 1, 60), (1, 12, 90), (2, 3, 100), (3, 1, 150)] {
+    _ = book_visit(pat, trucks[truck], day, minutes)
+  }
+
+  (radar, brakes) = (add_update(sam, "Radar", 45, 20), add_update(sam, "Brakes", 30, 10))
+  for_komatsus = UpdateDetails { ..details_of("Drive", 60, 15), models: ["Komatsu 930E"] }
+  drive = sam.send(Server.updates.add(for_komatsus))
+  for update in [copy brakes, copy drive, copy radar] { _ = tick(sam, trucks[3], update) }
+
+  (retired, withdrawn) = (add_truck(pat, "HT-9"), add_update(sam, "Maps", 10, 5))
+  _ = book_visit(pat, retired, 2, 30)
+  (_, _) = (tick(sam, retired, brakes), tick(sam, trucks[1], withdrawn))
+  pat.send(Server.trucks.set_retired(retired, true))
+  sam.send(Server.updates.set_withdrawn(withdrawn, true))
+  Mine { pat, sam, trucks, brakes, radar, drive }
+}
