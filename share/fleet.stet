@@ -21,6 +21,18 @@ pub type Times = Int where 2 <= it <= 52, "Enter from 2 to 52 visits."
 
 // `times` includes the first visit.
 pub data Repeat { days_apart: DaysApart, times: Times }
+pub data Booking { first: VisitDetails, repeat: Repeat? = none }
+
+// Returns none if they would run off the end of the calendar.
+pub fn Booking.visits(self) -> List<VisitDetails>? {
+  (times, days_apart) = (@repeat?.times else 1, @repeat?.days_apart else 0)
+  var visits = List<VisitDetails>()
+  for count in 0..times {
+    visits.push(VisitDetails { ..@first, day: try @first.day.plus_days(count * days_apart) })
+  }
+
+  visits
+}
 
 pub type UpdateName = Text where is_name(it, 80), "Enter a name of up to 80 characters."
 pub type Minutes = Int where 1 <= it <= minutes_in_a_day, "Enter from 1 to 1,440 minutes."

@@ -35,3 +35,5 @@
 .visit > .list > li { align-items: center }
 .visit > .list > li:last-child { padding-bottom: 0 }
 .unplaced { border-style: dashed; border-color: var(--destructive) }
+.advice { display: flex; flex-wrap: wrap; align-items: center; justify-content: space-between; gap: 0.5rem 1rem }
+.preview:empty { display: none }

@@ -3,28 +3,22 @@ import calls { Edit, Seen }
 import time { Date }
 import unicode
 import server/backend { Tx, User }
-import ../share/fleet { BookedVisit, Repeat, VisitDetails }
+import ../share/fleet { BookedVisit, Booking, VisitDetails }
 import ../share/words
 import ./access
 import ./state { State, Visit }
 
 // Books one visit, or a run of them. If any of the days is refused, none is booked.
-export mutation book(
-  user: User,
-  edit db: State,
-  edit tx: Tx,
-  truck_id: Text,
-  first: VisitDetails,
-  repeat: Repeat? = none,
-) {
+export mutation book(user: User, edit db: State, edit tx: Tx, truck_id: Text, booking: Booking) {
   access.permit(user, :change_visits)
   _ = access.working_truck(db, user, truck_id)
-  (times, days_apart) = (repeat?.times else 1, repeat?.days_apart else 0)
-  for count in 0..times {
-    day = first.day.plus_days(count * days_apart)
-      else fail calls.invalid("That's too far in the future.", field: "day")
-    id = tx.new_id()
-    save(edit db, tx, id, truck_id, VisitDetails { ..first, day })
+  run = booking.visits() else fail calls.invalid("That's too far in the future.")
+  for details in run {
+    if why_not(db, tx, "", truck_id, details.day) is some(reason) {
+      fail calls.invalid(reason, field: "first.day")
+    }
+
+    db.visits.insert(tx.new_id(), Visit { truck_id, details: tidied(details) })
   }
 }
 
@@ -38,8 +32,13 @@ export mutation change(
 ) -> VisitDetails {
   access.permit(user, :change_visits)
   visit = access.visit(db, user, id)
-  save(edit db, tx, id, visit.truck_id, details.over(visit.details))
-  access.visit(db, user, id).details
+  changed = tidied(details.over(visit.details))
+  if why_not(db, tx, id, visit.truck_id, changed.day) is some(reason) {
+    fail calls.invalid(reason, field: "day")
+  }
+
+  db.visits.put(id, Visit { ..visit, details: changed })
+  changed
 }
 
 export mutation cancel(user: User, edit db: State, seen: Seen<BookedVisit>) {
@@ -49,22 +48,18 @@ export mutation cancel(user: User, edit db: State, seen: Seen<BookedVisit>) {
   db.visits.remove(id)
 }
 
-fn save(edit db: State, tx: Tx, id: Str, truck_id: Str, typed: VisitDetails) {
+// Says why the visit with this id can't be on `day`, or returns none if it can.
+fn why_not(db: State, tx: Tx, id: Str, truck_id: Str, day: Date) -> Text? {
   today = db.today(tx.now)
-  if typed.day < today {
-    fail calls.invalid("That day has passed. Choose today or a later one.", field: "day")
-  }
+  if day < today { return "That day has passed. Choose today or a later one." }
 
-  same_day = db.visits.find(it => it.truck_and_day, (Text(truck_id), typed.day))
-  if same_day is some((other_id, _)) and other_id != id {
-    fail calls.invalid(
-      "This truck already has a visit on {words.day(typed.day, today)}. Change that one instead.",
-      field: "day",
-    )
-  }
+  (other_id, _) = try db.visits.find(it => it.truck_and_day, (Text(truck_id), day))
+  if other_id == id { return none }
+  "This truck already has a visit on {words.day(day, today)}. Change that one instead."
+}
 
-  details = VisitDetails { ..typed, work: unicode.trim(typed.work) }
-  db.visits.put(id, Visit { truck_id, details })
+fn tidied(typed: VisitDetails) -> VisitDetails {
+  VisitDetails { ..typed, work: unicode.trim(typed.work) }
 }
 
 // A truck's visits on `first_day` and after, in order.

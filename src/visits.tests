@@ -1,5 +1,6 @@
 import tasks
 import server/scenarios { TestClient, kill, start, wait }
+import ../share/fleet { Repeat }
 import ../share/roles { Role }
 import ./main { play }
 import ./people { invited }
@@ -16,7 +17,7 @@ pub fn service(day: Int, spare_minutes: Int) -> VisitDetails {
 }
 
 pub fn book_visit(planner: TestClient, truck: Str, day: Int, spare_minutes: Int) -> BookedVisit {
-  planner.send(Server.visits.book(truck, service(day, spare_minutes), none))
+  planner.send(Server.visits.book(truck, Booking { first: service(day, spare_minutes) }))
   coming_visits(planner, truck).first_where(visit => visit.details.day == march(day))
     else panic("it was just booked")
 }
@@ -82,14 +83,25 @@ test "a day passes at the mine's midnight, and a missed visit can then only be m
 test "a run of visits is booked whole, or not at all" {
   play(() => {
     (pat, truck) = planner_and_truck()
-    pat.send(Server.visits.book(truck, service(3, 60), Repeat { days_apart: 10, times: 3 }))
+    pat.send(Server.visits.book(truck, Booking {
+      first: service(3, 60),
+      repeat: Repeat { days_apart: 10, times: 3 },
+    }))
+
     expect coming_days(pat, truck) == [3, 13, 23]
 
-    clashing = Server.visits.book(truck, service(6, 60), Repeat { days_apart: 7, times: 3 })
+    clashing = Server.visits.book(truck, Booking {
+      first: service(6, 60),
+      repeat: Repeat { days_apart: 7, times: 3 },
+    })
+
     expect pat.send(clashing) fails e and e.message.contains("already has a visit on Sat 13 Mar")
     last = VisitDetails { ..service(1, 60), day: Date { year: 9999, month: 12, day: 31 } }
-    expect pat.send(Server.visits.book(truck, last, Repeat { days_apart: 1, times: 2 })) fails e
-      and e.message == "That's too far in the future."
+    expect pat.send(Server.visits.book(truck, Booking {
+      first: last,
+      repeat: Repeat { days_apart: 1, times: 2 },
+    })) fails e and e.message == "That's too far in the future."
+
     expect coming_days(pat, truck) == [3, 13, 23]
   })
 }
@@ -122,7 +134,7 @@ test "of three planners who book the same day at once, one succeeds" {
     simulate(only: [], () => {
       (pat, truck) = planner_and_truck()
       planners = [copy pat, invited("pia", :planner).0, invited("pip", :planner).0]
-      booking = Server.visits.book(truck, service(4, 30), none)
+      booking = Server.visits.book(truck, Booking { first: service(4, 30) })
       replies = tasks.map_index(planners.size, i => planners[i].post_call(booking))
       expect replies.count(reply => reply.status() == 200) == 1
       expect coming_days(pat, truck) == [4]
@@ -134,10 +146,10 @@ test "a booking outlasts a crash, and isn't refused if it's sent again" {
   play(() => {
     (pat, truck) = planner_and_truck()
     same_call = pat.with_header("idempotency-key", "k1")
-    same_call.send(Server.visits.book(truck, service(4, 30), none))
+    same_call.send(Server.visits.book(truck, Booking { first: service(4, 30) }))
     kill()
     start([])
-    same_call.send(Server.visits.book(truck, service(4, 30), none))
+    same_call.send(Server.visits.book(truck, Booking { first: service(4, 30) }))
     expect coming_days(pat, truck) == [4]
   })
 }

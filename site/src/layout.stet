@@ -66,9 +66,10 @@ view NavLink(section: Str, children: view(), ...a) {
 // the div.
 pub view Field(label: Str, ...input) {<div><label>{label} <input .../></label></div>}
 
-// The end of a form that's in a dialog.
-pub view FormButtons(accept: Str, on.cancel) {
+// The end of a form that's in a dialog. `children` holds any other button.
+pub view FormButtons(accept: Str, on.cancel, children: view()) {
   <footer>
+    <div class="other-buttons">children()</div>
     <button type="button" on.click={on.cancel()}>"Cancel"</button>
     <button class="primary">{accept}</button>
   </footer>

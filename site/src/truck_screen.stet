@@ -3,6 +3,7 @@ import icons { Icon }
 import time { Date }
 import widgets/dialog
 import widgets/menus
+import ../../share/extra_stop
 import ../../share/outlook { Forecast }
 import ../../share/planning { Plan, PlannedVisit }
 import ../../share/words
@@ -10,17 +11,34 @@ import ../../src/truck_report { InstalledUpdate, TruckReport }
 import ../../src/trucks
 import ./layout { Shell }
 import ./plan_parts { JobRow, MinutesMeter, finish_text }
+import ./stop_parts { BookStop }
 import ./truck_forms { TruckDialog }
+import ./visit_forms { NewVisitDialog, VisitDialog }
 
 view TruckScreen(id: Text) at "/trucks/{id}" in Shell {
   live truck = await Server.truck_report.get(id)
   live plan = @truck.workload.plan()
+  live stop = extra_stop.suggest(@truck.workload)
+  live number = @truck.details.number
+  var is_booking = false
 
-  <title>{@truck.details.number}</title>
+  <title>{@number}</title>
   <header>
-    <hgroup><h1>{@truck.details.number}</h1><p>{@truck.details.model}</p></hgroup>
+    <hgroup><h1>{@number}</h1><p>{@truck.details.model}</p></hgroup>
+    if @truck.may_change_visits and not @truck.is_retired {
+      <button class="primary" on.click={@is_booking = true}>"Book a visit"</button>
+    }
     if @truck.may_change_truck { <TruckMenu id={id} truck={@truck}/> }
   </header>
+  if @is_booking {
+    <NewVisitDialog truck_id={id} number={@number} on.close={@is_booking = false}/>
+  }
+  if @stop is some(stop) {
+    <div class="alert warning advice">
+      <strong>{stop_parts.advice(stop, @plan.today)}</strong>
+      if @truck.may_change_visits { <BookStop truck_id={id} number={@number} stop={stop}/> }
+    </div>
+  }
   if @truck.is_retired {
     <p class="alert">"This truck is retired, so it's left out of the plan."</p>
   } else {
@@ -31,7 +49,7 @@ view TruckScreen(id: Text) at "/trucks/{id}" in Shell {
       <h2>"Coming visits"</h2>
       if @plan.visits.is_empty() { <p class="empty">"No visits are booked."</p> }
       for visit in @plan.visits key visit.booked.id {
-        <VisitCard truck={@truck} visit={visit}/>
+        <VisitCard truck_id={id} truck={@truck} visit={visit}/>
       }
       if not @plan.unplaced.is_empty() { <Unplaced plan={@plan}/> }
     </section>
@@ -90,7 +108,8 @@ action retire(id: Text, number: Text) {
   }
 }
 
-view VisitCard(truck: TruckReport, visit: PlannedVisit) {
+view VisitCard(truck_id: Text, truck: TruckReport, visit: PlannedVisit) {
+  var is_changing = false
   today = truck.workload.today
   work = visit.booked.details.work
 
@@ -104,7 +123,24 @@ view VisitCard(truck: TruckReport, visit: PlannedVisit) {
         </small>
       </div>
       <MinutesMeter visit={visit}/>
+      if truck.may_change_visits {
+        <button
+          class="small"
+          aria-label="Change the visit on {words.day(visit.day(), today)}"
+          on.click={@is_changing = true}
+        >
+          "Change"
+        </button>
+      }
     </header>
+    if @is_changing {
+      <VisitDialog
+        truck_id={truck_id}
+        number={truck.details.number}
+        visit={visit.booked}
+        on.close={@is_changing = false}
+      />
+    }
     <ul class="list">
       for job in visit.jobs {
         <JobRow forecast={Forecast { job, day: visit.day() }} today={today}></JobRow>

@@ -1,0 +1,40 @@
+// How a suggested extra stop is described and booked.
+import time { Date }
+import ../../share/extra_stop { ExtraStop }
+import ../../share/words
+import ./visit_forms { NewVisitDialog, VisitDialog }
+
+pub fn advice(stop: ExtraStop, today: Date) -> Text {
+  by_when: Text = if stop.day == today { "today" } else { "by {words.day(stop.day, today)}" }
+  minutes = stop.spare_minutes else return "Needs more than a day's work, starting {by_when}"
+  visit = stop.booked else return "Needs a stop of {minutes} min {by_when}"
+  more = minutes - visit.details.spare_minutes
+  "Needs {more} min more in its visit on {words.day(stop.day, today)}"
+}
+
+pub view BookStop(truck_id: Text, number: Str, stop: ExtraStop) {
+  var is_open = false
+  verb = if stop.booked is none { "Book stop" } else { "Extend visit" }
+
+  <button class="small" aria-label="{verb} for {number}" on.click={@is_open = true}>{verb}</button>
+  if @is_open {
+    if stop.booked is some(visit) {
+      <VisitDialog
+        truck_id={truck_id}
+        number={number}
+        visit={visit}
+        minutes={stop.spare_minutes}
+        on.close={@is_open = false}
+      />
+    } else {
+      <NewVisitDialog
+        truck_id={truck_id}
+        number={number}
+        day={stop.day}
+        minutes={stop.spare_minutes}
+        work="Software stop"
+        on.close={@is_open = false}
+      />
+    }
+  }
+}

@@ -1,0 +1,161 @@
+// The dialogs in which a planner books, changes and cancels visits. Each says what the truck's plan
+// would become, before anything is saved.
+import calls
+import editing { Draft }
+import time { Date }
+import widgets/dialog
+import ../../share/fleet { BookedVisit, Booking, SpareMinutes, VisitDetails }
+import ../../share/outlook
+import ../../share/planning { Workload }
+import ../../share/words
+import ../../src/truck_report
+import ../../src/visits
+import ./layout { Field, FormButtons }
+
+// The fields start with `day`, `minutes` and `work`.
+pub view NewVisitDialog(
+  truck_id: Text,
+  number: Str,
+  day: Date? = none,
+  minutes: SpareMinutes? = none,
+  work: Str = "",
+  on.close,
+) {
+  var draft = Draft<Booking>.blank().preset((edit new) => {
+    if day is some(given) { new.first.day.set(given) }
+    if minutes is some(given) { new.first.spare_minutes.set(given) }
+    new.first.work.set(work)
+  })
+
+  <dialog.Dialog aria-label="Book a visit" on.close={on.close()}>
+    <h2>"Book a visit for {number}"</h2>
+    <form
+      edits={edit @draft}
+      key={truck_id}
+      on.submit={
+        await Server.visits.book(truck_id, form)
+        await on.close()
+      }
+    >
+      <VisitFields visit={edit @draft.first}/>
+      <label><input type="checkbox" checked={edit @draft.repeat}/>"Repeat"</label>
+      if @draft.repeat.is_on() {
+        <div class="pair">
+          <Field
+            label="Days apart"
+            inputmode="numeric"
+            value={edit @draft.repeat.days_apart}
+            required
+          />
+          <Field
+            label="Visits in all"
+            inputmode="numeric"
+            value={edit @draft.repeat.times}
+            required
+          />
+        </div>
+      }
+      <Preview truck_id={truck_id} replaced="" proposed={@draft.value()?.visits()}/>
+      <FormButtons accept="Book" on.cancel={on.close()}/>
+    </form>
+  </dialog.Dialog>
+}
+
+// `minutes` is a suggestion, to start with in place of what's saved.
+pub view VisitDialog(
+  truck_id: Text,
+  number: Str,
+  visit: BookedVisit,
+  minutes: SpareMinutes? = none,
+  on.close,
+) {
+  live decision = calls.deciding_on(visit)
+  var draft = Draft.of(visit.details).preset((edit new) => {
+    if minutes is some(given) { new.spare_minutes.set(given) }
+  })
+
+  <dialog.Dialog aria-label="Change a visit" on.close={on.close()}>
+    <h2>"Change {number}'s visit"</h2>
+    <form
+      edits={edit @draft}
+      key={visit.id}
+      on.submit={
+        await Server.visits.change(visit.id, form)
+        await on.close()
+      }
+    >
+      <VisitFields visit={edit @draft}/>
+      <Preview
+        truck_id={truck_id}
+        replaced={visit.id}
+        proposed={@draft.value().map(it => [copy it])}
+      />
+      <FormButtons accept="Save" on.cancel={on.close()}>
+        <button
+          type="button"
+          class="ghost danger"
+          on.click={
+            if await confirm_removal(number, visit.details.day) {
+              await Server.visits.cancel(@decision.seen)
+              await on.close()
+            }
+          }
+        >
+          "Remove visit"
+        </button>
+      </FormButtons>
+    </form>
+  </dialog.Dialog>
+}
+
+fn confirm_removal(number: Str, day: Date) -> Bool {
+  await dialog.confirm(
+    "Remove {number}'s visit on {words.day_and_month(day)}?",
+    detail: "Its updates move to the next visits with room. Anything that's ticked off stays.",
+    accept: "Remove",
+    decline: "Keep it",
+    is_destructive: true,
+  )
+}
+
+view VisitFields(edit visit: Draft<VisitDetails>) {
+  <div class="pair">
+    <Field label="Day" type="date" value={edit @visit.day} required autofocus/>
+    <Field label="Spare minutes" inputmode="numeric" value={edit @visit.spare_minutes} required/>
+  </div>
+  <Field label="What it's in for" placeholder="500-hour service" value={edit @visit.work}/>
+}
+
+// `proposed` takes the place of the visit whose id is `replaced`. It's none until the form is
+// filled.
+view Preview(truck_id: Text, replaced: Str, proposed: List<VisitDetails>?) {
+  live truck = Server.truck_report.get(truck_id)
+
+  <div class="preview" role="status">
+    if @truck is some(loaded)
+        and proposed is some(visits)
+        and tried(loaded.workload, replaced, visits) is some(workload) {
+      missed = outlook.forecasts(workload.plan()).filter(it => it.standing() != :on_time)
+      if workload.jobs.is_empty() {
+        <p class="alert">"This truck has no updates to install."</p>
+      } else if missed.is_empty() {
+        <p class="alert success">"With this, every update is on time."</p>
+      } else {
+        <p class="alert warning">
+          "With this, these aren't on time: {missed.map(it => copy it.job.name).join(", ")}."
+        </p>
+      }
+    }
+  </div>
+}
+
+// Returns none for visits that the server would refuse, which have no plan to show.
+fn tried(saved: Workload, replaced: Str, proposed: [VisitDetails]) -> Workload? {
+  var visits = saved.visits.filter(visit => visit.id != replaced)
+  for details in proposed {
+    if details.day < saved.today or visits.any(it => it.details.day == details.day) { return none }
+    visits.push(BookedVisit { id: "", details })
+  }
+
+  Workload { ..saved, visits }
+}

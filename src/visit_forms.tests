@@ -1,0 +1,116 @@
+// Planners' work on visits, through the page.
+import test_tabs { css }
+import server/scenarios { wait }
+import ./main { play }
+import ./people { invited }
+import ./small_mine { small_mine }
+import ./updates { add_update }
+
+with scenarios, test_tabs
+
+test "a planner sees what moving a visit would do, and then moves it" {
+  play(() => {
+    mine = small_mine()
+    tab = mine.pat.open_tab("/trucks/{mine.trucks[1]}")
+    tab.click("Change the visit on Fri 12 Mar")
+    expect tab.is_visible("With this, these aren't on time: Brakes.")
+    tab.type("Day", "2027-03-10")
+    expect tab.is_visible("With this, every update is on time.")
+    tab.type("Spare minutes", "74")
+    expect tab.is_visible("With this, these aren't on time: Radar.")
+    tab.click("Save")
+    expect tab.texts(css(".visit h3")) == ["Wed 10 Mar", "No visit has room for"]
+  })
+}
+
+test "a planner books a run of visits, after choosing days that can't be had" {
+  play(() => {
+    mine = small_mine()
+    tab = mine.pat.open_tab("/trucks/{mine.trucks[2]}")
+    tab.click("Book a visit")
+    tab.type("Spare minutes", "45")
+    for (day, refusal) in [
+      ("2027-02-28", "That day has passed"),
+      ("2027-03-03", "already has a visit"),
+    ] {
+      tab.type("Day", day)
+      expect tab.count(css(".preview p")) == 0
+      tab.click("Book")
+      expect tab.has_text(css(".pair .field-error"), refusal)
+    }
+
+    tab.type("Day", "2027-03-17")
+    tab.click("Repeat")
+    tab.type("Days apart", "14")
+    tab.type("Visits in all", "2")
+    expect tab.is_visible("With this, every update is on time.")
+    tab.click("Book")
+    expect tab.texts(css(".visit h3")) == ["Wed 3 Mar", "Wed 17 Mar", "Wed 31 Mar"]
+  })
+}
+
+test "a planner removes a visit, and its updates move on" {
+  play(() => {
+    mine = small_mine()
+    tab = mine.pat.open_tab("/trucks/{mine.trucks[0]}")
+    tab.click("Change the visit on Mon 1 Mar")
+    tab.click("Remove visit")
+    tab.click("Remove")
+    expect tab.texts(css(".visit:not(.unplaced) .job a")) == ["Brakes"]
+    expect tab.texts(css(".unplaced .job a")) == ["Radar"]
+  })
+}
+
+test "the suggested stop is booked once, whatever the network does, and puts the truck right" {
+  play(() => {
+    mine = small_mine()
+    tab = mine.pat.open_tab("/trucks/{mine.trucks[1]}")
+    expect tab.is_visible("Needs a stop of 30 min by Wed 10 Mar")
+    tab.click("Book stop for HT-2")
+    tab.set_network(each(:ok, :lost_request(1), :lost_reply(1)), only: "/_calls/visits/book")
+    tab.click("Book")
+    wait(45s)
+    expect tab.texts(css(".visit h3")) == ["Wed 10 Mar", "Fri 12 Mar"]
+    expect tab.texts(css(".job .badge")) == ["On time", "On time"] and tab.count(css(".alert")) == 0
+  })
+}
+
+test "a visit on the day of the stop is extended instead" {
+  play(() => {
+    mine = small_mine()
+    _ = add_update(mine.sam, "Urgent", 80, 1)
+    tab = mine.pat.open_tab("/trucks/{mine.trucks[3]}")
+    expect tab.is_visible("Needs 65 min more in its visit on Mon 1 Mar")
+    tab.click("Extend visit for HT-4")
+    tab.click("Save")
+    expect tab.texts(css(".meter small")) == ["135 installed, 80 planned, 0 free of 215 min"]
+  })
+}
+
+test "two planners change one visit, and neither change is lost" {
+  play(() => {
+    mine = small_mine()
+    address = "/trucks/{mine.trucks[1]}"
+    (pat, pia) = (mine.pat.open_tab(address), invited("pia", :planner).0.open_tab(address))
+    for tab in [pat, pia] { tab.click("Change the visit on Fri 12 Mar") }
+    pat.type("Day", "2027-03-09")
+    pia.type("Spare minutes", "120")
+    pat.click("Save")
+    pia.click("Save")
+    expect pia.has_text(css("dialog"), "changed")
+    pia.click("Save")
+    expect pia.texts(css(".visit h3")) == ["Tue 9 Mar"]
+    expect pia.texts(css(".meter small")) == ["75 planned, 45 free of 120 min"]
+  })
+}
+
+test "the software team is told of a stop, but isn't offered the planners' buttons" {
+  play(() => {
+    mine = small_mine()
+    tab = mine.sam.open_tab("/trucks/{mine.trucks[1]}")
+    expect tab.is_visible("Needs a stop of 30 min by Wed 10 Mar")
+    for button in ["Book a visit", "Book stop for HT-2", "Change the visit on Fri 12 Mar"] {
+      expect not tab.is_visible(button)
+    }
+  })
+}
