@@ -5,13 +5,14 @@ import widgets/dialog
 import widgets/menus
 import ../../share/extra_stop
 import ../../share/outlook { Forecast }
-import ../../share/planning { Plan, PlannedVisit }
+import ../../share/planning { Job, Plan, PlannedVisit }
 import ../../share/words
 import ../../src/truck_report { InstalledUpdate, TruckReport }
 import ../../src/trucks
 import ./layout { Shell }
 import ./plan_parts { JobRow, MinutesMeter, finish_text }
 import ./stop_parts { BookStop }
+import ./tick_parts { CorrectButton, TickButton }
 import ./truck_forms { TruckDialog }
 import ./visit_forms { NewVisitDialog, VisitDialog }
 
@@ -51,14 +52,16 @@ view TruckScreen(id: Text) at "/trucks/{id}" in Shell {
       for visit in @plan.visits key visit.booked.id {
         <VisitCard truck_id={id} truck={@truck} visit={visit}/>
       }
-      if not @plan.unplaced.is_empty() { <Unplaced plan={@plan}/> }
+      if not @plan.unplaced.is_empty() {
+        <Unplaced truck_id={id} truck={@truck} jobs={@plan.unplaced}/>
+      }
     </section>
     <section>
       <h2>"Installed"</h2>
       if @truck.installed.is_empty() { <p class="empty">"Nothing has been ticked off yet."</p> }
       <ul class="list" id="installed">
         for installed in @truck.installed {
-          <InstalledRow installed={installed} today={@plan.today}/>
+          <InstalledRow truck={@truck} installed={installed}/>
         }
       </ul>
     </section>
@@ -141,33 +144,44 @@ view VisitCard(truck_id: Text, truck: TruckReport, visit: PlannedVisit) {
         on.close={@is_changing = false}
       />
     }
-    <ul class="list">
-      for job in visit.jobs {
-        <JobRow forecast={Forecast { job, day: visit.day() }} today={today}></JobRow>
-      }
-    </ul>
+    <Jobs truck_id={truck_id} truck={truck} jobs={visit.jobs} day={visit.day()}/>
   </article>
 }
 
-view Unplaced(plan: Plan) {
+view Unplaced(truck_id: Text, truck: TruckReport, jobs: [Job]) {
   <article class="card visit unplaced">
     <header><h3>"No visit has room for"</h3></header>
-    <ul class="list">
-      for job in plan.unplaced {
-        <JobRow forecast={Forecast { job, day: none }} today={plan.today}></JobRow>
-      }
-    </ul>
+    <Jobs truck_id={truck_id} truck={truck} jobs={jobs} day={none}/>
   </article>
 }
 
-view InstalledRow(installed: InstalledUpdate, today: Date) {
+view Jobs(truck_id: Text, truck: TruckReport, jobs: [Job], day: Date?) {
+  <ul class="list">
+    for job in jobs {
+      <JobRow forecast={Forecast { job, day }} today={truck.workload.today}>
+        if truck.may_record {
+          <TickButton
+            truck_id={truck_id}
+            update_id={job.update_id}
+            what="{job.name} on {truck.details.number}"
+          />
+        }
+      </JobRow>
+    }
+  </ul>
+}
+
+view InstalledRow(truck: TruckReport, installed: InstalledUpdate) {
   record = installed.record
 
   <li>
     <div>
       <a href="/updates/{installed.update_id}">{installed.name}</a>
-      <small>"{words.day(record.day, today)} · {record.recorded_by}"</small>
+      <small>"{words.day(record.day, truck.workload.today)} · {record.recorded_by}"</small>
     </div>
     if record.day > installed.deadline { <span class="badge warning">"Late"</span> }
+    if truck.may_record {
+      <CorrectButton record={record} what="{installed.name} on {truck.details.number}"/>
+    }
   </li>
 }

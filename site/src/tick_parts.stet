@@ -1,0 +1,77 @@
+// How the software team ticks an update off, and corrects a record.
+import calls { Seen }
+import editing { Draft }
+import icons { Icon }
+import widgets/dialog
+import widgets/toasts
+import ../../src/installations { Record }
+import ./layout { Field, FormButtons }
+
+// `what` names the update and the truck, as in "Brakes on HT-1".
+pub view TickButton(truck_id: Text, update_id: Text, what: Text) {
+  <button
+    class="small"
+    aria-label="Tick off {what}"
+    disabled={tick_off.running_for(what)}
+    on.click={tick_off(what, truck_id, update_id)}
+  >
+    <Icon name={icons.check}/>
+    "Tick off"
+  </button>
+}
+
+// This is outside the view because the button goes as soon as the tick is saved.
+action tick_off(what: Text, truck_id: Text, update_id: Text) {
+  skip if running for what
+
+  record = await Server.installations.tick_off(truck_id, update_id)
+  offer_undo(what, record)
+}
+
+action offer_undo(what: Text, record: Record) {
+  overlap if running
+
+  if await toasts.show_with_button("Ticked off {what}, as done today.", "Undo", kind: :success) {
+    await Server.installations.take_back(Seen.of(record))
+  }
+}
+
+pub view CorrectButton(record: Record, what: Text) {
+  var is_open = false
+
+  <button class="ghost icon small" aria-label="Correct {what}" on.click={@is_open = true}>
+    <Icon name={icons.pencil}/>
+  </button>
+  if @is_open {
+    <RecordDialog record={record} what={what} on.close={@is_open = false}/>
+  }
+}
+
+view RecordDialog(record: Record, what: Text, on.close) {
+  live decision = calls.deciding_on(record)
+  var draft = Draft.of(record.day)
+
+  <dialog.Dialog aria-label="Correct an installation" on.close={on.close()}>
+    <h2>{what}</h2>
+    <p class="muted">"Recorded by {record.recorded_by}."</p>
+    <form
+      edits={edit @draft}
+      key={(record.truck_id, record.update_id)}
+      on.submit={
+        await Server.installations.correct_day(record.truck_id, record.update_id, form)
+        await on.close()
+      }
+    >
+      <Field label="Installed on" type="date" value={edit @draft} required autofocus/>
+      <FormButtons accept="Save" on.cancel={on.close()}>
+        <button
+          type="button"
+          class="ghost danger"
+          on.click={await Server.installations.take_back(@decision.seen)}
+        >
+          "It isn't installed"
+        </button>
+      </FormButtons>
+    </form>
+  </dialog.Dialog>
+}

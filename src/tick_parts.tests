@@ -1,0 +1,62 @@
+// The software team's ticks, through the page.
+import test_tabs { css }
+import server/scenarios { wait }
+import ./installations { tick }
+import ./main { play }
+import ./people { invited }
+import ./small_mine { small_mine }
+
+with scenarios, test_tabs
+
+test "a tick is saved once even if its reply is lost, and can be undone" {
+  play(() => {
+    mine = small_mine()
+    tab = mine.sam.open_tab("/trucks/{mine.trucks[0]}")
+    tab.set_network(:lost_reply(1), only: "/_calls/installations/tick_off")
+    tab.click("Tick off Brakes on HT-1")
+    wait(5s)
+    expect tab.texts(css("#installed a")) == ["Brakes"] and tab.texts(css(".job a")) == ["Radar"]
+    tab.click("Undo")
+    expect tab.count(css("#installed a")) == 0 and tab.texts(css(".job a")) == ["Brakes", "Radar"]
+  })
+}
+
+test "the slower of two people is told who ticked the update off" {
+  play(() => {
+    mine = small_mine()
+    tab = invited("sue", :software).0.open_tab("/trucks/{mine.trucks[0]}")
+    tab.set_network(:late_request(2s))
+    tab.click("Tick off Brakes on HT-1")
+    _ = tick(mine.sam, mine.trucks[0], mine.brakes)
+    wait(5s)
+    expect tab.is_visible("sam has already ticked off “Brakes” on HT-1.")
+  })
+}
+
+test "a record's day is corrected, and then the tick is taken back" {
+  play(() => {
+    mine = small_mine()
+    tab = mine.sam.open_tab("/trucks/{mine.trucks[3]}")
+    tab.click("Correct Drive on HT-4")
+    tab.type("Installed on", "2027-03-02")
+    tab.click("Save")
+    expect tab.is_visible("That day hasn't come yet.")
+    tab.type("Installed on", "2027-02-26")
+    tab.click("Save")
+    expect tab.texts(css("#installed li:last-child small")) == ["Fri 26 Feb · sam"]
+    expect tab.texts(css(".meter small")) == ["75 installed, 0 planned, 75 free of 150 min"]
+
+    tab.click("Correct Drive on HT-4")
+    tab.click("It isn't installed")
+    expect tab.texts(css(".job a")) == ["Drive"]
+  })
+}
+
+test "a planner isn't offered the software team's buttons" {
+  play(() => {
+    mine = small_mine()
+    tab = mine.pat.open_tab("/trucks/{mine.trucks[1]}")
+    expect tab.count(css(".job")) == 2 and tab.count(css("#installed li")) == 1
+    expect tab.count(css(".job button, #installed button")) == 0
+  })
+}
