@@ -2,7 +2,11 @@
 import time { Date }
 import ./planning { Job, Plan }
 
-pub type Standing = on_time | late | no_room
+pub table Standing | title: Str {
+  on_time          | "On time"
+  late             | "Late"
+  no_room          | "No room"
+}
 
 // `day` is that of the visit that the update is suggested for, if one has room.
 pub data Forecast { job: Job, day: Date? }
@@ -48,3 +52,18 @@ pub fn finish(outstanding: [Forecast]) -> Finish {
   last = outstanding.filter_map(it => it.day).max() else return :done
   :on(last)
 }
+
+// How many installations are done, and where the rest stand.
+pub data Progress { installed: Int, on_time: Int, late: Int, no_room: Int, finish: Finish }
+
+pub fn Progress.new(installed: Int, outstanding: [Forecast]) -> Progress {
+  Progress {
+    installed,
+    on_time: outstanding.count(it => it.standing() == :on_time),
+    late: outstanding.count(it => it.standing() == :late),
+    no_room: outstanding.count(it => it.standing() == :no_room),
+    finish: finish(outstanding),
+  }
+}
+
+pub fn Progress.total(self) -> Int { @installed + @on_time + @late + @no_room }

@@ -37,3 +37,8 @@
 .unplaced { border-style: dashed; border-color: var(--destructive) }
 .advice { display: flex; flex-wrap: wrap; align-items: center; justify-content: space-between; gap: 0.5rem 1rem }
 .preview:empty { display: none }
+.notes { max-width: 65ch; white-space: pre-line; overflow-wrap: anywhere }
+
+.progress { display: grid; gap: 0.35rem; min-width: 12rem }
+.legend { display: flex; flex-wrap: wrap; gap: 0 0.75rem; color: var(--muted-foreground) }
+.legend > span::before { content: ""; display: inline-block; width: 0.5rem; height: 0.5rem; margin-inline-end: 0.3rem; border-radius: 50%; background: var(--standing) }

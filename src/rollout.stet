@@ -1,9 +1,35 @@
 // Gathers what the planner needs from the saved rows.
 import time { Date }
+import extra/text_order
 import ../share/fleet { TruckDetails, UpdateDetails }
-import ../share/planning { Job, Spent, Workload }
+import ../share/outlook { Forecast }
+import ../share/planning { Job, Plan, Spent, Workload }
 import ./state { State, Truck }
 import ./visits
+
+pub type TruckPlan {
+  pub id: Text,
+  pub details: TruckDetails,
+  pub workload: Workload,
+  pub plan: Plan,
+  pub forecasts: List<Forecast>,
+}
+
+// The plan for each truck that isn't retired, in the order of their numbers.
+pub fn fleet_plans(db: State, today: Date) -> List<TruckPlan> {
+  var plans = List<TruckPlan>()
+  for row in db.trucks.all() {
+    (id, truck) = (row.key(), row.value())
+    if truck.is_retired { continue }
+    given = workload(db, id, truck, today)
+    plan = given.plan()
+    forecasts = outlook.forecasts(plan)
+    plans.push(TruckPlan { id, details: truck.details, workload: given, plan, forecasts })
+  }
+
+  text_order.sort_by(edit plans, it => it.details.number)
+  plans
+}
 
 pub fn workload(db: State, truck_id: Str, truck: Truck, today: Date) -> Workload {
   spent = db.installations.all()

@@ -8,6 +8,7 @@ import ./reset_screens
 import ./sign_in { SignInForm }
 import ./truck_screen
 import ./trucks_screen
+import ./update_screen
 import ./updates_screen
 
 // The page's settings, which an ordinary app leaves as they are.

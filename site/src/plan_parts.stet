@@ -1,6 +1,6 @@
 // The pieces of a plan that several screens draw.
 import time { Date }
-import ../../share/outlook { Finish, Forecast }
+import ../../share/outlook { Finish, Forecast, Progress }
 import ../../share/planning { PlannedVisit }
 import ../../share/words
 
@@ -65,4 +65,26 @@ pub view MinutesMeter(visit: PlannedVisit) {
   </div>
 }
 
-pub fn percent(part: Int, whole: Int) -> F64 { 100.0 * F64(part) / F64(max(1, whole)) }
+pub view ProgressBar(progress: Progress) {
+  parts: List<(Literal, Int, Literal)> = [
+    ("installed", progress.installed, "installed"),
+    ("on_time", progress.on_time, "on time"),
+    ("late", progress.late, "late"),
+    ("no_room", progress.no_room, "with no room"),
+  ]
+
+  <div class="progress">
+    <div class="bar" aria-hidden="true">
+      for (standing, count, _) in parts if count > 0 key standing {
+        <span class={standing} style.width="{percent(count, progress.total())}%"></span>
+      }
+    </div>
+    <small class="legend">
+      for (standing, count, label) in parts if count > 0 key standing {
+        <span class={standing}>"{count} {label}"</span>
+      }
+    </small>
+  </div>
+}
+
+fn percent(part: Int, whole: Int) -> F64 { 100.0 * F64(part) / F64(max(1, whole)) }

@@ -25,6 +25,28 @@ pub view NewUpdateDialog(models: [Text], on.add: Text, on.close) {
   </dialog.Dialog>
 }
 
+pub view UpdateDialog(id: Text, details: UpdateDetails, models: [Text], on.close) {
+  var draft = Draft.of(details)
+
+  // A model that has left the fleet is still offered, so that it can be unticked.
+  live offered = models + details.models.filter(model => not models.has(model))
+
+  <dialog.Dialog aria-label="Edit update" on.close={on.close()}>
+    <h2>"Edit {details.name}"</h2>
+    <form
+      edits={edit @draft}
+      key={id}
+      on.submit={
+        await Server.updates.change(id, form)
+        await on.close()
+      }
+    >
+      <UpdateFields update={edit @draft} models={@offered}/>
+      <FormButtons accept="Save" on.cancel={on.close()}/>
+    </form>
+  </dialog.Dialog>
+}
+
 view UpdateFields(edit update: Draft<UpdateDetails>, models: [Text]) {
   <Field
     label="Name"

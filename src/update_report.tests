@@ -1,0 +1,65 @@
+import test_tabs { css }
+import server/scenarios
+import ./main { play }
+import ./small_mine { small_mine }
+
+with scenarios, test_tabs
+
+test "the list of updates shows how far each has got, with those at risk first" {
+  play(() => {
+    tab = small_mine().pat.open_tab("/updates")
+    expect tab.texts(css("tbody a")) == ["Brakes", "Radar", "Drive", "Maps"]
+    expect tab.texts(css("tbody .badge")) == ["At risk", "At risk", "On track", "Withdrawn"]
+    expect tab.texts(css("tbody td:nth-child(6)")) == ["Fri 12 Mar", "No date yet", "Wed 3 Mar", ""]
+    expect tab.texts(css("tbody tr:nth-child(1) .legend span"))
+      == ["1 installed", "2 on time", "1 late"]
+    expect tab.texts(css("tbody tr:nth-child(2) .legend span"))
+      == ["1 installed", "2 on time", "1 with no room"]
+    expect tab.attribute(css("tbody tr:nth-child(1) .bar .on_time"), "style") == "width: 50%;"
+  })
+}
+
+test "an update is ticked off truck by truck" {
+  play(() => {
+    mine = small_mine()
+    tab = mine.sam.open_tab("/updates/{mine.brakes}")
+    expect tab.texts(css("tbody a")) == ["HT-1", "HT-2", "HT-3", "HT-4"]
+    expect tab.texts(css("tbody .badge")) == ["On time", "2 days late", "On time", "Installed"]
+    expect tab.texts(css("tbody td:nth-child(4)"))
+      == ["Mon 1 Mar", "Fri 12 Mar", "Wed 3 Mar", "Mon 1 Mar"]
+    expect tab.texts(css(".stats dd")) == ["Wed 10 Mar", "in 9 days", "1 of 4", "Fri 12 Mar"]
+    tab.click("Tick off Brakes on HT-2")
+    expect tab.texts(css(".stats dd")) == ["Wed 10 Mar", "in 9 days", "2 of 4", "Wed 3 Mar"]
+
+    onlooker = mine.pat.open_tab("/updates/{mine.drive}")
+    expect onlooker.texts(css("tbody a")) == ["HT-3", "HT-4"]
+    expect onlooker.count(css("tbody button, main > header button")) == 0
+  })
+}
+
+test "changing an update replans it, and leaves what's installed as it was" {
+  play(() => {
+    mine = small_mine()
+    tab = mine.sam.open_tab("/updates/{mine.radar}")
+    tab.click("Edit")
+    tab.type("Minutes to install", "10")
+    tab.type("Deadline", "2027-02-28")
+    tab.click("Save")
+    expect tab.texts(css("tbody .badge"))
+      == ["1 day late", "12 days late", "3 days late", "Installed late"]
+    tab.visit("/trucks/{mine.trucks[3]}")
+    expect tab.texts(css(".meter small")) == ["135 installed, 0 planned, 15 free of 150 min"]
+  })
+}
+
+test "a withdrawn update keeps its records, and can be reinstated" {
+  play(() => {
+    mine = small_mine()
+    tab = mine.sam.open_tab("/updates/{mine.brakes}")
+    tab.click("Withdraw")
+    tab.click("Withdraw it")
+    expect tab.texts(css("tbody a")) == ["HT-4"]
+    tab.click("Reinstate")
+    expect tab.count(css("tbody a")) == 4
+  })
+}
