@@ -11,6 +11,7 @@ test "each route refuses those who may not use it" with scenarios {
   set_time_limit(5m)
   access_test.run(play, set_up_users, [
     :shared("/_calls/installations/*"),
+    :shared("/_calls/overview/*"),
     :shared("/_calls/reset/*"),
     :shared("/_calls/truck_report/*"),
     :shared("/_calls/trucks/*"),

@@ -12,7 +12,8 @@ pub fn add_truck(planner: TestClient, number: Str, model: Str = "Cat 793F") -> T
 
 test "a planner adds trucks, which everyone sees in order" with test_tabs {
   play(() => {
-    (tab, onlooker) = (invited("pat", :planner).0.open_tab("/"), invited("viv").0.open_tab("/"))
+    (tab, onlooker) =
+      (invited("pat", :planner).0.open_tab("/trucks"), invited("viv").0.open_tab("/trucks"))
     expect tab.is_visible("No trucks yet. A workshop planner adds them.")
     for (number, model) in [("HT-2", "Cat 793F"), (" HT-1 ", "cat 793f ")] {
       tab.click("Add truck")

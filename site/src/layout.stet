@@ -32,11 +32,20 @@ pub view Shell(children: view()) in Layout {
 
   task live { await Server.follow_changes() }
 
+  // The plan also changes at midnight, when nobody has saved anything.
+  task follow_the_day {
+    loop {
+      await sleep(5m)
+      Server.refresh()
+    }
+  }
+
   <div class="shell side">
     <header>
       <a class="brand" href="/"><Icon name={icons.truck}/>"Service Updates"</a>
       <nav>
-        <NavLink section="" href="/"><Icon name={icons.truck}/>"Trucks"</NavLink>
+        <NavLink section="" href="/"><Icon name={icons.gauge}/>"Overview"</NavLink>
+        <NavLink section="trucks" href="/trucks"><Icon name={icons.truck}/>"Trucks"</NavLink>
         <NavLink section="updates" href="/updates"><Icon name={icons.cpu}/>"Updates"</NavLink>
         if @me.role is :admin {
           <NavLink section="people" href="/people"><Icon name={icons.users}/>"People"</NavLink>

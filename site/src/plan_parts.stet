@@ -12,6 +12,10 @@ pub fn finish_text(finish: Finish, today: Date) -> Text {
   }
 }
 
+pub fn due_text(deadline: Date, today: Date) -> Text {
+  "{if deadline < today { "was due" } else { "due" }} {words.day(deadline, today)}"
+}
+
 pub view StandingBadge(forecast: Forecast) {
   match forecast.day {
     none => <span class="badge danger">"No room"</span>
@@ -26,12 +30,11 @@ pub view StandingBadge(forecast: Forecast) {
 // An outstanding update. `children` holds any buttons.
 pub view JobRow(forecast: Forecast, today: Date, children: view()) {
   job = forecast.job
-  due = if job.deadline < today { "was due" } else { "due" }
 
   <li class="job">
     <div>
       <a href="/updates/{job.update_id}">{job.name}</a>
-      <small>"{job.minutes} min · {due} {words.day(job.deadline, today)}"</small>
+      <small>"{job.minutes} min · {due_text(job.deadline, today)}"</small>
     </div>
     <StandingBadge forecast={forecast}/>
     children()

@@ -13,7 +13,7 @@ fn Row.new(truck: ListedTruck) -> Row {
   Row { id: truck.id, number: truck.details.number, model: truck.details.model }
 }
 
-view TrucksScreen() at "/" in Shell {
+view TrucksScreen() at "/trucks" in Shell {
   live fleet = await Server.trucks.list()
   live columns = [
     data_table.column("number", "Truck"),
