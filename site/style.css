@@ -7,7 +7,12 @@
 .short-form { max-width: 28rem }
 .pair { display: grid; grid-template-columns: 1fr 1fr; gap: 1rem }
 .two-lines small { display: block; color: var(--muted-foreground); font-weight: 400 }
+.sides { --column-width: 19rem }
+.choices { --gap: 0.5rem 1.25rem }
 .lobby { padding-top: 12vh }
+
+/* A dialog stays centred, even if it's drawn in an alert or a row that has no margins. */
+dialog:modal { margin: auto; white-space: normal; text-align: start }
 
 .sign-in { width: 100%; max-width: 24rem; margin-inline: auto }
 .signed-out { visibility: hidden }
@@ -18,7 +23,7 @@
 
 /* The colours of an update's standing, wherever it's drawn. */
 .installed { --standing: var(--success-mark) }
-.on_time { --standing: var(--chart-1) }
+.on_time { --standing: light-dark(#8db8de, #4a7fae) }
 .late { --standing: var(--warning-mark) }
 .no_room { --standing: var(--destructive-fill) }
 
@@ -28,7 +33,7 @@
 
 .meter { display: grid; gap: 0.25rem; flex: 0 1 17rem }
 .visit { padding: 0.75rem 1rem; break-inside: avoid }
-.visit > header { display: flex; flex-wrap: wrap; align-items: center; gap: 0.5rem 1rem }
+.visit > header { margin: 0; display: flex; flex-wrap: wrap; align-items: center; gap: 0.5rem 1rem }
 .visit > header > :first-child { flex: 1 1 9rem }
 .visit h3 { margin: 0 }
 .visit > .list:not(:empty) { margin-top: 0.75rem; border-top: 1px solid var(--border) }

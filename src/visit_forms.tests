@@ -19,7 +19,7 @@ test "a planner sees what moving a visit would do, and then moves it" {
     tab.type("Spare minutes", "74")
     expect tab.is_visible("With this, these aren't on time: Radar.")
     tab.click("Save")
-    expect tab.texts(css(".visit h3")) == ["Wed 10 Mar", "No visit has room for"]
+    expect tab.texts(css(".visit h3")) == ["No visit has room for", "Wed 10 Mar"]
   })
 }
 

@@ -1,5 +1,6 @@
 // The first screen: when the fleet will be finished, and which trucks need an extra stop.
 import time { Date }
+import ../../share/outlook { Progress }
 import ../../share/words
 import ../../src/overview { Overview, TruckAtRisk }
 import ../../src/update_report { ListedUpdate }
@@ -12,7 +13,9 @@ view OverviewScreen() at "/" in Shell {
   live today = @overview.today
 
   <title>"Overview"</title>
-  <hgroup><h1>"Overview"</h1><p>"It's {words.day(@today, @today)} at the mine."</p></hgroup>
+  <header>
+    <hgroup><h1>"Overview"</h1><p>"It's {words.day(@today, @today)} at the mine."</p></hgroup>
+  </header>
   if @overview.truck_count == 0 {
     <GettingStarted/>
   } else {
@@ -85,11 +88,16 @@ view Figures(overview: Overview) {
     <div id="missed">
       <dt>"Will miss the deadline"</dt>
       <dd>{missed}</dd>
-      if missed > 0 {
-        <dd class="danger">"{progress.late} late, {progress.no_room} with no room"</dd>
-      }
+      if missed > 0 { <dd class="danger">{why_missed(progress)}</dd> }
     </div>
   </dl>
+}
+
+fn why_missed(progress: Progress) -> Text {
+  var reasons = List<Text>()
+  if progress.late > 0 { reasons.push("{progress.late} late") }
+  if progress.no_room > 0 { reasons.push("{progress.no_room} with no room") }
+  reasons.join(", ")
 }
 
 view StopRow(truck: TruckAtRisk, today: Date, may_book: Bool) {

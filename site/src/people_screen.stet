@@ -15,7 +15,7 @@ view PeopleScreen() at "/people" in Shell {
       "Planners look after trucks and visits. The software team lists updates and ticks them off."
     </p>
   </hgroup>
-  <div class="columns">
+  <div class="columns sides">
     <section class="wide">
       <h2>"Accounts"</h2>
       <ul class="list">

@@ -45,15 +45,15 @@ view TruckScreen(id: Text) at "/trucks/{id}" in Shell {
   } else {
     <Figures plan={@plan}/>
   }
-  <div class="columns">
+  <div class="columns sides">
     <section class="wide">
-      <h2>"Coming visits"</h2>
+      <h2>"The plan"</h2>
+      if not @plan.unplaced.is_empty() {
+        <Unplaced truck_id={id} truck={@truck} jobs={@plan.unplaced}/>
+      }
       if @plan.visits.is_empty() { <p class="empty">"No visits are booked."</p> }
       for visit in @plan.visits key visit.booked.id {
         <VisitCard truck_id={id} truck={@truck} visit={visit}/>
-      }
-      if not @plan.unplaced.is_empty() {
-        <Unplaced truck_id={id} truck={@truck} jobs={@plan.unplaced}/>
       }
     </section>
     <section>

@@ -62,7 +62,7 @@ view UpdateFields(edit update: Draft<UpdateDetails>, models: [Text]) {
   if not models.is_empty() {
     <fieldset name="models">
       <legend>"Only for these models"</legend>
-      <div class="row">
+      <div class="row choices">
         for model in models key model {
           <label><input type="checkbox" value={model} checked={edit @update.models}/>{model}</label>
         }
