@@ -1,9 +1,14 @@
+import calls { Edit }
 import server/access_test { Customer }
-import server/scenarios { anonymous }
+import server/scenarios { TestClient, anonymous }
 import server/two_worlds
+import ../share/fleet { Booking, Repeat, TruckDetails, UpdateDetails }
 import ./account { signed_in }
 import ./main { play }
 import ./people { invited }
+import ./updates { details_of }
+import ./visits { service }
+import ./trucks
 
 // This finds each export by itself, and fails if a visitor, a leaver or the wrong role can use it.
 // Everyone at the mine works on the same fleet, so its routes are shared.
@@ -13,6 +18,7 @@ test "each route refuses those who may not use it" with scenarios {
     :shared("/_calls/installations/*"),
     :shared("/_calls/overview/*"),
     :shared("/_calls/reset/*"),
+    :shared("/_calls/truck_list/*"),
     :shared("/_calls/truck_report/*"),
     :shared("/_calls/trucks/*"),
     :shared("/_calls/update_report/*"),
@@ -36,8 +42,8 @@ test "only an admin can tell what someone's email address is" with scenarios {
   })
 }
 
-// What a role may use is listed after `except`, so that a route that's added later is refused too.
-const only_for_planners = "/_calls/trucks/* /_calls/visits/* except /_calls/trucks/list"
+// These cover whole files, so that a mutation that's added to one later is tested too.
+const only_for_planners = "/_calls/trucks/* /_calls/visits/*"
 const only_for_software = "/_calls/updates/* /_calls/installations/*"
 
 // This is called for each of two users, on one server.
@@ -47,6 +53,7 @@ fn set_up_users(name: Str) -> Customer {
   ((planner, _), (leaver, leaver_id)) =
     (invited("planner-{name}", :planner), invited("left-{name}", :planner))
   (software, _) = invited("software-{name}", :software)
+  fill_in(name, planner, software)
   Customer {
     people: [copy planner, copy software],
     staff: [copy admin],
@@ -60,4 +67,17 @@ fn set_up_users(name: Str) -> Customer {
     ],
     leavers: [(leaver, admin.new_call(Server.people.set_disabled(leaver_id, true)))],
   }
+}
+
+// Makes the calls that the test can't work out for itself.
+fn fill_in(name: Str, planner: TestClient, software: TestClient) {
+  truck = TruckDetails { number: name, model: "Cat 793F" }
+  truck_id = planner.send(Server.trucks.add(truck))
+  _ = planner.send(Server.trucks.change(truck_id, Edit.of(truck, truck)))
+  run = Booking { first: service(4, 60), repeat: Repeat { days_apart: 7, times: 2 } }
+  planner.send(Server.visits.book(truck_id, run))
+
+  update = UpdateDetails { ..details_of(name, 30, 9), models: ["Cat 793F"], notes: "Isolate it." }
+  update_id = software.send(Server.updates.add(update))
+  _ = software.send(Server.updates.change(update_id, Edit.of(update, update)))
 }

@@ -8,6 +8,7 @@ import ./overview
 import ./people
 import ./reset
 import ./state { database }
+import ./truck_list
 import ./truck_report
 import ./trucks
 import ./update_report
@@ -28,6 +29,7 @@ pub fn add(edit router: backend.Router) {
   overview.add_routes(edit router)
   people.add_routes(edit router)
   reset.add_routes(edit router)
+  truck_list.add_routes(edit router)
   truck_report.add_routes(edit router)
   trucks.add_routes(edit router)
   update_report.add_routes(edit router)

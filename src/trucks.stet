@@ -6,17 +6,6 @@ import ../share/fleet { TruckDetails }
 import ./access
 import ./state { State, Truck }
 
-pub data ListedTruck { key id: Text, details: TruckDetails, is_retired: Bool }
-pub data TruckList { trucks: List<ListedTruck>, models: List<Text>, may_change: Bool }
-
-export query list(user: User, db: State) -> TruckList {
-  trucks = db.trucks.all().map(row => {
-    ListedTruck { id: row.key(), details: row.value().details, is_retired: row.value().is_retired }
-  })
-
-  TruckList { trucks, models: models(db), may_change: access.may(user, :change_trucks) }
-}
-
 // The models that are in the fleet, in order.
 pub fn models(db: State) -> List<Text> {
   var found = List<Text>()

@@ -22,7 +22,8 @@ test "a planner adds trucks, which everyone sees in order" with test_tabs {
       tab.click("Add")
     }
 
-    expect onlooker.texts(css("tbody td")) == ["HT-1", "Cat 793F", "HT-2", "Cat 793F"]
+    expect onlooker.texts(css("tbody td:nth-child(-n+2)"))
+      == ["HT-1", "Cat 793F", "HT-2", "Cat 793F"]
     expect not onlooker.is_visible("Add truck")
   })
 }

@@ -1,26 +1,38 @@
-// The list of trucks.
-import fields
+// The list of trucks, with where each one stands.
 import extra/data_table { DataTable }
-import ../../src/trucks { ListedTruck }
+import ../../share/words
+import ../../src/truck_list { Stage }
 import ./layout { Shell }
+import ./plan_parts { finish_text }
 import ./truck_forms { NewTruckDialog }
 
-data Row { id: Text, number: Text, model: Text }
+table stage_title(stage: Stage) -> Str {
+  :needs_stop => "Needs a stop"
+  :planned    => "Planned"
+  :up_to_date => "Up to date"
+  :retired    => "Retired"
+}
 
-Row is fields.Fields
-
-fn Row.new(truck: ListedTruck) -> Row {
-  Row { id: truck.id, number: truck.details.number, model: truck.details.model }
+table stage_tone(stage: Stage) -> Literal {
+  :needs_stop => "warning"
+  :planned    => "primary"
+  :up_to_date => "success"
+  :retired    => "muted"
 }
 
 view TrucksScreen() at "/trucks" in Shell {
-  live fleet = await Server.trucks.list()
+  live fleet = await Server.truck_list.get()
+  live stages =
+    Stage.all.map(it => data_table.FilterOption { value: it.name, label: stage_title(it) })
   live columns = [
     data_table.column("number", "Truck"),
     data_table.column("model", "Model", filter: true),
+    data_table.column("stage", "Status", options: @stages),
+    data_table.column("to_install", "To install"),
+    data_table.column("next_visit", "Next visit"),
+    data_table.column("finish", "Finished", sortable: false, searchable: false),
   ]
-  live rows = @fleet.trucks.map(truck => Row(truck))
-  live table = data_table.table(@rows, row => row.id, @columns, default_sort: "number")
+  live table = data_table.table(@fleet.trucks, truck => truck.id, @columns, default_sort: "number")
   var is_adding = false
 
   <title>"Trucks"</title>
@@ -30,7 +42,17 @@ view TrucksScreen() at "/trucks" in Shell {
       <button class="primary" on.click={@is_adding = true}>"Add truck"</button>
     }
   </header>
-  <DataTable table={@table} label="Trucks" empty="No trucks yet. A workshop planner adds them."/>
+  <DataTable table={@table} label="Trucks" empty="No trucks yet. A workshop planner adds them.">
+    view cell(truck, field) {
+      match field {
+        "number" => <a class="row-link" href="/trucks/{truck.id}">{truck.number}</a>
+        "stage" => <span class="badge {stage_tone(truck.stage)}">{stage_title(truck.stage)}</span>
+        "next_visit" => if truck.next_visit is some(day) { "{words.day(day, @fleet.today)}" }
+        "finish" => if truck.stage != :retired { "{finish_text(truck.finish, @fleet.today)}" }
+        else => "{@table.cell_text(truck, field)}"
+      }
+    }
+  </DataTable>
   if @is_adding {
     <NewTruckDialog models={@fleet.models} on.close={@is_adding = false}/>
   }
