@@ -9,12 +9,14 @@ import ./people { invited }
 import ./updates { details_of }
 import ./visits { service }
 import ./trucks
+import ./truck_report
 
 // This finds each export by itself, and fails if a visitor, a leaver or the wrong role can use it.
 // Everyone at the mine works on the same fleet, so its routes are shared.
 test "each route refuses those who may not use it" with scenarios {
   set_time_limit(5m)
   access_test.run(play, set_up_users, [
+    :shared("/_calls/calendar/*"),
     :shared("/_calls/installations/*"),
     :shared("/_calls/overview/*"),
     :shared("/_calls/reset/*"),
@@ -73,7 +75,12 @@ fn set_up_users(name: Str) -> Customer {
 fn fill_in(name: Str, planner: TestClient, software: TestClient) {
   truck = TruckDetails { number: name, model: "Cat 793F" }
   truck_id = planner.send(Server.trucks.add(truck))
-  _ = planner.send(Server.trucks.change(truck_id, Edit.of(truck, truck)))
+  _ = planner.send(Server.trucks.change(truck_id, Edit.of(truck, TruckDetails {
+    ..truck,
+    number: "{name}-2",
+  })))
+
+  _ = planner.send(Server.truck_report.get(truck_id))
   run = Booking { first: service(4, 60), repeat: Repeat { days_apart: 7, times: 2 } }
   planner.send(Server.visits.book(truck_id, run))
 

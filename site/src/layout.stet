@@ -4,6 +4,7 @@ import icons { Icon }
 import router
 import widgets/dialog
 import widgets/toasts
+import widgets/tooltips
 import ../../src/account
 import ./sign_in { SignInAgain }
 
@@ -17,6 +18,7 @@ pub view Layout(children: view()) {
     children()
     <dialog.ConfirmDialog/>
     <toasts.ToastList/>
+    <tooltips.Tooltips/>
   </div>
 
   // The last title wins, and the screen's may be private.
@@ -45,6 +47,9 @@ pub view Shell(children: view()) in Layout {
       <a class="brand" href="/"><Icon name={icons.truck}/>"Service Updates"</a>
       <nav>
         <NavLink section="" href="/"><Icon name={icons.gauge}/>"Overview"</NavLink>
+        <NavLink section="calendar" href="/calendar">
+          <Icon name={icons.calendar_days}/>"Calendar"
+        </NavLink>
         <NavLink section="trucks" href="/trucks"><Icon name={icons.truck}/>"Trucks"</NavLink>
         <NavLink section="updates" href="/updates"><Icon name={icons.cpu}/>"Updates"</NavLink>
         if @me.role is :admin {

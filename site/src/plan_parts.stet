@@ -41,31 +41,33 @@ pub view JobRow(forecast: Forecast, today: Date, children: view()) {
   </li>
 }
 
-// How a visit's spare minutes are taken up, in words and as a bar.
+// How a visit's spare minutes are taken up, as a bar and in words.
 pub view MinutesMeter(visit: PlannedVisit) {
   spare = visit.booked.details.spare_minutes
   planned = planning.total_minutes(visit.jobs)
 
-  // What's been installed can be more than the visit had, and a visit may have no minutes at all.
-  whole = max(1, max(spare, visit.used))
-
   <div class="meter">
-    <div class="bar" aria-hidden="true">
-      if visit.used > 0 {
-        <span class="installed" style.width="{percent(visit.used, whole)}%"></span>
-      }
-      for job in visit.jobs {
-        <span
-          class={if visit.day() > job.deadline { "late" } else { "on_time" }}
-          style.width="{percent(job.minutes, whole)}%"
-        ></span>
-      }
-    </div>
+    <MinutesBar visit={visit}/>
     <small class="muted">
       if visit.used > 0 { "{visit.used} installed, " }
       "{planned} planned, {max(0, spare - visit.used - planned)} free of {spare} min"
     </small>
   </div>
+}
+
+pub view MinutesBar(visit: PlannedVisit) {
+  // What's been installed can be more than the visit had.
+  whole = max(visit.booked.details.spare_minutes, visit.used)
+
+  <span class="bar" aria-hidden="true">
+    if visit.used > 0 {
+      <span class="installed" style.width="{percent(visit.used, whole)}%"></span>
+    }
+    for job in visit.jobs {
+      standing = Forecast { job, day: visit.day() }.standing()
+      <span class={standing.name} style.width="{percent(job.minutes, whole)}%"></span>
+    }
+  </span>
 }
 
 pub view ProgressBar(progress: Progress) {

@@ -18,23 +18,27 @@ pub view BookStop(truck_id: Text, number: Str, stop: ExtraStop) {
 
   <button class="small" aria-label="{verb} for {number}" on.click={@is_open = true}>{verb}</button>
   if @is_open {
-    if stop.booked is some(visit) {
-      <VisitDialog
-        truck_id={truck_id}
-        number={number}
-        visit={visit}
-        minutes={stop.spare_minutes}
-        on.close={@is_open = false}
-      />
-    } else {
-      <NewVisitDialog
-        truck_id={truck_id}
-        number={number}
-        day={stop.day}
-        minutes={stop.spare_minutes}
-        work="Software stop"
-        on.close={@is_open = false}
-      />
-    }
+    <StopDialog truck_id={truck_id} number={number} stop={stop} on.close={@is_open = false}/>
+  }
+}
+
+pub view StopDialog(truck_id: Text, number: Str, stop: ExtraStop, on.close) {
+  if stop.booked is some(visit) {
+    <VisitDialog
+      truck_id={truck_id}
+      number={number}
+      visit={visit}
+      minutes={stop.spare_minutes}
+      on.close={on.close()}
+    />
+  } else {
+    <NewVisitDialog
+      truck_id={truck_id}
+      number={number}
+      day={stop.day}
+      minutes={stop.spare_minutes}
+      work="Software stop"
+      on.close={on.close()}
+    />
   }
 }
