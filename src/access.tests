@@ -26,6 +26,7 @@ test "each route refuses those who may not use it" with scenarios {
     :shared("/_calls/update_report/*"),
     :shared("/_calls/updates/*"),
     :shared("/_calls/visits/*"),
+    :shared("/_calls/worklist/*"),
   ])
 }
 

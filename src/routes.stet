@@ -15,6 +15,7 @@ import ./trucks
 import ./update_report
 import ./updates
 import ./visits
+import ./worklist
 
 // To keep one user from filling the server, add `calls_per_tenant` (`stet doc OVERLOAD`).
 pub fn config() -> http.Config {
@@ -37,6 +38,7 @@ pub fn add(edit router: backend.Router) {
   update_report.add_routes(edit router)
   updates.add_routes(edit router)
   visits.add_routes(edit router)
+  worklist.add_routes(edit router)
   backend.add_sign_out(edit router, database)
   router.background(() => account_mail.send_links(database))
 }

@@ -12,6 +12,7 @@ import ./truck_screen
 import ./trucks_screen
 import ./update_screen
 import ./updates_screen
+import ./worklist_screen
 
 // The page's settings, which an ordinary app leaves as they are.
 const config = site.Config {}

@@ -50,6 +50,9 @@ pub view Shell(children: view()) in Layout {
         <NavLink section="calendar" href="/calendar">
           <Icon name={icons.calendar_days}/>"Calendar"
         </NavLink>
+        <NavLink section="worklist" href="/worklist">
+          <Icon name={icons.list_checks}/>"Worklist"
+        </NavLink>
         <NavLink section="trucks" href="/trucks"><Icon name={icons.truck}/>"Trucks"</NavLink>
         <NavLink section="updates" href="/updates"><Icon name={icons.cpu}/>"Updates"</NavLink>
         if @me.role is :admin {
