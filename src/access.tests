@@ -60,7 +60,7 @@ fn set_up_users(name: Str) -> Customer {
   Customer {
     people: [copy planner, copy software],
     staff: [copy admin],
-    staff_only: ["/_calls/people/*"],
+    staff_only: ["/_calls/mine/*", "/_calls/people/*"],
     refused: [
       (signed_out, "/_calls/account/me"),
       (copy viewer, only_for_planners),

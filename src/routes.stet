@@ -5,6 +5,7 @@ import ./account
 import ./account_mail
 import ./calendar
 import ./installations
+import ./mine
 import ./overview
 import ./people
 import ./reset
@@ -29,6 +30,7 @@ pub fn add(edit router: backend.Router) {
   account.add_routes(edit router)
   calendar.add_routes(edit router)
   installations.add_routes(edit router)
+  mine.add_routes(edit router)
   overview.add_routes(edit router)
   people.add_routes(edit router)
   reset.add_routes(edit router)

@@ -99,6 +99,9 @@ pub State is saved_state.Stored {
       only_own_name or tx.role == Role.admin.rank(),
     )
 
+    may_move_mine = region == before.region or tx.role == Role.admin.rank()
+    tx.guard_rule("only an admin sets the time zone", may_move_mine)
+
     same_trucks = trucks.all_changes(before.trucks, (_, _, _) => false)
     kept_trucks = tx.keeps_rule("only a planner changes a truck", is_planner or same_trucks)
     proved require kept_trucks

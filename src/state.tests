@@ -88,3 +88,7 @@ test "a tick can't be in another's name, for tomorrow, or for something that doe
   expect who_may(db => db.installations.put(("t9", "u2"), installed(1))).is_empty()
   expect who_may(db => db.installations.put(("t1", "u9"), installed(1))).is_empty()
 }
+
+test "only an admin sets the time zone" {
+  expect who_may(db => db.region = :queensland) == [:admin]
+}

@@ -56,7 +56,7 @@ pub view Shell(children: view()) in Layout {
         <NavLink section="trucks" href="/trucks"><Icon name={icons.truck}/>"Trucks"</NavLink>
         <NavLink section="updates" href="/updates"><Icon name={icons.cpu}/>"Updates"</NavLink>
         if @me.role is :admin {
-          <NavLink section="people" href="/people"><Icon name={icons.users}/>"People"</NavLink>
+          <NavLink section="people" href="/people"><Icon name={icons.settings}/>"Admin"</NavLink>
         }
       </nav>
       <div class="row whoami">

@@ -1,16 +1,22 @@
-// The admins' list of accounts. For anyone else the query is refused, and they get the error page.
+// The admins' screen, with the accounts and the mine's time zone. For anyone else its queries are
+// refused, and they get the error page.
 import avatar { Avatar }
+import editing { Draft }
 import widgets/menus
+import widgets/toasts
+import ../../share/regions { Region }
 import ../../share/roles { Role }
+import ../../src/mine
 import ../../src/people { Person }
 import ./layout { Field, Shell }
 
 view PeopleScreen() at "/people" in Shell {
   live everyone = await Server.people.list()
+  live region = await Server.mine.region()
 
-  <title>"People"</title>
+  <title>"Admin"</title>
   <hgroup>
-    <h1>"People"</h1>
+    <h1>"Admin"</h1>
     <p>
       "Planners look after trucks and visits. The software team lists updates and ticks them off."
     </p>
@@ -27,6 +33,33 @@ view PeopleScreen() at "/people" in Shell {
       <InvitationForm/>
     </section>
   </div>
+  <section>
+    <h2>"Where the mine is"</h2>
+    <RegionForm region={@region}/>
+  </section>
+}
+
+view RegionForm(region: Region) {
+  var draft = Draft.of(region)
+
+  <form
+    class="short-form"
+    edits={edit @draft}
+    key={1}
+    on.submit={
+      await Server.mine.set_region(form)
+      toasts.show("The time zone was saved.", kind: :success)
+    }
+  >
+    <label>
+      "Time zone"
+      <select value={edit @draft}>
+        for choice in Region.all key choice { <option value={choice}>{choice.title}</option> }
+      </select>
+    </label>
+    <p class="muted">"Visits and deadlines are days at the mine, wherever the reader is."</p>
+    <button>"Save"</button>
+  </form>
 }
 
 view InvitationForm() {
