@@ -9,6 +9,7 @@
 .two-lines small { display: block; color: var(--muted-foreground); font-weight: 400 }
 .sides { --column-width: 19rem }
 .choices { --gap: 0.5rem 1.25rem }
+.later-heading { margin-top: 2rem }
 .lobby { padding-top: 12vh }
 
 /* A dialog stays centred, even if it's drawn in an alert or a row that has no margins. */

@@ -5,6 +5,7 @@ import time { Date }
 import server/backend { Tx, User }
 import ./access
 import ./account
+import ./history
 import ./state { Installation, State }
 
 // An installation as the page shows it. `recorded_at` tells a tick from a later one that replaced
@@ -57,6 +58,7 @@ export mutation tick_off(
   }
 
   db.installations.insert((truck_id, update_id), saved)
+  history.record(edit db, edit tx, truck_id, :ticked_off(update_id))
   Record(db, truck_id, update_id, saved)
 }
 
@@ -77,13 +79,15 @@ export mutation correct_day(
 
   corrected = Installation { ..saved, day, recorded_by: user.id, recorded_at: tx.now }
   db.installations.put((truck_id, update_id), corrected)
+  history.record(edit db, edit tx, truck_id, :corrected(update_id, saved.day, day))
   day
 }
 
-export mutation take_back(user: User, edit db: State, seen: Seen<Record>) {
+export mutation take_back(user: User, edit db: State, edit tx: Tx, seen: Seen<Record>) {
   access.permit(user, :record_installations)
   (truck_id, update_id) = (seen.value.truck_id, seen.value.update_id)
   saved = access.installation(db, user, truck_id, update_id)
   seen.check_unchanged(Record(db, truck_id, update_id, saved))
   db.installations.remove((truck_id, update_id))
+  history.record(edit db, edit tx, truck_id, :taken_back(update_id))
 }

@@ -6,7 +6,7 @@ import unicode
 import server/members
 import server/saved_state
 import server/store
-import ../share/fleet { Minutes, TruckDetails, UpdateDetails, VisitDetails }
+import ../share/fleet { Booking, Minutes, TruckDetails, UpdateDetails, VisitDetails }
 import ../share/regions { Region }
 import ../share/roles { Role }
 
@@ -47,6 +47,16 @@ pub UpdateIndexes is store.Indexes<Text, Update> {
 // `minutes` is what the update was listed as taking when it was ticked off.
 pub data Installation { day: Date, minutes: Minutes, recorded_by: Text, recorded_at: Moment }
 
+pub type Deed =
+  | booked(Booking)
+  | changed(was: VisitDetails, now: VisitDetails)
+  | cancelled(day: Date)
+  | ticked_off(update_id: Text)
+  | corrected(update_id: Text, was: Date, now: Date)
+  | taken_back(update_id: Text)
+
+pub data Event { by: Text, at: Moment, deed: Deed }
+
 // Everyone who has been invited may see all of these rows. Email addresses aren't among them.
 pub type State {
   pub region: Region = :western_australia,
@@ -57,6 +67,9 @@ pub type State {
 
   // The key is the truck's id and the update's, so each pair has at most one.
   pub installations: store.Table<(Text, Text), Installation> = store.Table(),
+
+  // The key is the truck's id and then the event's, which sorts by time.
+  pub history: store.Table<(Text, Text), Event> = store.Table(),
 }
 
 pub State is store.Tables
@@ -88,7 +101,7 @@ pub State is saved_state.Stored {
   // This runs after every change, and nothing is saved if a rule is broken. Each `proved require`
   // has `stet prove` show that no mutation can break its rule. state.tests breaks each on purpose.
   fn rules(before: State, after: State, edit tx: saved_state.Tx) {
-    State { region, names, trucks, visits, updates, installations } = after
+    State { region, names, trucks, visits, updates, installations, history } = after
     today = day_in(region, tx.now)
     is_planner = tx.role == Role.planner.rank()
     is_software = tx.role == Role.software.rank()
@@ -145,6 +158,15 @@ pub State is saved_state.Stored {
     kept_honest =
       tx.keeps_rule("a tick is in its maker's name, and for a day that has come", is_honest)
     proved require kept_honest
+
+    only_grows = history.all_changes(before.history, (_, earlier, event) => {
+      earlier is none and event?.by == tx.user_id
+    })
+
+    tx.guard_rule(
+      "the history is only added to, in the name of whoever made the change",
+      only_grows,
+    )
   }
 
   // A release also tests these on the rows that it starts with.

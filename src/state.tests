@@ -18,6 +18,8 @@ fn installed(day: Int, by: Str = "ann") -> Installation {
   Installation { day: march(day), minutes: 30, recorded_by: by, recorded_at: noon() }
 }
 
+fn event_by(by: Str) -> Event { Event { by, at: noon(), deed: :ticked_off("u1") } }
+
 fn sample_state() -> State {
   var sample = State {}
   sample.trucks.insert("t1", truck("HT-1"))
@@ -25,6 +27,7 @@ fn sample_state() -> State {
   sample.updates.insert("u1", Update { details: details_of("Brakes", 30, 12) })
   sample.updates.insert("u2", Update { details: details_of("Drive", 20, 9) })
   sample.installations.insert(("t1", "u1"), installed(1, by: "sam"))
+  sample.history.insert(("t1", "e1"), event_by("ann"))
   sample
 }
 
@@ -91,4 +94,12 @@ test "a tick can't be in another's name, for tomorrow, or for something that doe
 
 test "only an admin sets the time zone" {
   expect who_may(db => db.region = :queensland) == [:admin]
+}
+
+test "the history is only added to, and never in another's name" {
+  expect who_may(db => db.history.put(("t1", "e2"), event_by("ann"))) == Role.all
+  expect who_may(db => db.history.put(("t1", "e2"), event_by("bo"))).is_empty()
+  reworded = Event { ..event_by("ann"), deed: :taken_back("u1") }
+  expect who_may(db => db.history.put(("t1", "e1"), reworded)).is_empty()
+  expect who_may(db => db.history.remove(("t1", "e1"))).is_empty()
 }

@@ -4,6 +4,7 @@ import server/backend { Now, User }
 import ../share/fleet { TruckDetails }
 import ../share/planning { Workload }
 import ./access
+import ./history
 import ./installations { Record }
 import ./rollout
 import ./state { State }
@@ -17,6 +18,7 @@ pub data TruckReport {
   is_retired: Bool,
   workload: Workload,
   installed: List<InstalledUpdate>,
+  history: List<history.Entry>,
   models: List<Text>,
   may_change_truck: Bool,
   may_change_visits: Bool,
@@ -25,11 +27,13 @@ pub data TruckReport {
 
 export query get(user: User, db: State, now: Now, id: Text) -> TruckReport {
   truck = access.truck(db, user, id)
+  today = db.today(now)
   TruckReport {
     details: truck.details,
     is_retired: truck.is_retired,
-    workload: rollout.workload(db, id, truck, db.today(now)),
+    workload: rollout.workload(db, id, truck, today),
     installed: installed_on(db, id),
+    history: history.recent(db, id, today),
     models: trucks.models(db),
     may_change_truck: access.may(user, :change_trucks),
     may_change_visits: access.may(user, :change_visits),

@@ -6,6 +6,7 @@ import server/backend { Tx, User }
 import ../share/fleet { BookedVisit, Booking, VisitDetails }
 import ../share/words
 import ./access
+import ./history
 import ./state { State, Visit }
 
 // Books one visit, or a run of them. If any of the days is refused, none is booked.
@@ -20,6 +21,8 @@ export mutation book(user: User, edit db: State, edit tx: Tx, truck_id: Text, bo
 
     db.visits.insert(tx.new_id(), Visit { truck_id, details: tidied(details) })
   }
+
+  history.record(edit db, edit tx, truck_id, :booked(booking))
 }
 
 // Moves a visit, or changes its minutes. One that was missed can be moved to a day that's to come.
@@ -37,15 +40,21 @@ export mutation change(
     fail calls.invalid(reason, field: "day")
   }
 
-  db.visits.put(id, Visit { ..visit, details: changed })
+  if changed != visit.details {
+    db.visits.put(id, Visit { ..visit, details: changed })
+    history.record(edit db, edit tx, visit.truck_id, :changed(visit.details, changed))
+  }
+
   changed
 }
 
-export mutation cancel(user: User, edit db: State, seen: Seen<BookedVisit>) {
+export mutation cancel(user: User, edit db: State, edit tx: Tx, seen: Seen<BookedVisit>) {
   access.permit(user, :change_visits)
   id = seen.value.id
-  seen.check_unchanged(BookedVisit { id, details: access.visit(db, user, id).details })
+  visit = access.visit(db, user, id)
+  seen.check_unchanged(BookedVisit { id, details: visit.details })
   db.visits.remove(id)
+  history.record(edit db, edit tx, visit.truck_id, :cancelled(visit.details.day))
 }
 
 // Says why the visit with this id can't be on `day`, or returns none if it can.

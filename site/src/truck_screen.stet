@@ -7,6 +7,7 @@ import ../../share/extra_stop
 import ../../share/outlook { Forecast }
 import ../../share/planning { Job, Plan, PlannedVisit }
 import ../../share/words
+import ../../src/history { Entry }
 import ../../src/truck_report { InstalledUpdate, TruckReport }
 import ../../src/trucks
 import ./layout { Shell }
@@ -64,6 +65,7 @@ view TruckScreen(id: Text) at "/trucks/{id}" in Shell {
           <InstalledRow truck={@truck} installed={installed}/>
         }
       </ul>
+      if not @truck.history.is_empty() { <History entries={@truck.history} today={@plan.today}/> }
     </section>
   </div>
 }
@@ -184,4 +186,19 @@ view InstalledRow(truck: TruckReport, installed: InstalledUpdate) {
       <CorrectButton record={record} what="{installed.name} on {truck.details.number}"/>
     }
   </li>
+}
+
+view History(entries: [Entry], today: Date) {
+  <h2 class="later-heading">"Latest changes"</h2>
+  <ul class="list" id="history">
+    for entry in entries {
+      <li>
+        <div>
+          <span>{entry.text}</span> <small>
+            "{entry.by} · {words.days_away(entry.day, today)}"
+          </small>
+        </div>
+      </li>
+    }
+  </ul>
 }

@@ -1,0 +1,62 @@
+// Who changed a truck's visits and installations, so that a plan that shifts can be explained.
+import time { Date }
+import server/backend { Tx }
+import ../share/fleet { Booking, VisitDetails }
+import ../share/words
+import ./account
+import ./state { Deed, Event, State }
+
+pub fn record(edit db: State, edit tx: Tx, truck_id: Str, take deed: Deed) {
+  id = tx.new_id()
+  db.history.insert((truck_id, id), Event { by: tx.user_id, at: tx.now, deed })
+}
+
+pub data Entry { key id: Text, text: Text, by: Text, day: Date }
+
+const entries_shown = 20
+
+// The newest comes first.
+pub fn recent(db: State, truck_id: Str, today: Date) -> List<Entry> {
+  db.history.all().under(Text(truck_id)).reversed().limit(entries_shown).map(row => {
+    event = row.value()
+    Entry {
+      id: row.key().1,
+      text: describe(db, event.deed, today),
+      by: account.name_of(db, event.by),
+      day: db.today(event.at),
+    }
+  })
+}
+
+fn describe(db: State, deed: Deed, today: Date) -> Text {
+  match deed {
+    :booked(booking) => describe_booking(booking, today)
+    :changed(was, now) => describe_change(was, now, today)
+    :cancelled(day) => "Removed the visit on {words.day(day, today)}"
+    :ticked_off(update_id) => "Ticked off {name_of(db, update_id)}"
+    :corrected(update_id, was, now) =>
+      "Corrected {name_of(db, update_id)} from {words.day(was, today)} to {words.day(now, today)}"
+    :taken_back(update_id) => "Took back the tick for {name_of(db, update_id)}"
+  }
+}
+
+fn describe_booking(booking: Booking, today: Date) -> Text {
+  (day, minutes) = (words.day(booking.first.day, today), booking.first.spare_minutes)
+  repeat = booking.repeat else return "Booked {minutes} min on {day}"
+  "Booked {repeat.times} visits of {minutes} min, starting on {day}"
+}
+
+fn describe_change(was: VisitDetails, now: VisitDetails, today: Date) -> Text {
+  visit: Text = "the visit on {words.day(was.day, today)}"
+  minutes: Text = "from {was.spare_minutes} to {now.spare_minutes} min"
+  match (was.day != now.day, was.spare_minutes != now.spare_minutes) {
+    (true, true) => "Moved {visit} to {words.day(now.day, today)}, and changed it {minutes}"
+    (true, false) => "Moved {visit} to {words.day(now.day, today)}"
+    (false, true) => "Changed {visit} {minutes}"
+    (false, false) => "Changed what {visit} is for"
+  }
+}
+
+fn name_of(db: State, update_id: Str) -> Text {
+  db.updates.get(update_id)?.details.name else panic("an update is never deleted")
+}
