@@ -52,6 +52,20 @@ fn outstanding(db: State, truck_id: Str, truck: TruckDetails) -> List<Job> {
     db.installations.row((Text(truck_id), job.update_id)) is none
   }
 
+  // Every other update that's for this truck is planned, with its own minutes and deadline.
+  claim every id: Text {
+    if db.updates.row(id) is some(update)
+        and not update.is_withdrawn
+        and update.details.is_for(truck)
+        and db.installations.row((Text(truck_id), id)) is none {
+      any job in result {
+        job.update_id == id
+          and job.minutes == update.details.minutes
+          and job.deadline == update.details.deadline
+      }
+    }
+  }
+
   var jobs = List<Job>()
   for row in db.updates.all() {
     (update_id, update) = (row.key(), row.value())

@@ -32,6 +32,7 @@ action offer_undo(what: Text, record: Record) {
   overlap if running
 
   if await toasts.show_with_button("Ticked off {what}, as done today.", "Undo", kind: :success) {
+    // allow(unchecked-edit): this is the record as the tick made it, which no refresh changes.
     await Server.installations.take_back(Seen.of(record))
   }
 }

@@ -1,0 +1,90 @@
+// The rules that every change has to follow. Nothing is saved if one is broken, and each
+// `proved require` has `stet prove` show that no mutation can break it.
+part of state
+
+pub State is saved_state.Stored {
+  keeps_members = true
+  keeps_jobs = true
+  staff_role = Role.admin.rank()
+
+  fn rules(before: State, after: State, edit tx: Tx) {
+    // A new table won't compile until it's listed here. Give it a rule.
+    State { region, names, trucks, visits, updates, installations, history } = after
+    today = after.today(tx.now)
+    is_planner = tx.role == Role.planner.rank()
+    is_software = tx.role == Role.software.rank()
+    is_admin = tx.role == Role.admin.rank()
+
+    same_trucks = trucks.all_changes(before.trucks, (_, _, _) => false)
+    same_visits = visits.all_changes(before.visits, (_, _, _) => false)
+    same_updates = updates.all_changes(before.updates, (_, _, _) => false)
+    same_records = installations.all_changes(before.installations, (_, _, _) => false)
+
+    undisturbed =
+      tx.keeps_rule("changing a visit never disturbs an installation", same_visits or same_records)
+    proved require undisturbed
+
+    by_planner = tx.keeps_rule(
+      "only a planner changes a truck or a visit",
+      is_planner or (same_trucks and same_visits),
+    )
+    proved require by_planner
+
+    by_software = tx.keeps_rule(
+      "only the software team changes an update or an installation",
+      is_software or (same_updates and same_records),
+    )
+    proved require by_software
+
+    to_come = tx.keeps_rule(
+      "no visit is put on a day that has passed",
+      visits.all_new_values(before.visits, visit => visit.details.day, day => day >= today),
+    )
+    proved require to_come
+
+    honest = tx.keeps_rule(
+      "a tick is in its maker's name, and for a day that has come",
+      are_honest(before, after, tx.user_id, today),
+    )
+    proved require honest
+
+    none_deleted = tx.keeps_rule("no truck or update is deleted", deletes_none(before, after))
+    proved require none_deleted
+
+    only_grows = history.all_changes(before.history, (_, earlier, event) => {
+      earlier is none and event?.by == tx.user_id
+    })
+
+    tx.guard_rule("the history is only added to, in one's own name", only_grows)
+
+    only_own_name = names.all_changes(before.names, (member_id, _, _) => member_id == tx.user_id)
+    tx.guard_rule("only an admin can set someone else's name", is_admin or only_own_name)
+    tx.guard_rule("only an admin sets the time zone", is_admin or region == before.region)
+  }
+
+  // A release also tests these on the rows that it starts with.
+  fn invariants(before: State, after: State, edit checks: Checks) {
+    State { trucks, visits, updates, installations, .. } = after
+
+    has_truck = visits.all_new_values(before.visits, it => it.truck_id, id => trucks.has(id))
+    checks.guard_rule("a visit's truck exists", has_truck)
+
+    has_both = installations.all_changes(before.installations, ((truck_id, update_id), _, _) => {
+      trucks.has(truck_id) and updates.has(update_id)
+    })
+
+    checks.guard_rule("an installation's truck and update exist", has_both)
+  }
+}
+
+fn are_honest(before: State, after: State, user_id: Str, today: Date) -> Bool {
+  after.installations.all_changes(before.installations, (_, _, saved) => {
+    record = saved else return true
+    record.recorded_by == user_id and record.day <= today
+  })
+}
+
+fn deletes_none(before: State, after: State) -> Bool {
+  after.trucks.all_changes(before.trucks, (_, _, truck) => truck is not none)
+    and after.updates.all_changes(before.updates, (_, _, update) => update is not none)
+}
