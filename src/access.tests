@@ -48,6 +48,9 @@ test "only an admin can tell what someone's email address is" with scenarios {
 // These cover whole files, so that a mutation that's added to one later is tested too.
 const only_for_planners = "/_calls/trucks/* /_calls/visits/*"
 const only_for_software = "/_calls/updates/* /_calls/installations/*"
+const needs_an_account = """
+  /_calls/* except /_calls/account/sign_in /_calls/reset/* /_calls/session /_calls/sign_out
+  """
 
 // This is called for each of two users, on one server.
 fn set_up_users(name: Str) -> Customer {
@@ -56,19 +59,22 @@ fn set_up_users(name: Str) -> Customer {
   ((planner, _), (leaver, leaver_id)) =
     (invited("planner-{name}", :planner), invited("left-{name}", :planner))
   (software, _) = invited("software-{name}", :software)
+  admin.send(Server.people.set_disabled(leaver_id, true))
   fill_in(name, planner, software)
   Customer {
     people: [copy planner, copy software],
     staff: [copy admin],
     staff_only: ["/_calls/mine/*", "/_calls/people/*"],
     refused: [
-      (signed_out, "/_calls/account/me"),
+      (signed_out, needs_an_account),
+      (leaver, needs_an_account),
       (copy viewer, only_for_planners),
       (software, only_for_planners),
       (viewer, only_for_software),
       (planner, only_for_software),
+      (copy admin, only_for_planners),
+      (admin, only_for_software),
     ],
-    leavers: [(leaver, admin.new_call(Server.people.set_disabled(leaver_id, true)))],
   }
 }
 
