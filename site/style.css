@@ -10,7 +10,7 @@
 .sides { --column-width: 19rem }
 .choices { --gap: 0.5rem 1.25rem }
 .later-heading { margin-top: 2rem }
-.lobby { padding-top: 12vh }
+.lobby { box-sizing: border-box; width: 100%; max-width: 28rem; margin-inline: auto; padding: 12vh 1rem 2rem }
 
 /* A dialog stays centred, even if it's drawn in an alert or a row that has no margins. */
 dialog:modal { margin: auto; white-space: normal; text-align: start }

@@ -21,6 +21,15 @@ test "a tick is saved once even if its reply is lost, and can be undone" {
   })
 }
 
+test "a double click doesn't tick off the update that moves up" {
+  play(() => {
+    mine = small_mine()
+    tab = mine.sam.open_tab("/trucks/{mine.trucks[2]}")
+    tab.double_click("Tick off Brakes on HT-3")
+    expect tab.texts(css("#installed a")) == ["Brakes"]
+  })
+}
+
 test "the slower of two people is told who ticked the update off" {
   play(() => {
     mine = small_mine()

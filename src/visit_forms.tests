@@ -13,11 +13,11 @@ test "a planner sees what moving a visit would do, and then moves it" {
     mine = small_mine()
     tab = mine.pat.open_tab("/trucks/{mine.trucks[1]}")
     tab.click("Change the visit on Fri 12 Mar")
-    expect tab.is_visible("With this, these aren't on time: Brakes.")
+    expect tab.is_visible("With this, Brakes would miss the deadline.")
     tab.type("Day", "2027-03-10")
     expect tab.is_visible("With this, every update is on time.")
     tab.type("Spare minutes", "74")
-    expect tab.is_visible("With this, these aren't on time: Radar.")
+    expect tab.is_visible("With this, Radar would miss the deadline.")
     tab.click("Save")
     expect tab.texts(css(".visit h3")) == ["No visit has room for", "Wed 10 Mar"]
   })

@@ -28,13 +28,15 @@ view CalendarScreen(edit week: Int = 0) at "/calendar" in Shell {
       <h1>"Calendar"</h1>
       <p>{span_of(@calendar)}</p>
     </hgroup>
-    <button class="icon" aria-label="A week earlier" on.click={@week -= 1}>
-      <Icon name={icons.chevron_left}/>
-    </button>
-    <button disabled={@week == 0} on.click={@week = 0}>"Today"</button>
-    <button class="icon" aria-label="A week later" on.click={@week += 1}>
-      <Icon name={icons.chevron_right}/>
-    </button>
+    <div class="row">
+      <button class="icon" aria-label="A week earlier" on.click={@week -= 1}>
+        <Icon name={icons.chevron_left}/>
+      </button>
+      <button disabled={@week == 0} on.click={@week = 0}>"Today"</button>
+      <button class="icon" aria-label="A week later" on.click={@week += 1}>
+        <Icon name={icons.chevron_right}/>
+      </button>
+    </div>
   </header>
   <Grid calendar={@calendar} on.open={@opened = value}/>
   if @opened is some(opened)

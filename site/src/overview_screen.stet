@@ -67,7 +67,7 @@ view Figures(overview: Overview) {
 
   <dl class="stats">
     <div id="finish">
-      <dt>"Fleet finished"</dt>
+      <dt>"Fleet finishes"</dt>
       <dd>{finish_text(progress.finish, today)}</dd>
       if not overview.at_risk.is_empty() and overview.finish_with_stops is :on(day) {
         <dd>"{words.day(day, today)} with the extra stops"</dd>

@@ -2,6 +2,7 @@
 // refused, and they get the error page.
 import avatar { Avatar }
 import editing { Draft }
+import icons { Icon }
 import widgets/menus
 import widgets/toasts
 import ../../share/regions { Region }
@@ -66,6 +67,7 @@ view InvitationForm() {
   <form
     on.submit={
       await Server.people.invite(form)
+      toasts.show("The invitation is on its way.", kind: :success)
       form.reset()
     }
   >
@@ -96,7 +98,10 @@ view PersonRow(person: Person) {
 
 view PersonMenu(person: Person) {
   <menus.Menu aria-label="Change {person.email}">
-    view label() { {person.role.title} }
+    view label() {
+      {person.role.title}
+      <Icon name={icons.chevron_down}/>
+    }
     for role in Role.all key role {
       <menus.RadioItem
         checked={role == person.role}

@@ -27,10 +27,12 @@ view TruckScreen(id: Text) at "/trucks/{id}" in Shell {
   <title>{@number}</title>
   <header>
     <hgroup><h1>{@number}</h1><p>{@truck.details.model}</p></hgroup>
-    if @truck.may_change_visits and not @truck.is_retired {
-      <button class="primary" on.click={@is_booking = true}>"Book a visit"</button>
-    }
-    if @truck.may_change_truck { <TruckMenu id={id} truck={@truck}/> }
+    <div class="row">
+      if @truck.may_change_visits and not @truck.is_retired {
+        <button class="primary" on.click={@is_booking = true}>"Book a visit"</button>
+      }
+      if @truck.may_change_truck { <TruckMenu id={id} truck={@truck}/> }
+    </div>
   </header>
   if @is_booking {
     <NewVisitDialog truck_id={id} number={@number} on.close={@is_booking = false}/>
@@ -76,7 +78,7 @@ view Figures(plan: Plan) {
   <dl class="stats">
     <div><dt>"Updates to install"</dt><dd>{outstanding.size}</dd></div>
     <div><dt>"Minutes of work"</dt><dd>{outstanding.sum(it => it.job.minutes)}</dd></div>
-    <div><dt>"Finished"</dt><dd>{finish_text(outlook.finish(outstanding), plan.today)}</dd></div>
+    <div><dt>"Finish"</dt><dd>{finish_text(outlook.finish(outstanding), plan.today)}</dd></div>
   </dl>
 }
 

@@ -30,7 +30,7 @@ view TrucksScreen() at "/trucks" in Shell {
     data_table.column("stage", "Status", options: @stages),
     data_table.column("to_install", "To install"),
     data_table.column("next_visit", "Next visit"),
-    data_table.column("finish", "Finished", sortable: false, searchable: false),
+    data_table.column("finish", "Finish", sortable: false, searchable: false),
   ]
   live table = data_table.table(@fleet.trucks, truck => truck.id, @columns, default_sort: "number")
   var is_adding = false

@@ -35,7 +35,7 @@ view UpdateScreen(id: Text) at "/updates/{id}" in Shell {
         <dd>{words.days_away(@details.deadline, @report.today)}</dd>
       </div>
       <div><dt>"Installed"</dt><dd>"{@progress.installed} of {@progress.total()}"</dd></div>
-      <div><dt>"Finished"</dt><dd>{finish_text(@progress.finish, @report.today)}</dd></div>
+      <div><dt>"Finish"</dt><dd>{finish_text(@progress.finish, @report.today)}</dd></div>
     </dl>
     <ProgressBar progress={@progress}/>
   }
@@ -46,12 +46,14 @@ view UpdateButtons(report: UpdateReport) {
   var is_editing = false
   id = report.update.id
 
-  <button on.click={@is_editing = true}>"Edit"</button>
-  if report.update.is_withdrawn {
-    <button on.click={await Server.updates.set_withdrawn(id, false)}>"Reinstate"</button>
-  } else {
-    <button on.click={withdraw(id, report.update.details.name)}>"Withdraw"</button>
-  }
+  <div class="row">
+    <button on.click={@is_editing = true}>"Edit"</button>
+    if report.update.is_withdrawn {
+      <button on.click={await Server.updates.set_withdrawn(id, false)}>"Reinstate"</button>
+    } else {
+      <button on.click={withdraw(id, report.update.details.name)}>"Withdraw"</button>
+    }
+  </div>
   if @is_editing {
     <UpdateDialog
       id={id}

@@ -51,7 +51,7 @@ view UpdatesScreen() at "/updates" in Shell {
     data_table.column("deadline", "Deadline"),
     data_table.column("stage", "Status", options: @stages),
     data_table.column("progress", "Trucks", has_data: false),
-    data_table.column("finish", "Finished", has_data: false),
+    data_table.column("finish", "Finish", has_data: false),
   ]
   live rows = @list.updates.map(update => Row(update))
   live table = data_table.table(@rows, row => row.id, @columns, default_sort: "stage,deadline")

@@ -2,6 +2,7 @@
 // would become, before anything is saved.
 import calls
 import editing { Draft }
+import locale
 import time { Date }
 import widgets/dialog
 import ../../share/fleet { BookedVisit, Booking, SpareMinutes, VisitDetails }
@@ -142,7 +143,7 @@ view Preview(truck_id: Text, replaced: Str, proposed: List<VisitDetails>?) {
         <p class="alert success">"With this, every update is on time."</p>
       } else {
         <p class="alert warning">
-          "With this, these aren't on time: {missed.map(it => copy it.job.name).join(", ")}."
+          "With this, {locale.list(missed.map(it => copy it.job.name))} would miss the deadline."
         </p>
       }
     }
