@@ -48,8 +48,10 @@ pub data UpdateDetails {
 }
 
 pub fn UpdateDetails.is_for(self, truck: TruckDetails) -> Bool {
-  @models.is_empty() or @models.has(truck.model)
+  @models.is_empty() or @models.any(model => is_same_model(model, truck.model))
 }
+
+pub fn is_same_model(a: Str, b: Str) -> Bool { unicode.name_key(a) == unicode.name_key(b) }
 
 pub fn UpdateDetails.scope(self) -> Text {
   if @models.is_empty() { "Whole fleet" } else { @models.join(", ") }

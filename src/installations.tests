@@ -1,6 +1,6 @@
 import tasks
 import server/scenarios { TestClient, kill, start, wait }
-import ../share/fleet { UpdateDetails }
+import ../share/fleet { TruckDetails, UpdateDetails }
 import ../share/roles { Role }
 import ./main { play }
 import ./people { invited }
@@ -96,6 +96,19 @@ test "an update for another model, or one that's withdrawn, isn't suggested or t
     sam.send(Server.updates.set_withdrawn(brakes, true))
     expect scene.suggested().is_empty()
     expect tick(sam, truck, brakes) fails e and e.message == "“Brakes” has been withdrawn."
+  })
+}
+
+test "a truck keeps its model's updates when the model's capitals are corrected" {
+  play(() => {
+    scene = set_up()
+    _ = book_visit(scene.pat, scene.truck, 4, 600)
+    engine = UpdateDetails { ..details_of("Engine", 20, 20), models: ["Cat 793F"] }
+    _ = scene.sam.send(Server.updates.add(engine))
+    saved = TruckDetails { number: "HT-1", model: "Cat 793F" }
+    respelled = Edit.of(saved, TruckDetails { ..saved, model: "CAT 793F" })
+    expect scene.pat.send(Server.trucks.change(scene.truck, respelled)).model == "CAT 793F"
+    expect scene.suggested() == ["Brakes on 4", "Engine on 4"]
   })
 }
 

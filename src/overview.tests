@@ -76,6 +76,6 @@ test "the overview makes sense with no trucks, no updates, or too much for one s
     (_, _) = (add_update(sam, "Huge", 1440, 9), add_update(sam, "More", 1, 9))
     tab.reload()
     expect figure(tab, "finish") == ["No date yet"]
-    expect tab.is_visible("Needs more than a day's work, starting by Tue 9 Mar")
+    expect tab.is_visible("Needs more than a whole day's stop by Tue 9 Mar")
   })
 }

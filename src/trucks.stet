@@ -52,7 +52,7 @@ fn tidied(db: State, id: Str, typed: TruckDetails) -> TruckDetails {
   var model = Text(unicode.trim(typed.model))
   for row in db.trucks.all() {
     known = row.value().details.model
-    if row.key() != id and unicode.name_key(known) == unicode.name_key(model) { model = known }
+    if row.key() != id and fleet.is_same_model(known, model) { model = known }
   }
 
   TruckDetails { number: unicode.trim(typed.number), model }

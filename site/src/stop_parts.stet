@@ -6,7 +6,7 @@ import ./visit_forms { NewVisitDialog, VisitDialog }
 
 pub fn advice(stop: ExtraStop, today: Date) -> Text {
   by_when: Text = if stop.day == today { "today" } else { "by {words.day(stop.day, today)}" }
-  minutes = stop.spare_minutes else return "Needs more than a day's work, starting {by_when}"
+  minutes = stop.spare_minutes else return "Needs more than a whole day's stop {by_when}"
   visit = stop.booked else return "Needs a stop of {minutes} min {by_when}"
   more = minutes - visit.details.spare_minutes
   "Needs {more} min more in its visit on {words.day(stop.day, today)}"

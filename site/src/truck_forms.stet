@@ -48,6 +48,7 @@ pub view TruckDialog(id: Text, details: TruckDetails, models: [Text], on.close) 
 view TruckFields(edit truck: Draft<TruckDetails>, models: [Text]) {
   <Field label="Fleet number" placeholder="HT-101" value={edit @truck.number} required autofocus/>
   <Field label="Model" placeholder="Cat 793F" list="models" value={edit @truck.model} required/>
+  <p class="muted">"Some updates are only for certain models, so this decides which it needs."</p>
   <datalist id="models">
     for model in models key model { <option value={model}></option> }
   </datalist>
