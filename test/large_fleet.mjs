@@ -1,0 +1,97 @@
+#!/usr/bin/env node
+// Runs the built server with a very large mine: 200 trucks, a year of visits and 40 open updates.
+// It prints how long each screen's query takes, and books every stop that the overview suggests.
+import assert from "node:assert/strict"
+import { spawn } from "node:child_process"
+import { setTimeout as sleep } from "node:timers/promises"
+
+const password = "a-password"
+const settings = { SMTP: "log", ADMIN_EMAIL: "admin@example.com", ADMIN_PASSWORD: password }
+const server = spawn(process.env.PROGRAM, { env: { ...process.env, ...settings }, timeout: 240_000 })
+process.on("exit", () => server.kill())
+
+let log = ""
+for (const stream of [server.stdout, server.stderr]) stream.on("data", chunk => (log += chunk))
+
+async function waitForLog(pattern) {
+  for (let tries = 0; tries < 600 && !pattern.test(log); tries++) await sleep(100)
+  return log.match(pattern) ?? assert.fail(`the server never printed ${pattern}`)
+}
+
+async function post(name, args, cookie = "") {
+  const headers = { "content-type": "application/json", cookie }
+  const body = JSON.stringify(args)
+  const reply = await fetch(`${process.env.URL}/_calls/${name}`, { method: "POST", headers, body })
+  if (!reply.ok) assert.fail(`${name} got ${reply.status}: ${await reply.text()}`)
+  return reply
+}
+
+// Returns a function that makes calls as this person.
+async function signIn(email) {
+  const reply = await post("account/sign_in", { email, password })
+  const cookie = reply.headers.getSetCookie().map(line => line.split(";")[0]).join("; ")
+  return async (name, args = {}) => (await post(name, args, cookie)).json()
+}
+
+async function invite(admin, role) {
+  const email = `${role}@example.com`
+  log = ""
+  await admin("people/invite", { name: role, email, role })
+  const [, code] = await waitForLog(/\/reset#([\w-]+)/)
+  await post("reset/set_password", { code, password })
+  return signIn(email)
+}
+
+await waitForLog(/^ready/m)
+const admin = await signIn("admin@example.com")
+const planner = await invite(admin, "planner")
+const software = await invite(admin, "software")
+const { today } = await admin("overview/get")
+const inDays = days => new Date(Date.parse(today) + days * 86_400_000).toISOString().slice(0, 10)
+
+// Nothing falls on the first two days, so it doesn't matter if midnight comes during the run.
+let truck, update
+for (let n = 0; n < 200; n++) {
+  truck = await planner("trucks/add", { details: { number: `HT-${n}`, model: "Cat 793F" } })
+  const first = { day: inDays(2 + (n % 7)), spare_minutes: 20 + (n % 40), work: "Service" }
+  const repeat = { days_apart: 7, times: 52 }
+  await planner("visits/book", { truck_id: truck, booking: { first, repeat } })
+}
+
+for (let n = 0; n < 40; n++) {
+  const details = { name: `Update ${n}`, minutes: 10 + n, deadline: inDays(10 + 4 * n) }
+  update = await software("updates/add", { details })
+}
+
+const queries = {
+  "overview/get": {},
+  "calendar/get": { week: 0 },
+  "worklist/get": {},
+  "truck_list/get": {},
+  "truck_report/get": { id: truck },
+  "update_report/list": {},
+  "update_report/get": { id: update },
+}
+for (const [name, args] of Object.entries(queries)) {
+  const start = performance.now()
+  await admin(name, args)
+  console.log(`${name}: ${Math.round(performance.now() - start)} ms`)
+}
+
+const before = await admin("overview/get")
+assert.equal(before.progress.on_time + before.progress.late + before.progress.no_room, 8000)
+assert.ok(before.at_risk.length > 100)
+for (const { id, stop } of before.at_risk) {
+  const details = { day: stop.day, spare_minutes: stop.spare_minutes, work: "Software stop" }
+  if (stop.booked) {
+    await planner("visits/change", { id: stop.booked.id, details: { was: stop.booked.details, now: details } })
+  } else {
+    await planner("visits/book", { truck_id: id, booking: { first: details } })
+  }
+}
+
+const after = await admin("overview/get")
+assert.deepEqual(after.at_risk, [])
+assert.equal(after.progress.on_time, 8000)
+assert.deepEqual(after.progress.finish, before.finish_with_stops)
+process.exit(0)
