@@ -71,3 +71,12 @@ test "a visit that was missed can be found, and moved on" {
     expect row(tab, 1) == ". . . . . . . . 30/60 . . . . 45/50"
   })
 }
+
+test "a visit that has passed shows only what was installed on its own day" {
+  play(() => {
+    mine = small_mine()
+    _ = book_visit(mine.pat, mine.trucks[3], 2, 40)
+    wait(48h)
+    expect row(mine.sam.open_tab("/calendar?week=-1"), 4) == ". . . . . 135/150 0/40 . . . . . . ."
+  })
+}

@@ -1,8 +1,9 @@
 import test_tabs { css }
-import server/scenarios
+import server/scenarios { wait }
 import ./main { play }
 import ./people { invited }
 import ./small_mine { small_mine }
+import ./updates { add_update }
 
 with scenarios, test_tabs
 
@@ -27,6 +28,8 @@ test "a truck's screen shows what's late, what has no room and what's installed"
     tab = mine.pat.open_tab("/trucks/{mine.trucks[1]}")
     expect tab.texts(css(".job small")) == ["30 min · due Wed 10 Mar", "45 min · due Sat 20 Mar"]
     expect tab.texts(css(".job .badge")) == ["2 days late", "On time"]
+    expect [1, 2].map(n => tab.attribute(css(".bar span:nth-child({n})"), "class"))
+      == [some("late"), some("on_time")]
 
     tab.visit("/trucks/{mine.trucks[2]}")
     expect tab.texts(css(".stats dd")) == ["3", "135", "No date yet"]
@@ -40,6 +43,26 @@ test "a truck's screen shows what's late, what has no room and what's installed"
 
     tab.visit("/trucks/nothing")
     expect tab.is_visible("There's no such truck.")
+  })
+}
+
+test "an update is only overdue, or installed late, after the day of its deadline" {
+  play(() => {
+    mine = small_mine()
+    wait(24h)
+    (old_one, due_today) = (add_update(mine.sam, "Old", 5, 1), add_update(mine.sam, "New", 5, 2))
+    tab = mine.sam.open_tab("/trucks/{mine.trucks[3]}")
+    expect tab.texts(css(".job small")) == ["5 min · was due Mon 1 Mar", "5 min · due Tue 2 Mar"]
+    tab.click("Tick off New on HT-4")
+    expect tab.count(css("#installed .badge")) == 0
+    wait(1s)
+    tab.click("Tick off Old on HT-4")
+    expect tab.texts(css("#installed .badge")) == ["Late"]
+
+    for (update, status) in [(old_one, "Installed late"), (due_today, "Installed")] {
+      tab.visit("/updates/{update}")
+      expect tab.texts(css("tbody tr:last-child .badge")) == [Text(status)]
+    }
   })
 }
 

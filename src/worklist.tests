@@ -3,6 +3,7 @@ import server/scenarios
 import ./main { play }
 import ./people { invited }
 import ./small_mine { small_mine }
+import ./trucks { add_truck }
 import ./visits { book_visit }
 
 with scenarios, test_tabs
@@ -27,6 +28,15 @@ test "an update that's ticked off stays on today's list as done" {
     tab = small_mine().sam.open_tab("/worklist")
     tab.click("Tick off Brakes on HT-1")
     expect tab.is_visible("2 trucks · 0 min to go") and tab.is_visible("Correct Brakes on HT-1")
+  })
+}
+
+test "a day's trucks are in the order of their numbers" {
+  play(() => {
+    mine = small_mine()
+    for number in ["HT-10", "HT-0"] { _ = book_visit(mine.pat, add_truck(mine.pat, number), 3, 30) }
+    tab = mine.sam.open_tab("/worklist")
+    expect tab.texts(css("section:last-of-type h3")) == ["HT-0", "HT-3", "HT-10"]
   })
 }
 
