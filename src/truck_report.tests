@@ -72,7 +72,7 @@ test "a planner corrects a truck's model, retires it and brings it back" {
     tab = mine.pat.open_tab("/trucks/{mine.trucks[0]}")
     tab.click("More for HT-1")
     tab.click("Edit truck")
-    tab.type(css("[list=models]"), "komatsu 930e")
+    tab.type(css("[role=combobox]"), "komatsu 930e")
     tab.click("Save")
     expect tab.is_visible("Komatsu 930E") and tab.texts(css(".unplaced .job a")) == ["Drive"]
 

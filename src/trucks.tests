@@ -18,13 +18,29 @@ test "a planner adds trucks, which everyone sees in order" with test_tabs {
     for (number, model) in [("HT-2", "Cat 793F"), (" HT-1 ", "cat 793f ")] {
       tab.click("Add truck")
       tab.type("Fleet number", number)
-      tab.type(css("[list=models]"), model)
+      tab.type(css("[role=combobox]"), model)
       tab.click("Add")
     }
 
     expect onlooker.texts(css("tbody td:nth-child(-n+2)"))
       == ["HT-1", "Cat 793F", "HT-2", "Cat 793F"]
     expect not onlooker.is_visible("Add truck")
+  })
+}
+
+test "a truck needs a model, and the fleet's are offered" with test_tabs {
+  play(() => {
+    (pat, _) = invited("pat", :planner)
+    (_, _) = (add_truck(pat, "HT-1"), add_truck(pat, "HT-2", "Komatsu 930E"))
+    tab = pat.open_tab("/trucks")
+    tab.click("Add truck")
+    tab.type("Fleet number", "HT-3")
+    tab.click("Add")
+    expect tab.is_visible("Enter a model of up to 60 characters.")
+    tab.type(css("[role=combobox]"), "kom")
+    tab.click(css("[role=option]"))
+    tab.click("Add")
+    expect tab.texts(css("tbody tr:last-child td:nth-child(-n+2)")) == ["HT-3", "Komatsu 930E"]
   })
 }
 

@@ -1,5 +1,7 @@
 // The dialogs in which a planner adds a truck, and corrects one.
 import editing { Draft }
+import text_search
+import widgets/combobox
 import widgets/dialog
 import widgets/toasts
 import ../../share/fleet { TruckDetails }
@@ -47,9 +49,21 @@ pub view TruckDialog(id: Text, details: TruckDetails, models: [Text], on.close) 
 
 view TruckFields(edit truck: Draft<TruckDetails>, models: [Text]) {
   <Field label="Fleet number" placeholder="HT-101" value={edit @truck.number} required autofocus/>
-  <Field label="Model" placeholder="Cat 793F" list="models" value={edit @truck.model} required/>
+  <div>
+    <label>
+      "Model"
+      <combobox.Combobox
+        placeholder="Cat 793F"
+        text={@truck.model.text()}
+        options={models.filter(model => text_search.contains(model, @truck.model.text()))}
+        no_options=""
+        form-part={edit @truck.model}
+        on.input={editing.enter(edit @truck.model, value)}
+        on.pick={editing.enter(edit @truck.model, value)}
+      >
+        view row(model) { "{model}" }
+      </combobox.Combobox>
+    </label>
+  </div>
   <p class="muted">"Some updates are only for certain models, so this decides which it needs."</p>
-  <datalist id="models">
-    for model in models key model { <option value={model}></option> }
-  </datalist>
 }
