@@ -29,6 +29,7 @@ The record:
 - Booking, moving or cancelling a visit, or changing its minutes, never disturbs an installation that's recorded.
 - An update is ticked off once for each truck, in the name of the person who did it, and never for a day that hasn't come.
 - No visit is booked for, or moved to, a day that has passed.
+- A truck's history is only ever added to.
 - Trucks and updates are never deleted, so an installation always has its truck and its update.
 
 ## Other rules
@@ -39,3 +40,10 @@ The record:
 - A retired truck or a withdrawn update leaves the plan and its figures. Its records stay, and it can be brought back.
 - An update that wasn't ticked off by the end of its visit's day moves to the next visit with room.
 - An installation uses up minutes on the day that it was done. If that day's visit is moved, the installation stays behind, and the visit has all its minutes again.
+- A tick records the update as installed today, even if it was planned for another day or for none. Its day can then be corrected, which puts the record in the corrector's name.
+- A record keeps the minutes that its update had when it was ticked off.
+- A visit that was missed stays on the calendar, where a planner can move it to a day that's to come.
+- A run of up to 52 repeating visits is booked whole or not at all, and each is then changed by itself.
+- The suggested stop is on the first deadline that would be missed, or today if that has passed. If the truck has a visit that day, the suggestion is to extend it. An earlier day may need other minutes, which the form's preview shows.
+- The overview's figures cover the updates that some working truck still needs.
+- The worklist has seven days of visits with software work, and a truck's screen has its latest 20 changes.
