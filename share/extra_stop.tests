@@ -33,6 +33,7 @@ test "one stop can't be longer than a day" {
 }
 
 test "the stop puts the truck right, and no shorter one would" (sample: Sample) {
+  set_time_limit(120s)
   given = sample.workload()
   stop = suggest(given) else {
     expect outlook.at_risk(given.plan()).is_empty()
