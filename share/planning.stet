@@ -31,6 +31,10 @@ pub fn Workload.plan(self) -> Plan {
     @visits.filter(visit => visit.details.day >= @today),
   )
   claim every i in 1..result.visits.size { result.visits[i - 1].day() <= result.visits[i].day() }
+  claim result.today == @today
+
+  // What a visit has used is all that was installed on its day, and nothing from another.
+  claim every visit in result.visits { visit.used == minutes_on(@spent, visit.booked.details.day) }
 
   // No visit is given more than its spare minutes, even counting what's been installed that day.
   claim every visit in result.visits { fits(self, visit) }
@@ -46,6 +50,7 @@ pub fn Workload.plan(self) -> Plan {
     invariant is_permutation(visits.flat_map(visit => visit.jobs) + waiting, @jobs)
     invariant is_by_deadline(waiting)
     invariant every visit in visits { fits(self, visit) }
+    invariant every visit in visits { visit.used == minutes_on(@spent, visit.booked.details.day) }
     invariant waits_only_if_crowded_out(self, visits, waiting)
 
     used = @spent_on(booked.details.day)
@@ -59,7 +64,7 @@ pub fn Workload.plan(self) -> Plan {
 
 fn Workload.spent_on(self, day: Date) -> Int {
   claim result >= 0
-  claim result == @spent.sum(spent => if spent.day == day { spent.minutes } else { 0 })
+  claim result == minutes_on(@spent, day)
 
   @spent.filter(spent => spent.day == day).sum(spent => spent.minutes)
 }
@@ -100,8 +105,12 @@ fn fill(room: Int, waiting: [Job]) -> (List<Job>, List<Job>) {
 
 // ## What the claims mean
 
+pub spec fn minutes_on(spent: [Spent], day: Date) -> Int {
+  spent.sum(it => if it.day == day { it.minutes } else { 0 })
+}
+
 spec fn room_in(workload: Workload, visit: BookedVisit) -> Int {
-  visit.details.spare_minutes - workload.spent_on(visit.details.day)
+  visit.details.spare_minutes - minutes_on(workload.spent, visit.details.day)
 }
 
 spec fn fits(workload: Workload, visit: PlannedVisit) -> Bool {
