@@ -30,17 +30,17 @@ pub fn Workload.plan(self) -> Plan {
     result.visits.map(visit => visit.booked),
     @visits.filter(visit => visit.details.day >= @today),
   )
-  claim every i in 1..result.visits.size { result.visits[i - 1].day() <= result.visits[i].day() }
+  claim is_by_day(result.visits)
   claim result.today == @today
 
   // What a visit has used is all that was installed on its day, and nothing from another.
   claim every visit in result.visits { visit.used == minutes_on(@spent, visit.booked.details.day) }
 
   // No visit is given more than its spare minutes, even counting what's been installed that day.
-  claim every visit in result.visits { fits(self, visit) }
+  claim every visit in result.visits { fits(visit) }
 
   // An update only waits for a later visit, or goes without, if it's crowded out.
-  claim waits_only_if_crowded_out(self, result.visits, result.unplaced)
+  claim waits_only_if_crowded_out(result.visits, result.unplaced)
 
   coming = @visits.filter(visit => visit.details.day >= @today).sorted_by(it => it.details.day)
   var waiting = in_turn(@jobs)
@@ -48,10 +48,10 @@ pub fn Workload.plan(self) -> Plan {
   for done, booked in coming {
     invariant visits.map(visit => visit.booked) == coming[..done]
     invariant is_permutation(visits.flat_map(visit => visit.jobs) + waiting, @jobs)
-    invariant is_by_deadline(waiting)
-    invariant every visit in visits { fits(self, visit) }
+    invariant is_in_turn(waiting)
+    invariant every visit in visits { fits(visit) }
     invariant every visit in visits { visit.used == minutes_on(@spent, visit.booked.details.day) }
-    invariant waits_only_if_crowded_out(self, visits, waiting)
+    invariant waits_only_if_crowded_out(visits, waiting)
 
     used = @spent_on(booked.details.day)
     (jobs, passed_over) = fill(booked.details.spare_minutes - used, waiting)
@@ -74,23 +74,23 @@ fn Workload.spent_on(self, day: Date) -> Int {
 pub fn Job.turn(self) -> (Date, Int, Str) { (@deadline, -@minutes, @update_id[..]) }
 
 fn in_turn(jobs: [Job]) -> List<Job> {
-  claim is_permutation(result, jobs) and is_by_deadline(result)
+  claim is_permutation(result, jobs) and is_in_turn(result)
 
   jobs.sorted_by(job => job.turn())
 }
 
 // Offers `room` to each waiting update in turn. Returns those that fit, and those that don't.
 fn fill(room: Int, waiting: [Job]) -> (List<Job>, List<Job>) {
-  proved require is_by_deadline(waiting)
-  claim is_permutation(result.0 + result.1, waiting) and is_by_deadline(result.1)
+  proved require is_in_turn(waiting)
+  claim is_permutation(result.0 + result.1, waiting) and is_in_turn(result.1)
   claim result.0.is_empty() or result.0.sum(job => job.minutes) <= room
-  claim every job in result.1 { minutes_due_by(result.0, job.deadline) + job.minutes > room }
+  claim every job in result.1 { minutes_ahead_of(job, result.0) + job.minutes > room }
 
   var taken = List<Job>(), passed_over = List<Job>(), left = room
   for done, job in waiting {
-    invariant is_permutation(taken + passed_over, waiting[..done]) and is_by_deadline(passed_over)
+    invariant is_permutation(taken + passed_over, waiting[..done]) and is_in_turn(passed_over)
     invariant left == room - taken.sum(it => it.minutes) and (taken.is_empty() or left >= 0)
-    invariant every it in passed_over { minutes_due_by(taken, it.deadline) + it.minutes > room }
+    invariant every it in passed_over { minutes_ahead_of(it, taken) + it.minutes > room }
 
     if job.minutes <= left {
       left -= job.minutes
@@ -109,40 +109,46 @@ pub spec fn minutes_on(spent: [Spent], day: Date) -> Int {
   spent.sum(it => if it.day == day { it.minutes } else { 0 })
 }
 
-spec fn room_in(workload: Workload, visit: BookedVisit) -> Int {
-  visit.details.spare_minutes - minutes_on(workload.spent, visit.details.day)
+pub spec fn is_by_day(visits: [PlannedVisit]) -> Bool {
+  every i in 0..visits.size {
+    every j in i..visits.size { visits[i].booked.details.day <= visits[j].booked.details.day }
+  }
 }
 
-spec fn fits(workload: Workload, visit: PlannedVisit) -> Bool {
+spec fn room_in(visit: PlannedVisit) -> Int { visit.booked.details.spare_minutes - visit.used }
+
+spec fn fits(visit: PlannedVisit) -> Bool {
   suggested = visit.jobs.sum(job => job.minutes)
   suggested <= visit.booked.details.spare_minutes
-    and (visit.jobs.is_empty() or suggested <= room_in(workload, visit.booked))
+    and (visit.jobs.is_empty() or suggested <= room_in(visit))
 }
 
-spec fn waits_only_if_crowded_out(
-  workload: Workload,
-  visits: [PlannedVisit],
-  unplaced: [Job],
-) -> Bool {
+pub spec fn waits_only_if_crowded_out(visits: [PlannedVisit], unplaced: [Job]) -> Bool {
   every i in 0..visits.size {
-    (every job in unplaced { is_crowded_out(workload, job, visits[i]) })
+    (every job in unplaced { is_crowded_out(job, visits[i]) })
       and every later in i + 1..visits.size {
-        every job in visits[later].jobs { is_crowded_out(workload, job, visits[i]) }
+        every job in visits[later].jobs { is_crowded_out(job, visits[i]) }
       }
   }
 }
 
-// The update wouldn't fit even if every update with a later deadline gave way to it.
-spec fn is_crowded_out(workload: Workload, job: Job, visit: PlannedVisit) -> Bool {
-  minutes_due_by(visit.jobs, job.deadline) + job.minutes > room_in(workload, visit.booked)
+// The update wouldn't fit even if every update that chooses after it gave way to it.
+pub spec fn is_crowded_out(job: Job, visit: PlannedVisit) -> Bool {
+  minutes_ahead_of(job, visit.jobs) + job.minutes > room_in(visit)
 }
 
-spec fn minutes_due_by(jobs: [Job], deadline: Date) -> Int {
-  jobs.sum(job => if job.deadline <= deadline { job.minutes } else { 0 })
+pub spec fn minutes_ahead_of(job: Job, others: [Job]) -> Int {
+  others.sum(other => if chooses_first(other, job) { other.minutes } else { 0 })
 }
 
-spec fn is_by_deadline(jobs: [Job]) -> Bool {
+spec fn chooses_first(a: Job, b: Job) -> Bool {
+  if a.deadline != b.deadline { return a.deadline < b.deadline }
+  if a.minutes != b.minutes { return a.minutes > b.minutes }
+  a.update_id <= b.update_id
+}
+
+spec fn is_in_turn(jobs: [Job]) -> Bool {
   every i in 0..jobs.size {
-    every j in i..jobs.size { jobs[i].deadline <= jobs[j].deadline }
+    every j in i..jobs.size { chooses_first(jobs[i], jobs[j]) }
   }
 }
