@@ -4,7 +4,7 @@ import extra/text_order
 import ../share/fleet { TruckDetails, UpdateDetails }
 import ../share/outlook { Forecast }
 import ../share/planning { Job, Plan, Spent, Workload }
-import ./state { State, Truck }
+import ./state { State, Truck, Visit }
 import ./visits
 
 pub type TruckPlan {
@@ -32,39 +32,36 @@ pub fn fleet_plans(db: State, today: Date) -> List<TruckPlan> {
 }
 
 pub fn workload(db: State, truck_id: Str, truck: Truck, today: Date) -> Workload {
-  spent = db.installations.all()
-    .under(Text(truck_id))
-    .values()
-    .filter(it => it.day >= today)
-    .map(it => Spent { day: it.day, minutes: it.minutes })
+  claim is_as_saved(result, db, Text(truck_id), truck, today)
 
   Workload {
     today,
     visits: visits.starting(db, truck_id, today),
     jobs: if truck.is_retired { [] } else { outstanding(db, truck_id, truck.details) },
-    spent,
+    spent: spent_from(db, truck_id, today),
   }
 }
 
-fn outstanding(db: State, truck_id: Str, truck: TruckDetails) -> List<Job> {
-  // Nothing that's installed is suggested again.
-  claim every job in result {
-    db.installations.row((Text(truck_id), job.update_id)) is none
-  }
+fn spent_from(db: State, truck_id: Str, first_day: Date) -> List<Spent> {
+  claim are_recorded_from(result, db, Text(truck_id), first_day)
 
-  // Every other update that's for this truck is planned, with its own minutes and deadline.
-  claim every id: Text {
-    if db.updates.row(id) is some(update)
-        and not update.is_withdrawn
-        and update.details.is_for(truck)
-        and db.installations.row((Text(truck_id), id)) is none {
-      any job in result {
-        job.update_id == id
-          and job.minutes == update.details.minutes
-          and job.deadline == update.details.deadline
-      }
-    }
-  }
+  records = db.installations.all().under(Text(truck_id)).to_list()
+  spec saved = db.installations.entries().filter(it => it.0.0 == truck_id)
+  prove every it in records { it.0.0 == truck_id }
+  prove every it in records { db.installations.entries().has(it) }
+  prove every it in records { saved.has(it) }
+  prove every it in saved { records.has(it) }
+  prove records.strictly_sorted((a, b) => a.0 < b.0)
+  prove saved.strictly_sorted((a, b) => a.0 < b.0)
+  proof same_members_sorted(records, saved, (a, b) => a.0 < b.0)
+  prove records == saved
+  records
+    .filter(it => it.1.day >= first_day)
+    .map(it => Spent { day: it.1.day, minutes: it.1.minutes })
+}
+
+fn outstanding(db: State, truck_id: Str, truck: TruckDetails) -> List<Job> {
+  claim are_outstanding(result, db, Text(truck_id), truck)
 
   var jobs = List<Job>()
   for row in db.updates.all() {
@@ -77,4 +74,73 @@ fn outstanding(db: State, truck_id: Str, truck: TruckDetails) -> List<Job> {
   }
 
   jobs
+}
+
+// The planner's rules, said of the saved rows and not of what's gathered from them.
+pub proof fn plan_keeps_to_what_is_saved(given: Workload, db: State, truck_id: Text, truck: Truck, today: Date) {
+  require is_as_saved(given, db, truck_id, truck, today)
+
+  // A visit's updates fit in its saved minutes, less those that are recorded for that day.
+  claim if given.plan() returns plan {
+    every visit in plan.visits {
+      db.visits.row(visit.booked.id) == Visit { truck_id, details: visit.booked.details }
+        and visit.day() >= today
+        and visit.used == installed_minutes(db, truck_id, visit.day())
+        and (visit.jobs.is_empty() or visit.used + visit.jobs.sum(job => job.minutes) <= visit.booked.details.spare_minutes)
+    }
+  }
+
+  // Each of them is one that the truck needs, and is given all the minutes that it's listed with.
+  claim if given.plan() returns plan {
+    every visit in plan.visits {
+      every job in visit.jobs {
+        is_needed(db, truck_id, truck.details, job.update_id) and is_as_listed(job, db)
+      }
+    }
+  }
+}
+
+// ## What the claims mean
+
+pub spec fn is_as_saved(given: Workload, db: State, truck_id: Text, truck: Truck, today: Date) -> Bool {
+  given.today == today
+    and visits.are_saved_from(given.visits, db, truck_id, today)
+    and are_recorded_from(given.spent, db, truck_id, today)
+    and if truck.is_retired { given.jobs.is_empty() } else { are_outstanding(given.jobs, db, truck_id, truck.details) }
+}
+
+spec fn are_recorded_from(spent: [Spent], db: State, truck_id: Text, first_day: Date) -> Bool {
+  every day: Date {
+    if day >= first_day { planning.minutes_on(spent, day) == installed_minutes(db, truck_id, day) }
+  }
+}
+
+// The jobs are the updates that the truck needs, each of them once and as it's listed.
+spec fn are_outstanding(jobs: [Job], db: State, truck_id: Text, truck: TruckDetails) -> Bool {
+  (every job in jobs { is_needed(db, truck_id, truck, job.update_id) and is_as_listed(job, db) })
+    and (every id: Text {
+      if is_needed(db, truck_id, truck, id) { any job in jobs { job.update_id == id } }
+    })
+    and every i in 0..jobs.size {
+      every j in i + 1..jobs.size { jobs[i].update_id != jobs[j].update_id }
+    }
+}
+
+spec fn is_as_listed(job: Job, db: State) -> Bool {
+  db.updates.row(job.update_id) is some(update)
+    and job.name == update.details.name
+    and job.minutes == update.details.minutes
+    and job.deadline == update.details.deadline
+}
+
+spec fn is_needed(db: State, truck_id: Text, truck: TruckDetails, update_id: Text) -> Bool {
+  db.updates.row(update_id) is some(update)
+    and not update.is_withdrawn
+    and update.details.is_for(truck)
+    and db.installations.row((truck_id, update_id)) is none
+}
+
+// The minutes of the installations that are recorded for a truck on a day.
+pub spec fn installed_minutes(db: State, truck_id: Text, day: Date) -> Int {
+  db.installations.entries().sum((((id, _), record)) => if id == truck_id and record.day == day { record.minutes } else { 0 })
 }

@@ -73,9 +73,47 @@ fn tidied(typed: VisitDetails) -> VisitDetails {
 
 // A truck's visits on `first_day` and after, in order.
 pub fn starting(db: State, truck_id: Str, first_day: Date) -> List<BookedVisit> {
-  db.visits
-    .all_by(it => it.truck_and_day)
-    .under(Text(truck_id))
-    .map(row => BookedVisit { id: row.key(), details: row.value().details })
+  claim are_saved_from(result, db, Text(truck_id), first_day)
+
+  rows = db.visits.all_by(it => it.truck_and_day).under(Text(truck_id)).to_list()
+  prove every (id, visit) in rows { db.visits.row(id) == visit and visit.truck_id == truck_id }
+  prove every id: Text {
+    if db.visits.row(id) is some(saved) and saved.truck_id == truck_id {
+      any row in rows { row.0 == id }
+    }
+  }
+
+  found = rows
+    .map(((id, visit)) => BookedVisit { id, details: visit.details })
     .filter(visit => visit.details.day >= first_day)
+
+  // The index sees to this, but a proof doesn't know that, and no day's minutes may count twice.
+  for i in 1..found.size {
+    if found[i - 1].details.day >= found[i].details.day { panic("a truck has one visit a day") }
+  }
+
+  found
+}
+
+// These are the truck's saved visits from `first_day` on, each of them once and in order.
+pub spec fn are_saved_from(
+  visits: [BookedVisit],
+  db: State,
+  truck_id: Text,
+  first_day: Date,
+) -> Bool {
+  (every visit in visits {
+    db.visits.row(visit.id) == Visit { truck_id, details: visit.details }
+      and visit.details.day >= first_day
+  })
+    and (every id: Text {
+      if db.visits.row(id) is some(saved)
+          and saved.truck_id == truck_id
+          and saved.details.day >= first_day {
+        any visit in visits { visit.id == id }
+      }
+    })
+    and every i in 0..visits.size {
+      every j in i + 1..visits.size { visits[i].details.day < visits[j].details.day }
+    }
 }
