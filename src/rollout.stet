@@ -8,17 +8,29 @@ import ./state { State, Truck, Visit }
 import ./visits
 
 pub type TruckPlan {
-  pub id: Text,
-  pub details: TruckDetails,
-  pub workload: Workload,
-  pub plan: Plan,
-  pub forecasts: List<Forecast>,
+  pub readonly id: Text,
+  pub readonly details: TruckDetails,
+  pub readonly workload: Workload,
+  pub readonly plan: Plan,
+  pub readonly forecasts: List<Forecast>,
 }
+  claim @plan == @workload.plan() and @forecasts == outlook.forecasts(@plan)
 
 // The plan for each truck that isn't retired, in the order of their numbers.
 pub fn fleet_plans(db: State, today: Date) -> List<TruckPlan> {
+  claim are_whole_fleet(result, db, today)
+
   var plans = List<TruckPlan>()
   for row in db.trucks.all() {
+    invariant every it in plans { is_working_truck(it, db, today) }
+    invariant every it in plans { _rest.rows_left().get(it.id) is none }
+    invariant plans.all_distinct(it => it.id)
+    invariant every id: Text {
+      if db.trucks.row(id) is some(it) and not it.is_retired and _rest.rows_left().get(id) is none {
+        any done in plans { done.id == id }
+      }
+    }
+
     (id, truck) = (row.key(), row.value())
     if truck.is_retired { continue }
     given = workload(db, id, truck, today)
@@ -27,7 +39,10 @@ pub fn fleet_plans(db: State, today: Date) -> List<TruckPlan> {
     plans.push(TruckPlan { id, details: truck.details, workload: given, plan, forecasts })
   }
 
-  text_order.sort_by(edit plans, it => it.details.number)
+  prove are_whole_fleet(plans, db, today)
+  spec unsorted = plans
+  plans.sort_by(it => text_order.sort_key(it.details.number))
+  prove is_permutation(plans, unsorted)
   plans
 }
 
@@ -101,6 +116,24 @@ pub proof fn plan_keeps_to_what_is_saved(given: Workload, db: State, truck_id: T
 }
 
 // ## What the claims mean
+
+// There's one plan for each truck that isn't retired, and it's made from that truck's own rows.
+pub spec fn are_whole_fleet(plans: [TruckPlan], db: State, today: Date) -> Bool {
+  (every it in plans { is_working_truck(it, db, today) })
+    and (every id: Text {
+      if db.trucks.row(id) is some(truck) and not truck.is_retired { any it in plans { it.id == id } }
+    })
+    and plans.all_distinct(it => it.id)
+}
+
+pub spec fn is_working_truck(plan: TruckPlan, db: State, today: Date) -> Bool {
+  opaque
+
+  db.trucks.row(plan.id) is some(truck)
+    and not truck.is_retired
+    and plan.details == truck.details
+    and is_as_saved(plan.workload, db, plan.id, truck, today)
+}
 
 pub spec fn is_as_saved(given: Workload, db: State, truck_id: Text, truck: Truck, today: Date) -> Bool {
   given.today == today
