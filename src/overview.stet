@@ -28,13 +28,19 @@ pub data Overview {
 }
 
 export query get(user: User, db: State, now: Now) -> Overview {
+  spec working = rollout.fleet_plans(db, db.today(now))
+  claim succeeds and lists_those_at_risk(result.at_risk, working)
+  claim succeeds and is_finish_of(result.progress.finish, working)
+
   today = db.today(now)
   plans = rollout.fleet_plans(db, today)
   updates = under_way(db, plans)
   installed = updates.sum(update => update.progress.installed)
 
   var at_risk = List<TruckAtRisk>(), with_stops = List<Forecast>()
-  for truck in plans {
+  for done, truck in plans {
+    invariant lists_those_at_risk(at_risk, plans[..done])
+
     suggested = extra_stop.suggest(truck.workload)
     with_stops.append(forecasts_with(truck, suggested))
     stop = suggested else continue
@@ -49,12 +55,28 @@ export query get(user: User, db: State, now: Now) -> Overview {
   Overview {
     today,
     truck_count: plans.size,
-    progress: Progress(installed, plans.flat_map(truck => copy truck.forecasts)),
+    progress: fleet_progress(installed, plans),
     finish_with_stops: outlook.finish(with_stops),
     at_risk: at_risk.sorted_by(truck => truck.stop.day),
     updates,
     may_change_visits: access.may(user, :change_visits),
   }
+}
+
+fn fleet_progress(installed: Int, plans: [TruckPlan]) -> Progress {
+  claim is_finish_of(result.finish, plans)
+
+  outstanding = plans.flat_map(truck => copy truck.forecasts)
+  prove every truck in plans { has_its_plans_days(truck) } by { forecasts_follow_plan(truck) }
+  prove every truck in plans {
+    every it in truck.forecasts { outstanding.has(it) }
+  }
+
+  prove every it in outstanding {
+    any truck in plans { truck.forecasts.has(it) }
+  }
+
+  Progress(installed, outstanding)
 }
 
 // The nearest deadline comes first.
@@ -73,4 +95,65 @@ fn forecasts_with(truck: TruckPlan, suggested: ExtraStop?) -> List<Forecast> {
   }
 
   truck.forecasts
+}
+
+// ## What the claims mean
+
+spec fn lists_those_at_risk(listed: [TruckAtRisk], plans: [TruckPlan]) -> Bool {
+  (every truck in plans {
+    outlook.needs_no_stop(truck.plan) or any it in listed { it.id == truck.id }
+  })
+    and every it in listed {
+      any truck in plans { is_advice_for(it, truck) }
+    }
+}
+
+spec fn is_advice_for(listed: TruckAtRisk, truck: TruckPlan) -> Bool {
+  listed.id == truck.id
+    and listed.details == truck.details
+    and not outlook.needs_no_stop(truck.plan)
+    and listed.at_risk == outlook.at_risk(truck.plan)
+    and extra_stop.suggest(truck.workload) == listed.stop
+}
+
+// There's no date while any update has no room. Otherwise it's the last day with work planned.
+spec fn is_finish_of(finish: Finish, plans: [TruckPlan]) -> Bool {
+  match finish {
+    :done => every truck in plans { truck.workload.jobs.is_empty() }
+    :unknown => any truck in plans { not truck.plan.unplaced.is_empty() }
+    :on(last) => (every truck in plans {
+      truck.plan.unplaced.is_empty()
+        and every visit in truck.plan.visits { visit.jobs.is_empty() or visit.day() <= last }
+    })
+      and any truck in plans {
+        any visit in truck.plan.visits { not visit.jobs.is_empty() and visit.day() == last }
+      }
+  }
+}
+
+spec fn has_its_plans_days(truck: TruckPlan) -> Bool {
+  (truck.workload.jobs.is_empty() or truck.forecasts.size > 0)
+    and (truck.plan.unplaced.is_empty() or any it in truck.forecasts { it.day is none })
+    and (every visit in truck.plan.visits {
+      visit.jobs.is_empty() or any it in truck.forecasts { it.day == visit.day() }
+    })
+    and every it in truck.forecasts {
+      match it.day {
+        none => not truck.plan.unplaced.is_empty()
+        some(day) => any visit in truck.plan.visits {
+          not visit.jobs.is_empty() and visit.day() == day
+        }
+      }
+    }
+}
+
+proof fn forecasts_follow_plan(truck: TruckPlan) {
+  claim has_its_plans_days(truck)
+
+  prove truck.forecasts.size == truck.workload.jobs.size
+  prove truck.plan.unplaced.is_empty()
+    or truck.forecasts.has(Forecast { job: truck.plan.unplaced[0], day: none })
+  prove every visit in truck.plan.visits {
+    visit.jobs.is_empty() or truck.forecasts.has(Forecast { job: visit.jobs[0], day: visit.day() })
+  }
 }

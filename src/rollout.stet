@@ -14,7 +14,8 @@ pub type TruckPlan {
   pub readonly plan: Plan,
   pub readonly forecasts: List<Forecast>,
 }
-  claim @plan == @workload.plan() and @forecasts == outlook.forecasts(@plan)
+  claim @workload.plan() returns _ and identical(@plan, @workload.plan())
+  claim outlook.forecasts(@plan) returns _ and identical(@forecasts, outlook.forecasts(@plan))
 
 // The plan for each truck that isn't retired, in the order of their numbers.
 pub fn fleet_plans(db: State, today: Date) -> List<TruckPlan> {
