@@ -8,6 +8,7 @@ import ./access
 import ./rollout { TruckPlan }
 import ./state { State }
 import ./visits
+import ../share/outlook
 
 pub data CalendarTruck {
   key id: Text,
@@ -29,6 +30,17 @@ pub data Calendar {
 
 // `week` is how many weeks after today it starts, and may be negative.
 export query get(user: User, db: State, now: Now, week: Int) -> Calendar {
+  spec working = rollout.fleet_plans(db, db.today(now))
+
+  // Every working truck has a row, with a stop just if it needs one.
+  claim if succeeds {
+    result.trucks.size == working.size and every i, row in result.trucks {
+      row.id == working[i].id
+        and row.stop == extra_stop.suggest(working[i].workload)
+        and (row.stop is none) == outlook.needs_no_stop(working[i].plan)
+    }
+  }
+
   today = db.today(now)
   (first, last) = fortnight(today, week) else fail calls.not_found("That's off the calendar.")
   plans = rollout.fleet_plans(db, today)
@@ -64,14 +76,19 @@ fn due_on(plans: [TruckPlan], date: Date) -> List<Text> {
 
 // A visit that has passed has nothing suggested, but still shows what was installed that day.
 fn visits_between(db: State, truck: TruckPlan, first: Date, last: Date) -> List<PlannedVisit> {
+  claim every visit in result {
+    truck.plan.visits.has(visit)
+      or (visit.jobs.is_empty()
+        and visit.used == rollout.installed_minutes(db, truck.id, visit.day()))
+  }
+
   booked = visits.starting(db, truck.id, first).filter(it => it.details.day <= last)
   booked.map(visit => {
     if truck.plan.visits.first_where(it => it.booked.id == visit.id) is some(planned) {
       return copy planned
     }
 
-    records = db.installations.all().under(copy truck.id).values()
-    used = records.filter(it => it.day == visit.details.day).sum(it => it.minutes)
+    used = rollout.used_on(db, truck.id, visit.details.day)
     PlannedVisit { booked: visit, used, jobs: [] }
   })
 }

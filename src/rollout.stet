@@ -58,6 +58,13 @@ pub fn workload(db: State, truck_id: Str, truck: Truck, today: Date) -> Workload
   }
 }
 
+// The minutes that went on a truck's installations on `day`, which may have passed.
+pub fn used_on(db: State, truck_id: Str, day: Date) -> Int {
+  claim result == installed_minutes(db, Text(truck_id), day)
+
+  spent_from(db, truck_id, day).sum(it => if it.day == day { it.minutes } else { 0 })
+}
+
 fn spent_from(db: State, truck_id: Str, first_day: Date) -> List<Spent> {
   claim are_recorded_from(result, db, Text(truck_id), first_day)
 

@@ -35,6 +35,11 @@ export query get(user: User, db: State, now: Now) -> TruckList {
 }
 
 fn listed(db: State, id: Str, truck: Truck, today: Date) -> ListedTruck {
+  spec given = rollout.workload(db, id, truck, today)
+  claim (result.stage == :needs_stop) == not outlook.needs_no_stop(given.plan())
+  claim (result.stage == :up_to_date) == (given.jobs.is_empty() and not truck.is_retired)
+  claim result.id == id and result.to_install == given.jobs.size
+
   plan = rollout.workload(db, id, truck, today).plan()
   outstanding = outlook.forecasts(plan)
   ListedTruck {

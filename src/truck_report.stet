@@ -26,6 +26,11 @@ pub data TruckReport {
 }
 
 export query get(user: User, db: State, now: Now, id: Text) -> TruckReport {
+  claim match db.trucks.row(id) {
+    some(saved) => succeeds and rollout.is_as_saved(result.workload, db, id, saved, db.today(now))
+    none => fails
+  }
+
   truck = access.truck(db, user, id)
   today = db.today(now)
   TruckReport {
