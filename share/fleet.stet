@@ -48,9 +48,9 @@ pub data UpdateDetails {
 }
 
 pub fn UpdateDetails.is_for(self, truck: TruckDetails) -> Bool {
-  claim result == (@models.size == 0 or any model in @models {
-    unicode.name_key(model) == unicode.name_key(truck.model)
-  })
+  claim result
+    == (@models.size == 0
+      or any model in @models { unicode.name_key(model) == unicode.name_key(truck.model) })
 
   @models.is_empty() or @models.any(model => is_same_model(model, truck.model))
 }

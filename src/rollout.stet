@@ -100,7 +100,13 @@ fn outstanding(db: State, truck_id: Str, truck: TruckDetails) -> List<Job> {
 }
 
 // The planner's rules, said of the saved rows and not of what's gathered from them.
-pub proof fn plan_keeps_to_what_is_saved(given: Workload, db: State, truck_id: Text, truck: Truck, today: Date) {
+pub proof fn plan_keeps_to_what_is_saved(
+  given: Workload,
+  db: State,
+  truck_id: Text,
+  truck: Truck,
+  today: Date,
+) {
   require is_as_saved(given, db, truck_id, truck, today)
 
   // A visit's updates fit in its saved minutes, less those that are recorded for that day.
@@ -109,7 +115,8 @@ pub proof fn plan_keeps_to_what_is_saved(given: Workload, db: State, truck_id: T
       db.visits.row(visit.booked.id) == Visit { truck_id, details: visit.booked.details }
         and visit.day() >= today
         and visit.used == installed_minutes(db, truck_id, visit.day())
-        and (visit.jobs.is_empty() or visit.used + visit.jobs.sum(job => job.minutes) <= visit.booked.details.spare_minutes)
+        and (visit.jobs.is_empty()
+          or visit.used + visit.jobs.sum(job => job.minutes) <= visit.booked.details.spare_minutes)
     }
   }
 
@@ -129,7 +136,9 @@ pub proof fn plan_keeps_to_what_is_saved(given: Workload, db: State, truck_id: T
 pub spec fn are_whole_fleet(plans: [TruckPlan], db: State, today: Date) -> Bool {
   (every it in plans { is_working_truck(it, db, today) })
     and (every id: Text {
-      if db.trucks.row(id) is some(truck) and not truck.is_retired { any it in plans { it.id == id } }
+      if db.trucks.row(id) is some(truck) and not truck.is_retired {
+        any it in plans { it.id == id }
+      }
     })
     and plans.all_distinct(it => it.id)
 }
@@ -143,24 +152,40 @@ pub spec fn is_working_truck(plan: TruckPlan, db: State, today: Date) -> Bool {
     and is_as_saved(plan.workload, db, plan.id, truck, today)
 }
 
-pub spec fn is_as_saved(given: Workload, db: State, truck_id: Text, truck: Truck, today: Date) -> Bool {
+pub spec fn is_as_saved(
+  given: Workload,
+  db: State,
+  truck_id: Text,
+  truck: Truck,
+  today: Date,
+) -> Bool {
   given.today == today
     and visits.are_saved_from(given.visits, db, truck_id, today)
     and are_recorded_from(given.spent, db, truck_id, today)
-    and if truck.is_retired { given.jobs.is_empty() } else { are_outstanding(given.jobs, db, truck_id, truck.details) }
+    and if truck.is_retired {
+      given.jobs.is_empty()
+    } else {
+      are_outstanding(given.jobs, db, truck_id, truck.details)
+    }
 }
 
 spec fn are_recorded_from(spent: [Spent], db: State, truck_id: Text, first_day: Date) -> Bool {
   every day: Date {
-    if day >= first_day { planning.minutes_on(spent, day) == installed_minutes(db, truck_id, day) }
+    if day >= first_day {
+      planning.minutes_on(spent, day) == installed_minutes(db, truck_id, day)
+    }
   }
 }
 
 // The jobs are the updates that the truck needs, each of them once and as it's listed.
 spec fn are_outstanding(jobs: [Job], db: State, truck_id: Text, truck: TruckDetails) -> Bool {
-  (every job in jobs { is_needed(db, truck_id, truck, job.update_id) and is_as_listed(job, db) })
+  (every job in jobs {
+    is_needed(db, truck_id, truck, job.update_id) and is_as_listed(job, db)
+  })
     and (every id: Text {
-      if is_needed(db, truck_id, truck, id) { any job in jobs { job.update_id == id } }
+      if is_needed(db, truck_id, truck, id) {
+        any job in jobs { job.update_id == id }
+      }
     })
     and every i in 0..jobs.size {
       every j in i + 1..jobs.size { jobs[i].update_id != jobs[j].update_id }
@@ -183,5 +208,9 @@ spec fn is_needed(db: State, truck_id: Text, truck: TruckDetails, update_id: Tex
 
 // The minutes of the installations that are recorded for a truck on a day.
 pub spec fn installed_minutes(db: State, truck_id: Text, day: Date) -> Int {
-  db.installations.entries().sum((((id, _), record)) => if id == truck_id and record.day == day { record.minutes } else { 0 })
+  db.installations.entries().sum((((id, _), record)) => if id == truck_id and record.day == day {
+    record.minutes
+  } else {
+    0
+  })
 }

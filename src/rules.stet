@@ -48,6 +48,18 @@ pub State is saved_state.Stored {
     )
     proved require honest
 
+    same_minutes = tx.keeps_rule(
+      "a record keeps the minutes that it was ticked off with",
+      keep_their_minutes(before, after),
+    )
+    proved require same_minutes
+
+    recorded = tx.keeps_rule(
+      "a change to a visit or a tick adds to its truck's history",
+      are_in_history(before, after),
+    )
+    proved require recorded
+
     none_deleted = tx.keeps_rule("no truck or update is deleted", deletes_none(before, after))
     proved require none_deleted
 
@@ -82,6 +94,32 @@ fn are_honest(before: State, after: State, user_id: Str, today: Date) -> Bool {
     record = saved else return true
     record.recorded_by == user_id and record.day <= today
   })
+}
+
+// A new record takes its update's minutes, and nothing changes them after that.
+fn keep_their_minutes(before: State, after: State) -> Bool {
+  after.installations.all_changes(before.installations, ((_, update_id), earlier, saved) => {
+    record = saved else return true
+    if earlier is some(ticked) { return record.minutes == ticked.minutes }
+    update = after.updates.get(update_id) else return true  // An invariant refuses this.
+    record.minutes == update.details.minutes
+  })
+}
+
+fn are_in_history(before: State, after: State) -> Bool {
+  visits_are = after.visits.all_changes(before.visits, (_, earlier, saved) => {
+    if earlier is some(was) and not has_new_event(before, after, was.truck_id) { return false }
+    visit = saved else return true
+    has_new_event(before, after, visit.truck_id)
+  })
+
+  visits_are and after.installations.all_changes(before.installations, ((truck_id, _), _, _) => {
+    has_new_event(before, after, truck_id)
+  })
+}
+
+fn has_new_event(before: State, after: State, truck_id: Text) -> Bool {
+  after.history.count_under(truck_id) > before.history.count_under(truck_id)
 }
 
 fn deletes_none(before: State, after: State) -> Bool {

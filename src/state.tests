@@ -14,8 +14,8 @@ fn visit(day: Int, spare_minutes: Int) -> Visit {
   Visit { truck_id: "t1", details: service(day, spare_minutes) }
 }
 
-fn installed(day: Int, by: Str = "ann") -> Installation {
-  Installation { day: march(day), minutes: 30, recorded_by: by, recorded_at: noon() }
+fn installed(day: Int, by: Str = "ann", minutes: Int = 30) -> Installation {
+  Installation { day: march(day), minutes, recorded_by: by, recorded_at: noon() }
 }
 
 fn event_by(by: Str) -> Event { Event { by, at: noon(), deed: :ticked_off("u1") } }
@@ -23,19 +23,22 @@ fn event_by(by: Str) -> Event { Event { by, at: noon(), deed: :ticked_off("u1") 
 fn sample_state() -> State {
   var sample = State {}
   sample.trucks.insert("t1", truck("HT-1"))
+  sample.trucks.insert("t3", truck("HT-3"))
   sample.visits.insert("v1", visit(4, 60))
   sample.updates.insert("u1", Update { details: details_of("Brakes", 30, 12) })
-  sample.updates.insert("u2", Update { details: details_of("Drive", 20, 9) })
+  sample.updates.insert("u2", Update { details: details_of("Drive", 30, 9) })
   sample.installations.insert(("t1", "u1"), installed(1, by: "sam"))
   sample.history.insert(("t1", "e1"), event_by("ann"))
   sample
 }
 
-// The roles in which Ann could make this edit to the sample.
-fn who_may(make_edit: fn(edit State)) -> List<Role> {
+// The roles in which Ann could make this edit to the sample, if she also added to the history of
+// each truck in `noted`.
+fn who_may(make_edit: fn(edit State), noted: [Str] = ["t1", "t9"]) -> List<Role> {
   before = sample_state()
   var after = copy before
   make_edit(edit after)
+  for truck_id in noted { after.history.insert((truck_id, "e9"), event_by("ann")) }
   Role.all.filter(role => {
     var tx = saved_state.fake_tx("ann", noon(), role.rank())
     saved_state.run_rules(before, after, edit tx)
@@ -90,6 +93,35 @@ test "a tick can't be in another's name, for tomorrow, or for something that doe
   expect who_may(db => db.installations.put(("t1", "u2"), installed(2))).is_empty()
   expect who_may(db => db.installations.put(("t9", "u2"), installed(1))).is_empty()
   expect who_may(db => db.installations.put(("t1", "u9"), installed(1))).is_empty()
+}
+
+test "a tick takes its update's minutes, and its record keeps them when the update's change" {
+  expect who_may(db => db.installations.put(("t1", "u2"), installed(1, minutes: each(29, 31))))
+    .is_empty()
+  for (minutes, allowed) in [(30, List.filled(1, Role.software)), (45, [])] {
+    expect who_may(db => {
+      db.updates.put("u1", Update { details: details_of("Brakes", 45, 12) })
+      db.installations.put(("t1", "u1"), installed(1, minutes: minutes))
+    }) == allowed
+  }
+}
+
+fn change_a_visit_or_a_tick(edit db: State, change: Str) {
+  match change {
+    "book" => db.visits.put("v2", visit(5, 60))
+    "shorten" => db.visits.put("v1", visit(4, 45))
+    "cancel" => db.visits.remove("v1")
+    "tick" => db.installations.put(("t1", "u2"), installed(1))
+    "correct" => db.installations.put(("t1", "u1"), installed(1))
+    else => db.installations.remove(("t1", "u1"))
+  }
+}
+
+test "a change to a visit or a tick has to add to that truck's own history" {
+  change = each("book", "shorten", "cancel", "tick", "correct", "take back")
+  expect who_may(db => change_a_visit_or_a_tick(edit db, change), noted: ["t1"]).size == 1
+  expect who_may(db => change_a_visit_or_a_tick(edit db, change), noted: ["t3"]).is_empty()
+  expect who_may(db => change_a_visit_or_a_tick(edit db, change), noted: []).is_empty()
 }
 
 test "only an admin sets the time zone" {

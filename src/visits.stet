@@ -15,6 +15,11 @@ export mutation book(user: User, edit db: State, edit tx: Tx, truck_id: Text, bo
   _ = access.working_truck(db, user, truck_id)
   run = booking.visits() else fail calls.invalid("That's too far in the future.")
   for details in run {
+    invariant every id: Text {
+      db.visits.row(id) == (old db).visits.row(id)
+        or ((old db).visits.row(id) is none and db.visits.row(id)?.truck_id == truck_id)
+    }
+
     if why_not(db, tx, "", truck_id, details.day) is some(reason) {
       fail calls.invalid(reason, field: "first.day")
     }
