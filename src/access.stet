@@ -1,7 +1,7 @@
 // Who may do what. Everyone with an account may see the whole fleet, so this is about changes.
 // Mutations ask here, and don't test the user themselves.
 import calls
-import server/backend { User }
+import server/backend { Tx, User }
 import ../share/roles { Role }
 import ./state { Installation, State, Truck, Update, Visit }
 
@@ -17,6 +17,11 @@ pub fn may(user: User, action: Action) -> Bool { user.role == action.role.rank()
 
 pub fn permit(user: User, action: Action) {
   if not may(user, action) { fail calls.forbidden(action.refusal) }
+}
+
+// `Staff` also lets in a higher rank that this release doesn't know, which the rules don't.
+pub fn permit_admin(tx: Tx) {
+  if tx.role != Role.admin.rank() { fail calls.forbidden("Only admins can do that.") }
 }
 
 pub fn truck(db: State, _user: User, id: Str) -> Truck {

@@ -1,5 +1,6 @@
 import calls { Edit }
 import server/access_test { Customer }
+import server/saved_state
 import server/scenarios { TestClient, anonymous }
 import server/two_worlds
 import ../share/fleet { Booking, Repeat, TruckDetails, UpdateDetails }
@@ -43,6 +44,17 @@ test "only an admin can tell what someone's email address is" with scenarios {
       () => admin.post_call(Server.people.invite("Ann", "amy@example.com", :viewer)),
     )
   })
+}
+
+test "a rank above an admin's isn't an admin" {
+  for rank in 0..=9 {
+    tx = saved_state.fake_tx("ann", Clock.now(), rank)
+    if rank == 5 {
+      expect permit_admin(tx) succeeds
+    } else {
+      expect permit_admin(tx) fails e and e.kind is :forbidden
+    }
+  }
 }
 
 // These cover whole files, so that a mutation that's added to one later is tested too.

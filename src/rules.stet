@@ -63,15 +63,22 @@ pub State is saved_state.Stored {
     none_deleted = tx.keeps_rule("no truck or update is deleted", deletes_none(before, after))
     proved require none_deleted
 
-    only_grows = history.all_changes(before.history, (_, earlier, event) => {
-      earlier is none and event?.by == tx.user_id
-    })
+    only_grows = tx.keeps_rule(
+      "the history is only added to, in one's own name",
+      history.all_changes(before.history, (_, earlier, event) => {
+        earlier is none and event?.by == tx.user_id
+      }),
+    )
+    proved require only_grows
 
-    tx.guard_rule("the history is only added to, in one's own name", only_grows)
+    zone_by_admin =
+      tx.keeps_rule("only an admin sets the time zone", is_admin or region == before.region)
+    proved require zone_by_admin
 
     only_own_name = names.all_changes(before.names, (member_id, _, _) => member_id == tx.user_id)
-    tx.guard_rule("only an admin can set someone else's name", is_admin or only_own_name)
-    tx.guard_rule("only an admin sets the time zone", is_admin or region == before.region)
+    named_by_admin =
+      tx.keeps_rule("only an admin can set someone else's name", is_admin or only_own_name)
+    proved require named_by_admin
   }
 
   // A release also tests these on the rows that it starts with.
@@ -79,13 +86,16 @@ pub State is saved_state.Stored {
     State { trucks, visits, updates, installations, .. } = after
 
     has_truck = visits.all_new_values(before.visits, it => it.truck_id, id => trucks.has(id))
-    checks.guard_rule("a visit's truck exists", has_truck)
+    truck_exists = checks.keeps_rule("a visit's truck exists", has_truck)
+    proved require truck_exists
 
-    has_both = installations.all_changes(before.installations, ((truck_id, update_id), _, _) => {
-      trucks.has(truck_id) and updates.has(update_id)
+    // Only new rows need a test, since no truck or update is deleted.
+    has_both = installations.all_changes(before.installations, ((truck_id, update_id), was, _) => {
+      was is not none or (trucks.has(truck_id) and updates.has(update_id))
     })
 
-    checks.guard_rule("an installation's truck and update exist", has_both)
+    both_exist = checks.keeps_rule("an installation's truck and update exist", has_both)
+    proved require both_exist
   }
 }
 
