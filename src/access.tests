@@ -1,16 +1,18 @@
 import calls { Edit }
 import server/access_test { Customer }
 import server/saved_state
-import server/scenarios { TestClient, anonymous }
+import server/scenarios { TestClient, anonymous, checkpoint }
 import server/two_worlds
 import ../share/fleet { Booking, Repeat, TruckDetails, UpdateDetails }
-import ./account { signed_in }
+import ./account { mailed_code, signed_in }
 import ./main { play }
 import ./people { invited }
-import ./updates { details_of }
-import ./visits { service }
-import ./trucks
+import ./updates { add_update, details_of }
+import ./visits { book_visit, march, service }
+import ./trucks { add_truck }
 import ./truck_report
+import ./installations
+import ./reset
 
 // This finds each export by itself, and fails if a visitor, a leaver or the wrong role can use it.
 // Everyone at the mine works on the same fleet, so its routes are shared.
@@ -44,6 +46,39 @@ test "only an admin can tell what someone's email address is" with scenarios {
       () => admin.post_call(Server.people.invite("Ann", "amy@example.com", :viewer)),
     )
   })
+}
+
+test "nor does someone's email address show in the work that they've done" with scenarios {
+  set_time_limit(5m)
+
+  // Ann's password is in this scene, so Sam would sign in as her. The test above covers that route.
+  two_worlds.run(play, except: ["POST /_calls/account/sign_in"], worlds => {
+    (admin, (pat, _), (sam, _)) =
+      (signed_in("admin"), invited("pat", :planner), invited("sam", :software))
+    (truck, brakes) = (add_truck(pat, "HT-1"), add_update(sam, "Brakes", 30, 12))
+    _ = book_visit(pat, truck, 1, 60)
+    ticking = Server.installations.tick_off(truck, brakes)
+    ticked = worlds.secretly_either(
+      owner: admin,
+      outsiders: [copy sam],
+      () => ann_with_mailbox(admin, "ann").post_call(ticking),
+      () => ann_with_mailbox(admin, "amy").post_call(ticking),
+    )
+
+    expect ticked.status() == 200 and sam.post_call(ticking).contains("has already ticked off")
+    for was in [1, 2] {
+      _ = sam.post_call(
+        Server.installations.correct_day(truck, brakes, Edit.of(march(was), march(3)))
+      )
+    }
+  })
+}
+
+fn ann_with_mailbox(admin: TestClient, mailbox: Str) -> TestClient {
+  since = checkpoint()
+  admin.send(Server.people.invite("Ann", "{mailbox}@example.com", :software))
+  anonymous().send(Server.reset.set_password(mailed_code(mailbox, since), "a-password"))
+  signed_in(mailbox)
 }
 
 test "a rank above an admin's isn't an admin" {

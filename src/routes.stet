@@ -1,6 +1,7 @@
 // The server's routes.
 import server/backend
 import server/http
+import server/members { Members }
 import ./account
 import ./account_mail
 import ./calendar
@@ -27,13 +28,25 @@ pub fn config() -> http.Config {
 
 // A file's add_routes serves its queries and mutations.
 pub fn add(edit router: backend.Router) {
+  add_fleet(edit router)
   account.add_routes(edit router)
+  people.add_routes(edit router)
+  reset.add_routes(edit router)
+  backend.add_sign_out(edit router, database)
+  router.background(() => account_mail.send_links(database))
+}
+
+fn add_fleet(edit router: backend.Router) {
+  // Email addresses are kept with the accounts, and none of these routes looks one up.
+  claim never uses Members.get
+  claim never uses Members.list
+  claim never uses Members.by_name
+  claim never uses Members.any_by_name
+
   calendar.add_routes(edit router)
   installations.add_routes(edit router)
   mine.add_routes(edit router)
   overview.add_routes(edit router)
-  people.add_routes(edit router)
-  reset.add_routes(edit router)
   truck_list.add_routes(edit router)
   truck_report.add_routes(edit router)
   trucks.add_routes(edit router)
@@ -41,8 +54,6 @@ pub fn add(edit router: backend.Router) {
   updates.add_routes(edit router)
   visits.add_routes(edit router)
   worklist.add_routes(edit router)
-  backend.add_sign_out(edit router, database)
-  router.background(() => account_mail.send_links(database))
 }
 
 // Says who sent each request.
