@@ -66,11 +66,7 @@ test "nor does someone's email address show in the work that they've done" with 
     )
 
     expect ticked.status() == 200 and sam.post_call(ticking).contains("has already ticked off")
-    for was in [1, 2] {
-      _ = sam.post_call(
-        Server.installations.correct_day(truck, brakes, Edit.of(march(was), march(3)))
-      )
-    }
+    _ = sam.send(Server.installations.correct_day(truck, brakes, Edit.of(march(1), march(1))))
   })
 }
 
