@@ -1,0 +1,293 @@
+// Makes a drawn run of changes on the real server and in the plain model. Each has to be accepted
+// or refused just as the model says, and the screens have to agree with it after every one.
+import calls { Edit, Seen }
+import server/scenarios { Reply, TestClient, kill, start, wait }
+import ../share/fleet { Booking, Repeat }
+import ../share/regions { Region }
+import ./account { signed_in }
+import ./installations
+import ./main { play }
+import ./mine
+import ./people { invited }
+import ./plain_mine {
+  PlainEvent, PlainMine, PlainRecord, PlainTruck, PlainUpdate, PlainVisit, date,
+}
+import ./plain_screens
+import ./truck_report
+import ./trucks
+import ./updates
+import ./visits
+
+with scenarios
+
+// The numbers are small, so that days and deadlines often clash and visits often fill up.
+type Pick = Int where 0 <= it <= 11
+type DaysAway = Int where -2 <= it <= 15
+type Length = Int where 1 <= it <= 6
+type Spare = Int where 0 <= it <= 9
+type Quarters = Int where 1 <= it <= 12
+type Make = cat | komatsu
+type Ticker = sam | sue
+
+// A Pick chooses among the trucks, visits, updates or records that there are by then.
+type Step =
+  | add_truck(number: Pick, make: Make)
+  | change_model(truck: Pick, make: Make)
+  | retire_or_return(truck: Pick)
+  | book(truck: Pick, day: DaysAway, spare: Spare, repeats: Bool)
+  | change_visit(visit: Pick, day: DaysAway, spare: Spare)
+  | cancel(visit: Pick)
+  | book_stop(truck: Pick)
+  | add_update(minutes: Length, deadline: DaysAway, make: Make?)
+  | change_update(update: Pick, minutes: Length, deadline: DaysAway, make: Make?)
+  | withdraw_or_reinstate(update: Pick)
+  | tick(truck: Pick, update: Pick, by: Ticker)
+  | correct(record: Pick, day: DaysAway, by: Ticker)
+  | take_back(record: Pick, by: Ticker)
+  | pass_time(quarter_days: Quarters)
+  | change_time_zone
+  | crash
+
+type Steps = List<Step> where it.size <= 30
+
+// Every run starts with these, so that even a short one has something to disturb.
+const opening: List<Step> = [
+  :add_truck(10, :cat),
+  :add_truck(2, :komatsu),
+  :add_update(4, 6, none),
+  :add_update(3, 2, none),
+  :add_update(3, 6, :komatsu),
+  :book(0, 0, 7, true),
+  :book(1, 0, 4, true),
+  :tick(0, 0, :sam),
+]
+
+test "the server agrees with the plain model after each change" (steps: Steps) {
+  set_time_limit(5m)
+  play(() => {
+    var run = Run()
+    for step in opening { run.make(step) }
+    plain_screens.compare(run.viewer, run.model)
+    for step in steps {
+      run.make(step)
+      plain_screens.compare(run.viewer, run.model)
+    }
+  })
+}
+
+type Run {
+  model: PlainMine,
+  admin: TestClient,
+  viewer: TestClient,
+  pat: TestClient,
+  tickers: List<TestClient>,
+}
+
+fn Run.new() -> Run {
+  Run {
+    model: PlainMine {},
+    admin: signed_in("admin"),
+    viewer: invited("viv").0,
+    pat: invited("pat", :planner).0,
+    tickers: Ticker.all.map(it => invited(it.name, :software).0),
+  }
+}
+
+fn Run.make(edit self, step: Step) {
+  wait(1s)  // so that no two records have the same time
+  (today, trucks, updates) = (@model.today(), @model.trucks.size, @model.updates.size)
+  (visits, records) = (@model.visits.size, @model.records.size)
+  match step {
+    :add_truck(number, make) => @add_truck(number, make)
+    :change_model(truck, make) => @change_model(truck % trucks, make)
+    :retire_or_return(truck) => @retire_or_return(truck % trucks)
+    :book(truck, day, spare, repeats) => @book(truck % trucks, today + day, spare, repeats)
+    :change_visit(visit, day, spare) => if visits > 0 {
+      @change_visit(visit % visits, today + day, spare)
+    }
+    :cancel(visit) => if visits > 0 { @cancel(visit % visits) }
+    :book_stop(truck) => @book_stop(truck % trucks)
+    :add_update(minutes, deadline, make) => @add_update(minutes, today + deadline, make)
+    :change_update(update, minutes, deadline, make) =>
+      @change_update(update % updates, minutes, today + deadline, make)
+    :withdraw_or_reinstate(update) => @withdraw_or_reinstate(update % updates)
+    :tick(truck, update, by) => @tick(truck % trucks, update % updates, by)
+    :correct(record, day, by) => if records > 0 { @correct(record % records, today - day, by) }
+    :take_back(record, by) => if records > 0 { @take_back(record % records, by) }
+    :pass_time(quarter_days) => {
+      wait(6h * quarter_days)
+      @model.hour += 6 * quarter_days
+    }
+    :change_time_zone => @change_time_zone()
+    :crash => {
+      kill()
+      start([])
+    }
+  }
+}
+
+// Returns whether the change was made.
+fn is_accepted_if(is_valid: Bool, reply: Reply) -> Bool {
+  expect reply.status() == if is_valid { 200 } else { 400 }
+  is_valid
+}
+
+fn Run.note(edit self, truck: Int, by: Str) {
+  @model.events.push(PlainEvent { truck, by, hour: @model.hour })
+}
+
+// ## Trucks and visits
+
+fn Run.add_truck(edit self, number: Int, make: Make) {
+  truck = PlainTruck { id: "", number, model: make.name }
+  reply = @pat.post_call(Server.trucks.add(truck.details()))
+  if is_accepted_if(@model.trucks.all(it => it.number != number), reply) {
+    @model.trucks.push(PlainTruck { ..truck, id: reply.text_at("") })
+  }
+}
+
+fn Run.change_model(edit self, truck: Int, make: Make) {
+  edit saved = @model.trucks[truck]
+  was = saved.details()
+  saved.model = make.name
+  _ = @pat.send(Server.trucks.change(saved.id, Edit.of(was, saved.details())))
+}
+
+fn Run.retire_or_return(edit self, truck: Int) {
+  edit saved = @model.trucks[truck]
+  saved.is_retired = not saved.is_retired
+  @pat.send(Server.trucks.set_retired(saved.id, saved.is_retired))
+}
+
+fn Run.book(edit self, truck: Int, day: Int, spare: Int, repeats: Bool) {
+  days: List<Int> = if repeats { [day, day + 7, day + 14] } else { [day] }
+  first = PlainVisit { id: "", truck, day, spare }
+  repeat = if repeats { some(Repeat { days_apart: 7, times: 3 }) } else { none }
+  truck_id = copy @model.trucks[truck].id
+  reply =
+    @pat.post_call(Server.visits.book(truck_id, Booking { first: first.booked().details, repeat }))
+  are_free = days.all(it => it >= @model.today() and @model.visit_on(truck, it) is none)
+  if not is_accepted_if(are_free and not @model.trucks[truck].is_retired, reply) { return }
+
+  // The server chooses the ids.
+  coming = @pat.send(Server.truck_report.get(truck_id)).workload.visits
+  for next in days {
+    id = coming.first_where(it => it.details.day == date(next))?.id else panic("it wasn't booked")
+    @model.visits.push(PlainVisit { ..first, id, day: next })
+  }
+
+  @note(truck, "pat")
+}
+
+fn Run.change_visit(edit self, visit: Int, day: Int, spare: Int) {
+  was = copy @model.visits[visit]
+  now = PlainVisit { ..was, day, spare }
+  reply = @pat.post_call(
+    Server.visits.change(was.id, Edit.of(was.booked().details, now.booked().details))
+  )
+  is_free = day == was.day or @model.visit_on(was.truck, day) is none
+  if is_accepted_if(day >= @model.today() and is_free, reply) and now != was {
+    @model.visits[visit] = now
+    @note(was.truck, "pat")
+  }
+}
+
+fn Run.cancel(edit self, visit: Int) {
+  was = @model.visits.remove(visit)
+  @pat.send(Server.visits.cancel(Seen.of(was.booked())))
+  @note(was.truck, "pat")
+}
+
+fn Run.book_stop(edit self, truck: Int) {
+  (day, spare) = @model.stop(truck) else return
+  match @model.visits.find_where(it => it.truck == truck and it.day == day) {
+    some(visit) => @change_visit(visit, day, spare)
+    none => @book(truck, day, spare, false)
+  }
+
+  expect @model.missed(truck).is_empty()
+}
+
+fn Run.change_time_zone(edit self) {
+  (perth, brisbane) = (Region.western_australia, Region.queensland)
+  (was, now, hours_ahead) = if @model.hours_ahead == 8 {
+    (perth, brisbane, 10)
+  } else {
+    (brisbane, perth, 8)
+  }
+
+  _ = @admin.send(Server.mine.set_region(Edit.of(was, now)))
+  @model.hours_ahead = hours_ahead
+}
+
+// ## Updates and installations
+
+fn Run.fleet_has(self, make: Make?) -> Bool {
+  only = make else return true
+  @model.trucks.any(it => it.model == only.name)
+}
+
+fn Run.add_update(edit self, minutes: Int, deadline: Int, make: Make?) {
+  // The names sort the other way from the order that they're listed in.
+  name: Text = "Update {999 - @model.updates.size}"
+  update = PlainUpdate { id: "", name, minutes, deadline, model: make.map(it => Text(it.name)) }
+  reply = @tickers[0].post_call(Server.updates.add(update.details()))
+  if is_accepted_if(@fleet_has(make), reply) {
+    @model.updates.push(PlainUpdate { ..update, id: reply.text_at("") })
+  }
+}
+
+fn Run.change_update(edit self, update: Int, minutes: Int, deadline: Int, make: Make?) {
+  was = copy @model.updates[update]
+  now = PlainUpdate { ..was, minutes, deadline, model: make.map(it => Text(it.name)) }
+  reply =
+    @tickers[0].post_call(Server.updates.change(was.id, Edit.of(was.details(), now.details())))
+  if is_accepted_if(@fleet_has(make) or now.model == was.model, reply) {
+    @model.updates[update] = now
+  }
+}
+
+fn Run.withdraw_or_reinstate(edit self, update: Int) {
+  edit saved = @model.updates[update]
+  saved.is_withdrawn = not saved.is_withdrawn
+  @tickers[0].send(Server.updates.set_withdrawn(saved.id, saved.is_withdrawn))
+}
+
+fn Run.tick(edit self, truck: Int, update: Int, by: Ticker) {
+  ticking = Server.installations.tick_off(@model.trucks[truck].id, @model.updates[update].id)
+  if is_accepted_if(@model.needs(truck, update), @tickers[Int(by)].post_call(ticking)) {
+    (day, minutes) = (@model.today(), @model.updates[update].minutes)
+    at = @time_of_new_record(truck, update)
+    @model.records.push(PlainRecord { truck, update, day, minutes, by: by.name, at })
+    @note(truck, by.name)
+  }
+}
+
+fn Run.correct(edit self, record: Int, day: Int, by: Ticker) {
+  was = copy @model.records[record]
+  (truck_id, update_id) = (copy @model.trucks[was.truck].id, copy @model.updates[was.update].id)
+  correcting =
+    Server.installations.correct_day(truck_id, update_id, Edit.of(date(was.day), date(day)))
+  is_valid = day <= @model.today() or day == was.day
+  if is_accepted_if(is_valid, @tickers[Int(by)].post_call(correcting)) and day != was.day {
+    at = @time_of_new_record(was.truck, was.update)
+    @model.records[record] = PlainRecord { ..was, day, by: by.name, at }
+    @note(was.truck, by.name)
+  }
+}
+
+fn Run.take_back(edit self, record: Int, by: Ticker) {
+  was = @model.records.remove(record)
+  seen = Seen.of(plain_screens.shown_record(@model, was))
+  @tickers[Int(by)].send(Server.installations.take_back(seen))
+  @note(was.truck, by.name)
+}
+
+// The model can't know this to the millisecond, so it only checks that it was during this step.
+fn Run.time_of_new_record(self, truck: Int, update: Int) -> Moment {
+  installed = @viewer.send(Server.truck_report.get(@model.trucks[truck].id)).installed
+  found = installed.first_where(it => it.update_id == @model.updates[update].id)
+  at = found?.record.recorded_at else panic("it wasn't recorded")
+  expect Clock.now() - 1s < at <= Clock.now()
+  at
+}
