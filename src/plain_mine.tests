@@ -116,7 +116,10 @@ pub fn PlainTruck.details(self) -> TruckDetails {
 }
 
 pub fn PlainVisit.booked(self) -> BookedVisit {
-  BookedVisit { id: @id, details: VisitDetails { day: date(@day), spare_minutes: @spare, work: "" } }
+  BookedVisit {
+    id: @id,
+    details: VisitDetails { day: date(@day), spare_minutes: @spare, work: "" },
+  }
 }
 
 pub fn PlainUpdate.details(self) -> UpdateDetails {
