@@ -1,6 +1,7 @@
 // Makes a drawn run of changes on the real server and in the plain model. Each has to be accepted
 // or refused just as the model says, and the screens have to agree with it after every one.
 import calls { Edit, Seen }
+import test_tabs
 import server/scenarios { Reply, TestClient, kill, start, wait }
 import ../share/fleet { Booking, Repeat }
 import ../share/regions { Region }
@@ -12,6 +13,7 @@ import ./people { invited }
 import ./plain_mine {
   PlainEvent, PlainMine, PlainRecord, PlainTruck, PlainUpdate, PlainVisit, date,
 }
+import ./plain_pages
 import ./plain_screens
 import ./truck_report
 import ./trucks
@@ -72,6 +74,15 @@ test "the server agrees with the plain model after each change" (steps: Steps) {
       run.make(step)
       plain_screens.compare(run.viewer, run.model)
     }
+  })
+}
+
+test "the page shows the plain model's figures at the end of a run" (steps: Steps) with test_tabs {
+  set_time_limit(5m)
+  play(() => {
+    var run = Run()
+    for step in opening + steps { run.make(step) }
+    plain_pages.compare(run.viewer.open_tab("/"), run.model)
   })
 }
 

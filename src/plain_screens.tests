@@ -88,7 +88,7 @@ fn compare_truck_list(viewer: TestClient, mine: PlainMine) {
 }
 
 // The trucks that aren't retired, in the order of their numbers.
-fn working(mine: PlainMine) -> List<Int> {
+pub fn working(mine: PlainMine) -> List<Int> {
   List
     .filled_by(mine.trucks.size, i => i)
     .filter(truck => not mine.trucks[truck].is_retired)
@@ -96,7 +96,7 @@ fn working(mine: PlainMine) -> List<Int> {
 }
 
 // Where some updates stand, over all of the working trucks.
-fn progress_of(mine: PlainMine, updates: [Int]) -> Progress {
+pub fn progress_of(mine: PlainMine, updates: [Int]) -> Progress {
   slots = working(mine).flat_map(truck => mine.plan(truck)).filter(it => updates.has(it.update))
   Progress {
     installed: mine.records.count(it => updates.has(it.update) and working(mine).has(it.truck)),
@@ -148,7 +148,7 @@ fn compare_updates(viewer: TestClient, mine: PlainMine) {
 }
 
 // The updates that some truck still needs, nearest deadline first.
-fn under_way(mine: PlainMine) -> List<Int> {
+pub fn under_way(mine: PlainMine) -> List<Int> {
   List
     .filled_by(mine.updates.size, i => i)
     .filter(update => working(mine).any(truck => mine.needs(truck, update)))
