@@ -86,6 +86,35 @@ test "the page shows the plain model's figures at the end of a run" (steps: Step
   })
 }
 
+test "they agree on days at the ends of the calendar, and when the mine's day goes back"
+    with test_tabs {
+  play(() => {
+    var run = Run()
+    for step in opening { run.make(step) }
+    (first_day, last_day) = (-740_406, 2_912_018)
+    expect "{date(first_day)} {date(last_day)}" == "0000-01-01 9999-12-31"
+    run.add_update(2, first_day, none)
+    run.add_update(40, last_day, none)
+    run.book(0, last_day, 40, false)
+    run.correct(0, first_day, :sue)
+
+    // It's 1 am in Brisbane, so this tick is for a day that Perth has yet to reach.
+    for step in [
+      Step.change_time_zone,
+      :pass_time(1),
+      :book(1, 0, 9, false),
+      :tick(1, 0, :sam),
+      :change_time_zone,
+    ] {
+      run.make(step)
+      plain_screens.compare(run.viewer, run.model)
+    }
+
+    expect run.model.record(1, 0)?.day == run.model.today() + 1
+    plain_pages.compare(run.viewer.open_tab("/"), run.model)
+  })
+}
+
 type Run {
   model: PlainMine,
   admin: TestClient,
