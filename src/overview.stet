@@ -100,9 +100,10 @@ fn forecasts_with(truck: TruckPlan, suggested: ExtraStop?) -> List<Forecast> {
 // ## What the claims mean
 
 spec fn lists_those_at_risk(listed: [TruckAtRisk], plans: [TruckPlan]) -> Bool {
-  (every truck in plans {
-    outlook.needs_no_stop(truck.plan) or any it in listed { it.id == truck.id }
-  })
+  listed.size == plans.count(truck => not outlook.needs_no_stop(truck.plan))
+    and (every truck in plans {
+      outlook.needs_no_stop(truck.plan) or any it in listed { it.id == truck.id }
+    })
     and every it in listed {
       any truck in plans { is_advice_for(it, truck) }
     }
@@ -130,6 +131,8 @@ spec fn is_finish_of(finish: Finish, plans: [TruckPlan]) -> Bool {
       }
   }
 }
+
+// ## For the proof of the finish date
 
 spec fn has_its_plans_days(truck: TruckPlan) -> Bool {
   (truck.workload.jobs.is_empty() or truck.forecasts.size > 0)

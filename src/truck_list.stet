@@ -25,10 +25,16 @@ pub ListedTruck is fields.Fields
 pub data TruckList { today: Date, trucks: List<ListedTruck>, models: List<Text>, may_change: Bool }
 
 export query get(user: User, db: State, now: Now) -> TruckList {
+  claim succeeds and result.today == db.today(now)
+  claim succeeds and result.trucks.size == db.trucks.entries().size
+  claim succeeds and every i, (id, truck) in db.trucks.entries() {
+    result.trucks[i] == listed(db, id, truck, result.today)
+  }
+
   today = db.today(now)
   TruckList {
     today,
-    trucks: db.trucks.all().map(row => listed(db, row.key(), row.value(), today)),
+    trucks: db.trucks.all().to_list().map(((id, truck)) => listed(db, id, truck, today)),
     models: trucks.models(db),
     may_change: access.may(user, :change_trucks),
   }
