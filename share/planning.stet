@@ -46,6 +46,7 @@ pub fn Workload.plan(self) -> Plan {
   var waiting = in_turn(@jobs)
   var visits = List<PlannedVisit>()
   for done, booked in coming {
+    // The claims hold of the visits so far, with `waiting` in place of what has no room.
     invariant visits.map(visit => visit.booked) == coming[..done]
     invariant is_permutation(visits.flat_map(visit => visit.jobs) + waiting, @jobs)
     invariant is_in_turn(waiting)

@@ -153,7 +153,6 @@ spec fn has_its_plans_days(truck: TruckPlan) -> Bool {
 proof fn forecasts_follow_plan(truck: TruckPlan) {
   claim has_its_plans_days(truck)
 
-  prove truck.forecasts.size == truck.workload.jobs.size
   prove truck.plan.unplaced.is_empty()
     or truck.forecasts.has(Forecast { job: truck.plan.unplaced[0], day: none })
   prove every visit in truck.plan.visits {

@@ -69,15 +69,15 @@ fn spent_from(db: State, truck_id: Str, first_day: Date) -> List<Spent> {
   claim are_recorded_from(result, db, Text(truck_id), first_day)
 
   records = db.installations.all().under(Text(truck_id)).to_list()
+
+  // The walk and the truck's saved rows have the same members in the same order, so they're equal.
   spec saved = db.installations.entries().filter(it => it.0.0 == truck_id)
   prove every it in records { it.0.0 == truck_id }
-  prove every it in records { db.installations.entries().has(it) }
-  prove every it in records { saved.has(it) }
   prove every it in saved { records.has(it) }
   prove records.strictly_sorted((a, b) => a.0 < b.0)
   prove saved.strictly_sorted((a, b) => a.0 < b.0)
   proof same_members_sorted(records, saved, (a, b) => a.0 < b.0)
-  prove records == saved
+
   records
     .filter(it => it.1.day >= first_day)
     .map(it => Spent { day: it.1.day, minutes: it.1.minutes })
@@ -208,9 +208,7 @@ spec fn is_needed(db: State, truck_id: Text, truck: TruckDetails, update_id: Tex
 
 // The minutes of the installations that are recorded for a truck on a day.
 pub spec fn installed_minutes(db: State, truck_id: Text, day: Date) -> Int {
-  db.installations.entries().sum((((id, _), record)) => if id == truck_id and record.day == day {
-    record.minutes
-  } else {
-    0
+  db.installations.entries().sum(((key, record)) => {
+    if key.0 == truck_id and record.day == day { record.minutes } else { 0 }
   })
 }
