@@ -29,11 +29,12 @@ The record:
 - Booking, moving or cancelling a visit, or changing its minutes, never disturbs an installation that's recorded.
 - An update is ticked off once for each truck, in the name of the person who did it, and never for a day that hasn't come.
 - No visit is booked for, or moved to, a day that has passed.
-- A truck's history is only ever added to.
+- A record keeps the minutes that its update had when it was ticked off.
+- Every change to a visit or a tick adds to that truck's history, which is only ever added to.
 - Trucks and updates are never deleted, so an installation always has its truck and its update.
 
 ## Other rules
-- "Today" is the day at the mine, whatever the device says. The mine is on Perth time until an admin changes that.
+- "Today" is the day at the mine, whatever the device says. The mine is on Perth time until an admin changes that. Saved days stay as they are, so a move west just after midnight can leave a record dated tomorrow.
 - Of two updates with the same deadline, the longer chooses first, and then the one that was listed first.
 - An update is for the whole fleet or for some models, and that includes trucks that are added later.
 - No two trucks have the same fleet number, and no two updates have the same name, whatever their capitals.
@@ -41,7 +42,6 @@ The record:
 - An update that wasn't ticked off by the end of its visit's day moves to the next visit with room.
 - An installation uses up minutes on the day that it was done. If that day's visit is moved, the installation stays behind, and the visit has all its minutes again.
 - A tick records the update as installed today, even if it was planned for another day or for none. Its day can then be corrected, which puts the record in the corrector's name.
-- A record keeps the minutes that its update had when it was ticked off.
 - A visit that was missed stays on the calendar, where a planner can move it to a day that's to come.
 - A run of up to 52 repeating visits is booked whole or not at all, and each is then changed by itself.
 - The suggested stop is on the first deadline that would be missed, or today if that has passed. If the truck has a visit that day, the suggestion is to extend it. An earlier day may need other minutes, which the form's preview shows.

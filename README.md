@@ -9,27 +9,49 @@ Open the address that it prints, and sign in. Under Admin, set the mine's time z
 NOTES.md has the open questions, who may do what, and the rules.
 
 ## What's proved
-For every truck's plan (share/planning.stet):
-- Each outstanding update is whole in exactly one visit, or is listed as having no room.
-- A visit's updates never exceed its spare minutes, less the minutes already installed that day.
-- The plan uses just the visits from today on, earliest first. An update only passes one over if it wouldn't fit there even with every later deadline giving way.
+A truck's plan (share/planning.stet and src/rollout.stet):
+- It has each update that the truck needs, once, with its listed minutes and deadline. That's whole in one visit, or listed as having no room. It has nothing that's installed, withdrawn or for another model, and a retired truck needs nothing.
+- It uses just that truck's saved visits from today on, earliest first.
+- The minutes that a visit has used are those of the installations recorded for that truck and day. The updates that are suggested for it never exceed its saved spare minutes, less those.
+- An update only passes a visit over if it wouldn't fit there even with all that choose after it giving way. The nearest deadline chooses first, then the longer update, and then the lower id.
 
-Around the plan (src/rollout.stet and share/outlook.stet):
-- Nothing that's installed is planned again, and every other current update that's for the truck is planned. Matching an update to a model, leaving out what's retired or withdrawn, and gathering the truck's visits and used minutes are only tested.
-- A plan counts as at risk exactly when an update has no room, or is late and not going in today.
-- The finish date of a set of updates is their last planned day, and there's none while one has no room.
+Extra stops (share/outlook.stet and share/extra_stop.stet):
+- The updates at risk are just those that have no room, or are late and not going in today.
+- A stop is suggested exactly when there's one of those. It's on the first deadline that would be missed, or today if that has passed, and it extends any visit on that day without taking minutes from it.
+- The search for the stop's length always ends. That it finds a length, and the shortest, is only tested.
 
-For every mutation, and checked again as each is saved (src/rules.stet):
-- Only a planner changes trucks or visits, and only the software team changes updates or installations.
+What the server sends for the screens:
+- The overview lists just the working trucks that need a stop, each once, with its stop and its updates at risk. The calendar and the list of trucks have every working truck, and give a stop or "needs a stop" to just those same ones.
+- The fleet's finish date is the last day on which any working truck has an update planned. There's none while any update has no room, and it's "done" only if no truck needs anything.
+- A truck's screen is sent that truck's saved visits, outstanding updates and used minutes, from which the page makes the plan.
+
+Every mutation, and these are checked again as each is saved (src/rules.stet):
+- Only a planner changes trucks or visits, and only the software team changes updates or installations. Only an admin sets the time zone, or someone else's name.
 - A change to a visit never changes an installation.
-- No visit is put on a day that has passed. A tick is in its maker's name, and for a day that has come. Working out the day at the mine is only tested.
-- No truck or update is deleted.
+- No visit is put on a day that has passed. A tick is in its maker's name, and for a day that has come.
+- A tick takes the minutes that its update has then, and its record keeps them.
+- Each change to a visit or a tick adds to that truck's history, which is only added to, and in one's own name. What the entry says is only tested.
+- No truck or update is deleted, and no visit or installation is saved for one that doesn't exist.
+
+The compiler also checks that none of the fleet's routes looks up an account, which is where email addresses are kept (src/routes.stet), and that no mutation skips these proofs (package.stet).
+
+### Where the proofs stop
+- They end at what a query returns. What the page draws from that is only tested.
+- They take "today" as given. Working out the day at the mine is only tested.
+- They trust Stet's store, its sign-in, and its way of matching names whatever their capitals. They say nothing of a call that panics or runs out of memory.
+- The rules about mutations cover this build's changes. Of the rows that it starts with, it checks just that their trucks and updates exist, and that what should be unique is.
+
+## What's checked as it runs
+- A suggested length puts the truck right. The search replans with it before it answers, and it's proved never to skip that.
+- A truck has one visit a day, and no fleet number or update's name is used twice. The store refuses a change that would break one of those, and a truck's days are checked again each time that it's planned.
 
 ## What's only tested
-- The order of updates with the same deadline, and the suggested stop: that it puts the truck right, and that no shorter one on that day would. Both are compared with slow, plain versions on generated plans.
-- Everything that the screens show, which is read back and compared with a small mine that's planned by hand (src/small_mine.tests).
-- That each role can do its own work, that visitors and leavers see nothing, and that only admins see email addresses. Everyone with an account sees the whole fleet, so no table is private.
-- Stale screens, people acting at once, lost replies, midnight and restarts.
+- That each valid change is accepted and saved as it was asked for, and that invalid ones are refused. Drawn runs of changes, with days passing, restarts and a change of time zone, are made on the server and in a plain model (src/drawn_runs.tests).
+- The screens' other contents: the worklist, the screens about updates, the calendar's squares, the counts, the finish date with the extra stops, and the order of each list. The queries are compared with that model after every change, and the page's main figures at the end of a run. The screens are also read back against a small mine that's planned by hand (src/small_mine.tests).
+- That no shorter stop on that day would do, and that a stop has no length only when a whole day isn't enough. The first is compared with trying every length.
+- That of two updates, the one that was listed first has the lower id, and that a truck can't be ticked off twice for one update.
+- That visitors and leavers see nothing, that only admins invite people and give roles, and that nobody else can tell an email address from any reply. Everyone with an account sees the whole fleet, so no table is private.
+- Stale screens, people acting at once, lost replies and midnight. The two tests of people acting at once try only some ten orders each.
 - Size. With 200 trucks, a year of visits and 40 open updates, the slowest query took about 0.3 s (test/large_fleet.mjs).
 
 ## The code
