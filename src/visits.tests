@@ -26,7 +26,7 @@ pub fn change_visit(planner: TestClient, visit: BookedVisit, details: VisitDetai
   _ = planner.send(Server.visits.change(visit.id, Edit.of(visit.details, details)))
 }
 
-fn coming_visits(client: TestClient, truck: Str) -> List<BookedVisit> {
+pub fn coming_visits(client: TestClient, truck: Str) -> List<BookedVisit> {
   client.send(Server.truck_report.get(truck)).workload.visits
 }
 
