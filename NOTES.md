@@ -45,5 +45,6 @@ The record:
 - A visit that was missed stays on the calendar, where a planner can move it to a day that's to come.
 - A run of up to 52 repeating visits is booked whole or not at all, and each is then changed by itself.
 - The suggested stop is on the first deadline that would be missed, or today if that has passed. If the truck has a visit that day, the suggestion is to extend it. An earlier day may need other minutes, which the form's preview shows.
+- An open dialog keeps the stop that was pressed, even if the suggestion changes, and its preview says whether that's still enough. If another planner has changed that visit meanwhile, it says so before it saves.
 - The overview's figures cover the updates that some working truck still needs.
 - The worklist has seven days of visits with software work, and a truck's screen has its latest 20 changes.

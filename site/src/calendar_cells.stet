@@ -2,6 +2,7 @@
 import icons { Icon }
 import time { Date }
 import ../../share/extra_stop { ExtraStop }
+import ../../share/fleet { BookedVisit }
 import ../../share/planning { PlannedVisit }
 import ../../share/words
 import ../../src/calendar { Calendar, CalendarDay, CalendarTruck }
@@ -9,7 +10,7 @@ import ./plan_parts { MinutesBar }
 import ./stop_parts
 
 // What a planner wants when they press a square.
-pub type Errand = book(day: Date) | book_stop(ExtraStop) | change(visit_id: Text)
+pub type Errand = book(day: Date) | book_stop(ExtraStop) | change(BookedVisit)
 
 pub view DayHeader(day: CalendarDay, today: Date) {
   <th
@@ -49,7 +50,9 @@ pub view DayCell(calendar: Calendar, truck: CalendarTruck, date: Date, on.open: 
         if stop is not none { "short" } else if date < calendar.today { "past" } else { "booked" }
       }
       may_change={may_change}
-      on.open={on.open(:change(visit.booked.id))}
+      on.open={on.open(
+        if stop is some(needed) { :book_stop(needed) } else { :change(visit.booked) }
+      )}
     >
       <span>
         <b>{visit.used + planning.total_minutes(visit.jobs)}</b>

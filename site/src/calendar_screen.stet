@@ -5,14 +5,14 @@ import icons { Icon }
 import time { Date }
 import extra/data_table
 import ../../share/words
-import ../../src/calendar { Calendar, CalendarTruck }
+import ../../src/calendar { Calendar }
 import ./calendar_cells { DayCell, DayHeader, Errand }
 import ./layout { Shell }
 import ./stop_parts { StopDialog }
 import ./visit_forms { NewVisitDialog, VisitDialog }
 
-// The dialog that's open.
-data Opened { truck_id: Text, errand: Errand }
+// The dialog that's open, as it was asked for.
+data Opened { truck_id: Text, number: Text, errand: Errand }
 
 data Row { id: Text, number: Text, model: Text }
 
@@ -39,9 +39,8 @@ view CalendarScreen(edit week: Int = 0) at "/calendar" in Shell {
     </div>
   </header>
   <Grid calendar={@calendar} on.open={@opened = value}/>
-  if @opened is some(opened)
-      and @calendar.trucks.first_where(it => it.id == opened.truck_id) is some(truck) {
-    <ErrandDialog truck={truck} errand={opened.errand} on.close={@opened = none}/>
+  if @opened is some(opened) {
+    <ErrandDialog opened={opened} on.close={@opened = none}/>
   }
 }
 
@@ -97,7 +96,7 @@ view Grid(calendar: Calendar, on.open: Opened) {
           calendar={calendar}
           truck={truck}
           date={date}
-          on.open={on.open(Opened { truck_id: truck.id, errand: value })}
+          on.open={on.open(Opened { truck_id: truck.id, number: truck.number, errand: value })}
         />
       } else {
         <div class="two-lines">
@@ -109,33 +108,27 @@ view Grid(calendar: Calendar, on.open: Opened) {
   if @table.page_count > 1 { <data_table.Footer table={@table}/> }
 }
 
-view ErrandDialog(truck: CalendarTruck, errand: Errand, on.close) {
+view ErrandDialog(opened: Opened, on.close) {
+  Opened { truck_id, number, errand } = opened
+
   match errand {
     :book(day) => <NewVisitDialog
-      truck_id={truck.id}
-      number={truck.number}
+      truck_id={truck_id}
+      number={number}
       day={day}
       on.close={on.close()}
     />
     :book_stop(stop) => <StopDialog
-      truck_id={truck.id}
-      number={truck.number}
+      truck_id={truck_id}
+      number={number}
       stop={stop}
       on.close={on.close()}
     />
-    :change(id) => if truck.visits.first_where(it => it.booked.id == id) is some(visit) {
-      needed = if truck.stop is some(stop) and stop.day == visit.day() {
-        stop.spare_minutes
-      } else {
-        none
-      }
-      <VisitDialog
-        truck_id={truck.id}
-        number={truck.number}
-        visit={visit.booked}
-        minutes={needed}
-        on.close={on.close()}
-      />
-    }
+    :change(visit) => <VisitDialog
+      truck_id={truck_id}
+      number={number}
+      visit={visit}
+      on.close={on.close()}
+    />
   }
 }

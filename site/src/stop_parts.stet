@@ -13,12 +13,13 @@ pub fn advice(stop: ExtraStop, today: Date) -> Text {
 }
 
 pub view BookStop(truck_id: Text, number: Str, stop: ExtraStop) {
-  var is_open = false
+  // The dialog keeps the stop that was pressed, since anyone's change may bring another suggestion.
+  var opened: ExtraStop? = none
   verb = if stop.booked is none { "Book stop" } else { "Extend visit" }
 
-  <button class="small" aria-label="{verb} for {number}" on.click={@is_open = true}>{verb}</button>
-  if @is_open {
-    <StopDialog truck_id={truck_id} number={number} stop={stop} on.close={@is_open = false}/>
+  <button class="small" aria-label="{verb} for {number}" on.click={@opened = stop}>{verb}</button>
+  if @opened is some(opened) {
+    <StopDialog truck_id={truck_id} number={number} stop={opened} on.close={@opened = none}/>
   }
 }
 

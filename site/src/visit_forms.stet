@@ -2,6 +2,7 @@
 // would become, before anything is saved.
 import calls
 import editing { Draft }
+import form_state
 import locale
 import time { Date }
 import widgets/dialog
@@ -27,6 +28,8 @@ pub view NewVisitDialog(
     if minutes is some(given) { new.first.spare_minutes.set(given) }
     new.first.work.set(work)
   })
+
+  live truck = Server.truck_report.get(truck_id)
 
   <dialog.Dialog aria-label="Book a visit" on.close={on.close()}>
     <h2>"Book a visit for {number}"</h2>
@@ -56,12 +59,13 @@ pub view NewVisitDialog(
           />
         </div>
       }
-      <Preview truck_id={truck_id} replaced="" proposed={@draft.value()?.visits()}/>
+      <Preview saved={@truck?.workload} replaced="" proposed={@draft.value()?.visits()}/>
       <FormButtons accept="Book" on.cancel={on.close()}/>
     </form>
   </dialog.Dialog>
 }
 
+// `visit` may be as it was when it was pressed, so this follows any later change to it by itself.
 // `minutes` is a suggestion, to start with in place of what's saved.
 pub view VisitDialog(
   truck_id: Text,
@@ -70,14 +74,20 @@ pub view VisitDialog(
   minutes: SpareMinutes? = none,
   on.close,
 ) {
-  live decision = calls.deciding_on(visit)
-  var draft = Draft.of(visit.details).preset((edit new) => {
-    if minutes is some(given) { new.spare_minutes.set(given) }
-  })
+  live truck = Server.truck_report.get(truck_id)
+  live saved = @truck?.workload.visits.first_where(it => it.id == visit.id) else visit
+  live decision = calls.deciding_on(@saved)
+  var draft = Draft.of(@saved.details)
+
+  // A preset would be saved over someone else's change without asking, but an entry isn't.
+  task enter_suggestion {
+    if minutes is some(given) { await form_state.enter("visit", "spare_minutes", "{given}") }
+  }
 
   <dialog.Dialog aria-label="Change a visit" on.close={on.close()}>
     <h2>"Change {number}'s visit"</h2>
     <form
+      id="visit"
       edits={edit @draft}
       key={visit.id}
       on.submit={
@@ -87,7 +97,7 @@ pub view VisitDialog(
     >
       <VisitFields visit={edit @draft}/>
       <Preview
-        truck_id={truck_id}
+        saved={@truck?.workload}
         replaced={visit.id}
         proposed={@draft.value().map(it => [copy it])}
       />
@@ -96,7 +106,7 @@ pub view VisitDialog(
           type="button"
           class="ghost danger"
           on.click={
-            if await confirm_removal(number, visit.details.day) {
+            if await confirm_removal(number, @saved.details.day) {
               await Server.visits.cancel(@decision.seen)
               await on.close()
             }
@@ -122,20 +132,24 @@ fn confirm_removal(number: Str, day: Date) -> Bool {
 view VisitFields(edit visit: Draft<VisitDetails>) {
   <div class="pair">
     <Field label="Day" type="date" value={edit @visit.day} required autofocus/>
-    <Field label="Spare minutes" inputmode="numeric" value={edit @visit.spare_minutes} required/>
+    <Field
+      label="Spare minutes"
+      name="spare_minutes"
+      inputmode="numeric"
+      value={edit @visit.spare_minutes}
+      required
+    />
   </div>
   <Field label="What it's in for" placeholder="500-hour service" value={edit @visit.work}/>
 }
 
 // `proposed` takes the place of the visit whose id is `replaced`. It's none until the form is
 // filled.
-view Preview(truck_id: Text, replaced: Str, proposed: List<VisitDetails>?) {
-  live truck = Server.truck_report.get(truck_id)
-
+view Preview(saved: Workload?, replaced: Str, proposed: List<VisitDetails>?) {
   <div class="preview" role="status">
-    if @truck is some(loaded)
+    if saved is some(loaded)
         and proposed is some(visits)
-        and tried(loaded.workload, replaced, visits) is some(workload) {
+        and tried(loaded, replaced, visits) is some(workload) {
       missed = outlook.forecasts(workload.plan()).filter(it => it.standing() != :on_time)
       if workload.jobs.is_empty() {
         <p class="alert">"This truck has no updates to install."</p>
