@@ -80,3 +80,14 @@ test "a visit that has passed shows only what was installed on its own day" {
     expect row(mine.sam.open_tab("/calendar?week=-1"), 4) == ". . . . . 135/150 0/40 . . . . . . ."
   })
 }
+
+test "a planner who opens a short visit to move it is told that its minutes aren't the saved ones" {
+  play(() => {
+    mine = small_mine()
+    _ = book_visit(mine.pat, mine.trucks[1], 10, 20)
+    tab = mine.pat.open_tab("/calendar")
+    tab.click("HT-2 on Wed 10 Mar")
+    tab.type("Day", "2027-03-11")
+    expect tab.is_visible("This visit has 20 spare minutes now. The suggestion is 30.")
+  })
+}
