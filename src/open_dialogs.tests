@@ -125,3 +125,26 @@ test "a suggestion never overrides what another planner has just done with that 
     expect tab.count(css("dialog .form-error, dialog .field-error")) > 0
   })
 }
+
+test "however a visit is opened, its dialog shows the minutes that it really has" {
+  set_time_limit(5m)
+  play(() => {
+    shop = Workshop()
+
+    // The visit on the 10th is long enough, too short, or too short even if it took all day.
+    _ = add_update(shop.sam, "Brakes", each(5, 60, 1440), 10)
+    _ = add_update(shop.sam, "Maps", 15, 10)
+    tab = shop.pat.open_tab(each("/", "/calendar", "/trucks/{shop.truck}"))
+    for button in [
+      "Extend visit for HT-1",
+      "HT-1 on Wed 10 Mar",
+      "Change the visit on Wed 10 Mar",
+    ] {
+      if not tab.is_visible(button) { continue }
+      tab.click(button)
+      expect tab.value("Spare minutes") == "20"
+        or tab.has_text(css("dialog"), "has 20 spare minutes")
+      tab.click("Cancel")
+    }
+  })
+}
