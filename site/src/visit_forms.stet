@@ -86,6 +86,10 @@ pub view VisitDialog(
 
   <dialog.Dialog aria-label="Change a visit" on.close={on.close()}>
     <h2>"Change {number}'s visit"</h2>
+    if minutes is some(given) {
+      has = @saved.details.spare_minutes.with_noun("spare minute", "spare minutes")
+      <p class="alert">"This visit has {has} now. The suggestion is {given}."</p>
+    }
     <form
       id="visit"
       edits={edit @draft}
