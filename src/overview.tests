@@ -6,6 +6,7 @@ import ./people { invited }
 import ./small_mine { small_mine }
 import ./trucks { add_truck }
 import ./updates { add_update }
+import ./visits { book_visit }
 
 with scenarios, test_tabs
 
@@ -77,5 +78,17 @@ test "the overview makes sense with no trucks, no updates, or too much for one s
     tab.reload()
     expect figure(tab, "finish") == ["No date yet"]
     expect tab.is_visible("Needs more than a whole day's stop by Tue 9 Mar")
+  })
+}
+
+test "there's no date with the extra stops while a truck needs more than one stop can give" {
+  play(() => {
+    ((pat, _), (sam, _)) = (invited("pat", :planner), invited("sam", :software))
+    truck = add_truck(pat, "HT-1")
+    (_, _) = (book_visit(pat, truck, 20, 800), book_visit(pat, truck, 25, 800))
+    (_, _) = (add_update(sam, "Brakes", 800, 10), add_update(sam, "Radar", 800, 10))
+    tab = pat.open_tab("/")
+    expect tab.is_visible("Needs more than a whole day's stop by Wed 10 Mar")
+    expect figure(tab, "finish") == ["Thu 25 Mar", "in 24 days"]
   })
 }
