@@ -32,6 +32,9 @@ export query get(user: User, db: State, now: Now) -> Overview {
   claim succeeds and lists_those_at_risk(result.at_risk, working)
   claim succeeds and is_finish_of(result.progress.finish, working)
 
+  // The stops are there to meet the deadlines, so the date that they give is never after them all.
+  claim succeeds and if result.finish_with_stops is :on(last) { is_in_time(last, working) }
+
   today = db.today(now)
   plans = rollout.fleet_plans(db, today)
   updates = under_way(db, plans)
@@ -129,6 +132,13 @@ spec fn is_finish_of(finish: Finish, plans: [TruckPlan]) -> Bool {
       and any truck in plans {
         any visit in truck.plan.visits { not visit.jobs.is_empty() and visit.day() == last }
       }
+  }
+}
+
+// `day` is no later than the last day that will do for some update that a truck needs.
+spec fn is_in_time(day: Date, plans: [TruckPlan]) -> Bool {
+  any truck in plans {
+    any job in truck.workload.jobs { day <= job.deadline or day <= truck.workload.today }
   }
 }
 
