@@ -4,6 +4,7 @@ import server/backend { Now, User }
 import ../share/extra_stop { ExtraStop }
 import ../share/fleet { TruckDetails }
 import ../share/outlook { Finish, Forecast, Progress }
+import ../share/planning { Workload }
 import ./access
 import ./rollout { TruckPlan }
 import ./state { State }
@@ -43,6 +44,9 @@ export query get(user: User, db: State, now: Now) -> Overview {
   var at_risk = List<TruckAtRisk>(), with_stops = List<Forecast>()
   for done, truck in plans {
     invariant lists_those_at_risk(at_risk, plans[..done])
+    invariant every it in with_stops {
+      if it.day is some(day) { is_in_time(day, plans) }
+    }
 
     suggested = extra_stop.suggest(truck.workload)
     with_stops.append(forecasts_with(truck, suggested))
@@ -92,12 +96,26 @@ fn under_way(db: State, plans: [TruckPlan]) -> List<ListedUpdate> {
     .sorted_by(update => update.details.deadline)
 }
 
+// The truck's forecasts once it has made its stop. They have no days if none would be long enough.
 fn forecasts_with(truck: TruckPlan, suggested: ExtraStop?) -> List<Forecast> {
-  if suggested is some(stop) and stop.spare_minutes is some(minutes) {
-    return outlook.forecasts(extra_stop.with_stop(truck.workload, stop.day, minutes).plan())
+  proved require extra_stop.suggest(truck.workload) returns _
+  proved require identical(suggested, extra_stop.suggest(truck.workload))
+  claim every it in result {
+    if it.day is some(day) { will_do(day, truck.workload) }
   }
 
-  truck.forecasts
+  stop = suggested else return forecasts_in_time(truck.workload)
+  minutes = stop.spare_minutes else return truck.forecasts.map(it => Forecast { ..it, day: none })
+  forecasts_in_time(extra_stop.with_stop(truck.workload, stop.day, minutes))
+}
+
+fn forecasts_in_time(given: Workload) -> List<Forecast> {
+  proved require outlook.needs_no_stop(given.plan())
+  claim every it in result {
+    if it.day is some(day) { will_do(day, given) }
+  }
+
+  outlook.forecasts(given.plan())
 }
 
 // ## What the claims mean
@@ -137,9 +155,11 @@ spec fn is_finish_of(finish: Finish, plans: [TruckPlan]) -> Bool {
 
 // `day` is no later than the last day that will do for some update that a truck needs.
 spec fn is_in_time(day: Date, plans: [TruckPlan]) -> Bool {
-  any truck in plans {
-    any job in truck.workload.jobs { day <= job.deadline or day <= truck.workload.today }
-  }
+  any truck in plans { will_do(day, truck.workload) }
+}
+
+spec fn will_do(day: Date, given: Workload) -> Bool {
+  any job in given.jobs { day <= job.deadline or day <= given.today }
 }
 
 // ## For the proof of the finish date
