@@ -37,7 +37,8 @@ The record:
 - "Today" is the day at the mine, whatever the device says. The mine is on Perth time until an admin changes that. Saved days stay as they are, so a move west just after midnight can leave a record dated tomorrow.
 - Of two updates with the same deadline, the longer chooses first, and then the one that was listed first.
 - An update is for the whole fleet or for some models, and that includes trucks that are added later.
-- No two trucks have the same fleet number, and no two updates have the same name, whatever their capitals.
+- No two trucks have the same fleet number, and no two updates have the same name.
+- Names and models are the same whatever their capitals, extra spaces, kind of dash or invisible characters. A truck's model takes the spelling that the rest of the fleet has.
 - A retired truck or a withdrawn update leaves the plan and its figures. Its records stay, and it can be brought back.
 - An update that wasn't ticked off by the end of its visit's day moves to the next visit with room.
 - An installation uses up minutes on the day that it was done. If that day's visit is moved, the installation stays behind, and the visit has all its minutes again.

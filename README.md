@@ -38,7 +38,8 @@ The compiler also checks that none of the fleet's routes looks up an account, wh
 ### Where the proofs stop
 - They end at what a query returns. What the page draws from that is only tested.
 - They take "today" as given. Working out the day at the mine is only tested.
-- They trust Stet's store, its sign-in, and its way of matching names whatever their capitals. They say nothing of a call that panics or runs out of memory.
+- Matching a truck's model to an update's, whatever their capitals and spacing, is only tested.
+- They trust Stet's store and its sign-in. They say nothing of a call that panics or runs out of memory.
 - The rules about mutations cover this build's changes. Of the rows that it starts with, it checks just that their trucks and updates exist, and that what should be unique is.
 
 ## What's checked as it runs

@@ -48,14 +48,23 @@ pub data UpdateDetails {
 }
 
 pub fn UpdateDetails.is_for(self, truck: TruckDetails) -> Bool {
-  claim result
-    == (@models.size == 0
-      or any model in @models { unicode.name_key(model) == unicode.name_key(truck.model) })
+  claim result == (@models.size == 0 or any model in @models { as_read(model) == as_read(truck.model) })
 
-  @models.is_empty() or @models.any(model => is_same_model(model, truck.model))
+  @models.is_empty() or @models.any(model => is_same_name(model, truck.model))
 }
 
-pub fn is_same_model(a: Str, b: Str) -> Bool { unicode.name_key(a) == unicode.name_key(b) }
+pub fn is_same_name(a: Str, b: Str) -> Bool { as_read(a) == as_read(b) }
+
+// Leaves out what a reader wouldn't notice, or wouldn't take for a difference.
+fn as_read(name: Str) -> Text {
+  var shown = ""
+  for char in name.chars {
+    if unicode.is_default_ignorable(char) { continue }
+    shown.push_char(if unicode.category(char) is :dash_punctuation { '-' } else { char })
+  }
+
+  unicode.name_key(unicode.words(shown).join(" "))
+}
 
 pub fn UpdateDetails.scope(self) -> Text {
   if @models.is_empty() { "Whole fleet" } else { @models.join(", ") }

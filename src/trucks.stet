@@ -44,15 +44,15 @@ export mutation set_retired(user: User, edit db: State, id: Text, is_retired: Bo
 // Returns the details as they should be saved, and refuses a number that another truck has. A model
 // takes the spelling that the rest of the fleet has, so that it's only listed once.
 fn tidied(db: State, id: Str, typed: TruckDetails) -> TruckDetails {
-  same_number = db.trucks.find(it => it.number, unicode.name_key(typed.number))
-  if same_number is some((other_id, other)) and other_id != id {
-    fail calls.invalid("{other.details.number} is already in the fleet.", field: "number")
-  }
-
   var model = Text(unicode.trim(typed.model))
   for row in db.trucks.all() {
-    known = row.value().details.model
-    if row.key() != id and fleet.is_same_model(known, model) { model = known }
+    if row.key() == id { continue }
+    other = row.value().details
+    if fleet.is_same_name(other.number, typed.number) {
+      fail calls.invalid("{other.number} is already in the fleet.", field: "number")
+    }
+
+    if fleet.is_same_name(other.model, model) { model = other.model }
   }
 
   TruckDetails { number: unicode.trim(typed.number), model }

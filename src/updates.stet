@@ -35,9 +35,11 @@ export mutation set_withdrawn(user: User, edit db: State, id: Text, is_withdrawn
 // Returns the details as they should be saved. It refuses a name that another update has, and a
 // model that's new to this update if no truck has it.
 fn tidied(db: State, id: Str, typed: UpdateDetails) -> UpdateDetails {
-  same_name = db.updates.find(it => it.name, unicode.name_key(typed.name))
-  if same_name is some((other_id, other)) and other_id != id {
-    fail calls.invalid("“{other.details.name}” is already listed.", field: "name")
+  for row in db.updates.all() {
+    other = row.value().details
+    if row.key() != id and fleet.is_same_name(other.name, typed.name) {
+      fail calls.invalid("“{other.name}” is already listed.", field: "name")
+    }
   }
 
   known = trucks.models(db) + (db.updates.get(id)?.details.models else [])
