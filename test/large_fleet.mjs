@@ -94,4 +94,15 @@ const after = await admin("overview/get")
 assert.deepEqual(after.at_risk, [])
 assert.equal(after.progress.on_time, 8000)
 assert.deepEqual(after.progress.finish, before.finish_with_stops)
+
+// A backlog that's too long for the visits gives the search for a stop the most lengths to try.
+for (let n = 0; n < 60; n++) {
+  const details = { name: `Backlog ${n}`, minutes: 5 + ((n * 37) % 86), deadline: inDays(5 + 5 * n) }
+  await software("updates/add", { details })
+}
+
+const start = performance.now()
+await admin("overview/get")
+const taken = Math.round(performance.now() - start)
+assert.ok(taken < 3000, `with a backlog, the overview took ${taken} ms`)
 process.exit(0)
