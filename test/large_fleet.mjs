@@ -1,6 +1,7 @@
 #!/usr/bin/env node
 // Runs the built server with a very large mine: 200 trucks, a year of visits and 40 open updates.
-// It prints how long each screen's query takes, and books every stop that the overview suggests.
+// It books every stop that the overview suggests, and then tries backlogs of up to 200 updates.
+// No screen's query may take much longer than it takes to plan each truck once.
 import assert from "node:assert/strict"
 import { spawn } from "node:child_process"
 import { setTimeout as sleep } from "node:timers/promises"
@@ -72,11 +73,31 @@ const queries = {
   "update_report/list": {},
   "update_report/get": { id: update },
 }
-for (const [name, args] of Object.entries(queries)) {
-  const start = performance.now()
-  await admin(name, args)
-  console.log(`${name}: ${Math.round(performance.now() - start)} ms`)
+
+// The best of three, since the machine may be busy with something else.
+async function timeOf(name) {
+  let best = Infinity
+  for (let tries = 0; tries < 3; tries++) {
+    const start = performance.now()
+    await admin(name, queries[name])
+    best = Math.min(best, Math.round(performance.now() - start))
+  }
+  return best
 }
+
+// The list of trucks plans each truck once, so it's a measure of the machine's speed.
+async function checkTimes(label) {
+  const once = await timeOf("truck_list/get")
+  assert.ok(once < 3000, `${label}: planning each truck once took ${once} ms`)
+  const times = {}
+  for (const name of Object.keys(queries)) {
+    times[name] = await timeOf(name)
+    assert.ok(times[name] < 15 * once + 200, `${label}: ${name} took ${times[name]} ms, against ${once}`)
+  }
+  console.log(`${label}, in ms: ${JSON.stringify(times)}`)
+}
+
+await checkTimes("40 updates that nearly fit")
 
 const before = await admin("overview/get")
 assert.equal(before.progress.on_time + before.progress.late + before.progress.no_room, 8000)
@@ -101,8 +122,27 @@ for (let n = 0; n < 60; n++) {
   await software("updates/add", { details })
 }
 
-const start = performance.now()
-await admin("overview/get")
-const taken = Math.round(performance.now() - start)
-assert.ok(taken < 3000, `with a backlog, the overview took ${taken} ms`)
+await checkTimes("60 more that don't")
+
+let seed = 1
+function draw(low, high) {
+  seed = (seed * 48_271) % 2_147_483_647
+  return low + (seed % (high - low + 1))
+}
+
+// Each backlog takes the place of the last. Half of its updates name their model.
+for (const [count, longest] of [[40, 90], [100, 20], [100, 60], [200, 10], [200, 30], [200, 90]]) {
+  for (const { id, is_withdrawn } of (await admin("update_report/list")).updates) {
+    if (!is_withdrawn) await software("updates/set_withdrawn", { id, is_withdrawn: true })
+  }
+
+  const [label, lastDay] = [`${count} updates of up to ${longest} min`, draw(100, 400)]
+  for (let n = 0; n < count; n++) {
+    const [minutes, deadline] = [draw(1, longest), inDays(draw(-5, lastDay))]
+    const models = n % 2 ? ["Cat 793F"] : []
+    await software("updates/add", { details: { name: `${label} ${n}`, minutes, deadline, models } })
+  }
+
+  await checkTimes(label)
+}
 process.exit(0)
