@@ -43,17 +43,17 @@ The compiler also checks that none of the fleet's routes looks up an account, wh
 - The rules about mutations cover this build's changes. Of the rows that it starts with, it checks just that their trucks and updates exist, and that what should be unique is.
 
 ## What's checked as it runs
-- A suggested length puts the truck right. The search replans with it before it answers, and it's proved never to skip that.
+- A suggested length puts the truck right. A quick search finds it, and the truck is then planned in full with it. It's proved that no length is given without passing that check.
 - A truck has one visit a day, and no fleet number or update's name is used twice. The store refuses a change that would break one of those, and a truck's days are checked again each time that it's planned.
 
 ## What's only tested
 - That each valid change is accepted and saved as it was asked for, and that invalid ones are refused. Drawn runs of changes, with days passing, restarts and a change of time zone, are made on the server and in a plain model (src/drawn_runs.tests).
 - The screens' other contents: the worklist, the screens about updates, the calendar's squares, the counts, the finish date with the extra stops, and the order of each list. The queries are compared with that model after every change, and the page's main figures at the end of a run. The screens are also read back against a small mine that's planned by hand (src/small_mine.tests).
-- That no shorter stop on that day would do, and that a stop has no length only when a whole day isn't enough. The first is compared with trying every length.
+- That no shorter stop on that day would do, and that a stop has no length only when a whole day isn't enough. Both are compared with trying each length in turn.
 - That of two updates, the one that was listed first has the lower id, and that a truck can't be ticked off twice for one update.
 - That visitors and leavers see nothing, that only admins invite people and give roles, and that nobody else can tell an email address from any reply. Everyone with an account sees the whole fleet, so no table is private.
 - Stale screens, people acting at once, lost replies and midnight. The two tests of people acting at once try only some ten orders each.
-- Size. With 200 trucks, a year of visits and 40 open updates, the slowest query took about 0.3 s (test/large_fleet.mjs).
+- Size. With 200 trucks and a year of visits, the slowest query took about 0.2 s with 40 open updates, and under 1 s with 200 (test/large_fleet.mjs).
 
 ## The code
 - share/ has the planner, which the page also runs to preview a change. A plan is never saved.

@@ -1,8 +1,8 @@
 // The extra stop to suggest for a truck that would miss a deadline.
 import time { Date }
-import ./fleet { BookedVisit, SpareMinutes, VisitDetails }
+import ./fleet { BookedVisit, Minutes, SpareMinutes, VisitDetails }
 import ./outlook
-import ./planning { Job, Plan, PlannedVisit, Workload }
+import ./planning { Plan, Workload }
 
 // The truck has to stop by `day`, and `booked` is the visit that it already has then, if any.
 // `spare_minutes` is the least that the day needs in all, or none if a whole day isn't enough.
@@ -57,7 +57,8 @@ pub fn with_stop(workload: Workload, day: Date, spare_minutes: SpareMinutes) -> 
 }
 
 // Adding up the late updates isn't enough, since others may move forward into a new stop and crowd
-// them out again. So this plans the truck afresh for each length that could make a difference.
+// them out again. So this tries each length that could make a difference. There may be a thousand,
+// which is too many to plan the truck afresh for, so only the answer is planned in full.
 fn least_minutes(workload: Workload, day: Date, start: SpareMinutes) -> SpareMinutes? {
   claim if result is some(enough) {
     enough >= start and outlook.needs_no_stop(with_stop(workload, day, enough).plan())
@@ -65,42 +66,60 @@ fn least_minutes(workload: Workload, day: Date, start: SpareMinutes) -> SpareMin
 
   claim terminates
 
+  trial = Trial(with_stop(workload, day, start).plan(), day)
   var minutes = start
-  loop {
+  while trial.shortfall(minutes) is some(more) {
     invariant minutes >= start
     decreases fleet.minutes_in_a_day - minutes
 
-    plan = with_stop(workload, day, minutes).plan()
-    if outlook.at_risk(plan).is_empty() { return minutes }
-    prove every visit in plan.visits {
-      if visit.day() == day { visit.booked.details.spare_minutes == minutes }
-    }
+    minutes = try SpareMinutes.of(minutes + more)
+  }
 
-    minutes = try SpareMinutes.of(try next_length(plan, day))
+  if not outlook.at_risk(with_stop(workload, day, minutes).plan()).is_empty() {
+    panic("a trial places updates as the plan does")
+  }
+
+  minutes
+}
+
+// The part of a plan that a stop's length can change, in plain numbers. `used` is what has gone on
+// the stop's day, `rooms` is what each later visit can take, and `waiting` is in turn.
+type Trial { used: Int, rooms: List<Int>, waiting: List<Waiting> }
+
+// An update that no visit before the stop takes. `chances` counts the later ones that are in time.
+type Waiting { minutes: Minutes, chances: Int }
+
+fn Trial.new(plan: Plan, day: Date) -> Trial {
+  later = plan.visits.filter(visit => visit.day() > day)
+  jobs = plan.visits.filter(visit => visit.day() >= day).flat_map(visit => copy visit.jobs)
+  Trial {
+    used: plan.visits.filter(visit => visit.day() == day).sum(visit => visit.used),
+    rooms: later.map(visit => visit.booked.details.spare_minutes - visit.used),
+    waiting: planning.in_turn(jobs + plan.unplaced).map(job => Waiting {
+      minutes: job.minutes,
+      chances: later.count(visit => visit.day() <= job.deadline),
+    }),
   }
 }
 
-// The fewest spare minutes on `day` that would let in one of the updates that it passes over.
-fn next_length(plan: Plan, day: Date) -> Int? {
-  proved require planning.is_by_day(plan.visits)
-  proved require planning.waits_only_if_crowded_out(plan.visits, plan.unplaced)
-  claim if result is some(length) {
-    any visit in plan.visits {
-      visit.day() == day and length > visit.booked.details.spare_minutes
+// Returns none if a stop of `length` is enough. Otherwise some update misses out, and will until
+// the stop lets in that one or one ahead of it. This returns the fewest more minutes that would.
+fn Trial.shortfall(self, length: SpareMinutes) -> Int? {
+  claim if result is some(more) { more > 0 }
+
+  var left = length - @used, rooms = copy @rooms, fewest = Int.max_value()
+  for update in @waiting {
+    invariant fewest > 0
+
+    if update.minutes <= left {
+      left -= update.minutes
+      continue
     }
+
+    fewest = min(fewest, update.minutes - left)
+    visit = rooms[..update.chances].find_where(room => update.minutes <= room) else return fewest
+    rooms[visit] -= update.minutes
   }
 
-  stop = try plan.visits.first_where(visit => visit.day() == day)
-  later = plan.visits.filter(visit => visit.day() > day).flat_map(visit => copy visit.jobs)
-  prove every job in later { planning.is_crowded_out(job, stop) }
-  prove every job in plan.unplaced { planning.is_crowded_out(job, stop) }
-  (later + plan.unplaced).map(job => length_for(job, stop)).min()
-}
-
-// The spare minutes that `stop` would need for `job` to fit in, when its turn came.
-fn length_for(job: Job, stop: PlannedVisit) -> Int {
-  claim result == stop.used + planning.minutes_ahead_of(job, stop.jobs) + job.minutes
-
-  ahead = stop.jobs.filter(other => other.turn() <= job.turn())
-  stop.used + planning.total_minutes(ahead) + job.minutes
+  none
 }

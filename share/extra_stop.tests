@@ -1,4 +1,4 @@
-import ./planning { Sample, Spent, day, job, visit, workload }
+import ./planning { Sample, SmallDay, SmallMinutes, Spent, day, job, visit, workload }
 
 fn new_stop(number: Int, spare_minutes: SpareMinutes?) -> ExtraStop {
   ExtraStop { day: day(number), booked: none, spare_minutes }
@@ -47,4 +47,32 @@ test "the stop puts the truck right, and no shorter one would" (sample: Sample) 
   }
 
   expect stop.day >= given.today and stop.spare_minutes == SpareMinutes.of(enough)
+}
+
+type Hours = List<(SmallDay, SmallMinutes)> where it.size <= 9
+
+// These are in whole hours, so a day is often too short, and time may have gone on any day.
+test "the stop has no length just when no length would do" (
+  visits: Hours,
+  jobs: Hours,
+  spent: Hours,
+) {
+  var given = workload([], [])
+  for (number, hours) in visits {
+    if not given.visits.any(it => it.details.day == day(number)) {
+      given.visits.push(visit(number, 60 * hours))
+    }
+  }
+
+  for i, (deadline, hours) in jobs { given.jobs.push(job("{i}", 60 * hours, deadline)) }
+  given.spent =
+    spent.map(((number, hours)) => Spent { day: day(number), minutes: 60 * (1 + hours / 4) })
+  stop = suggest(given) else return
+
+  enough = List.filled_by(25, hours => 60 * hours).filter(minutes => {
+    minutes >= (stop.booked?.details.spare_minutes else 0)
+      and outlook.at_risk(with_stop(given, stop.day, minutes).plan()).is_empty()
+  })
+
+  expect stop.spare_minutes.map(it => Int(it)) == enough.min()
 }

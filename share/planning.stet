@@ -74,7 +74,7 @@ fn Workload.spent_on(self, day: Date) -> Int {
 // later, and then the one that was listed first.
 pub fn Job.turn(self) -> (Date, Int, Str) { (@deadline, -@minutes, @update_id[..]) }
 
-fn in_turn(jobs: [Job]) -> List<Job> {
+pub fn in_turn(jobs: [Job]) -> List<Job> {
   claim is_permutation(result, jobs) and is_in_turn(result)
 
   jobs.sorted_by(job => job.turn())

@@ -74,26 +74,22 @@ const queries = {
   "update_report/get": { id: update },
 }
 
-// The best of three, since the machine may be busy with something else.
-async function timeOf(name) {
-  let best = Infinity
-  for (let tries = 0; tries < 3; tries++) {
+// A query that's over its limit is tried again, since the machine may have been busy.
+async function timeWithin(limit, name, label) {
+  for (let tries = 1; ; tries++) {
     const start = performance.now()
     await admin(name, queries[name])
-    best = Math.min(best, Math.round(performance.now() - start))
+    const taken = Math.round(performance.now() - start)
+    if (taken < limit) return taken
+    assert.ok(tries < 3, `${label}: ${name} took ${taken} ms, and may take ${limit}`)
   }
-  return best
 }
 
 // The list of trucks plans each truck once, so it's a measure of the machine's speed.
 async function checkTimes(label) {
-  const once = await timeOf("truck_list/get")
-  assert.ok(once < 3000, `${label}: planning each truck once took ${once} ms`)
+  const once = await timeWithin(3000, "truck_list/get", label)
   const times = {}
-  for (const name of Object.keys(queries)) {
-    times[name] = await timeOf(name)
-    assert.ok(times[name] < 15 * once + 200, `${label}: ${name} took ${times[name]} ms, against ${once}`)
-  }
+  for (const name of Object.keys(queries)) times[name] = await timeWithin(15 * once + 200, name, label)
   console.log(`${label}, in ms: ${JSON.stringify(times)}`)
 }
 
