@@ -4,6 +4,7 @@ import ../share/roles { Role }
 import ./main { play }
 import ./people { invited }
 import ./trucks { add_truck }
+import ./update_report
 import ./visits { march }
 
 with scenarios
@@ -61,5 +62,18 @@ test "nobody but the software team can list, change or withdraw an update" {
     expect add_update(other, "Radar", 20, 9) fails e and e.message == refusal
     expect other.send(Server.updates.change(id, later)) fails e and e.message == refusal
     expect other.send(Server.updates.set_withdrawn(id, true)) fails e and e.message == refusal
+  })
+}
+
+test "an update keeps each of its models once, however often it's sent" {
+  play(() => {
+    ((pat, _), (sam, _)) = (invited("pat", :planner), invited("sam", :software))
+    (_, _) = (add_truck(pat, "HT-1", "Cat 793F"), add_truck(pat, "HT-2", "Komatsu 930E"))
+    models: List<Text> = ["Komatsu 930E", "Cat 793F", "Komatsu 930E", "Cat 793F"]
+    id = sam.send(Server.updates.add(UpdateDetails { ..details_of("Brakes", 30, 12), models }))
+    saved = sam.send(Server.update_report.get(id)).update.details
+    expect saved.models == ["Komatsu 930E", "Cat 793F"]
+    expect sam.send(Server.updates.change(id, Edit.of(saved, UpdateDetails { ..saved, models })))
+      == saved
   })
 }
