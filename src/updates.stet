@@ -47,5 +47,10 @@ fn tidied(db: State, id: Str, typed: UpdateDetails) -> UpdateDetails {
     fail calls.invalid("The fleet has no {unknown}.", field: "models")
   }
 
-  UpdateDetails { ..typed, name: unicode.trim(typed.name), notes: unicode.trim(typed.notes) }
+  UpdateDetails {
+    ..typed,
+    name: unicode.trim(typed.name),
+    models: Set.of(typed.models).into_list(),
+    notes: unicode.trim(typed.notes),
+  }
 }
