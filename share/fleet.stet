@@ -48,7 +48,8 @@ pub data UpdateDetails {
 }
 
 pub fn UpdateDetails.is_for(self, truck: TruckDetails) -> Bool {
-  claim result == (@models.size == 0 or any model in @models { as_read(model) == as_read(truck.model) })
+  claim result
+    == (@models.size == 0 or any model in @models { as_read(model) == as_read(truck.model) })
 
   @models.is_empty() or @models.any(model => is_same_name(model, truck.model))
 }

@@ -86,10 +86,6 @@ pub view VisitDialog(
 
   <dialog.Dialog aria-label="Change a visit" on.close={on.close()}>
     <h2>"Change {number}'s visit"</h2>
-    if minutes is some(given) {
-      has = @saved.details.spare_minutes.with_noun("spare minute", "spare minutes")
-      <p class="alert">"This visit has {has} now. The suggestion is {given}."</p>
-    }
     <form
       id="visit"
       edits={edit @draft}
@@ -99,6 +95,10 @@ pub view VisitDialog(
         await on.close()
       }
     >
+      if minutes is some(given) {
+        has = @saved.details.spare_minutes.with_noun("spare minute", "spare minutes")
+        <p class="alert">"This visit has {has} now. The suggestion is {given}."</p>
+      }
       <VisitFields visit={edit @draft}/>
       <Preview
         saved={@truck?.workload}
