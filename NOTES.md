@@ -1,6 +1,11 @@
 # Notes
 
 ## Open questions
+- **Should changing a truck's model warn of the updates that it drops?** It doesn't, and no history shows it. Correct a "Komatsu 930E" to "Komatsu 930E-5", and it stops needing the 930E's updates, which may then show as "Done". The alternative is to list those updates and ask first.
+- **Should a stop cover just what's urgent?** One stop covers all that's at risk. A truck with no visits, 10 minutes due tomorrow and 800 due in three weeks is told to stop for 810 minutes by tomorrow. Past 1,440 it's given no length at all. The alternative is to suggest several stops.
+- **Should the advice say "on" a day, and not "by" it?** Its minutes are only sure to be enough on that day. A 45-minute stop "by the 10th" that's booked on the 3rd can be taken by another update, and leave the truck at risk. The form's preview warns of that, but still books it.
+- **Should a new version of an update have to be listed afresh?** Nothing insists on it. Renaming "Brakes 4.2" to "Brakes 4.3" keeps its ticks, so those trucks count as having 4.3.
+- **Should a tick ask for its day?** It doesn't, so ticking off yesterday's work takes minutes from a visit today until its day is corrected.
 - **Should an update that will be late anyway give way to one that could still be on time?** The brief says nearest deadline first, so it doesn't. The extra stop that's suggested makes room for both.
 - **Is an admin a workshop planner?** Not here. The brief says that only planners move visits, so an admin can't, and each person has one role.
 - **Can a truck visit the workshop twice in a day?** Not here. A day's work is one visit, with all of that day's spare minutes.
@@ -45,7 +50,8 @@ The record:
 - A tick records the update as installed today, even if it was planned for another day or for none. Its day can then be corrected, which puts the record in the corrector's name.
 - A visit that was missed stays on the calendar, where a planner can move it to a day that's to come.
 - A run of up to 52 repeating visits is booked whole or not at all, and each is then changed by itself.
-- The suggested stop is on the first deadline that would be missed, or today if that has passed. If the truck has a visit that day, the suggestion is to extend it. An earlier day may need other minutes, which the form's preview shows.
+- The suggested stop is on the first deadline that would be missed, or today if that has passed. If the truck has a visit that day, the suggestion is to extend it.
+- A visit that's too short opens with the suggested minutes filled in, and says what it has now.
 - An open dialog keeps the stop that was pressed, even if the suggestion changes, and its preview says whether that's still enough. If another planner has changed that visit meanwhile, it says so before it saves.
-- The overview's figures cover the updates that some working truck still needs.
+- The overview's figures cover the updates that some working truck still needs. It has no date "with the extra stops" while any truck needs more than a whole day's stop.
 - The worklist has seven days of visits with software work, and a truck's screen has its latest 20 changes.

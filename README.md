@@ -23,6 +23,7 @@ Extra stops (share/outlook.stet and share/extra_stop.stet):
 What the server sends for the screens:
 - The overview lists just the working trucks that need a stop, each once, with its stop and its updates at risk. The calendar and the list of trucks have every working truck, and give a stop or "needs a stop" to just those same ones.
 - The fleet's finish date is the last day on which any working truck has an update planned. There's none while any update has no room, and it's "done" only if no truck needs anything.
+- The date "with the extra stops" is never after the last deadline of the updates that are still needed, or after today if those have all passed.
 - A truck's screen is sent that truck's saved visits, outstanding updates and used minutes, from which the page makes the plan.
 
 Every mutation, and these are checked again as each is saved (src/rules.stet):
@@ -38,21 +39,21 @@ The compiler also checks that none of the fleet's routes looks up an account, wh
 ### Where the proofs stop
 - They end at what a query returns. What the page draws from that is only tested.
 - They take "today" as given. Working out the day at the mine is only tested.
-- Matching a truck's model to an update's, whatever their capitals and spacing, is only tested.
+- Telling whether two models or names are the same, whatever their capitals and spacing, is only tested.
 - They trust Stet's store and its sign-in. They say nothing of a call that panics or runs out of memory.
 - The rules about mutations cover this build's changes. Of the rows that it starts with, it checks just that their trucks and updates exist, and that what should be unique is.
 
 ## What's checked as it runs
 - A suggested length puts the truck right. A quick search finds it, and the truck is then planned in full with it. It's proved that no length is given without passing that check.
-- A truck has one visit a day, and no fleet number or update's name is used twice. The store refuses a change that would break one of those, and a truck's days are checked again each time that it's planned.
+- A truck has one visit a day, and no fleet number or update's name is used twice, whatever its capitals. The store refuses a change that would break one of those, and a truck's days are checked again each time that it's planned.
 
 ## What's only tested
 - That each valid change is accepted and saved as it was asked for, and that invalid ones are refused. Drawn runs of changes, with days passing, restarts and a change of time zone, are made on the server and in a plain model (src/drawn_runs.tests).
-- The screens' other contents: the worklist, the screens about updates, the calendar's squares, the counts, the finish date with the extra stops, and the order of each list. The queries are compared with that model after every change, and the page's main figures at the end of a run. The screens are also read back against a small mine that's planned by hand (src/small_mine.tests).
+- The screens' other contents: the worklist, the screens about updates, the calendar's squares, the counts, the exact date with the extra stops, and the order of each list. The queries are compared with that model after every change, and the page's main figures at the end of a run. The screens are also read back against a small mine that's planned by hand (src/small_mine.tests).
 - That no shorter stop on that day would do, and that a stop has no length only when a whole day isn't enough. Both are compared with trying each length in turn.
 - That of two updates, the one that was listed first has the lower id, and that a truck can't be ticked off twice for one update.
 - That visitors and leavers see nothing, that only admins invite people and give roles, and that nobody else can tell an email address from any reply. Everyone with an account sees the whole fleet, so no table is private.
-- Stale screens, people acting at once, lost replies and midnight. The two tests of people acting at once try only some ten orders each.
+- Stale screens, changes while a dialog is open, people acting at once, lost replies and midnight. The two tests of people acting at once try only some ten orders each.
 - Size. With 200 trucks and a year of visits, the slowest query took about 0.2 s with 40 open updates, and under 1 s with 200 (test/large_fleet.mjs).
 
 ## The code
