@@ -2,14 +2,7 @@
 
 ## Open questions
 - **Should changing a truck's model warn of the updates that it drops?** It doesn't, and no history shows it. Correct a "Komatsu 930E" to "Komatsu 930E-5", and it stops needing the 930E's updates, which may then show as "Done". The alternative is to list those updates and ask first.
-- **Should a stop cover just what's urgent?** One stop covers all that's at risk. A truck with no visits, 10 minutes due tomorrow and 800 due in three weeks is told to stop for 810 minutes by tomorrow. Past 1,440 it's given no length at all. The alternative is to suggest several stops.
 - **Should the advice say "on" a day, and not "by" it?** Its minutes are only sure to be enough on that day. A 45-minute stop "by the 10th" that's booked on the 3rd can be taken by another update, and leave the truck at risk. The form's preview warns of that, but still books it.
-- **Should a new version of an update have to be listed afresh?** Nothing insists on it. Renaming "Brakes 4.2" to "Brakes 4.3" keeps its ticks, so those trucks count as having 4.3.
-- **Should a tick ask for its day?** It doesn't, so ticking off yesterday's work takes minutes from a visit today until its day is corrected.
-- **Should an update that will be late anyway give way to one that could still be on time?** The brief says nearest deadline first, so it doesn't. The extra stop that's suggested makes room for both.
-- **Is an admin a workshop planner?** Not here. The brief says that only planners move visits, so an admin can't, and each person has one role.
-- **Can a truck visit the workshop twice in a day?** Not here. A day's work is one visit, with all of that day's spare minutes.
-- **Can an update go in on the day of its deadline?** Yes, and that counts as on time.
 
 ## Rules that always hold
 
@@ -21,11 +14,13 @@ Who may see and do what:
 - Only the software team lists, changes or withdraws updates.
 - Only the software team ticks an installation off, corrects its day or takes the tick back.
 - Only admins see email addresses, give roles and set the mine's time zone.
+- An admin isn't a workshop planner. Each person has one role.
 
 The plan:
 - An update is never split between visits. It's suggested whole for one visit, or reported as having no room.
 - The updates suggested for a visit never take more than its spare minutes, less what was installed on that truck that day.
-- The nearest deadline chooses first, and each update gets the earliest visit that still has room for it.
+- The nearest deadline chooses first, even if that update will be late anyway. Each update gets the earliest visit that still has room for it.
+- An update that goes in on the day of its deadline is on time.
 - Nothing is suggested for a day that has passed, and nothing that's installed is suggested again.
 - A truck that would miss a deadline is always shown as needing an extra stop, unless the update is already overdue and goes in today.
 - The fleet has no finish date while any update has no room.
@@ -33,6 +28,7 @@ The plan:
 The record:
 - Booking, moving or cancelling a visit, or changing its minutes, never disturbs an installation that's recorded.
 - An update is ticked off once for each truck, in the name of the person who did it, and never for a day that hasn't come.
+- A truck has one visit a day, with all of that day's spare minutes.
 - No visit is booked for, or moved to, a day that has passed.
 - A record keeps the minutes that its update had when it was ticked off.
 - Every change to a visit or a tick adds to that truck's history, which is only ever added to.
@@ -43,13 +39,15 @@ The record:
 - Of two updates with the same deadline, the longer chooses first, and then the one that was listed first.
 - An update is for the whole fleet or for some models, and that includes trucks that are added later.
 - No two trucks have the same fleet number, and no two updates have the same name.
+- Renaming an update keeps its ticks, so that a spelling can be corrected. The form for editing one says so, and that a new version is a new update.
 - Names and models are the same whatever their capitals, extra spaces, kind of dash or invisible characters. A truck's model takes the spelling that the rest of the fleet has.
 - A retired truck or a withdrawn update leaves the plan and its figures. Its records stay, and it can be brought back.
 - An update that wasn't ticked off by the end of its visit's day moves to the next visit with room.
 - An installation uses up minutes on the day that it was done. If that day's visit is moved, the installation stays behind, and the visit has all its minutes again.
-- A tick records the update as installed today, even if it was planned for another day or for none. Its day can then be corrected, which puts the record in the corrector's name.
+- A tick is for today, even if the update was planned for another day or for none. Its day can then be corrected, which puts the record in the corrector's name.
 - A visit that was missed stays on the calendar, where a planner can move it to a day that's to come.
 - A run of up to 52 repeating visits is booked whole or not at all, and each is then changed by itself.
+- A truck's suggested stop is one stop, for all that's at risk. Past 1,440 minutes it's given no length.
 - The suggested stop is on the first deadline that would be missed, or today if that has passed. If the truck has a visit that day, the suggestion is to extend it.
 - A visit that's too short opens with the suggested minutes filled in, and says what it has now.
 - An open dialog keeps the stop that was pressed, even if the suggestion changes, and its preview says whether that's still enough. If another planner has changed that visit meanwhile, it says so before it saves.

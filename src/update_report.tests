@@ -52,6 +52,24 @@ test "changing an update replans it, and leaves what's installed as it was" {
   })
 }
 
+test "renaming an update keeps its ticks, as the form for editing it says" {
+  play(() => {
+    mine = small_mine()
+    hint = "Trucks that are ticked off stay ticked off. For a new version, list a new update."
+    tab = mine.sam.open_tab("/updates/{mine.drive}")
+    tab.click("Edit")
+    expect tab.is_visible(hint)
+    tab.type("Name", "Drive 2")
+    tab.click("Save")
+    expect tab.texts(css("h1")) == ["Drive 2"]
+    expect tab.texts(css("tbody .badge")) == ["On time", "Installed"]
+
+    tab.visit("/updates")
+    tab.click("List an update")
+    expect not tab.is_visible(hint)
+  })
+}
+
 test "a withdrawn update keeps its records, and can be reinstated" {
   play(() => {
     mine = small_mine()

@@ -41,6 +41,9 @@ pub view UpdateDialog(id: Text, details: UpdateDetails, models: [Text], on.close
         await on.close()
       }
     >
+      <p class="muted">
+        "Trucks that are ticked off stay ticked off. For a new version, list a new update."
+      </p>
       <UpdateFields update={edit @draft} models={@offered}/>
       <FormButtons accept="Save" on.cancel={on.close()}/>
     </form>
