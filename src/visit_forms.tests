@@ -4,7 +4,9 @@ import server/scenarios { wait }
 import ./main { play }
 import ./people { invited }
 import ./small_mine { small_mine }
+import ./trucks { add_truck }
 import ./updates { add_update }
+import ./visits { book_visit }
 
 with scenarios, test_tabs
 
@@ -72,6 +74,25 @@ test "the suggested stop is booked once, whatever the network does, and puts the
     wait(45s)
     expect tab.texts(css(".visit h3")) == ["Wed 10 Mar", "Fri 12 Mar"]
     expect tab.texts(css(".job .badge")) == ["On time", "On time"] and tab.count(css(".alert")) == 0
+  })
+}
+
+test "a stop is advised on its day, since an earlier one may go to another update" {
+  play(() => {
+    ((pat, _), (sam, _)) = (invited("pat", :planner), invited("sam", :software))
+    truck = add_truck(pat, "HT-1")
+    _ = book_visit(pat, truck, 5, 30)
+    (_, _) = (add_update(sam, "Maps", 30, 6), add_update(sam, "Brakes", 45, 10))
+    tab = pat.open_tab(each("/", "/trucks/{truck}"))
+    advice = css("#stops strong, .advice strong")
+    expect tab.texts(advice) == ["Needs a stop of 45 min on Wed 10 Mar"]
+
+    tab.click("Book stop for HT-1")
+    is_early = each(false, true)
+    if is_early { tab.type("Day", "2027-03-03") }
+    expect tab.is_visible("With this, Brakes would miss the deadline.") == is_early
+    tab.click("Book")
+    expect tab.count(css("dialog")) == 0 and tab.count(advice) == if is_early { 1 } else { 0 }
   })
 }
 
