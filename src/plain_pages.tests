@@ -39,6 +39,23 @@ fn compare_overview(tab: BrowserTab, mine: PlainMine) {
     == ["{to_go}", "{progress.installed} of {progress.installed + to_go} done"]
   expect tab.texts(css("#stops a")).sorted()
     == at_risk.map(truck => Text(mine.trucks[truck].details().number)).sorted()
+  advice = tab.texts(css("#stops strong"))
+  for row, number in tab.texts(css("#stops a")) {
+    truck = mine.trucks.find_where(it => it.details().number == number) else panic("it's listed")
+    follow_advice(mine, truck, advice[row])
+  }
+}
+
+// Takes the advice for a new stop at its word. Whichever day those words allow, it has to be enough.
+fn follow_advice(mine: PlainMine, truck: Int, advice: Str) {
+  (length, when) = (advice.strip_prefix("Needs a stop of ") else return).cut_text(" min ")
+  minutes = length.to_int() else panic("it gives a length")
+  last = mine.stop(truck)?.0 else panic("it needs a stop")
+  is_one_day = when == "on {spelled(mine, :on(date(last)))}"
+  for day in (if is_one_day { last } else { mine.today() })..=last {
+    spare = minutes + (mine.visit_on(truck, day)?.spare else 0)
+    expect mine.with_visit(truck, day, spare).missed(truck).is_empty()
+  }
 }
 
 fn compare_calendar(tab: BrowserTab, mine: PlainMine) {
@@ -52,6 +69,10 @@ fn compare_calendar(tab: BrowserTab, mine: PlainMine) {
       and day < mine.today() + 14
       and mine.visit_on(truck, day) is not none
     expect tab.count(css("tbody tr:nth-child({row + 1}) .short")) == if is_short { 1 } else { 0 }
+    if squares.has("Stop") {
+      tip = tab.attribute(css("tbody tr:nth-child({row + 1}) .needed"), "data-tip")
+      follow_advice(mine, truck, tip else panic("a stop has a tip"))
+    }
   }
 }
 
@@ -111,4 +132,5 @@ fn compare_truck(tab: BrowserTab, mine: PlainMine, truck: Int) {
   }
 
   expect tab.texts(css(".advice strong")) == advice
+  for shown in tab.texts(css(".advice strong")) { follow_advice(mine, truck, shown) }
 }
