@@ -2,7 +2,6 @@
 
 ## Open questions
 - **Should changing a truck's model warn of the updates that it drops?** It doesn't, and no history shows it. Correct a "Komatsu 930E" to "Komatsu 930E-5", and it stops needing the 930E's updates, which may then show as "Done". The alternative is to list those updates and ask first.
-- **Should the advice say "on" a day, and not "by" it?** Its minutes are only sure to be enough on that day. A 45-minute stop "by the 10th" that's booked on the 3rd can be taken by another update, and leave the truck at risk. The form's preview warns of that, but still books it.
 
 ## Rules that always hold
 
@@ -49,6 +48,7 @@ The record:
 - A run of up to 52 repeating visits is booked whole or not at all, and each is then changed by itself.
 - A truck's suggested stop is one stop, for all that's at risk. Past 1,440 minutes it's given no length.
 - The suggested stop is on the first deadline that would be missed, or today if that has passed. If the truck has a visit that day, the suggestion is to extend it.
+- Advice that gives a new stop's length says "on" its day, or "today", since it's only sure to be enough then. A planner may book any day, and the preview warns if that won't do.
 - A visit that's too short opens with the suggested minutes filled in, and says what it has now.
 - An open dialog keeps the stop that was pressed, even if the suggestion changes, and its preview says whether that's still enough. If another planner has changed that visit meanwhile, it says so before it saves.
 - The overview's figures cover the updates that some working truck still needs. It has no date "with the extra stops" while any truck needs more than a whole day's stop.

@@ -6,6 +6,7 @@ import ./planning { Plan, Workload }
 
 // The truck has to stop by `day`, and `booked` is the visit that it already has then, if any.
 // `spare_minutes` is the least that the day needs in all, or none if a whole day isn't enough.
+// They may be too few on an earlier day, where other updates can take them.
 pub data ExtraStop { day: Date, booked: BookedVisit?, spare_minutes: SpareMinutes? }
 
 pub fn suggest(workload: Workload) -> ExtraStop? {

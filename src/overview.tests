@@ -23,7 +23,7 @@ test "the overview counts the fleet's work, and names the trucks that need a sto
 
     expect tab.texts(css("#stops a")) == ["HT-2", "HT-3"]
     expect tab.texts(css("#stops strong"))
-      == ["Needs a stop of 30 min by Wed 10 Mar", "Needs a stop of 45 min by Sat 20 Mar"]
+      == ["Needs a stop of 30 min on Wed 10 Mar", "Needs a stop of 45 min on Sat 20 Mar"]
     expect tab.texts(css(".reason span")) == ["Brakes", "2 days late", "Radar", "No room"]
     expect tab.texts(css("#updates a")) == ["Brakes", "Drive", "Radar"]
     expect tab.texts(css("#updates li:nth-child(2) .legend span")) == ["1 installed", "1 on time"]

@@ -127,7 +127,7 @@ fn compare_truck(tab: BrowserTab, mine: PlainMine, truck: Int) {
     advice.push(match mine.visit_on(truck, day) {
       some(visit) => "Needs {spare - visit.spare} min more in its visit on {on_day}"
       none if day == mine.today() => "Needs a stop of {spare} min today"
-      none => "Needs a stop of {spare} min by {on_day}"
+      none => "Needs a stop of {spare} min on {on_day}"
     })
   }
 

@@ -67,7 +67,7 @@ test "the suggested stop is booked once, whatever the network does, and puts the
   play(() => {
     mine = small_mine()
     tab = mine.pat.open_tab("/trucks/{mine.trucks[1]}")
-    expect tab.is_visible("Needs a stop of 30 min by Wed 10 Mar")
+    expect tab.is_visible("Needs a stop of 30 min on Wed 10 Mar")
     tab.click("Book stop for HT-2")
     tab.set_network(each(:ok, :lost_request(1), :lost_reply(1)), only: "/_calls/visits/book")
     tab.click("Book")
@@ -129,7 +129,7 @@ test "the software team is told of a stop, but isn't offered the planners' butto
   play(() => {
     mine = small_mine()
     tab = mine.sam.open_tab("/trucks/{mine.trucks[1]}")
-    expect tab.is_visible("Needs a stop of 30 min by Wed 10 Mar")
+    expect tab.is_visible("Needs a stop of 30 min on Wed 10 Mar")
     for button in ["Book a visit", "Book stop for HT-2", "Change the visit on Fri 12 Mar"] {
       expect not tab.is_visible(button)
     }

@@ -5,11 +5,12 @@ import ../../share/words
 import ./visit_forms { NewVisitDialog, VisitDialog }
 
 pub fn advice(stop: ExtraStop, today: Date) -> Text {
-  by_when: Text = if stop.day == today { "today" } else { "by {words.day(stop.day, today)}" }
-  minutes = stop.spare_minutes else return "Needs more than a whole day's stop {by_when}"
-  visit = stop.booked else return "Needs a stop of {minutes} min {by_when}"
-  more = minutes - visit.details.spare_minutes
-  "Needs {more} min more in its visit on {words.day(stop.day, today)}"
+  day = words.day(stop.day, today)
+  (by_day, on_day): (Text, Text) =
+    if stop.day == today { ("today", "today") } else { ("by {day}", "on {day}") }
+  minutes = stop.spare_minutes else return "Needs more than a whole day's stop {by_day}"
+  visit = stop.booked else return "Needs a stop of {minutes} min {on_day}"
+  "Needs {minutes - visit.details.spare_minutes} min more in its visit on {day}"
 }
 
 pub view BookStop(truck_id: Text, number: Str, stop: ExtraStop) {
