@@ -2,6 +2,7 @@ import test_tabs { css }
 import server/scenarios
 import ./main { play }
 import ./small_mine { small_mine }
+import ./trucks
 
 with scenarios, test_tabs
 
@@ -16,6 +17,19 @@ test "the list of updates shows how far each has got, with those at risk first" 
     expect tab.texts(css("tbody tr:nth-child(2) .legend span"))
       == ["1 installed", "2 on time", "1 with no room"]
     expect tab.attribute(css("tbody tr:nth-child(1) .bar .on_time"), "style") == "width: 50%;"
+  })
+}
+
+test "an update that no working truck has or needs isn't done" {
+  play(() => {
+    mine = small_mine()
+    tab = mine.sam.open_tab("/updates/{mine.drive}")
+    mine.pat.send(Server.trucks.set_retired(mine.trucks[2], true))
+    tab.reload()
+    expect tab.texts(css(".stats dd"))[2..] == ["1 of 1", "Done"]
+    mine.pat.send(Server.trucks.set_retired(mine.trucks[3], true))
+    tab.reload()
+    expect tab.texts(css(".stats dd"))[2..] == ["0 of 0", "No trucks"]
   })
 }
 
