@@ -11,6 +11,7 @@ pub fn compare(tab: BrowserTab, mine: PlainMine) {
   compare_calendar(tab, mine)
   compare_worklist(tab, mine)
   compare_updates(tab, mine)
+  for update in 0..mine.updates.size { compare_update(tab, mine, update) }
   for truck in working(mine) { compare_truck(tab, mine, truck) }
 }
 
@@ -112,6 +113,19 @@ fn compare_updates(tab: BrowserTab, mine: PlainMine) {
     if saved.is_withdrawn { badge = "Withdrawn" }
     expect names.find(saved.name) is some(row) and badges[row] == badge
   }
+}
+
+fn compare_update(tab: BrowserTab, mine: PlainMine, update: Int) {
+  tab.visit("/updates/{mine.updates[update].id}")
+  if mine.updates[update].is_withdrawn {
+    expect tab.count(css(".stats")) == 0
+    return
+  }
+
+  has = working(mine).count(truck => mine.record(truck, update) is not none)
+  all = has + working(mine).count(truck => mine.needs(truck, update))
+  finish: Text = if all == 0 { "No trucks" } else { spelled(mine, progress_of(mine, [update]).finish) }
+  expect tab.texts(css(".stats dd"))[2..] == ["{has} of {all}", finish]
 }
 
 fn compare_truck(tab: BrowserTab, mine: PlainMine, truck: Int) {
