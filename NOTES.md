@@ -52,4 +52,5 @@ The record:
 - A visit that's too short opens with the suggested minutes filled in, and says what it has now.
 - An open dialog keeps the stop that was pressed, even if the suggestion changes, and its preview says whether that's still enough. If another planner has changed that visit meanwhile, it says so before it saves.
 - The overview's figures cover the updates that some working truck still needs. It has no date "with the extra stops" while any truck needs more than a whole day's stop.
+- If no working truck has an update or needs it, its screen gives its finish as "No trucks".
 - The worklist has seven days of visits with software work, and a truck's screen has its latest 20 changes.

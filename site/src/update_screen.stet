@@ -35,7 +35,12 @@ view UpdateScreen(id: Text) at "/updates/{id}" in Shell {
         <dd>{words.days_away(@details.deadline, @report.today)}</dd>
       </div>
       <div><dt>"Installed"</dt><dd>"{@progress.installed} of {@progress.total()}"</dd></div>
-      <div><dt>"Finish"</dt><dd>{finish_text(@progress.finish, @report.today)}</dd></div>
+      <div>
+        <dt>"Finish"</dt>
+        <dd>
+          if @progress.total() == 0 { "No trucks" } else { "{finish_text(@progress.finish, @report.today)}" }
+        </dd>
+      </div>
     </dl>
     <ProgressBar progress={@progress}/>
   }
