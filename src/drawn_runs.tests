@@ -187,10 +187,14 @@ fn Run.add_truck(edit self, number: Int, make: Make) {
 }
 
 fn Run.change_model(edit self, truck: Int, make: Make) {
-  edit saved = @model.trucks[truck]
-  was = saved.details()
-  saved.model = make.name
-  _ = @pat.send(Server.trucks.change(saved.id, Edit.of(was, saved.details())))
+  was = copy @model.trucks[truck]
+  now = PlainTruck { ..was, model: make.name }
+  dropped = @model.drops(truck, now.model)
+  reply = @pat.post_call(Server.trucks.change(was.id, Edit.of(was.details(), now.details())))
+  if is_accepted_if(dropped.is_empty(), reply) and now != was {
+    @model.trucks[truck] = now
+    @note(truck, "pat")
+  }
 }
 
 fn Run.retire_or_return(edit self, truck: Int) {

@@ -37,6 +37,11 @@ fn describe(db: State, deed: Deed, today: Date) -> Text {
     :corrected(update_id, was, now) =>
       "Corrected {name_of(db, update_id)} from {words.day(was, today)} to {words.day(now, today)}"
     :taken_back(update_id) => "Took back the tick for {name_of(db, update_id)}"
+    :changed_model(was, now, dropped_ids) => {
+      change: Text = "Changed the model from {was} to {now}"
+      if dropped_ids.is_empty() { return change }
+      "{change}, which dropped {dropped_ids.map(id => name_of(db, id)).join(", ")}"
+    }
   }
 }
 

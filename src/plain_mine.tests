@@ -57,6 +57,18 @@ pub fn PlainMine.needs(self, truck: Int, update: Int) -> Bool {
     and @record(truck, update) is none
 }
 
+// The updates that the truck would drop by becoming a `model`, nearest deadline first.
+pub fn PlainMine.drops(self, truck: Int, model: Str) -> List<Int> {
+  var before = copy self
+  before.trucks[truck].is_retired = false
+  var after = copy before
+  after.trucks[truck].model = model
+  before.plan(truck)
+    .map(slot => slot.update)
+    .filter(update => not after.needs(truck, update))
+    .sorted_by(it => (@updates[it].deadline, -@updates[it].minutes, it))
+}
+
 fn PlainMine.used(self, truck: Int, day: Int) -> Int {
   @records.filter(it => it.truck == truck and it.day == day).sum(it => it.minutes)
 }

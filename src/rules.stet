@@ -24,6 +24,12 @@ pub State is saved_state.Stored {
       tx.keeps_rule("changing a visit never disturbs an installation", same_visits or same_records)
     proved require undisturbed
 
+    only_the_truck = tx.keeps_rule(
+      "changing a truck never changes an update, a visit or an installation",
+      same_trucks or (same_updates and same_visits and same_records),
+    )
+    proved require only_the_truck
+
     by_planner = tx.keeps_rule(
       "only a planner changes a truck or a visit",
       is_planner or (same_trucks and same_visits),
@@ -59,6 +65,12 @@ pub State is saved_state.Stored {
       are_in_history(before, after),
     )
     proved require recorded
+
+    model_recorded = tx.keeps_rule(
+      "a change of model is in its truck's history, with just the updates that it drops",
+      are_models_in_history(before, after),
+    )
+    proved require model_recorded
 
     none_deleted = tx.keeps_rule("no truck or update is deleted", deletes_none(before, after))
     proved require none_deleted
@@ -130,6 +142,33 @@ fn are_in_history(before: State, after: State) -> Bool {
 
 fn has_new_event(before: State, after: State, truck_id: Text) -> Bool {
   after.history.count_under(truck_id) > before.history.count_under(truck_id)
+}
+
+fn are_models_in_history(before: State, after: State) -> Bool {
+  after.trucks.all_changes(before.trucks, (truck_id, earlier, saved) => {
+    (some(was), some(now)) = (earlier, saved) else return true
+    if fleet.is_same_name(was.details.model, now.details.model) { return true }
+
+    is_left_out = after.history.all_changes(before.history, (key, _, added) => {
+      event = added else return true
+      key.0 != truck_id or not tells_of(event.deed, before, truck_id, was.details, now.details)
+    })
+
+    not is_left_out
+  })
+}
+
+// The deed has both models, and names an update just if the truck loses it.
+fn tells_of(deed: Deed, db: State, truck_id: Text, was: TruckDetails, now: TruckDetails) -> Bool {
+  :changed_model(old_model, new_model, dropped_ids) = deed else return false
+  old_model == was.model
+    and new_model == now.model
+    and db.updates.all().to_list().all(((id, update)) => {
+      is_outstanding = not update.is_withdrawn
+        and update.details.is_for(was)
+        and not db.installations.has((truck_id, id))
+      dropped_ids.has(id) == (is_outstanding and not update.details.is_for(now))
+    })
 }
 
 fn deletes_none(before: State, after: State) -> Bool {

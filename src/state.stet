@@ -8,7 +8,7 @@ import unicode
 import server/members
 import server/saved_state { Checks, Tx }
 import server/store
-import ../share/fleet { Booking, Minutes, TruckDetails, UpdateDetails, VisitDetails }
+import ../share/fleet { Booking, Minutes, Model, TruckDetails, UpdateDetails, VisitDetails }
 import ../share/regions { Region }
 import ../share/roles { Role }
 
@@ -56,6 +56,7 @@ pub type Deed =
   | ticked_off(update_id: Text)
   | corrected(update_id: Text, was: Date, now: Date)
   | taken_back(update_id: Text)
+  | changed_model(was: Model, now: Model, dropped_ids: List<Text>)
 
 pub data Event { by: Text, at: Moment, deed: Deed }
 

@@ -34,8 +34,11 @@ fn sample_state() -> State {
 
 // The roles in which Ann could make this edit to the sample, if she also added to the history of
 // each truck in `noted`.
-fn who_may(make_edit: fn(edit State), noted: [Str] = ["t1", "t9"]) -> List<Role> {
-  before = sample_state()
+fn who_may(
+  make_edit: fn(edit State),
+  noted: [Str] = ["t1", "t9"],
+  before: State = sample_state(),
+) -> List<Role> {
   var after = copy before
   make_edit(edit after)
   for truck_id in noted { after.history.insert((truck_id, "e9"), event_by("ann")) }
@@ -134,4 +137,53 @@ test "the history is only added to, and never in another's name" {
   reworded = Event { ..event_by("ann"), deed: :taken_back("u1") }
   expect who_may(db => db.history.put(("t1", "e1"), reworded)).is_empty()
   expect who_may(db => db.history.remove(("t1", "e1"))).is_empty()
+}
+
+// All but u2 are just for HT-1's model. It has u1, and u5 is withdrawn.
+fn with_updates_for_cats() -> State {
+  var sample = sample_state()
+  for id in ["u1", "u3", "u4", "u5"] {
+    details = UpdateDetails { ..details_of(id, 30, 12), models: ["Cat 793F"] }
+    sample.updates.put(id, Update { details, is_withdrawn: id == "u5" })
+  }
+
+  sample
+}
+
+test "a change of model has to be in that truck's history, with just the updates that it drops" {
+  var before = with_updates_for_cats()
+  before.trucks.put("t1", Truck { ..truck("HT-1"), is_retired: each(false, true) })
+  (cat, komatsu) = ("Cat 793F", "Komatsu 930E")
+  cases: List<(Str, Deed, List<Role>)> = [
+    ("t1", :changed_model(cat, komatsu, ["u3", "u4"]), [:planner]),
+    ("t3", :changed_model(cat, komatsu, ["u3", "u4"]), []),
+    ("t1", :changed_model(komatsu, komatsu, ["u3", "u4"]), []),
+    ("t1", :changed_model(cat, cat, ["u3", "u4"]), []),
+    ("t1", :changed_model(cat, komatsu, ["u3"]), []),
+    ("t1", :changed_model(cat, komatsu, ["u3", "u4", each("u1", "u2", "u5")]), []),
+    ("t1", :ticked_off("u1"), []),
+  ]
+
+  for (truck_id, deed, allowed) in cases {
+    expect who_may(db => {
+      _ = db.trucks.update("t1", saved => { saved.details.model = komatsu })
+      db.history.insert((truck_id, "e2"), Event { ..event_by("ann"), deed })
+    }, noted: [], before: before) == allowed
+  }
+}
+
+test "another spelling of a model needs no entry in the history" {
+  respelled = Truck { details: TruckDetails { number: "HT-1", model: "cat  793f" } }
+  expect who_may(db => db.trucks.put("t1", respelled), noted: []) == [:planner]
+}
+
+test "nobody changes a truck together with an update, a visit or an installation" {
+  expect who_may(db => {
+    db.trucks.put("t1", truck("HT-2"))
+    match each("update", "visit", "installation") {
+      "update" => db.updates.put("u1", Update { details: details_of("Radar", 45, 20) })
+      "visit" => db.visits.remove("v1")
+      else => db.installations.remove(("t1", "u1"))
+    }
+  }).is_empty()
 }
