@@ -1,7 +1,7 @@
 # Notes
 
 ## Open questions
-- **Should changing a truck's model warn of the updates that it drops?** It doesn't, and no history shows it. Correct a "Komatsu 930E" to "Komatsu 930E-5", and it stops needing the 930E's updates, which may then show as "Done". The alternative is to list those updates and ask first.
+None.
 
 ## Rules that always hold
 
@@ -31,6 +31,8 @@ The record:
 - No visit is booked for, or moved to, a day that has passed.
 - A record keeps the minutes that its update had when it was ticked off.
 - Every change to a visit or a tick adds to that truck's history, which is only ever added to.
+- A change of model never drops an update that the planner didn't agree to drop, and it's always in the truck's history.
+- Changing a truck never changes an update, a visit or a recorded installation.
 - Trucks and updates are never deleted, so an installation always has its truck and its update.
 
 ## Other rules
@@ -40,6 +42,8 @@ The record:
 - No two trucks have the same fleet number, and no two updates have the same name.
 - Renaming an update keeps its ticks, so that a spelling can be corrected. The form for editing one says so, and that a new version is a new update.
 - Names and models are the same whatever their capitals, extra spaces, kind of dash or invisible characters. A truck's model takes the spelling that the rest of the fleet has.
+- A change of model drops an update if the truck has it outstanding before, and wouldn't need it afterwards. A retired truck is judged as if it were working. Another spelling of the same model isn't a change of model.
+- Each change of model adds one entry to the truck's history, in the planner's name, with both models and any updates that were dropped.
 - A retired truck or a withdrawn update leaves the plan and its figures. Its records stay, and it can be brought back.
 - An update that wasn't ticked off by the end of its visit's day moves to the next visit with room.
 - An installation uses up minutes on the day that it was done. If that day's visit is moved, the installation stays behind, and the visit has all its minutes again.

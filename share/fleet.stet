@@ -7,6 +7,9 @@ pub type Model = Text where is_name(it, 60), "Enter a model of up to 60 characte
 
 pub data TruckDetails { number: FleetNumber, model: Model }
 
+// The code on the refusal of a change of model that would drop an update without agreement.
+pub const drops_updates = "drops_updates"
+
 pub const minutes_in_a_day = 1440
 
 pub type SpareMinutes = Int where 0 <= it <= minutes_in_a_day, "Enter from 0 to 1,440 minutes."

@@ -31,10 +31,13 @@ type Quarters = Int where 1 <= it <= 12
 type Make = cat | komatsu
 type Ticker = sam | sue
 
+// What a planner agrees to drop.
+type Consent = every_update | those_dropped | all_but_one(Pick) | nothing
+
 // A Pick chooses among the trucks, visits, updates or records that there are by then.
 type Step =
   | add_truck(number: Pick, make: Make)
-  | change_model(truck: Pick, make: Make)
+  | change_model(truck: Pick, make: Make, consent: Consent)
   | retire_or_return(truck: Pick)
   | book(truck: Pick, day: DaysAway, spare: Spare, repeats: Bool)
   | change_visit(visit: Pick, day: DaysAway, spare: Spare)
@@ -139,7 +142,7 @@ fn Run.make(edit self, step: Step) {
   (visits, records) = (@model.visits.size, @model.records.size)
   match step {
     :add_truck(number, make) => @add_truck(number, make)
-    :change_model(truck, make) => @change_model(truck % trucks, make)
+    :change_model(truck, make, consent) => @change_model(truck % trucks, make, consent)
     :retire_or_return(truck) => @retire_or_return(truck % trucks)
     :book(truck, day, spare, repeats) => @book(truck % trucks, today + day, spare, repeats)
     :change_visit(visit, day, spare) => if visits > 0 {
@@ -186,12 +189,23 @@ fn Run.add_truck(edit self, number: Int, make: Make) {
   }
 }
 
-fn Run.change_model(edit self, truck: Int, make: Make) {
+fn Run.change_model(edit self, truck: Int, make: Make, consent: Consent) {
   was = copy @model.trucks[truck]
   now = PlainTruck { ..was, model: make.name }
   dropped = @model.drops(truck, now.model)
-  reply = @pat.post_call(Server.trucks.change(was.id, Edit.of(was.details(), now.details())))
-  if is_accepted_if(dropped.is_empty(), reply) and now != was {
+  all = List.filled_by(@model.updates.size, i => i)
+  agreed: List<Int> = match consent {
+    :every_update => all
+    :those_dropped => dropped
+    :all_but_one(pick) => all.filter(update => update != pick % all.size)
+    :nothing => []
+  }
+
+  agreed_ids = agreed.map(update => copy @model.updates[update].id)
+  reply = @pat.post_call(
+    Server.trucks.change(was.id, Edit.of(was.details(), now.details()), agreed_ids: agreed_ids)
+  )
+  if is_accepted_if(dropped.all(update => agreed.has(update)), reply) and now != was {
     @model.trucks[truck] = now
     @note(truck, "pat")
   }

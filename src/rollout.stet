@@ -99,6 +99,14 @@ fn outstanding(db: State, truck_id: Str, truck: TruckDetails) -> List<Job> {
   jobs
 }
 
+// The updates that a truck would drop by changing from `was` to `now`, even if it's retired.
+pub fn dropped(db: State, truck_id: Str, was: TruckDetails, now: TruckDetails) -> List<Job> {
+  claim are_dropped(result, db, Text(truck_id), was, now)
+
+  kept_ids = outstanding(db, truck_id, now).map(job => copy job.update_id)
+  planning.in_turn(outstanding(db, truck_id, was).filter(job => not kept_ids.has(job.update_id)))
+}
+
 // The planner's rules, said of the saved rows and not of what's gathered from them.
 pub proof fn plan_keeps_to_what_is_saved(
   given: Workload,
@@ -192,6 +200,15 @@ spec fn are_outstanding(jobs: [Job], db: State, truck_id: Text, truck: TruckDeta
     }
 }
 
+// The jobs are the updates that it needs before and not after, as listed and nearest deadline first.
+pub spec fn are_dropped(jobs: [Job], db: State, truck_id: Text, was: TruckDetails, now: TruckDetails) -> Bool {
+  (every id: Text {
+    (any job in jobs { job.update_id == id }) == (is_needed(db, truck_id, was, id) and not is_needed(db, truck_id, now, id))
+  })
+    and (every job in jobs { is_as_listed(job, db) })
+    and every i in 1..jobs.size { jobs[i - 1].deadline <= jobs[i].deadline }
+}
+
 spec fn is_as_listed(job: Job, db: State) -> Bool {
   db.updates.row(job.update_id) is some(update)
     and job.name == update.details.name
@@ -199,7 +216,7 @@ spec fn is_as_listed(job: Job, db: State) -> Bool {
     and job.deadline == update.details.deadline
 }
 
-spec fn is_needed(db: State, truck_id: Text, truck: TruckDetails, update_id: Text) -> Bool {
+pub spec fn is_needed(db: State, truck_id: Text, truck: TruckDetails, update_id: Text) -> Bool {
   db.updates.row(update_id) is some(update)
     and not update.is_withdrawn
     and update.details.is_for(truck)

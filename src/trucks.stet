@@ -4,6 +4,8 @@ import unicode
 import server/backend { Tx, User }
 import ../share/fleet { TruckDetails }
 import ./access
+import ./history
+import ./rollout
 import ./state { State, Truck }
 
 // The models that are in the fleet, in order.
@@ -23,17 +25,45 @@ export mutation add(user: User, edit db: State, edit tx: Tx, details: TruckDetai
   id
 }
 
+// `agreed_ids` are the updates that the planner has been shown, and is willing to drop.
 export mutation change(
   user: User,
   edit db: State,
+  edit tx: Tx,
   id: Text,
   details: Edit<TruckDetails>,
+  agreed_ids: List<Text> = [],
 ) -> TruckDetails {
+  // The truck still needs each update that it needed, unless the planner agreed to drop that one.
+  claim if succeeds and (old db).trucks.row(id) is some(was) {
+    db.trucks.row(id) is some(now) and every update_id: Text {
+      if rollout.is_needed(old db, id, was.details, update_id) and not agreed_ids.has(update_id) {
+        rollout.is_needed(db, id, now.details, update_id)
+      }
+    }
+  }
+
   access.permit(user, :change_trucks)
-  var truck = access.truck(db, user, id)
-  truck.details = tidied(db, id, details.over(truck.details))
-  db.trucks.put(id, truck)
-  truck.details
+  truck = access.truck(db, user, id)
+  changed = tidied(db, id, details.over(truck.details))
+  if not fleet.is_same_name(truck.details.model, changed.model) {
+    dropped = rollout.dropped(db, id, truck.details, changed)
+    if dropped.any(job => not agreed_ids.has(job.update_id)) {
+      names = dropped.map(job => copy job.name).join(", ")
+      fail calls.invalid("That change of model would drop {names}.").with_code(fleet.drops_updates)
+    }
+
+    dropped_ids = dropped.map(job => copy job.update_id)
+    history.record(
+      edit db,
+      edit tx,
+      id,
+      :changed_model(truck.details.model, changed.model, dropped_ids),
+    )
+  }
+
+  db.trucks.put(id, Truck { ..truck, details: changed })
+  changed
 }
 
 export mutation set_retired(user: User, edit db: State, id: Text, is_retired: Bool) {
