@@ -15,6 +15,9 @@
 /* A dialog stays centred, even if it's drawn in an alert or a row that has no margins. */
 dialog:modal { margin: auto; white-space: normal; text-align: start }
 
+/* A question may list things, one to a line. */
+[role="alertdialog"] p { white-space: pre-line }
+
 .sign-in { width: 100%; max-width: 24rem; margin-inline: auto }
 .signed-out { visibility: hidden }
 .sign-in-again { width: 26rem; border: 0; background: none; box-shadow: none }

@@ -193,6 +193,9 @@ fn Run.change_model(edit self, truck: Int, make: Make, consent: Consent) {
   was = copy @model.trucks[truck]
   now = PlainTruck { ..was, model: make.name }
   dropped = @model.drops(truck, now.model)
+  shown = @pat.send(Server.truck_report.would_drop(was.id, now.model))
+  expect shown == dropped.map(update => @model.updates[update].job())
+
   all = List.filled_by(@model.updates.size, i => i)
   agreed: List<Int> = match consent {
     :every_update => all

@@ -1,4 +1,5 @@
-// Who changed a truck's model, visits and installations, so that a plan that shifts can be explained.
+// Who changed a truck's model, visits and installations, so that a plan that shifts can be
+// explained.
 import time { Date }
 import server/backend { Tx }
 import ../share/fleet { Booking, VisitDetails }

@@ -1,8 +1,10 @@
 // Changing a truck's model, which may drop updates that it has outstanding.
 import calls { Edit }
 import tasks
-import server/scenarios
+import test_tabs { BrowserTab, css }
+import server/scenarios { wait }
 import ../share/fleet { TruckDetails, UpdateDetails }
+import ./installations { tick }
 import ./main { play }
 import ./people { invited }
 import ./small_mine { Mine, small_mine }
@@ -10,7 +12,7 @@ import ./truck_report
 import ./trucks
 import ./updates { details_of }
 
-with scenarios
+with scenarios, test_tabs
 
 const ht_3 = TruckDetails { number: "HT-3", model: "Komatsu 930E" }
 const corrected = TruckDetails { number: "HT-3", model: "Komatsu 930E-5" }
@@ -23,6 +25,125 @@ fn Mine.history(self, truck: Int) -> List<Text> {
 
 fn hoist() -> UpdateDetails {
   UpdateDetails { ..details_of("Hoist", 20, 12), models: ["Komatsu 930E"] }
+}
+
+fn Mine.open_truck(self, truck: Int) -> BrowserTab { @pat.open_tab("/trucks/{@trucks[truck]}") }
+
+fn save_model(tab: BrowserTab, number: Str, model: Str) {
+  tab.click("More for {number}")
+  tab.click("Edit truck")
+  tab.type(css("[role=combobox]"), model)
+  tab.click("Save")
+}
+
+// The updates that the planner is being asked about.
+fn shown(tab: BrowserTab) -> List<Text> {
+  question = tab.texts(css("[role=alertdialog] p")).first() else return []
+  question.split_text("•")[1..].map(line => Text(line.trim()))
+}
+
+test "a planner is shown what a change of model would drop, and goes back or goes ahead" {
+  play(() => {
+    mine = small_mine()
+    (tab, before) = (mine.open_truck(2), mine.pat.send(Server.truck_report.get(mine.trucks[2])))
+    history = mine.history(2)
+    save_model(tab, "HT-3", "Komatsu 930E-5")
+    expect shown(tab) == ["Drive, due Mon 15 Mar"]
+    tab.click("Go back")
+    expect mine.pat.send(Server.truck_report.get(mine.trucks[2])) == before
+
+    tab.click("Save")
+    expect shown(tab) == ["Drive, due Mon 15 Mar"]
+    tab.set_network(each(:ok, :lost_request(1), :lost_reply(1)), only: "/_calls/trucks/change")
+    tab.click("Go ahead")
+    wait(45s)
+    expect tab.count(css("dialog")) == 0 and tab.texts(css("hgroup p")) == ["Komatsu 930E-5"]
+    expect tab.texts(css(".visit h3")) == ["Wed 3 Mar"]
+    expect tab.texts(css(".job a")) == ["Brakes", "Radar"] and tab.count(css(".advice")) == 0
+    expect mine.history(2) == ["pat: {correction}, which dropped Drive"] + history
+    expect tab.texts(css("#history span"))[0] == "{correction}, which dropped Drive"
+  })
+}
+
+test "going ahead covers just what was shown, and asks again about any other" {
+  play(() => {
+    mine = small_mine()
+    (tab, history) = (mine.open_truck(2), mine.history(2))
+    save_model(tab, "HT-3", "Komatsu 930E-5")
+    _ = mine.sam.send(Server.updates.add(hoist()))
+    wait(each(0s, 3s))
+    tab.click("Go ahead")
+    expect mine.pat.send(Server.truck_report.get(mine.trucks[2])).details == ht_3
+    expect mine.history(2) == history
+    expect tab.has_text(css("[role=alertdialog]"), "Nothing was saved")
+    expect shown(tab) == ["Hoist, due Fri 12 Mar", "Drive, due Mon 15 Mar"]
+    tab.click("Go ahead")
+    expect mine.history(2) == ["pat: {correction}, which dropped Hoist, Drive"] + history
+  })
+}
+
+test "an update that was shown isn't dropped if it has been ticked off or withdrawn since" {
+  play(() => {
+    mine = small_mine()
+    tab = mine.open_truck(2)
+    save_model(tab, "HT-3", "Komatsu 930E-5")
+    if each(true, false) {
+      _ = tick(mine.sam, mine.trucks[2], mine.drive)
+    } else {
+      mine.sam.send(Server.updates.set_withdrawn(mine.drive, true))
+    }
+
+    tab.click("Go ahead")
+    expect tab.count(css("dialog")) == 0 and mine.history(2)[0] == "pat: {correction}"
+  })
+}
+
+test "going ahead doesn't override what another planner has just done with the truck" {
+  play(() => {
+    (mine, (pia, _)) = (small_mine(), invited("pia", :planner))
+    tab = mine.open_truck(2)
+    save_model(tab, "HT-3", "Komatsu 930E-5")
+    pias =
+      each(TruckDetails { ..ht_3, number: "HT-33" }, TruckDetails { ..ht_3, model: "Cat 793F" })
+    _ = pia.send(Server.trucks.change(mine.trucks[2], Edit.of(ht_3, pias), agreed_ids: [
+      mine.drive,
+    ]))
+    wait(each(0s, 3s))
+    tab.click("Go ahead")
+    expect mine.pat.send(Server.truck_report.get(mine.trucks[2])).details == pias
+    expect tab.count(css("dialog .form-error, dialog .field-error")) > 0
+  })
+}
+
+test "neither a stray key nor an earlier answer agrees to a drop" {
+  play(() => {
+    mine = small_mine()
+    (tab, history) = (mine.open_truck(2), mine.history(2))
+    save_model(tab, "HT-3", "Komatsu 930E-5")
+    tab.press(each("enter", "escape"))
+    expect shown(tab).is_empty()
+    tab.type(css("[role=combobox]"), "Liebherr T 284")
+    tab.click("Save")
+    expect shown(tab) == ["Drive, due Mon 15 Mar"] and mine.history(2) == history
+  })
+}
+
+test "a change that drops nothing saves at once, and another spelling isn't in the history" {
+  play(() => {
+    mine = small_mine()
+    (tab, history) = (mine.open_truck(2), mine.history(2))
+    save_model(tab, "HT-3", "komatsu  930e")
+    expect tab.count(css("dialog")) == 0 and mine.history(2) == history
+
+    before = mine.pat.send(Server.truck_report.get(mine.trucks[3]))
+    tab.visit("/trucks/{mine.trucks[3]}")
+    save_model(tab, "HT-4", "Cat 793F")
+    after = mine.pat.send(Server.truck_report.get(mine.trucks[3]))
+    expect tab.count(css("dialog")) == 0 and after.details.model == "Cat 793F"
+    expect mine.history(3)[0] == "pat: Changed the model from Komatsu 930E to Cat 793F"
+    expect after.history[1..] == before.history
+    expect after.installed == before.installed and after.installed.size == 3
+  })
 }
 
 test "a call that hasn't agreed to drop an update saves nothing" {

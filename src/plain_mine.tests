@@ -139,7 +139,7 @@ pub fn PlainUpdate.details(self) -> UpdateDetails {
   UpdateDetails { name: @name, minutes: @minutes, deadline: date(@deadline), models }
 }
 
-fn PlainUpdate.job(self) -> Job {
+pub fn PlainUpdate.job(self) -> Job {
   Job { update_id: @id, name: @name, minutes: @minutes, deadline: date(@deadline) }
 }
 

@@ -47,7 +47,8 @@ fn compare_overview(tab: BrowserTab, mine: PlainMine) {
   }
 }
 
-// Takes the advice for a new stop at its word. Whichever day those words allow, it has to be enough.
+// Takes the advice for a new stop at its word. Whichever day those words allow, it has to be
+// enough.
 fn follow_advice(mine: PlainMine, truck: Int, advice: Str) {
   (length, when) = (advice.strip_prefix("Needs a stop of ") else return).cut_text(" min ")
   minutes = length.to_int() else panic("it gives a length")
@@ -124,7 +125,12 @@ fn compare_update(tab: BrowserTab, mine: PlainMine, update: Int) {
 
   has = working(mine).count(truck => mine.record(truck, update) is not none)
   all = has + working(mine).count(truck => mine.needs(truck, update))
-  finish: Text = if all == 0 { "No trucks" } else { spelled(mine, progress_of(mine, [update]).finish) }
+  finish: Text = if all == 0 {
+    "No trucks"
+  } else {
+    spelled(mine, progress_of(mine, [update]).finish)
+  }
+
   expect tab.texts(css(".stats dd"))[2..] == ["{has} of {all}", finish]
 }
 

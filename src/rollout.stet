@@ -200,10 +200,18 @@ spec fn are_outstanding(jobs: [Job], db: State, truck_id: Text, truck: TruckDeta
     }
 }
 
-// The jobs are the updates that it needs before and not after, as listed and nearest deadline first.
-pub spec fn are_dropped(jobs: [Job], db: State, truck_id: Text, was: TruckDetails, now: TruckDetails) -> Bool {
+// The jobs are the updates that it needs before and not after, as listed and nearest deadline
+// first.
+pub spec fn are_dropped(
+  jobs: [Job],
+  db: State,
+  truck_id: Text,
+  was: TruckDetails,
+  now: TruckDetails,
+) -> Bool {
   (every id: Text {
-    (any job in jobs { job.update_id == id }) == (is_needed(db, truck_id, was, id) and not is_needed(db, truck_id, now, id))
+    (any job in jobs { job.update_id == id })
+      == (is_needed(db, truck_id, was, id) and not is_needed(db, truck_id, now, id))
   })
     and (every job in jobs { is_as_listed(job, db) })
     and every i in 1..jobs.size { jobs[i - 1].deadline <= jobs[i].deadline }

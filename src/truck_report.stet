@@ -1,8 +1,8 @@
 // What the screen for one truck shows.
 import time { Date }
 import server/backend { Now, User }
-import ../share/fleet { TruckDetails }
-import ../share/planning { Workload }
+import ../share/fleet { Model, TruckDetails }
+import ../share/planning { Job, Workload }
 import ./access
 import ./history
 import ./installations { Record }
@@ -44,6 +44,17 @@ export query get(user: User, db: State, now: Now, id: Text) -> TruckReport {
     may_change_visits: access.may(user, :change_visits),
     may_record: access.may(user, :record_installations),
   }
+}
+
+// The updates that the truck would drop with this model, nearest deadline first.
+export query would_drop(user: User, db: State, id: Text, model: Model) -> List<Job> {
+  claim match db.trucks.row(id) {
+    some(saved) => succeeds and rollout.are_dropped(result, db, id, saved.details, TruckDetails { ..saved.details, model })
+    none => fails
+  }
+
+  was = access.truck(db, user, id).details
+  rollout.dropped(db, id, was, TruckDetails { ..was, model })
 }
 
 // The newest comes first.

@@ -6,8 +6,12 @@ import ./visit_forms { NewVisitDialog, VisitDialog }
 
 pub fn advice(stop: ExtraStop, today: Date) -> Text {
   day = words.day(stop.day, today)
-  (by_day, on_day): (Text, Text) =
-    if stop.day == today { ("today", "today") } else { ("by {day}", "on {day}") }
+  (by_day, on_day): (Text, Text) = if stop.day == today {
+    ("today", "today")
+  } else {
+    ("by {day}", "on {day}")
+  }
+
   minutes = stop.spare_minutes else return "Needs more than a whole day's stop {by_day}"
   visit = stop.booked else return "Needs a stop of {minutes} min {on_day}"
   "Needs {minutes - visit.details.spare_minutes} min more in its visit on {day}"

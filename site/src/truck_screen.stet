@@ -101,6 +101,7 @@ view TruckMenu(id: Text, truck: TruckReport) {
       id={id}
       details={truck.details}
       models={truck.models}
+      today={truck.workload.today}
       on.close={@is_editing = false}
     />
   }

@@ -38,7 +38,11 @@ view UpdateScreen(id: Text) at "/updates/{id}" in Shell {
       <div>
         <dt>"Finish"</dt>
         <dd>
-          if @progress.total() == 0 { "No trucks" } else { "{finish_text(@progress.finish, @report.today)}" }
+          if @progress.total() == 0 {
+            "No trucks"
+          } else {
+            "{finish_text(@progress.finish, @report.today)}"
+          }
         </dd>
       </div>
     </dl>
