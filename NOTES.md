@@ -45,6 +45,7 @@ The record:
 - A change of model drops an update if the truck has it outstanding before, and wouldn't need it afterwards. A retired truck is judged as if it were working. Another spelling of the same model isn't a change of model.
 - Before such a change is saved, the planner is shown those updates with their deadlines, nearest first. Going back saves nothing, and leaves the form as it was typed. Going ahead covers just what was shown, so if it would by then drop any other, nothing is saved and they're asked again. A change that drops nothing saves at once.
 - Each change of model adds one entry to the truck's history, in the planner's name, with both models and any updates that were dropped.
+- An update's screen names each working truck that has ever dropped it, whenever that truck neither has it nor needs it. Those trucks don't count in its figures.
 - A retired truck or a withdrawn update leaves the plan and its figures. Its records stay, and it can be brought back.
 - An update that wasn't ticked off by the end of its visit's day moves to the next visit with room.
 - An installation uses up minutes on the day that it was done. If that day's visit is moved, the installation stays behind, and the visit has all its minutes again.

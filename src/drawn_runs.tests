@@ -65,6 +65,8 @@ const opening: List<Step> = [
   :book(0, 0, 7, true),
   :book(1, 0, 4, true),
   :tick(0, 0, :sam),
+  :add_truck(7, :komatsu),
+  :change_model(2, :cat, :those_dropped),
 ]
 
 test "the server agrees with the plain model after each change" (steps: Steps) {
@@ -175,8 +177,8 @@ fn is_accepted_if(is_valid: Bool, reply: Reply) -> Bool {
   is_valid
 }
 
-fn Run.note(edit self, truck: Int, by: Str) {
-  @model.events.push(PlainEvent { truck, by, hour: @model.hour })
+fn Run.note(edit self, truck: Int, by: Str, dropped: [Int] = []) {
+  @model.events.push(PlainEvent { truck, by, hour: @model.hour, dropped })
 }
 
 // ## Trucks and visits
@@ -210,7 +212,7 @@ fn Run.change_model(edit self, truck: Int, make: Make, consent: Consent) {
   )
   if is_accepted_if(dropped.all(update => agreed.has(update)), reply) and now != was {
     @model.trucks[truck] = now
-    @note(truck, "pat")
+    @note(truck, "pat", dropped: dropped)
   }
 }
 

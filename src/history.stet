@@ -12,6 +12,11 @@ pub fn record(edit db: State, edit tx: Tx, truck_id: Str, take deed: Deed) {
   db.history.insert((truck_id, id), Event { by: tx.user_id, at: tx.now, deed })
 }
 
+// Whether any change of the truck's model has dropped the update, however long ago.
+pub fn has_dropped(db: State, truck_id: Str, update_id: Str) -> Bool {
+  db.history.count_by(it => it.truck_and_dropped, (Text(truck_id), Text(update_id))) > 0
+}
+
 pub data Entry { key id: Text, text: Text, by: Text, day: Date }
 
 const entries_shown = 20

@@ -2,15 +2,16 @@
 import calls { Edit }
 import tasks
 import test_tabs { BrowserTab, css }
-import server/scenarios { wait }
+import server/scenarios { kill, start, wait }
 import ../share/fleet { TruckDetails, UpdateDetails }
 import ./installations { tick }
 import ./main { play }
 import ./people { invited }
 import ./small_mine { Mine, small_mine }
 import ./truck_report
-import ./trucks
+import ./trucks { add_truck }
 import ./updates { details_of }
+import ./visits { book_visit }
 
 with scenarios, test_tabs
 
@@ -194,5 +195,85 @@ test "an update that's listed while two planners go ahead isn't dropped unseen" 
         expect mine.history(2) == ["{winner}: {correction}, which dropped Drive"] + before
       }
     })
+  })
+}
+
+// ## What the software team sees
+
+fn named(tab: BrowserTab) -> List<Text> { tab.texts(css("#dropped li")) }
+
+// How many are installed, and the finish.
+fn figures(tab: BrowserTab) -> List<Text> { tab.texts(css(".stats dd"))[2..] }
+
+fn Mine.drop_drive(self) {
+  _ = @pat.send(Server.trucks.change(@trucks[2], Edit.of(ht_3, corrected), agreed_ids: [@drive]))
+}
+
+test "an update's screen names a truck that dropped it, until that truck needs it again" {
+  play(() => {
+    mine = small_mine()
+    mine.drop_drive()
+    tab = mine.sam.open_tab("/updates/{mine.radar}")
+    expect tab.count(css("#dropped")) == 0
+    tab.visit("/updates/{mine.drive}")
+    expect named(tab) == ["HT-3, now Komatsu 930E-5"] and figures(tab) == ["1 of 1", "Done"]
+    expect tab.texts(css("tbody a")) == ["HT-4"]
+
+    tab.click("Edit")
+    tab.click("Komatsu 930E-5")
+    tab.click("Save")
+    expect named(tab).is_empty() and figures(tab) == ["1 of 2", "Wed 3 Mar"]
+    expect mine.open_truck(2).texts(css(".advice strong"))
+      == ["Needs a stop of 45 min on Sat 20 Mar"]
+    tab.click("Tick off Drive on HT-3")
+    expect named(tab).is_empty() and figures(tab) == ["2 of 2", "Done"]
+  })
+}
+
+test "a truck is still named after another change of model, and many later changes" {
+  play(() => {
+    mine = small_mine()
+    mine.drop_drive()
+    again = Edit.of(corrected, TruckDetails { number: "HT-33", model: "Cat 793F" })
+    _ = mine.pat.send(Server.trucks.change(mine.trucks[2], again))
+    for day in 4..=24 { _ = book_visit(mine.pat, mine.trucks[2], day, 60) }
+    expect named(mine.sam.open_tab("/updates/{mine.drive}")) == ["HT-33, now Cat 793F"]
+  })
+}
+
+test "a retired truck is asked about as if it were working, and is named once it's back" {
+  play(() => {
+    mine = small_mine()
+    mine.pat.send(Server.trucks.set_retired(mine.trucks[2], true))
+    tab = mine.open_truck(2)
+    save_model(tab, "HT-3", "Cat 793F")
+    expect shown(tab) == ["Drive, due Mon 15 Mar"]
+    tab.click("Go ahead")
+    expect named(mine.sam.open_tab("/updates/{mine.drive}")).is_empty()
+    tab.click("More for HT-3")
+    tab.click("Return to service")
+    expect named(mine.sam.open_tab("/updates/{mine.drive}")) == ["HT-3, now Cat 793F"]
+  })
+}
+
+test "an update that its only truck has dropped has no trucks, even after a restart" {
+  play(() => {
+    ((pat, _), (sam, _)) = (invited("pat", :planner), invited("sam", :software))
+    truck = add_truck(pat, "HT-7", "Komatsu 93E")
+    drive = sam.send(Server.updates.add(UpdateDetails {
+      ..details_of("Drive", 60, 15),
+      models: ["Komatsu 93E"],
+    }))
+
+    office = pat.open_tab("/trucks/{truck}")
+    save_model(office, "HT-7", "Komatsu 930E")
+    office.click("Go ahead")
+    if each(false, true) {
+      kill()
+      start([])
+    }
+
+    tab = sam.open_tab("/updates/{drive}")
+    expect named(tab) == ["HT-7, now Komatsu 930E"] and figures(tab) == ["0 of 0", "No trucks"]
   })
 }

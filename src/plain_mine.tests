@@ -22,7 +22,7 @@ pub data PlainUpdate {
 }
 
 pub data PlainRecord { truck: Int, update: Int, day: Int, minutes: Int, by: Text, at: Moment }
-pub data PlainEvent { truck: Int, by: Text, hour: Int }
+pub data PlainEvent { truck: Int, by: Text, hour: Int, dropped: List<Int> }
 
 // `hour` is counted from midnight UTC, and the mine is `hours_ahead` of that.
 pub data PlainMine {
@@ -67,6 +67,13 @@ pub fn PlainMine.drops(self, truck: Int, model: Str) -> List<Int> {
     .map(slot => slot.update)
     .filter(update => not after.needs(truck, update))
     .sorted_by(it => (@updates[it].deadline, -@updates[it].minutes, it))
+}
+
+// The trucks that an update's screen names are the working ones of which this is true.
+pub fn PlainMine.has_dropped(self, truck: Int, update: Int) -> Bool {
+  @events.any(it => it.truck == truck and it.dropped.has(update))
+    and @record(truck, update) is none
+    and not @needs(truck, update)
 }
 
 fn PlainMine.used(self, truck: Int, day: Int) -> Int {

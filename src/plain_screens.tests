@@ -8,7 +8,7 @@ import ./overview { TruckAtRisk }
 import ./plain_mine { PlainMine, PlainRecord, Slot, date, finish_of }
 import ./truck_list { ListedTruck, Stage }
 import ./truck_report { InstalledUpdate }
-import ./update_report { ListedUpdate, TruckStatus }
+import ./update_report { DroppedBy, ListedUpdate, TruckStatus }
 import ./worklist { Appointment }
 
 pub fn compare(viewer: TestClient, mine: PlainMine) {
@@ -144,6 +144,9 @@ fn compare_updates(viewer: TestClient, mine: PlainMine) {
     shown = viewer.send(Server.update_report.get(saved.id))
     expect shown.update == listed_update(mine, update)
     expect shown.trucks == statuses
+    expect shown.dropped_by == working(mine).filter(it => mine.has_dropped(it, update)).map(it => {
+      DroppedBy { truck_id: mine.trucks[it].id, truck: mine.trucks[it].details() }
+    })
   }
 }
 

@@ -60,6 +60,15 @@ pub type Deed =
 
 pub data Event { by: Text, at: Moment, deed: Deed }
 
+pub data EventIndexes { truck_and_dropped: store.Index<(Text, Text)> }
+
+pub EventIndexes is store.Indexes<(Text, Text), Event> {
+  fn add_keys(edit self, key: (Text, Text), event: Event) {
+    :changed_model(_, _, dropped_ids) = event.deed else return
+    for update_id in dropped_ids { @truck_and_dropped.add((copy key.0, copy update_id)) }
+  }
+}
+
 // Everyone who has been invited may see all of these rows. Email addresses aren't among them.
 pub type State {
   pub region: Region = :western_australia,
@@ -72,7 +81,7 @@ pub type State {
   pub installations: store.Table<(Text, Text), Installation> = store.Table(),
 
   // The key is the truck's id and then the event's, which sorts by time.
-  pub history: store.Table<(Text, Text), Event> = store.Table(),
+  pub history: store.Table<(Text, Text), Event, store.InMemory, EventIndexes> = store.Table(),
 }
 
 pub State is store.Tables

@@ -4,6 +4,7 @@ import server/backend { Now, User }
 import ../share/fleet { TruckDetails, UpdateDetails }
 import ../share/outlook { Forecast, Progress }
 import ./access
+import ./history
 import ./installations { Record }
 import ./rollout { TruckPlan }
 import ./state { State, Update }
@@ -27,10 +28,14 @@ pub type Status = installed(Record) | outstanding(Forecast)
 
 pub data TruckStatus { truck_id: Text, truck: TruckDetails, status: Status }
 
+pub data DroppedBy { key truck_id: Text, truck: TruckDetails }
+
+// `trucks` have the update or need it. `dropped_by` do neither, since a change of model dropped it.
 pub data UpdateReport {
   today: Date,
   update: ListedUpdate,
   trucks: List<TruckStatus>,
+  dropped_by: List<DroppedBy>,
   models: List<Text>,
   may_change: Bool,
   may_record: Bool,
@@ -51,11 +56,18 @@ export query list(user: User, db: State, now: Now) -> UpdateList {
 export query get(user: User, db: State, now: Now, id: Text) -> UpdateReport {
   update = access.update(db, user, id)
   today = db.today(now)
-  by_truck = statuses(db, rollout.fleet_plans(db, today), id)
+  plans = rollout.fleet_plans(db, today)
+  by_truck = statuses(db, plans, id)
+  dropped_by = plans
+    .filter(truck => history.has_dropped(db, truck.id, id))
+    .filter(truck => not by_truck.any(it => it.truck_id == truck.id))
+    .map(truck => DroppedBy { truck_id: truck.id, truck: truck.details })
+
   UpdateReport {
     today,
     update: listed(id, update, by_truck),
     trucks: by_truck,
+    dropped_by,
     models: trucks.models(db),
     may_change: access.may(user, :change_updates),
     may_record: access.may(user, :record_installations),

@@ -4,7 +4,7 @@ import time { Date }
 import extra/data_table { DataTable }
 import widgets/dialog
 import ../../share/words
-import ../../src/update_report { TruckStatus, UpdateReport }
+import ../../src/update_report { DroppedBy, TruckStatus, UpdateReport }
 import ../../src/updates
 import ./layout { Shell }
 import ./plan_parts { ProgressBar, StandingBadge, finish_text }
@@ -48,7 +48,21 @@ view UpdateScreen(id: Text) at "/updates/{id}" in Shell {
     </dl>
     <ProgressBar progress={@progress}/>
   }
+  if not @report.dropped_by.is_empty() { <Dropped trucks={@report.dropped_by}/> }
   <TruckTable report={@report}/>
+}
+
+view Dropped(trucks: [DroppedBy]) {
+  <div class="alert warning" id="dropped">
+    <div>
+      <strong>"Dropped by a change of model, and not installed"</strong>
+      <ul>
+        for it in trucks {
+          <li><a href="/trucks/{it.truck_id}">{it.truck.number}</a> ", now {it.truck.model}"</li>
+        }
+      </ul>
+    </div>
+  </div>
 }
 
 view UpdateButtons(report: UpdateReport) {
