@@ -15,8 +15,8 @@
 /* A dialog stays centred, even if it's drawn in an alert or a row that has no margins. */
 dialog:modal { margin: auto; white-space: normal; text-align: start }
 
-/* A question may list things, one to a line. */
-[role="alertdialog"] p { white-space: pre-line }
+/* A question may list things, one to a line. A long list scrolls by itself, so that it opens at its top. */
+[role="alertdialog"] p { white-space: pre-line; max-height: 50dvh; overflow-y: auto }
 
 .sign-in { width: 100%; max-width: 24rem; margin-inline: auto }
 .signed-out { visibility: hidden }
