@@ -119,7 +119,8 @@ fn compare_updates(tab: BrowserTab, mine: PlainMine) {
 fn compare_update(tab: BrowserTab, mine: PlainMine, update: Int) {
   tab.visit("/updates/{mine.updates[update].id}")
   dropped_by = working(mine).filter(truck => mine.has_dropped(truck, update))
-  expect tab.texts(css("#dropped a")) == dropped_by.map(it => Text(mine.trucks[it].details().number))
+  expect tab.texts(css("#dropped a"))
+    == dropped_by.map(it => Text(mine.trucks[it].details().number))
   if mine.updates[update].is_withdrawn {
     expect tab.count(css(".stats")) == 0
     return

@@ -149,12 +149,11 @@ fn are_models_in_history(before: State, after: State) -> Bool {
     (some(was), some(now)) = (earlier, saved) else return true
     if fleet.is_same_name(was.details.model, now.details.model) { return true }
 
-    is_left_out = after.history.all_changes(before.history, (key, _, added) => {
-      event = added else return true
-      key.0 != truck_id or not tells_of(event.deed, before, truck_id, was.details, now.details)
-    })
-
-    not is_left_out
+    has_new_event(before, after, truck_id)
+      and after.history.all_changes(before.history, (key, _, added) => {
+        event = added else return true
+        key.0 != truck_id or tells_of(event.deed, before, truck_id, was.details, now.details)
+      })
   })
 }
 

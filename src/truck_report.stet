@@ -49,7 +49,10 @@ export query get(user: User, db: State, now: Now, id: Text) -> TruckReport {
 // The updates that the truck would drop with this model, nearest deadline first.
 export query would_drop(user: User, db: State, id: Text, model: Model) -> List<Job> {
   claim match db.trucks.row(id) {
-    some(saved) => succeeds and rollout.are_dropped(result, db, id, saved.details, TruckDetails { ..saved.details, model })
+    some(saved) => succeeds and rollout.are_dropped(result, db, id, saved.details, TruckDetails {
+      ..saved.details,
+      model,
+    })
     none => fails
   }
 

@@ -43,6 +43,12 @@ export mutation change(
     }
   }
 
+  // A change of model adds one entry to the truck's history. rules.stet says what's in it.
+  claim if succeeds and (old db).trucks.row(id) is some(was) {
+    fleet.is_same_name(was.details.model, result.model)
+      or db.history.count_in(:under(id)) == (old db).history.count_in(:under(id)) + 1
+  }
+
   access.permit(user, :change_trucks)
   truck = access.truck(db, user, id)
   changed = tidied(db, id, details.over(truck.details))
