@@ -1,6 +1,7 @@
 #!/usr/bin/env node
 // Runs the built server with a very large mine: 200 trucks, a year of visits and 40 open updates.
 // It books every stop that the overview suggests, and then tries backlogs of up to 200 updates.
+// Last, every truck changes its model, and drops half of those.
 // No screen's query may take much longer than it takes to plan each truck once.
 import assert from "node:assert/strict"
 import { spawn } from "node:child_process"
@@ -141,4 +142,20 @@ for (const [count, longest] of [[40, 90], [100, 20], [100, 60], [200, 10], [200,
 
   await checkTimes(label)
 }
+
+const model = "Cat 794 AC"
+const start = performance.now()
+for (const { id, number } of (await admin("truck_list/get")).trucks) {
+  const dropped = await planner("truck_report/would_drop", { id, model })
+  assert.equal(dropped.length, 100)
+  const details = { was: { number, model: "Cat 793F" }, now: { number, model } }
+  const agreed_ids = dropped.map(job => job.update_id)
+  await assert.rejects(planner("trucks/change", { id, details, agreed_ids: agreed_ids.slice(1) }), /would drop/)
+  await planner("trucks/change", { id, details, agreed_ids })
+  queries["update_report/get"].id = agreed_ids[0]
+}
+
+console.log(`200 changes of model took ${Math.round(performance.now() - start)} ms`)
+assert.equal((await admin("update_report/get", queries["update_report/get"])).dropped_by.length, 200)
+await checkTimes("100 updates that every truck has dropped")
 process.exit(0)
