@@ -1,7 +1,9 @@
 # Notes
 
 ## Open questions
-None.
+- **Should a change of model ask about withdrawn updates too?** It doesn't, since they aren't outstanding. So if one is reinstated later, that truck doesn't need it, and its screen doesn't name the truck.
+- **Should the list of updates also show that a truck has dropped one?** Only the update's own screen does, so the list can say "Done" while a truck that dropped it goes without.
+- **Should taking a model off an update ask first too?** It doesn't. That model's trucks stop needing the update, and nothing names them.
 
 ## Rules that always hold
 
@@ -45,7 +47,7 @@ The record:
 - A change of model drops an update if the truck has it outstanding before, and wouldn't need it afterwards. A retired truck is judged as if it were working. Another spelling of the same model isn't a change of model.
 - Before such a change is saved, the planner is shown those updates with their deadlines, nearest first. Going back saves nothing, and leaves the form as it was typed. Going ahead covers just what was shown, so if it would by then drop any other, nothing is saved and they're asked again. A change that drops nothing saves at once.
 - Each change of model adds one entry to the truck's history, in the planner's name, with both models and any updates that were dropped.
-- An update's screen names each working truck that has ever dropped it, whenever that truck neither has it nor needs it. Those trucks don't count in its figures.
+- An update's screen names each working truck that has ever dropped it, whenever that truck neither has it nor needs it. No truck needs a withdrawn update, so its screen names them too. Those trucks don't count in its figures.
 - A retired truck or a withdrawn update leaves the plan and its figures. Its records stay, and it can be brought back.
 - An update that wasn't ticked off by the end of its visit's day moves to the next visit with room.
 - An installation uses up minutes on the day that it was done. If that day's visit is moved, the installation stays behind, and the visit has all its minutes again.

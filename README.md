@@ -20,6 +20,11 @@ Extra stops (share/outlook.stet and share/extra_stop.stet):
 - A stop is suggested exactly when there's one of those. It's on the first deadline that would be missed, or today if that has passed, and it extends any visit on that day without taking minutes from it.
 - The search for the stop's length always ends. That it finds a length, and the shortest, is only tested.
 
+Changing a truck's model (src/trucks.stet and src/truck_report.stet):
+- After a change is saved, the truck still needs each update that it needed, apart from those that the call agreed to drop. A retired truck is judged as if it were working. That the page agrees to just what the planner was shown is only tested.
+- The list that's sent for the planner to see has just the updates that the new model would drop, with their listed deadlines, nearest first.
+- A change of model adds exactly one entry to the truck's history.
+
 What the server sends for the screens:
 - The overview lists just the working trucks that need a stop, each once, with its stop and its updates at risk. The calendar and the list of trucks have every working truck, and give a stop or "needs a stop" to just those same ones.
 - The fleet's finish date is the last day on which any working truck has an update planned. There's none while any update has no room, and it's "done" only if no truck needs anything.
@@ -28,10 +33,11 @@ What the server sends for the screens:
 
 Every mutation, and these are checked again as each is saved (src/rules.stet):
 - Only a planner changes trucks or visits, and only the software team changes updates or installations. Only an admin sets the time zone, or someone else's name.
-- A change to a visit never changes an installation.
+- A change to a visit never changes an installation. A change to a truck never changes an update, a visit or an installation.
 - No visit is put on a day that has passed. A tick is in its maker's name, and for a day that has come.
 - A tick takes the minutes that its update has then, and its record keeps them.
 - Each change to a visit or a tick adds to that truck's history, which is only added to, and in one's own name. What the entry says is only tested.
+- Each change of model is saved in that truck's history with both models. Of the updates that are listed, the entry has just those that it dropped. How that's worded is only tested.
 - No truck or update is deleted, and no visit or installation is saved for one that doesn't exist.
 
 The compiler also checks that none of the fleet's routes looks up an account, which is where email addresses are kept (src/routes.stet), and that no mutation skips these proofs (package.stet).
@@ -49,12 +55,13 @@ The compiler also checks that none of the fleet's routes looks up an account, wh
 
 ## What's only tested
 - That each valid change is accepted and saved as it was asked for, and that invalid ones are refused. Drawn runs of changes, with days passing, restarts and a change of time zone, are made on the server and in a plain model (src/drawn_runs.tests).
-- The screens' other contents: the worklist, the screens about updates, the calendar's squares, the counts, the exact date with the extra stops, and the order of each list. The queries are compared with that model after every change, and the page's main figures at the end of a run. The screens are also read back against a small mine that's planned by hand (src/small_mine.tests).
+- The screens' other contents: the worklist, the screens about updates and the trucks that they name as having dropped one, the calendar's squares, the counts, the exact date with the extra stops, and the order of each list. The queries are compared with that model after every change, and the page's main figures at the end of a run. The screens are also read back against a small mine that's planned by hand (src/small_mine.tests).
 - That no shorter stop on that day would do, and that a stop has no length only when a whole day isn't enough. Both are compared with trying each length in turn.
+- That advice for a new stop is enough on every day that its words allow.
 - That of two updates, the one that was listed first has the lower id, and that a truck can't be ticked off twice for one update.
 - That visitors and leavers see nothing, that only admins invite people and give roles, and that nobody else can tell an email address from any reply. Everyone with an account sees the whole fleet, so no table is private.
-- Stale screens, changes while a dialog is open, people acting at once, lost replies and midnight. The two tests of people acting at once try only some ten orders each.
-- Size. With 200 trucks and a year of visits, the slowest query took about 0.2 s with 40 open updates, and under 1 s with 200 (test/large_fleet.mjs).
+- Stale screens, changes while a dialog is open, people acting at once, lost replies and midnight. The three tests of people acting at once try only some ten orders each.
+- Size. With 200 trucks and a year of visits, the slowest query took about 0.2 s with 40 open updates, and under 1 s with 200. A change of model that drops 100 of them took under 10 ms (test/large_fleet.mjs).
 
 ## The code
 - share/ has the planner, which the page also runs to preview a change. A plan is never saved.
@@ -66,7 +73,7 @@ The page uses Stet's look, data table, dialogs, menus, toasts, tooltips and comb
 ## Putting it online
 Stet's pages are experimental, and `stet doc KNOWN.pages` lists their known bugs.
 
-Run `stet accept` whenever the saved types change. For a hosting service, run `stet release --verify --target x86_64-linux-gnu` and then `stet deploy docker`, which adds a Dockerfile and out/backup. Ship everything in out/, and give it these settings. `stet doc DEPLOY BACKUPS` has the rest.
+Run `stet accept` whenever the saved types change. A release that doesn't keep changes of model in the history can't open data that has one. For a hosting service, run `stet release --verify --target x86_64-linux-gnu` and then `stet deploy docker`, which adds a Dockerfile and out/backup. Ship everything in out/, and give it these settings. `stet doc DEPLOY BACKUPS` has the rest.
 - HOST=0.0.0.0 serves other machines, and PORT is 8080 by default. HOSTS lists the names that people call it by, separated by commas, such as notes.example.com or a router's nas.lan or nas.fritz.box. The server refuses any other, apart from an address or a local name such as localhost.
 - STET_BEHIND_PROXY=https says that a proxy in front of it handles TLS. With no proxy, as on a local network, set it to `none`. Passwords and cookies then travel unencrypted.
 - DATA is the folder that it saves in, which has to be on a disk that lasts. After the first start, set DATA_THERE=1, so that it won't start empty if that disk is missing. Back it up with `out/backup --from FOLDER --to NEW_FOLDER`, and never with cp.
