@@ -1,9 +1,8 @@
 # Notes
 
 ## Open questions
-- **Should a change of model ask about withdrawn updates too?** It doesn't, since they aren't outstanding. So if one is reinstated later, that truck doesn't need it, and its screen doesn't name the truck.
-- **Should the list of updates also show that a truck has dropped one?** Only the update's own screen does, so the list can say "Done" while a truck that dropped it goes without.
-- **Should taking a model off an update ask first too?** It doesn't. That model's trucks stop needing the update, and nothing names them.
+- **Should a work order that moves to another truck take its visit with it?** It doesn't, since an order is matched within its truck. The new truck gets a new visit, and the old one keeps its own until a whole fleet's schedule removes it.
+- **Should a CSV row with more cells than the first line be an error?** It is, unless they're blank, since a comma outside quotes has probably shifted its values. The ticket's "ignore other columns" could also mean that it's taken.
 
 ## Rules that always hold
 
@@ -12,6 +11,7 @@ Who may see and do what:
 - Everyone with an account sees all the trucks, visits, updates and installations. A viewer changes none of them.
 - Only workshop planners add, change or retire trucks.
 - Only workshop planners book, move or cancel visits, or change their spare minutes.
+- Only workshop planners import a schedule, or see what one would do.
 - Only the software team lists, changes or withdraws updates.
 - Only the software team ticks an installation off, corrects its day or takes the tick back.
 - Only admins see email addresses, give roles and set the mine's time zone.
@@ -37,6 +37,12 @@ The record:
 - Changing a truck never changes an update, a visit or a recorded installation.
 - Trucks and updates are never deleted, so an installation always has its truck and its update.
 
+Importing a schedule:
+- An import saves exactly the changes that the planner was shown, or nothing.
+- Importing the same schedule again straight away changes nothing, not even the history.
+- An import never changes a truck, an update or a recorded installation, and never removes a visit that has no order.
+- A visit that has an order keeps it, and no two of a truck's visits have the same one.
+
 ## Other rules
 - "Today" is the day at the mine, whatever the device says. The mine is on Perth time until an admin changes that. Saved days stay as they are, so a move west just after midnight can leave a record dated tomorrow.
 - Of two updates with the same deadline, the longer chooses first, and then the one that was listed first.
@@ -44,10 +50,11 @@ The record:
 - No two trucks have the same fleet number, and no two updates have the same name.
 - Renaming an update keeps its ticks, so that a spelling can be corrected. The form for editing one says so, and that a new version is a new update.
 - Names and models are the same whatever their capitals, extra spaces, kind of dash or invisible characters. A truck's model takes the spelling that the rest of the fleet has.
-- A change of model drops an update if the truck has it outstanding before, and wouldn't need it afterwards. A retired truck is judged as if it were working. Another spelling of the same model isn't a change of model.
+- A change of model drops an update if the truck has it outstanding before, and wouldn't need it afterwards. A retired truck is judged as if it were working. Another spelling of the same model isn't a change of model. A withdrawn update isn't outstanding, so it's never asked about.
+- Taking a model off an update doesn't ask first, and nothing names the trucks that stop needing it.
 - Before such a change is saved, the planner is shown those updates with their deadlines, nearest first. Going back saves nothing, and leaves the form as it was typed. Going ahead covers just what was shown, so if it would by then drop any other, nothing is saved and they're asked again. A change that drops nothing saves at once.
 - Each change of model adds one entry to the truck's history, in the planner's name, with both models and any updates that were dropped.
-- An update's screen names each working truck that has ever dropped it, whenever that truck neither has it nor needs it. No truck needs a withdrawn update, so its screen names them too. Those trucks don't count in its figures.
+- An update's screen names each working truck that has ever dropped it, whenever that truck neither has it nor needs it. No truck needs a withdrawn update, so its screen names them too. Those trucks don't count in its figures. The list of updates gives their number beside its status, as in "1 dropped".
 - A retired truck or a withdrawn update leaves the plan and its figures. Its records stay, and it can be brought back.
 - An update that wasn't ticked off by the end of its visit's day moves to the next visit with room.
 - An installation uses up minutes on the day that it was done. If that day's visit is moved, the installation stays behind, and the visit has all its minutes again.
@@ -62,3 +69,17 @@ The record:
 - The overview's figures cover the updates that some working truck still needs. It has no date "with the extra stops" while any truck needs more than a whole day's stop.
 - If no working truck has an update or needs it, its screen gives its finish as "No trucks".
 - The worklist has seven days of visits with software work, and a truck's screen has its latest 20 changes.
+
+Reading a schedule:
+- It's CSV or tab-separated. Its first line that isn't blank names the columns, in any order and capitals: Order, Truck, Day, and optionally Minutes and Work. Other columns, lines whose cells are all blank, and spaces around cells are ignored. Cells that a short row lacks are blank, and a line break inside quotes is a space.
+- An order has 1 to 30 characters. Orders and trucks match as names do, and a visit keeps its order's first spelling. A day is 2027-03-08 or 8/3/2027, with all four digits of its year. Minutes and Work have the limits that they have on the form.
+- A row for a retired truck or a day that has passed is skipped, whatever its other cells say. It isn't a repeat, doesn't set the schedule's last day, and doesn't save a visit from removal.
+- A missing or doubled column, an unknown truck, a bad value or a repeat of a truck's order is an error, and nothing is saved. Each wrong line is shown once, with all its reasons. Of a repeat, the later line is the wrong one. Lines are numbered as in the text, counting blank ones.
+
+What an import does:
+- A row goes to the truck's visit with its order, even a past one. Otherwise it takes over the truck's visit on its day, if that has no order, or else books a new one. Blank Minutes or Work keeps what the visit has, and a new visit has 0 minutes and no work.
+- "This is the whole fleet's schedule" starts unticked. Ticked, it also removes the working trucks' visits that have an order but no row, from today to the schedule's last day. With no rows, that's none.
+- One visit a day is judged on the end result, and each row that would share its day is an error. A row with wrong Minutes or Work still takes its day. One that's wrong in another way is left out of that judgment.
+- Each visit that's booked, changed or removed adds one entry to its truck's history, in the planner's name, saying that an import did it. Gaining an order is a change. A truck's screen shows each visit's order.
+- The planner first sees the totals, the fleet's finish before and after, and the trucks that would start or cease to need a stop. Then come the changes, the skipped rows, and the working trucks' visits that stay with no order from today to the last day. Changes go by truck and then day, which is the new day for one that moves. New visits with no minutes are pointed out.
+- Going back keeps the text and the box. If the changes are no longer those that were shown, going ahead saves nothing and shows them afresh. A different finish or stop doesn't by itself prevent saving.
