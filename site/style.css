@@ -9,6 +9,7 @@
 .two-lines small { display: block; color: var(--muted-foreground); font-weight: 400 }
 .sides { --column-width: 19rem }
 .choices { --gap: 0.5rem 1.25rem }
+.badges { --gap: 0.25rem 0.5rem }
 .later-heading { margin-top: 2rem }
 .lobby { box-sizing: border-box; width: 100%; max-width: 28rem; margin-inline: auto; padding: 12vh 1rem 2rem }
 

@@ -230,6 +230,26 @@ test "an update's screen names a truck that dropped it, until that truck needs i
   })
 }
 
+test "the list of updates counts the trucks that dropped one, until they need it again" {
+  play(() => {
+    mine = small_mine()
+    office = mine.open_truck(2)
+    save_model(office, "HT-3", "Komatsu 930E-5")
+    office.click("Go ahead")
+    tab = mine.sam.open_tab("/updates")
+    expect tab.texts(css("tbody a"))[2] == "Drive" and tab.count(css("tbody .status")) == 1
+    expect tab.texts(css("tbody tr:nth-child(3) .badges > *")) == ["Done", "1 dropped"]
+
+    tab.click("Drive")
+    tab.click("Edit")
+    tab.click("Komatsu 930E-5")
+    tab.click("Save")
+    tab.visit("/updates")
+    expect tab.texts(css("tbody a"))[2] == "Drive"
+    expect tab.texts(css("tbody tr:nth-child(3) .badges > *")) == ["On track"]
+  })
+}
+
 test "a truck is still named after another change of model, and many later changes" {
   play(() => {
     mine = small_mine()

@@ -112,7 +112,12 @@ fn compare_updates(tab: BrowserTab, mine: PlainMine) {
     if progress.on_time > 0 { badge = "On track" }
     if progress.late > 0 or progress.no_room > 0 { badge = "At risk" }
     if saved.is_withdrawn { badge = "Withdrawn" }
-    expect names.find(saved.name) is some(row) and badges[row] == badge
+    row = names.find(saved.name) else panic("it's listed")
+    expect badges[row] == badge
+
+    dropped = working(mine).count(truck => mine.has_dropped(truck, update))
+    beside: List<Text> = if dropped > 0 { ["{dropped} dropped"] } else { [] }
+    expect tab.texts(css("tbody tr:nth-child({row + 1}) .status")) == beside
   }
 }
 

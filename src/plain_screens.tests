@@ -147,6 +147,8 @@ fn compare_updates(viewer: TestClient, mine: PlainMine) {
     expect shown.dropped_by == working(mine).filter(it => mine.has_dropped(it, update)).map(it => {
       DroppedBy { truck_id: mine.trucks[it].id, truck: mine.trucks[it].details() }
     })
+
+    expect list.dropped_counts.get(saved.id) == shown.dropped_by.size
   }
 }
 

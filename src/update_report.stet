@@ -17,9 +17,11 @@ pub data ListedUpdate {
   progress: Progress,
 }
 
+// `dropped_counts` has, by update id, how many trucks its screen names as having dropped it.
 pub data UpdateList {
   today: Date,
   updates: List<ListedUpdate>,
+  dropped_counts: Map<Text, Int>,
   models: List<Text>,
   may_change: Bool,
 }
@@ -44,10 +46,17 @@ pub data UpdateReport {
 export query list(user: User, db: State, now: Now) -> UpdateList {
   today = db.today(now)
   plans = rollout.fleet_plans(db, today)
+  var updates = List<ListedUpdate>(), dropped_counts = Map<Text, Int>()
+  for (id, update) in db.updates.all().to_list() {
+    by_truck = statuses(db, plans, id)
+    updates.push(listed(id, update, by_truck))
+    dropped_counts[id] = dropped_by(db, plans, id, by_truck).size
+  }
+
   UpdateList {
     today,
-    updates: db.updates.all()
-      .map(row => listed(row.key(), row.value(), statuses(db, plans, row.key()))),
+    updates,
+    dropped_counts,
     models: trucks.models(db),
     may_change: access.may(user, :change_updates),
   }
@@ -58,20 +67,23 @@ export query get(user: User, db: State, now: Now, id: Text) -> UpdateReport {
   today = db.today(now)
   plans = rollout.fleet_plans(db, today)
   by_truck = statuses(db, plans, id)
-  dropped_by = plans
-    .filter(truck => history.has_dropped(db, truck.id, id))
-    .filter(truck => not by_truck.any(it => it.truck_id == truck.id))
-    .map(truck => DroppedBy { truck_id: truck.id, truck: truck.details })
-
   UpdateReport {
     today,
     update: listed(id, update, by_truck),
     trucks: by_truck,
-    dropped_by,
+    dropped_by: dropped_by(db, plans, id, by_truck),
     models: trucks.models(db),
     may_change: access.may(user, :change_updates),
     may_record: access.may(user, :record_installations),
   }
+}
+
+fn dropped_by(db: State, plans: [TruckPlan], id: Str, by_truck: [TruckStatus]) -> List<DroppedBy> {
+  plans.filter_map(truck => {
+    if not history.has_dropped(db, truck.id, id) { return none }
+    if by_truck.any(it => it.truck_id == truck.id) { return none }
+    DroppedBy { truck_id: truck.id, truck: truck.details }
+  })
 }
 
 // Where the update stands on each truck that has it or needs it.

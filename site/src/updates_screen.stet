@@ -73,7 +73,12 @@ view UpdatesScreen() at "/updates" in Shell {
           <a class="row-link" href="/updates/{row.id}">{row.name}</a> <small>{row.scope}</small>
         </div>
         "deadline" => "{words.day(row.deadline, @list.today)}"
-        "stage" => <span class="badge {row.stage.tone}">{row.stage.title}</span>
+        "stage" => <span class="row badges">
+          <span class="badge {row.stage.tone}">{row.stage.title}</span>
+          if @list.dropped_counts.get(row.id) is some(count) and count > 0 {
+            <span class="status warning">"{count} dropped"</span>
+          }
+        </span>
         "progress" => <ProgressBar progress={progress}/>
         "finish" => if is_planned { "{finish_text(progress.finish, @list.today)}" }
         else => "{@table.cell_text(row, field)}"
