@@ -1,0 +1,52 @@
+// Splits CSV or tab-separated text into cells. It carries on past a line that can't be split, so
+// that every wrong one can be reported.
+import csv
+import unicode
+
+// A row goes by the line that it starts on. It has no `cells` if it can't be split.
+pub data Line { number: Int, cells: List<Text>? }
+
+// `done` counts the lines that it has read, and `furthest` is where it last went back from.
+pub type Sheet { lines: List<Text>, done: Int = 0, furthest: Int = 0, reader: csv.LineReader }
+
+pub fn Sheet.new(text: Str, separator: csv.Separator) -> Sheet {
+  // A quote may stand for inches, and a spreadsheet doesn't escape those when it's copied from.
+  leniency = csv.Leniency { quotes: :allow_stray, trim_around_quotes: true }
+  Sheet {
+    lines: text.replace("\r\n", "\n").replace("\r", "\n").lines().map(line => Text(line)),
+    reader: csv.line_reader_with(csv.Options { separator, leniency }),
+  }
+}
+
+// The next row that has anything in it.
+pub fn Sheet.next(edit self) -> Line? {
+  while @done < @lines.size {
+    number = @done + 1
+    match @read_row() {
+      :need_input => {}
+      :row => {
+        cells = @reader.row.map(cell => unicode.trim(cell).replace("\n", " "))
+        if cells.any(cell => not cell.is_empty()) { return Line { number, cells } }
+      }
+      :invalid(_) => {
+        // An open quote may have swallowed good lines, so they get a second reading, but no third.
+        if number > @furthest { (@furthest, @done) = (@done, number) }
+        return Line { number, cells: none }
+      }
+    }
+  }
+
+  none
+}
+
+// A row goes on over the following lines while a quote is open.
+fn Sheet.read_row(edit self) -> csv.LineResult {
+  while @done < @lines.size {
+    outcome = @reader.add_line(@lines[@done])
+    @done += 1
+    if outcome is :invalid(_) { _ = @reader.end() }
+    if not @reader.is_mid_row() { return outcome }
+  }
+
+  @reader.end()
+}

@@ -1,0 +1,48 @@
+fn lines_of(text: Str, separator: csv.Separator = ',') -> List<Text> {
+  var sheet = Sheet(text, separator), lines = List<Text>()
+  while sheet.next() is some(line) { lines.push("{line.number} {line.cells?.join("|") else "?"}") }
+
+  lines
+}
+
+test "lines keep their numbers, whatever ends them, and blank ones are left out" {
+  text = ["", "a,b", "  ", " , ,", "c,", "", "d"].join(each("\n", "\r\n", "\r"))
+  expect lines_of("{each("", "\u{feff}")}{text}") == ["2 a|b", "5 c|", "7 d"]
+  expect lines_of(each("", "\u{feff}", "\n\n")).is_empty()
+}
+
+test "spaces around a cell are dropped, even outside its quotes" {
+  expect lines_of(" a ,\u{a0}b\t, \" c, d \" ,e") == ["1 a|b|c, d|e"]
+  expect lines_of("\u{feff}\"a\"\t\t \"b\" \t\tc, d", '\t') == ["1 a||b||c, d"]
+}
+
+test "a quote may be doubled, or stand for inches" {
+  expect lines_of(`"57"" tyres",57" tyres,"A" service`) == [`1 57" tyres|57" tyres|"A" service`]
+}
+
+test "a line break in quotes is a space, and counts as a line" {
+  expect lines_of(["a,\"b", "c\"", "d"].join(each("\n", "\r\n"))) == ["1 a|b c", "3 d"]
+}
+
+test "a quote that's never closed spoils only its own line" {
+  expect lines_of("a\nb,\"c\nd\n\ne") == ["1 a", "2 ?", "3 d", "5 e"]
+  expect lines_of("a\nb,\"c\nd\ne,\"f, g\"\nh") == ["1 a", "2 ?", "3 d", "4 e|f, g", "5 h"]
+}
+
+table Piece       | text: Str {
+  letter          | "é"
+  comma           | ","
+  tab             | "\t"
+  quote           | "\""
+  space           | " "
+  line_feed       | "\n"
+  carriage_return | "\r"
+}
+
+test "any text is read to its end, with its lines in order" (pieces: List<Piece>) {
+  var sheet = Sheet(pieces.map(it => it.text).join(""), each(',', '\t')), last = 0
+  while sheet.next() is some(line) {
+    expect last < line.number <= pieces.size
+    last = line.number
+  }
+}
