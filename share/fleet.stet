@@ -15,6 +15,9 @@ pub const minutes_in_a_day = 1440
 pub type SpareMinutes = Int where 0 <= it <= minutes_in_a_day, "Enter from 0 to 1,440 minutes."
 pub type Work = Text where it.char_count() <= 80, "Describe the work in up to 80 characters."
 
+// A work order, which is what the maintenance system calls a visit.
+pub type Order = Text where is_name(it, 30)
+
 // `work` is what the truck is in for, and `spare_minutes` is what's left over for software.
 pub data VisitDetails { day: Date, spare_minutes: SpareMinutes, work: Work }
 pub data BookedVisit { key id: Text, details: VisitDetails }
@@ -60,7 +63,7 @@ pub fn UpdateDetails.is_for(self, truck: TruckDetails) -> Bool {
 pub fn is_same_name(a: Str, b: Str) -> Bool { as_read(a) == as_read(b) }
 
 // Leaves out what a reader wouldn't notice, or wouldn't take for a difference.
-fn as_read(name: Str) -> Text {
+pub fn as_read(name: Str) -> Text {
   var shown = ""
   for char in name.chars {
     if unicode.is_default_ignorable(char) { continue }

@@ -1,0 +1,176 @@
+// Reads the workshop's schedule into rows.
+import csv
+import time { Date }
+import ../share/fleet { Order, SpareMinutes, Work }
+import ../share/words
+import ./sheet { Sheet }
+import ./state { Truck }
+
+// `minutes` and `work` are none if the row doesn't give them.
+pub data Row {
+  line: Int,
+  truck_id: Text,
+  order: Order,
+  day: Date,
+  minutes: SpareMinutes?,
+  work: Work?,
+}
+
+// Why a line is wrong, or was skipped.
+pub data Remark { key line: Int, reason: Text }
+
+// A line with only its minutes or work wrong is in `rows` too, since it's clear what day it wants.
+pub data Reading { rows: List<Row> = [], skipped: List<Remark> = [], errors: List<Remark> = [] }
+
+// `trucks` is the whole fleet, each with its id.
+pub fn read(text: Str, trucks: [(Text, Truck)], today: Date) -> Reading {
+  separator = separator_of(text)
+  var sheet = Sheet(text, separator)
+  header = Header(edit sheet)
+  if header.error() is some(error) { return Reading { errors: [error] } }
+
+  by_number = Map.of(trucks, it => (fleet.as_read(it.1.details.number), copy it))
+  var reader = Reader { header, has_commas: separator == ',', by_number, today }
+  while sheet.next() is some(line) {
+    match line.cells {
+      some(cells) => reader.add(line.number, cells)
+      none => reader.reading.errors.push(Remark { line: line.number, reason: unreadable })
+    }
+  }
+
+  reader.reading
+}
+
+const unreadable = "This line can't be split into cells. Check its quotation marks."
+
+// ## The first line
+
+table Column | title: Str | is_required: Bool {
+  order      | "Order"    | true
+  truck      | "Truck"    | true
+  day        | "Day"      | true
+  minutes    | "Minutes"  | false
+  work       | "Work"     | false
+}
+
+// Each cell has an entry in `columns`, which is none for a column that's ignored.
+type Header { line: Int, columns: List<Column?> }
+
+fn Header.new(edit sheet: Sheet) -> Header {
+  first = sheet.next() else return Header { line: 1, columns: [] }
+  names = first.cells else []
+  Header { line: first.number, columns: names.map(name => Column.from_name(fleet.as_read(name))) }
+}
+
+fn Header.error(self) -> Remark? {
+  reasons = Column.all.filter_map(column => match @columns.count(it => it == column) {
+    0 if column.is_required => some(Text("There's no {column.title} column."))
+    0 | 1 => none
+    else => some(Text("There's more than one {column.title} column."))
+  })
+
+  if reasons.is_empty() { none } else { Remark { line: @line, reason: reasons.join(" ") } }
+}
+
+// A cell is blank if there's no such column, or the row stops short of it.
+fn Header.cell(self, cells: [Text], column: Column) -> Text {
+  cells.get(@columns.find(column) else return "") else ""
+}
+
+// Either may be in the other's cells, so this goes by which of them finds the columns.
+fn separator_of(text: Str) -> csv.Separator {
+  if columns_found(text, '\t') > columns_found(text, ',') { '\t' } else { ',' }
+}
+
+fn columns_found(text: Str, separator: csv.Separator) -> Int {
+  var sheet = Sheet(text, separator)
+  Header(edit sheet).columns.count(it => it is not none)
+}
+
+// ## The rows
+
+// `first_lines` says where each truck's order was first seen.
+type Reader {
+  header: Header,
+  has_commas: Bool,
+  by_number: Map<Text, (Text, Truck)>,
+  today: Date,
+  first_lines: Map<(Text, Text), Int> = Map(),
+  reading: Reading = Reading {},
+}
+
+fn Reader.add(edit self, line: Int, cells: [Text]) {
+  number = @header.cell(cells, :truck)
+  truck = @by_number.get(fleet.as_read(number))
+  typed_day = @header.cell(cells, :day)
+  day = parse_day(typed_day)
+  if why_skipped(truck?.1, day, @today) is some(reason) {
+    @reading.skipped.push(Remark { line, reason })
+    return
+  }
+
+  var reasons = List<Text>()
+  order = parse_order(@header.cell(cells, :order))
+  if order is none { reasons.push("An order has 1 to 30 characters.") }
+  if truck is none { reasons.push("There's no such truck as “{number}”.") }
+  if day is none {
+    reasons.push("There's no such day as “{typed_day}”. {day_forms}")
+  }
+
+  minutes = minutes_in(@header.cell(cells, :minutes), edit reasons)
+  work = work_in(@header.cell(cells, :work), edit reasons)
+  if @has_commas
+      and cells.find_last_where(it => not it.is_empty()) is some(last)
+      and last >= @header.columns.size {
+    reasons.push("It has more cells than the first line. Put quotes around any that has a comma.")
+  }
+
+  if truck is some((truck_id, saved)) and order is some(named) {
+    first = copy @first_lines.get_or_insert((copy truck_id, fleet.as_read(named)), line)
+    if first != line {
+      reasons.push("{saved.details.number}'s {named} is already on line {first}.")
+    } else if day is some(given) {
+      @reading.rows.push(Row { line, truck_id, order: named, day: given, minutes, work })
+    }
+  }
+
+  if not reasons.is_empty() {
+    @reading.errors.push(Remark { line, reason: reasons.join(" ") })
+  }
+}
+
+fn why_skipped(truck: Truck?, day: Date?, today: Date) -> Text? {
+  if truck is some(saved) and saved.is_retired { return "{saved.details.number} is retired." }
+  if day is some(given) and given < today { return "{words.day(given, today)} has passed." }
+  none
+}
+
+fn parse_order(cell: Str) -> Order? {
+  if fleet.as_read(cell).is_empty() { none } else { Order.of(cell) }
+}
+
+const day_forms = "Write one as 2027-03-08 or 8/3/2027."
+
+// A year needs its four digits, or 8/3/27 would be skipped as long past.
+fn parse_day(cell: Str) -> Date? {
+  [day, month, year] = cell.split('/').list() else return Date.parse(cell)
+  if day.size > 2 or month.size > 2 or year.size != 4 { return none }
+  Date.of(try year.parse_digits(10), try month.parse_digits(10), try day.parse_digits(10))
+}
+
+fn minutes_in(cell: Str, edit reasons: List<Text>) -> SpareMinutes? {
+  if cell.is_empty() { return none }
+  if cell.parse_digits(10) is some(number) and SpareMinutes.of(number) is some(minutes) {
+    return minutes
+  }
+
+  reasons.push("Minutes must be a whole number from 0 to 1,440.")
+  none
+}
+
+fn work_in(cell: Str, edit reasons: List<Text>) -> Work? {
+  if cell.is_empty() { return none }
+  if Work.of(cell) is some(work) { return work }
+  reasons.push("Work can have up to 80 characters.")
+  none
+}
