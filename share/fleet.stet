@@ -20,7 +20,9 @@ pub type Order = Text where is_name(it, 30)
 
 // `work` is what the truck is in for, and `spare_minutes` is what's left over for software.
 pub data VisitDetails { day: Date, spare_minutes: SpareMinutes, work: Work }
-pub data BookedVisit { key id: Text, details: VisitDetails }
+
+// Only an import gives a visit its order, so that isn't among the details that a planner edits.
+pub data BookedVisit { key id: Text, details: VisitDetails, order: Order? = none }
 
 pub type DaysApart = Int where 1 <= it <= 365, "Enter from 1 to 365 days."
 pub type Times = Int where 2 <= it <= 52, "Enter from 2 to 52 visits."

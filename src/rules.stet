@@ -48,6 +48,10 @@ pub State is saved_state.Stored {
     )
     proved require to_come
 
+    same_orders =
+      tx.keeps_rule("a visit that has an order keeps it", keep_their_orders(before, after))
+    proved require same_orders
+
     honest = tx.keeps_rule(
       "a tick is in its maker's name, and for a day that has come",
       are_honest(before, after, tx.user_id, today),
@@ -109,6 +113,13 @@ pub State is saved_state.Stored {
     both_exist = checks.keeps_rule("an installation's truck and update exist", has_both)
     proved require both_exist
   }
+}
+
+fn keep_their_orders(before: State, after: State) -> Bool {
+  after.visits.all_changes(before.visits, (_, earlier, saved) => {
+    (some(was), some(now)) = (earlier, saved) else return true
+    was.order is none or now.order == was.order
+  })
 }
 
 fn are_honest(before: State, after: State, user_id: Str, today: Date) -> Bool {

@@ -8,7 +8,7 @@ import unicode
 import server/members
 import server/saved_state { Checks, Tx }
 import server/store
-import ../share/fleet { Booking, Minutes, Model, TruckDetails, UpdateDetails, VisitDetails }
+import ../share/fleet { Booking, Minutes, Model, Order, TruckDetails, UpdateDetails, VisitDetails }
 import ../share/regions { Region }
 import ../share/roles { Role }
 
@@ -26,13 +26,18 @@ pub TruckIndexes is store.Indexes<Text, Truck> {
   }
 }
 
-pub data Visit { truck_id: Text, details: VisitDetails }
+pub data Visit { truck_id: Text, details: VisitDetails, order: Order? = none }
 
-pub data VisitIndexes { truck_and_day: store.Index<(Text, Date)> }
+pub data VisitIndexes {
+  truck_and_day: store.Index<(Text, Date)>,
+  truck_and_order: store.Index<(Text, Text)>,
+}
 
 pub VisitIndexes is store.Indexes<Text, Visit> {
   fn add_keys(edit self, _id: Text, visit: Visit) {
     @truck_and_day.add_unique((copy visit.truck_id, visit.details.day))
+    order = visit.order else return
+    @truck_and_order.add_unique((copy visit.truck_id, fleet.as_read(order)))
   }
 }
 

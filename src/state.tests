@@ -72,6 +72,18 @@ test "no visit is put on a day that has passed, or booked for a truck that doesn
   expect who_may(db => db.visits.put("v2", Visit { ..visit(5, 60), truck_id: "t9" })).is_empty()
 }
 
+test "a visit may gain an order, and then keeps it" {
+  expect who_may(db => db.visits.put("v1", Visit { ..visit(4, 60), order: "W1" })) == [:planner]
+
+  var before = sample_state()
+  before.visits.put("v1", Visit { ..visit(4, 60), order: "W1" })
+  cases: List<(Order?, List<Role>)> = [("W1", [:planner]), ("W2", []), (none, [])]
+  for (order, allowed) in cases {
+    expect who_may(db => db.visits.put("v1", Visit { ..visit(5, 90), order }), before: before)
+      == allowed
+  }
+}
+
 test "only the software team lists or changes an update, and nobody deletes one" {
   radar = Update { details: details_of("Radar", 45, 20) }
   expect who_may(db => db.updates.put(each("u1", "u3"), radar)) == [:software]

@@ -57,7 +57,7 @@ export mutation cancel(user: User, edit db: State, edit tx: Tx, seen: Seen<Booke
   access.permit(user, :change_visits)
   id = seen.value.id
   visit = access.visit(db, user, id)
-  seen.check_unchanged(BookedVisit { id, details: visit.details })
+  seen.check_unchanged(booked(id, visit))
   db.visits.remove(id)
   history.record(edit db, edit tx, visit.truck_id, :cancelled(visit.details.day))
 }
@@ -76,6 +76,10 @@ fn tidied(typed: VisitDetails) -> VisitDetails {
   VisitDetails { ..typed, work: unicode.trim(typed.work) }
 }
 
+pub fn booked(id: Str, visit: Visit) -> BookedVisit {
+  BookedVisit { id, details: visit.details, order: visit.order }
+}
+
 // A truck's visits on `first_day` and after, in order.
 pub fn starting(db: State, truck_id: Str, first_day: Date) -> List<BookedVisit> {
   claim are_saved_from(result, db, Text(truck_id), first_day)
@@ -88,9 +92,8 @@ pub fn starting(db: State, truck_id: Str, first_day: Date) -> List<BookedVisit> 
     }
   }
 
-  found = rows
-    .map(((id, visit)) => BookedVisit { id, details: visit.details })
-    .filter(visit => visit.details.day >= first_day)
+  found =
+    rows.map(((id, visit)) => booked(id, visit)).filter(visit => visit.details.day >= first_day)
 
   // The index sees to this, but a proof doesn't know that, and no day's minutes may count twice.
   for i in 1..found.size {
@@ -108,7 +111,7 @@ pub spec fn are_saved_from(
   first_day: Date,
 ) -> Bool {
   (every visit in visits {
-    db.visits.row(visit.id) == Visit { truck_id, details: visit.details }
+    db.visits.row(visit.id) == Visit { truck_id, details: visit.details, order: visit.order }
       and visit.details.day >= first_day
   })
     and (every id: Text {
