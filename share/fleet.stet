@@ -1,4 +1,5 @@
 // What people enter about the fleet. A form shows the message that follows each `where`.
+import json { Json }
 import time { Date }
 import unicode
 
@@ -24,6 +25,9 @@ pub data VisitDetails { day: Date, spare_minutes: SpareMinutes, work: Work }
 // Only an import gives a visit its order, so that isn't among the details that a planner edits.
 pub data BookedVisit { key id: Text, details: VisitDetails, order: Order? = none }
 
+pub VisitDetails is Json
+pub BookedVisit is Json
+
 pub type DaysApart = Int where 1 <= it <= 365, "Enter from 1 to 365 days."
 pub type Times = Int where 2 <= it <= 52, "Enter from 2 to 52 visits."
 
@@ -41,6 +45,23 @@ pub fn Booking.visits(self) -> List<VisitDetails>? {
 
   visits
 }
+
+// There's room for 200 trucks to have a visit on every day of a year.
+pub const max_schedule_lines = 80_000
+pub const max_schedule_bytes = 10_000_000
+
+pub type ScheduleText = Text
+  where it.size <= max_schedule_bytes and line_breaks(it) <= max_schedule_lines,
+    "A schedule can have up to 80,000 lines, and 10 MB."
+
+fn line_breaks(text: Str) -> Int {
+  text.replace("\r\n", "\n").bytes.count(byte => byte is '\n' | '\r')
+}
+
+pub data Schedule { text: ScheduleText, is_whole_fleet: Bool }
+
+// The code on the refusal of an import that wouldn't do just what the planner was shown.
+pub const not_as_shown = "not_as_shown"
 
 pub type UpdateName = Text where is_name(it, 80), "Enter a name of up to 80 characters."
 pub type Minutes = Int where 1 <= it <= minutes_in_a_day, "Enter from 1 to 1,440 minutes."

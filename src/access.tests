@@ -11,6 +11,7 @@ import ./updates { add_update, details_of }
 import ./visits { book_visit, march, service }
 import ./trucks { add_truck }
 import ./truck_report
+import ./imports { import_schedule, rows }
 import ./installations
 import ./reset
 
@@ -20,6 +21,7 @@ test "each route refuses those who may not use it" with scenarios {
   set_time_limit(5m)
   access_test.run(play, set_up_users, [
     :shared("/_calls/calendar/*"),
+    :shared("/_calls/imports/*"),
     :shared("/_calls/installations/*"),
     :shared("/_calls/overview/*"),
     :shared("/_calls/reset/*"),
@@ -45,6 +47,8 @@ test "only an admin can tell what someone's email address is" with scenarios {
       () => admin.post_call(Server.people.invite("Ann", "ann@example.com", :viewer)),
       () => admin.post_call(Server.people.invite("Ann", "amy@example.com", :viewer)),
     )
+
+    import_schedule(bo, rows([]))  // The test can't work out this call for itself.
   })
 }
 
@@ -89,7 +93,7 @@ test "a rank above an admin's isn't an admin" {
 }
 
 // These cover whole files, so that a mutation that's added to one later is tested too.
-const only_for_planners = "/_calls/trucks/* /_calls/visits/*"
+const only_for_planners = "/_calls/imports/* /_calls/trucks/* /_calls/visits/*"
 const only_for_software = "/_calls/updates/* /_calls/installations/*"
 const needs_an_account = """
   /_calls/* except /_calls/account/sign_in /_calls/reset/* /_calls/session /_calls/sign_out
@@ -133,6 +137,7 @@ fn fill_in(name: Str, planner: TestClient, software: TestClient) {
   _ = planner.send(Server.truck_report.get(truck_id))
   run = Booking { first: service(4, 60), repeat: Repeat { days_apart: 7, times: 2 } }
   planner.send(Server.visits.book(truck_id, run))
+  import_schedule(planner, rows(["W1,{name}-2,4/3/2027"]))
 
   update = UpdateDetails { ..details_of(name, 30, 9), models: ["Cat 793F"], notes: "Isolate it." }
   update_id = software.send(Server.updates.add(update))

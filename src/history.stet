@@ -5,7 +5,7 @@ import server/backend { Tx }
 import ../share/fleet { Booking, VisitDetails }
 import ../share/words
 import ./account
-import ./state { Deed, Event, State }
+import ./state { Deed, Event, State, Visit }
 
 pub fn record(edit db: State, edit tx: Tx, truck_id: Str, take deed: Deed) {
   id = tx.new_id()
@@ -38,7 +38,7 @@ fn describe(db: State, deed: Deed, today: Date) -> Text {
   match deed {
     :booked(booking) => describe_booking(booking, today)
     :changed(was, now) => describe_change(was, now, today)
-    :cancelled(day) => "Removed the visit on {words.day(day, today)}"
+    :cancelled(day) => describe_removal(day, today)
     :ticked_off(update_id) => "Ticked off {name_of(db, update_id)}"
     :corrected(update_id, was, now) =>
       "Corrected {name_of(db, update_id)} from {words.day(was, today)} to {words.day(now, today)}"
@@ -47,6 +47,10 @@ fn describe(db: State, deed: Deed, today: Date) -> Text {
       change: Text = "Changed the model from {was} to {now}"
       if dropped_ids.is_empty() { return change }
       "{change}, which dropped {dropped_ids.map(id => name_of(db, id)).join(", ")}"
+    }
+    :imported(was, now) => {
+      order = now?.order else was?.order else panic("an import only deals with orders")
+      "{describe_import(was, now, today)} ({order}, by import)"
     }
   }
 }
@@ -65,6 +69,22 @@ fn describe_change(was: VisitDetails, now: VisitDetails, today: Date) -> Text {
     (true, false) => "Moved {visit} to {words.day(now.day, today)}"
     (false, true) => "Changed {visit} {minutes}"
     (false, false) => "Changed what {visit} is for"
+  }
+}
+
+fn describe_removal(day: Date, today: Date) -> Text { "Removed the visit on {words.day(day, today)}" }
+
+fn describe_import(before: Visit?, after: Visit?, today: Date) -> Text {
+  match (before, after) {
+    (none, some(now)) => describe_booking(Booking { first: now.details }, today)
+    (some(was), none) => describe_removal(was.details.day, today)
+    (some(was), some(now)) if was.details == now.details =>
+      "Gave an order to the visit on {words.day(was.details.day, today)}"
+    (some(was), some(now)) => {
+      change = describe_change(was.details, now.details, today)
+      if was.order is none { "{change}, and gave it an order" } else { change }
+    }
+    (none, none) => panic("a change has a before or an after")
   }
 }
 

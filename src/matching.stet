@@ -1,4 +1,5 @@
 // Matches a schedule's rows with the saved visits, to find what importing it would change.
+import json { Json }
 import time { Date }
 import ../share/fleet { BookedVisit, Order, VisitDetails }
 import ./schedule { Row }
@@ -8,8 +9,17 @@ import ./visits
 // A visit as an import leaves it.
 pub data Scheduled { order: Order, details: VisitDetails }
 
+pub Scheduled is Json
+
 // `was` is none for a visit that's booked, and `now` is none for one that's removed.
 pub data Change { truck_id: Text, was: BookedVisit?, now: Scheduled? }
+
+pub Change is Json
+
+// The day that the visit ends up on, or is removed from.
+pub fn Change.day(self) -> Date {
+  @now?.details.day else @was?.details.day else panic("a change has a before or an after")
+}
 
 // `clashes` are the rows that would share their day. `unordered` are the visits that would stay
 // with no order, from today to the schedule's last day.

@@ -2,9 +2,11 @@
 import server/backend
 import server/http
 import server/members { Members }
+import ../share/fleet
 import ./account
 import ./account_mail
 import ./calendar
+import ./imports
 import ./installations
 import ./mine
 import ./overview
@@ -54,6 +56,10 @@ fn add_fleet(edit router: backend.Router) {
   updates.add_routes(edit router)
   visits.add_routes(edit router)
   worklist.add_routes(edit router)
+
+  // JSON takes two bytes for each of a schedule's quotes, tabs and line ends.
+  roomy = http.Options { max_body: 2 * fleet.max_schedule_bytes + 1000 }
+  router.with(roomy, group => imports.add_routes(edit group))
 }
 
 // Says who sent each request.

@@ -62,6 +62,7 @@ pub type Deed =
   | corrected(update_id: Text, was: Date, now: Date)
   | taken_back(update_id: Text)
   | changed_model(was: Model, now: Model, dropped_ids: List<Text>)
+  | imported(was: Visit?, now: Visit?)  // One is none if the visit was booked or removed.
 
 pub data Event { by: Text, at: Moment, deed: Deed }
 
