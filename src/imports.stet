@@ -4,13 +4,14 @@ import codec
 import json
 import sha256
 import time { Date }
-import extra/text_order
 import server/backend { Now, Tx, User }
 import ../share/fleet { Schedule, VisitDetails }
 import ../share/words
 import ./access
 import ./history
+import ./impact { Impact }
 import ./matching { Change, Outcome }
+import ./rollout
 import ./schedule { Reading, Remark }
 import ./state { State, Visit }
 
@@ -26,6 +27,7 @@ pub data Preview {
   unchanged: Int,
   skipped: List<Remark>,
   unordered: List<Unordered>,
+  impact: Impact,
 }
 
 pub type Verdict = wrong(List<Remark>) | ready(Preview)
@@ -37,19 +39,21 @@ export query preview(user: User, db: State, now: Now, given: Schedule) -> Verdic
   errors = errors_in(db, reading, outcome, today)
   if not errors.is_empty() { return :wrong(errors) }
 
-  numbers = Map.of(db.trucks.all().to_list(), it => (copy it.0, Text(it.1.details.number)))
+  plans = rollout.fleet_plans(db, today)
+  var places = Map<Text, Int>()
+  for place, truck in plans { places[truck.id] = place }
+
   :ready(Preview {
     today,
-    numbers,
-    changes: outcome.changes.sorted_by(
-      it => (text_order.sort_key(number_of(db, it.truck_id)), it.day())
-    ),
+    numbers: Map.of(plans, truck => (copy truck.id, Text(truck.details.number))),
+    changes: outcome.changes.sorted_by(it => (places[it.truck_id], it.day())),
     fingerprint: fingerprint_of(outcome.changes),
     unchanged: reading.rows.size - outcome.changes.count(it => it.now is not none),
     skipped: reading.skipped,
     unordered: outcome.unordered
       .map(it => Unordered { truck_id: it.truck_id, details: it.details })
-      .sorted_by(it => (text_order.sort_key(number_of(db, it.truck_id)), it.details.day)),
+      .sorted_by(it => (places[it.truck_id], it.details.day)),
+    impact: Impact(plans, outcome.changes),
   })
 }
 

@@ -92,6 +92,26 @@ test "an import saves each change with one entry in the history, and a second sa
   })
 }
 
+test "a preview says which trucks would start or cease to need a stop, and the finish" {
+  play(() => {
+    mine = small_mine()
+    expect shown(mine.pat, schedule_a).impact == Impact {
+      starting: [],
+      ceasing: ["HT-2", "HT-3"],
+      finish_before: :unknown,
+      finish_after: :on(march(12)),
+    }
+
+    import_schedule(mine.pat, schedule_a)
+    expect shown(mine.pat, rows(["W1,HT-1,9/3/2027"], is_whole_fleet: true)).impact == Impact {
+      starting: ["HT-2", "HT-3"],
+      ceasing: [],
+      finish_before: :on(march(12)),
+      finish_after: :unknown,
+    }
+  })
+}
+
 test "the history says that an import moved or removed a visit" {
   play(() => {
     mine = mine_after_a()
