@@ -72,7 +72,9 @@ fn describe_change(was: VisitDetails, now: VisitDetails, today: Date) -> Text {
   }
 }
 
-fn describe_removal(day: Date, today: Date) -> Text { "Removed the visit on {words.day(day, today)}" }
+fn describe_removal(day: Date, today: Date) -> Text {
+  "Removed the visit on {words.day(day, today)}"
+}
 
 fn describe_import(before: Visit?, after: Visit?, today: Date) -> Text {
   match (before, after) {

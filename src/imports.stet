@@ -32,6 +32,9 @@ pub data Preview {
 
 pub type Verdict = wrong(List<Remark>) | ready(Preview)
 
+// The screen asks this first, so that nobody pastes a schedule only to be refused.
+export query check_access(user: User) { access.permit(user, :change_visits) }
+
 export query preview(user: User, db: State, now: Now, given: Schedule) -> Verdict {
   access.permit(user, :change_visits)
   today = db.today(now)

@@ -120,7 +120,8 @@ pub proof fn plan_keeps_to_what_is_saved(
   // A visit's updates fit in its saved minutes, less those that are recorded for that day.
   claim if given.plan() returns plan {
     every visit in plan.visits {
-      db.visits.row(visit.booked.id) == Visit { truck_id, details: visit.booked.details, order: visit.booked.order }
+      db.visits.row(visit.booked.id)
+          == Visit { truck_id, details: visit.booked.details, order: visit.booked.order }
         and visit.day() >= today
         and visit.used == installed_minutes(db, truck_id, visit.day())
         and (visit.jobs.is_empty()

@@ -4,6 +4,7 @@ import site
 import ./layout { Layout }
 import ./account_screen
 import ./calendar_screen
+import ./import_screen
 import ./overview_screen
 import ./people_screen
 import ./reset_screens

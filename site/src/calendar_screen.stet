@@ -36,6 +36,9 @@ view CalendarScreen(edit week: Int = 0) at "/calendar" in Shell {
       <button class="icon" aria-label="A week later" on.click={@week += 1}>
         <Icon name={icons.chevron_right}/>
       </button>
+      if @calendar.may_change_visits {
+        <a class="button primary" href="/calendar/import">"Import a schedule"</a>
+      }
     </div>
   </header>
   <Grid calendar={@calendar} on.open={@opened = value}/>

@@ -126,6 +126,7 @@ view VisitCard(truck_id: Text, truck: TruckReport, visit: PlannedVisit) {
       <div class="two-lines">
         <h3>{words.day(visit.day(), today)}</h3>
         <small>
+          if visit.booked.order is some(order) { "Order {order} · " }
           if not work.is_empty() { "{work} · " }
           {words.days_away(visit.day(), today)}
         </small>

@@ -1,0 +1,218 @@
+// Importing a schedule from the page, against the small mine.
+import test_tabs { BrowserTab, css }
+import server/scenarios { kill, start, wait }
+import ./imports { mine_after_a, reports, text_a, visits_of }
+import ./installations { tick }
+import ./main { play }
+import ./people { invited }
+import ./small_mine { Mine, small_mine }
+import ./visits { book_visit, change_visit, coming_visits, service }
+import ./calendar
+
+with scenarios, test_tabs
+
+const box = "This is the whole fleet's schedule"
+
+fn Mine.paste(self, text: Str) -> BrowserTab {
+  tab = @pat.open_tab("/calendar")
+  tab.click("Import a schedule")
+  tab.type("Schedule", text)
+  tab.click("Preview")
+  tab
+}
+
+fn Mine.advice(self, truck: Int) -> List<Text> {
+  @pat.open_tab("/trucks/{@trucks[truck]}").texts(css(".advice strong"))
+}
+
+fn Mine.entry_count(self) -> Int { reports(self).sum(truck => truck.history.size) }
+
+// To book, change and remove, and then unchanged, skipped and left with no order.
+fn totals(tab: BrowserTab) -> Text { tab.texts(css("#totals dd")).join(", ") }
+
+// The finish, and the trucks that would start and cease to need a stop.
+fn impact(tab: BrowserTab) -> List<Text> { tab.texts(css("#impact strong")) }
+
+fn listed(tab: BrowserTab, id: Str) -> List<Text> {
+  List.filled_by(tab.count(css("#{id} tbody tr")), row => {
+    tab.texts(css("#{id} tbody tr:nth-child({row + 1}) td")).join(" | ")
+  })
+}
+
+test "a planner is shown what a schedule would do, and goes back or goes ahead" {
+  play(() => {
+    mine = small_mine()
+    (before, entries) = (reports(mine), mine.entry_count())
+    tab = mine.paste(text_a)
+    expect totals(tab) == "2, 1 with no minutes, 2, 0, 0, 2, 3"
+    expect impact(tab) == ["No date yet → Fri 12 Mar", "No trucks", "2 trucks: HT-2, HT-3"]
+    expect listed(tab, "changes") == [
+      "HT-1 | Change | No order · Mon 8 Mar · 50 min · Service | W1 · Mon 8 Mar · 50 min · Service",
+      "HT-2 | Book | — | W2 · Tue 9 Mar · 30 min · Tyres, front",
+      "HT-3 | Change | No order · Wed 3 Mar · 100 min · Service | W3 · Wed 3 Mar · 135 min · Service",
+      "HT-3 | Book No minutes | — | W4 · Wed 17 Mar · 0 min · Oil",
+    ]
+    expect listed(tab, "skipped") == ["6 | HT-9 is retired.", "7 | Fri 26 Feb has passed."]
+    expect listed(tab, "unordered") == [
+      "HT-1 | Mon 1 Mar · 60 min · Service",
+      "HT-2 | Fri 12 Mar · 90 min · Service",
+      "HT-4 | Mon 1 Mar · 150 min · Service",
+    ]
+
+    tab.click("Go back")
+    expect tab.value("Schedule") == text_a and not tab.is_checked(box) and reports(mine) == before
+
+    tab.click("Preview")
+    tab.set_network(each(:ok, :lost_request(1), :lost_reply(1)))
+    tab.click("Go ahead")
+    wait(45s)
+    expect tab.address() == "/calendar" and mine.entry_count() == entries + 4
+    tab.click("Import a schedule")
+    expect tab.value("Schedule") == ""
+    tab.click("Overview")
+    expect tab.texts(css("#finish dd"))[0] == "Fri 12 Mar"
+      and tab.texts(css("#trucks-at-risk dd"))[0] == "0"
+    tab.visit("/trucks/{mine.trucks[1]}")
+    expect tab.texts(css(".visit h3 + small"))
+      == ["Order W2 · Tyres, front · in 8 days", "Service · in 11 days"]
+  })
+}
+
+test "two visits swap days, by cells that are pasted from a spreadsheet" {
+  play(() => {
+    mine = mine_after_a()
+    tab = mine.paste("day\tBay\tTRUCK\torder\n17/3/2027\t2\tHT-3\tw3\n3/3/2027\t\tHT-3\tW4\n")
+    expect impact(tab) == ["Fri 12 Mar → Wed 17 Mar", "1 truck: HT-3", "No trucks"]
+    expect listed(tab, "changes") == [
+      "HT-3 | Change | W4 · Wed 17 Mar · 0 min · Oil | W4 · Wed 3 Mar · 0 min · Oil",
+      "HT-3 | Change | W3 · Wed 3 Mar · 135 min · Service | W3 · Wed 17 Mar · 135 min · Service",
+    ]
+
+    tab.click("Go ahead")
+    expect visits_of(mine, 2) == ["W4 3 0 Oil", "W3 17 135 Service"]
+    expect mine.advice(2) == ["Needs a stop of 90 min on Wed 10 Mar"]
+  })
+}
+
+test "only the whole fleet's schedule removes visits" {
+  play(() => {
+    mine = mine_after_a()
+    tab = mine.paste("Order,Truck,Day\nW1,HT-1,9/3/2027\nW2,HT-2,28/2/2027")
+    move = "HT-1 | Change | W1 · Mon 8 Mar · 50 min · Service | W1 · Tue 9 Mar · 50 min · Service"
+    expect listed(tab, "changes") == [move]
+
+    tab.click("Go back")
+    tab.click(box)
+    tab.click("Preview")
+    expect totals(tab) == "0, 1, 2, 0, 1, 2"
+    expect listed(tab, "changes") == [
+      move,
+      "HT-2 | Remove | W2 · Tue 9 Mar · 30 min · Tyres, front | —",
+      "HT-3 | Remove | W3 · Wed 3 Mar · 135 min · Service | —",
+    ]
+
+    tab.click("Go ahead")
+    expect [0, 1, 2, 3].map(truck => visits_of(mine, truck).join(", "))
+      == ["- 1 60 Service, W1 9 50 Service", "- 12 90 Service", "W4 17 0 Oil", "- 1 150 Service"]
+    tab.click("Import a schedule")
+    expect not tab.is_checked(box)
+    expect mine.advice(1) == ["Needs a stop of 30 min on Wed 10 Mar"]
+    expect mine.advice(2) == ["Needs a stop of 135 min on Wed 10 Mar"]
+  })
+}
+
+test "every wrong line is shown with its reason, and nothing is saved" {
+  play(() => {
+    mine = mine_after_a()
+    before = reports(mine)
+    text = """
+      Order,Truck,Day,Minutes
+      W7,HT-1,22/3/2027,60
+      W8,HT-77,22/3/2027,60
+
+      W9,HT-4,31/4/2027,60
+      W10,HT-4,23/3/2027,1441
+      W2,HT-2,12/3/2027,
+      W7,HT-1,29/3/2027,60
+      """
+    tab = mine.paste(text)
+    expect listed(tab, "errors") == [
+      "3 | There's no such truck as “HT-77”.",
+      "5 | There's no such day as “31/4/2027”. Write one as 2027-03-08 or 8/3/2027.",
+      "6 | Minutes must be a whole number from 0 to 1,440.",
+      "7 | HT-2 would have another visit on Fri 12 Mar.",
+      "8 | HT-1's W7 is already on line 2.",
+    ]
+    expect tab.value("Schedule") == text
+      and not tab.is_visible("Go ahead")
+      and reports(mine) == before
+  })
+}
+
+test "if a visit has changed since the preview, nothing is saved and it's shown afresh" {
+  play(() => {
+    (mine, (pia, _)) = (small_mine(), invited("pia", :planner))
+    tab = mine.paste(text_a)
+    change_visit(pia, coming_visits(pia, mine.trucks[0])[1], service(8, 40))
+    before = reports(mine)
+    wait(each(0s, 6m))
+    tab.click("Go ahead")
+    expect tab.has_text(css("#refused"), "Nothing was saved") and reports(mine) == before
+    expect listed(tab, "changes")[0].ends_with("| W1 · Mon 8 Mar · 40 min · Service")
+    expect impact(tab)[0] == "No date yet → No date yet"
+
+    _ = tick(mine.sam, mine.trucks[0], mine.brakes)
+    tab.click("Go ahead")
+    expect visits_of(mine, 0) == ["- 1 60 Service", "W1 8 40 Service"]
+  })
+}
+
+test "a line that has become wrong since the preview is shown, with the text" {
+  play(() => {
+    mine = mine_after_a()
+    text = "Order,Truck,Day\nW1,HT-1,9/3/2027"
+    tab = mine.paste(text)
+    _ = book_visit(mine.pat, mine.trucks[0], 9, 20)
+    tab.click("Go ahead")
+    expect tab.has_text(css("#refused"), "Nothing was saved") and tab.value("Schedule") == text
+    expect listed(tab, "errors") == ["2 | HT-1 would have another visit on Tue 9 Mar."]
+  })
+}
+
+test "a visit keeps its order when it's changed by hand, and is found by it after it's missed" {
+  play(() => {
+    mine = mine_after_a()
+    office = mine.pat.open_tab("/trucks/{mine.trucks[2]}")
+    office.click("Change the visit on Wed 3 Mar")
+    office.type("Spare minutes", "140")
+    office.click("Save")
+    office.close()
+    wait(72h)
+
+    tab = mine.paste("Order,Truck,Day\nW3,HT-3,5/3/2027")
+    expect impact(tab)[1..] == ["No trucks", "1 truck: HT-3"]
+    tab.click("Go ahead")
+    expect visits_of(mine, 2) == ["W3 5 140 Service", "W4 17 0 Oil"] and mine.advice(2).is_empty()
+    expect mine.pat.send(Server.calendar.get(-1)).trucks[2].visits.map(it => it.day().day) == [5]
+  })
+}
+
+test "a visit that has an order can be removed by hand" {
+  play(() => {
+    mine = mine_after_a()
+    tab = mine.pat.open_tab("/trucks/{mine.trucks[2]}")
+    for button in ["Change the visit on Wed 3 Mar", "Remove visit", "Remove"] { tab.click(button) }
+
+    expect visits_of(mine, 2) == ["W4 17 0 Oil"]
+  })
+}
+
+test "only a planner is offered an import" {
+  play(() => {
+    tab = small_mine().sam.open_tab("/calendar")
+    expect not tab.is_visible("Import a schedule")
+    tab.visit("/calendar/import")
+    expect tab.is_visible("Only workshop planners can change visits.")
+      and tab.count(css("textarea")) == 0
+  })
+}
