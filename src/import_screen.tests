@@ -78,6 +78,46 @@ test "a planner is shown what a schedule would do, and goes back or goes ahead" 
   })
 }
 
+fn choose(tab: BrowserTab, bytes: [u8]) {
+  tab.add_file("schedule.csv", "text/csv", bytes)
+  tab.type(css("input[type=file]"), "schedule.csv")
+}
+
+test "after a restart, the same schedule from a spreadsheet's file has nothing to save" {
+  play(() => {
+    mine = mine_after_a()
+    kill()
+    start([])
+    tab = mine.pat.open_tab("/calendar/import")
+    choose(tab, "\u{feff}{text_a.replace("\n", "\r\n")}\r\n")
+    tab.click(box)
+    tab.click("Preview")
+    expect totals(tab) == "0, 0, 0, 4, 2, 3"
+    expect tab.is_visible("There's nothing to save.") and not tab.is_visible("Go ahead")
+    tab.click("Go back")
+    expect tab.value("Schedule").lines() == text_a.lines()
+  })
+}
+
+test "a file may be in any of the encodings that a spreadsheet saves" {
+  play(() => {
+    tab = invited("pat", :planner).0.open_tab("/calendar/import")
+    utf_16 = "\u{feff}HT–1, 90°".to_utf16().flat_map(unit => [u8.wrap(unit), u8.wrap(unit >> 8)])
+    windows_1252: List<u8> = ['H', 'T', 0x96, '1', ',', ' ', '9', '0', 0xb0]
+    choose(tab, each(concat(["HT–1, 90°"]), utf_16, windows_1252))
+    expect tab.value("Schedule") == "HT–1, 90°"
+  })
+}
+
+test "a file that isn't text is refused, and leaves what was pasted" {
+  play(() => {
+    tab = invited("pat", :planner).0.open_tab("/calendar/import")
+    tab.type("Schedule", text_a)
+    choose(tab, ['P', 'K', 3, 4, 0, 0, 0x96])
+    expect tab.has_text(css("form [role=alert]"), "isn't text") and tab.value("Schedule") == text_a
+  })
+}
+
 test "two visits swap days, by cells that are pasted from a spreadsheet" {
   play(() => {
     mine = mine_after_a()

@@ -6,6 +6,7 @@ import ../../src/imports { Preview }
 import ../../src/schedule { Remark }
 import ./import_preview { PreviewDetails, Remarks }
 import ./layout { Shell }
+import ./schedule_file { ChooseFile }
 
 // The preview is kept as it came, and isn't live, so that it can't change unnoticed.
 data Proposal { given: Schedule, preview: Preview }
@@ -93,6 +94,7 @@ view ImportScreen() at "/calendar/import" in Shell {
         ></textarea>
       </label>
     </div>
+    <ChooseFile on.read={(@text, @errors) = (value, [])}/>
     <p class="muted">
       "Paste CSV, or cells from a spreadsheet. The first line names the columns: Order, Truck and "
       "Day, and Minutes and Work if you have them. Where those two are blank, a visit keeps its own."
