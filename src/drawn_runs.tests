@@ -1,15 +1,19 @@
 // Makes a drawn run of changes on the real server and in the plain model. Each has to be accepted
 // or refused just as the model says, and the screens have to agree with it after every one.
 import calls { Edit, Seen }
+import random
 import test_tabs
 import server/scenarios { Reply, TestClient, kill, start, wait }
 import ../share/fleet { Booking, Repeat }
 import ../share/regions { Region }
 import ./account { signed_in }
+import ./imports
 import ./installations
 import ./main { play }
+import ./matching { Change }
 import ./mine
 import ./people { invited }
+import ./plain_import { PlainImport, PlainRow, PlainSchedule, differences }
 import ./plain_mine {
   PlainEvent, PlainMine, PlainRecord, PlainTruck, PlainUpdate, PlainVisit, date,
 }
@@ -34,6 +38,11 @@ type Ticker = sam | sue
 // What a planner agrees to drop.
 type Consent = every_update | those_dropped | all_but_one(Pick) | nothing
 
+type OrderNumber = Int where 1 <= it <= 4
+type Task = oil | tyres
+data DrawnRow { order: OrderNumber, truck: Pick, day: DaysAway, spare: Spare?, task: Task? }
+type DrawnRows = List<DrawnRow> where it.size <= 5
+
 // A Pick chooses among the trucks, visits, updates or records that there are by then.
 type Step =
   | add_truck(number: Pick, make: Make)
@@ -43,6 +52,9 @@ type Step =
   | change_visit(visit: Pick, day: DaysAway, spare: Spare)
   | cancel(visit: Pick)
   | book_stop(truck: Pick)
+  | import_now(rows: DrawnRows, is_whole_fleet: Bool)
+  | preview(rows: DrawnRows, is_whole_fleet: Bool)
+  | go_ahead
   | add_update(minutes: Length, deadline: DaysAway, make: Make?)
   | change_update(update: Pick, minutes: Length, deadline: DaysAway, make: Make?)
   | withdraw_or_reinstate(update: Pick)
@@ -67,6 +79,7 @@ const opening: List<Step> = [
   :tick(0, 0, :sam),
   :add_truck(7, :komatsu),
   :change_model(2, :cat, :those_dropped),
+  :import_now([DrawnRow { order: 1, truck: 0, day: 7, spare: none, task: :oil }], false),
 ]
 
 test "the server agrees with the plain model after each change" (steps: Steps) {
@@ -120,8 +133,48 @@ test "they agree on days at the ends of the calendar, and when the mine's day go
   })
 }
 
+// Steps of every kind are too sparse for orders to meet often, so this run is crowded with them.
+test "they agree through a long run of imports, with other changes before going ahead" {
+  set_time_limit(5m)
+  play(() => {
+    var run = Run(), rng = random.new(each(0..20))
+    for step in opening { run.make(step) }
+    for _ in 0..40 {
+      var rows = List<DrawnRow>()
+      for _ in 0..rng.below(6) {
+        rows.push(DrawnRow {
+          order: 1 + rng.below(4),
+          truck: rng.below(3),
+          day: rng.below(9) - 1,
+          spare: Spare.of(rng.below(20)),
+          task: Task.all.get(rng.below(4)),
+        })
+      }
+
+      run.make(:preview(rows, rng.below(2) == 0))
+      (pick, day, spare) = (rng.below(12), rng.below(8), rng.below(10))
+      match rng.below(10) {
+        0 => run.make(:book(pick, day, spare, false))
+        1 | 2 => run.make(:change_visit(pick, day, spare))
+        3 => run.make(:cancel(pick))
+        4 => run.make(:pass_time(4))
+        5 => run.make(:retire_or_return(2))
+        else => {}
+      }
+
+      run.make(:go_ahead)
+    }
+
+    plain_screens.compare(run.viewer, run.model)
+  })
+}
+
+// What Pat was last shown.
+type Previewed { given: PlainSchedule, changes: List<Change>, fingerprint: Text }
+
 type Run {
   model: PlainMine,
+  shown: Previewed? = none,
   admin: TestClient,
   viewer: TestClient,
   pat: TestClient,
@@ -152,6 +205,12 @@ fn Run.make(edit self, step: Step) {
     }
     :cancel(visit) => if visits > 0 { @cancel(visit % visits) }
     :book_stop(truck) => @book_stop(truck % trucks)
+    :import_now(rows, is_whole_fleet) => {
+      @preview(@schedule_of(rows, is_whole_fleet))
+      @go_ahead()
+    }
+    :preview(rows, is_whole_fleet) => @preview(@schedule_of(rows, is_whole_fleet))
+    :go_ahead => @go_ahead()
     :add_update(minutes, deadline, make) => @add_update(minutes, today + deadline, make)
     :change_update(update, minutes, deadline, make) =>
       @change_update(update % updates, minutes, today + deadline, make)
@@ -281,6 +340,69 @@ fn Run.change_time_zone(edit self) {
 
   _ = @admin.send(Server.mine.set_region(Edit.of(was, now)))
   @model.hours_ahead = hours_ahead
+}
+
+// ## Imports
+
+fn Run.schedule_of(self, drawn: [DrawnRow], is_whole_fleet: Bool) -> PlainSchedule {
+  rows = List.filled_by(drawn.size, i => PlainRow {
+    line: i + 2,
+    order: drawn[i].order,
+    truck: drawn[i].truck % @model.trucks.size,
+    day: @model.today() + drawn[i].day,
+    minutes: drawn[i].spare,
+    work: drawn[i].task.map(it => Text(it.name)),
+  })
+
+  PlainSchedule { rows, is_whole_fleet }
+}
+
+fn Run.preview(edit self, given: PlainSchedule) {
+  expected = PlainImport(@model, given)
+  match @pat.send(Server.imports.preview(given.written(@model))) {
+    :wrong(errors) => expect not errors.is_empty() and errors.map(it => it.line) == expected.wrong
+    :ready(shown) => {
+      expect expected.wrong.is_empty()
+      plain_import.compare_preview(shown, @model, expected)
+      @shown = Previewed { given, changes: shown.changes, fingerprint: shown.fingerprint }
+    }
+  }
+}
+
+fn Run.go_ahead(edit self) {
+  shown = @shown.take() else return
+  expected = PlainImport(@model, shown.given)
+  is_as_shown = expected.wrong.is_empty() and differences(@model, expected.after) == shown.changes
+  written = shown.given.written(@model)
+  if not is_accepted_if(
+    is_as_shown,
+    @pat.post_call(Server.imports.save(written, shown.fingerprint)),
+  ) {
+    return
+  }
+
+  // The server chooses the ids.
+  reports = @model.trucks.map(it => @pat.send(Server.truck_report.get(it.id)))
+  @model = expected.after
+  for edit visit in @model.visits {
+    if not visit.id.is_empty() { continue }
+    booked =
+      reports[visit.truck].workload.visits.first_where(it => it.details.day == date(visit.day))
+    visit.id = booked?.id else panic("it wasn't booked")
+  }
+
+  for change in shown.changes {
+    @note(
+      @model.trucks.find_where(it => it.id == change.truck_id) else panic("it's a truck"),
+      "pat",
+    )
+  }
+
+  // The same schedule again changes nothing, not even the history.
+  :ready(again) = @pat.send(Server.imports.preview(written)) else panic("it was just accepted")
+  @pat.send(Server.imports.save(written, again.fingerprint))
+  expect again.changes.is_empty()
+  expect @model.trucks.map(it => @pat.send(Server.truck_report.get(it.id))) == reports
 }
 
 // ## Updates and installations

@@ -4,12 +4,20 @@
 // Trucks and updates go by their place in their lists, and days are counted from 1 March.
 import time { Date }
 import ../share/extra_stop { ExtraStop }
-import ../share/fleet { BookedVisit, TruckDetails, UpdateDetails, VisitDetails }
+import ../share/fleet { BookedVisit, Order, TruckDetails, UpdateDetails, VisitDetails }
 import ../share/outlook { Finish, Forecast }
 import ../share/planning { Job, PlannedVisit }
 
 pub data PlainTruck { id: Text, number: Int, model: Text, is_retired: Bool = false }
-pub data PlainVisit { id: Text, truck: Int, day: Int, spare: Int }
+
+pub data PlainVisit {
+  id: Text,
+  truck: Int,
+  day: Int,
+  spare: Int,
+  work: Text = "",
+  order: Int? = none,
+}
 
 // An update with no `model` is for the whole fleet.
 pub data PlainUpdate {
@@ -137,7 +145,8 @@ pub fn PlainTruck.details(self) -> TruckDetails {
 pub fn PlainVisit.booked(self) -> BookedVisit {
   BookedVisit {
     id: @id,
-    details: VisitDetails { day: date(@day), spare_minutes: @spare, work: "" },
+    details: VisitDetails { day: date(@day), spare_minutes: @spare, work: @work },
+    order: @order.map(number => Order("W{number}")),
   }
 }
 
