@@ -29,8 +29,8 @@ pub fn Sheet.next(edit self) -> Line? {
         if cells.any(cell => not cell.is_empty()) { return Line { number, cells } }
       }
       :invalid(_) => {
-        // An open quote may have swallowed good lines, so they get a second reading, but no third.
-        if number > @furthest { (@furthest, @done) = (@done, number) }
+        // An open quote may have swallowed other lines, so they're read again.
+        (@furthest, @done) = (max(@furthest, @done), number)
         return Line { number, cells: none }
       }
     }
@@ -39,9 +39,11 @@ pub fn Sheet.next(edit self) -> Line? {
   none
 }
 
-// A row goes on over the following lines while a quote is open.
+// A row goes on over the following lines while a quote is open. A line that was swallowed whole is
+// read by itself, or each of them might swallow the rest again.
 fn Sheet.read_row(edit self) -> csv.LineResult {
-  while @done < @lines.size {
+  last = if @done + 1 < @furthest { @done + 1 } else { @lines.size }
+  while @done < last {
     outcome = @reader.add_line(@lines[@done])
     @done += 1
     if outcome is :invalid(_) { _ = @reader.end() }

@@ -29,6 +29,12 @@ test "a quote that's never closed spoils only its own line" {
   expect lines_of("a\nb,\"c\nd\ne,\"f, g\"\nh") == ["1 a", "2 ?", "3 d", "4 e|f, g", "5 h"]
 }
 
+test "nor does a second one hide the lines after it" {
+  expect lines_of("a,\"b\nc\nd,\"e\nf") == ["1 ?", "2 c", "3 ?", "4 f"]
+  expect lines_of("a\",\"\n".repeat(3) + "b") == ["1 ?", "2 ?", "3 ?", "4 b"]
+  expect lines_of("a,\"b\nc,\"d\ne\"\nf") == ["1 ?", "2 c|d e", "4 f"]
+}
+
 table Piece       | text: Str {
   letter          | "é"
   comma           | ","
