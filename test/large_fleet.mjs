@@ -1,7 +1,7 @@
 #!/usr/bin/env node
 // Runs the built server with a very large mine: 200 trucks, a year of visits and 40 open updates.
 // It books every stop that the overview suggests, and then tries backlogs of up to 200 updates.
-// Last, every truck changes its model, and drops half of those.
+// Then every truck changes its model, and drops half of those. Last come the largest imports.
 // No screen's query may take much longer than it takes to plan each truck once.
 import assert from "node:assert/strict"
 import { spawn } from "node:child_process"
@@ -158,4 +158,57 @@ for (const { id, number } of (await admin("truck_list/get")).trucks) {
 console.log(`200 changes of model took ${Math.round(performance.now() - start)} ms`)
 assert.equal((await admin("update_report/get", queries["update_report/get"])).dropped_by.length, 200)
 await checkTimes("100 updates that every truck has dropped")
+
+async function timed(label, call) {
+  const start = performance.now()
+  const result = await call()
+  console.log(`${label} took ${Math.round(performance.now() - start)} ms`)
+  return result
+}
+
+// Each truck has `count` visits, whose orders are named after their days before any `delay`.
+// A column that's ignored pads each line to `width` bytes.
+function schedule(count, dayOf, { delay = 0, work = "Service", width = 0 } = {}) {
+  const lines = ["Order,Truck,Day,Minutes,Work,Notes"]
+  for (let n = 0; n < 200 * count; n++) {
+    const day = dayOf(n % 200, Math.floor(n / 200))
+    lines.push(`WO-${4_000_000 + day},HT-${n % 200},${inDays(day + delay)},45,"${work}",`.padEnd(width, "x"))
+  }
+
+  return { text: lines.join("\n"), is_whole_fleet: true }
+}
+
+// Returns how many visits it booked, changed and removed.
+async function importTwice(label, given) {
+  const { ready } = await timed(`Previewing ${label}`, () => planner("imports/preview", { given }))
+  await timed(`Saving ${label}`, () => planner("imports/save", { given, fingerprint: ready.fingerprint }))
+  assert.deepEqual((await planner("imports/preview", { given })).ready.changes, [])
+  return [it => !it.was, it => it.was && it.now, it => !it.now].map(is => ready.changes.filter(is).length)
+}
+
+const weekly = schedule(52, (truck, week) => 2 + (truck % 7) + 7 * week)
+assert.deepEqual(await importTwice("a year of weekly visits", weekly), [0, 10_400, 0])
+await checkTimes("A year of orders")
+
+// This is at both limits, and its second version moves every visit onto the next one's day.
+const largest = delay => schedule(400, (_, day) => 2 + day, { delay, work: "w".repeat(80), width: 123 })
+const booked = 10_400 + before.at_risk.filter(({ stop }) => !stop.booked).length
+assert.deepEqual(await importTwice("80,000 rows", largest(0)), [80_000 - booked, booked, 0])
+assert.deepEqual(await importTwice("80,000 moves", largest(1)), [0, 80_000, 0])
+await checkTimes("80,000 visits")
+
+const { text } = largest(1)
+for (const tooMuch of [`${text}\nx`, text.padEnd(10_000_001, "x")]) {
+  await assert.rejects(planner("imports/preview", { given: { ...weekly, text: tooMuch } }), /up to 80,000/)
+}
+
+const unclosed = "Order,Truck,Day" + '\na","'.repeat(80_000)
+for (const allWrong of [text.replaceAll("HT-", "XT-"), unclosed]) {
+  const given = { ...weekly, text: allWrong }
+  const { wrong } = await timed("80,000 wrong lines", () => planner("imports/preview", { given }))
+  assert.equal(wrong.length, 80_000)
+}
+
+const lone = schedule(1, () => 2, { delay: 500 })
+assert.deepEqual(await importTwice("79,800 removals", lone), [0, 200, 79_800])
 process.exit(0)
