@@ -78,6 +78,20 @@ test "a planner is shown what a schedule would do, and goes back or goes ahead" 
   })
 }
 
+test "the browser's Back keeps the text too, and Forward doesn't offer a preview of older text" {
+  play(() => {
+    tab = small_mine().paste(text_a)
+    tab.back()
+    expect tab.value("Schedule") == text_a and not tab.is_visible("Go ahead")
+    tab.forward()
+    expect tab.is_visible("Go ahead")
+    tab.back()
+    if each(true, false) { tab.click(box) } else { tab.type("Schedule", "Order,Truck,Day") }
+    tab.forward()
+    expect tab.is_visible("Preview") and not tab.is_visible("Go ahead")
+  })
+}
+
 fn choose(tab: BrowserTab, bytes: [u8]) {
   tab.add_file("schedule.csv", "text/csv", bytes)
   tab.type(css("input[type=file]"), "schedule.csv")

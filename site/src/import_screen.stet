@@ -11,18 +11,20 @@ import ./schedule_file { ChooseFile }
 // The preview is kept as it came, and isn't live, so that it can't change unnoticed.
 data Proposal { given: Schedule, preview: Preview }
 
-view ImportScreen() at "/calendar/import" in Shell {
+// The preview has an address of its own, so that the browser's Back also returns to the text.
+view ImportScreen(preview: Bool = false) at "/calendar/import" in Shell {
   live _access = await Server.imports.check_access()
   var text = ""
   var is_whole_fleet = false
   var errors = List<Remark>()
-  var proposal: Proposal? = none
+  var latest: Proposal? = none
   var refusals = 0
+  live proposal = if preview { @latest } else { none }
 
   fn show(given: Schedule) {
-    (@errors, @proposal) = match await Server.imports.preview(given) {
+    (@errors, @latest) = match await Server.imports.preview(given) {
       :wrong(lines) => (lines, none)
-      :ready(preview) => ([], Proposal { given, preview })
+      :ready(ready) => ([], Proposal { given, preview: ready })
     }
   }
 
@@ -43,21 +45,14 @@ view ImportScreen() at "/calendar/import" in Shell {
     <h1 id="top" tabindex="-1">"Import a schedule"</h1>
     if @proposal is some(proposal) {
       <div class="row">
-        <button
-          on.click={
-            (@proposal, @refusals) = (none, 0)
-            Window.focus("schedule")
-          }
-        >
-          "Go back"
-        </button>
+        <button on.click={router.return_to("/calendar/import")}>"Go back"</button>
         if not proposal.preview.changes.is_empty() {
           <button class="primary" on.click={await go_ahead(proposal)}>"Go ahead"</button>
         }
       </div>
     }
   </header>
-  if @refusals > 0 {
+  if preview and @refusals > 0 {
     <p class="alert warning" role="alert" id="refused" key={@refusals}>
       "Nothing was saved, because the schedule would no longer do what you were shown. Check it again."
     </p>
@@ -73,9 +68,11 @@ view ImportScreen() at "/calendar/import" in Shell {
   <form
     key={1}
     hidden={@proposal is not none}
+    on.input={@latest = none}
     on.submit={
       @refusals = 0
       await show(form)
+      if @latest is not none { router.step("/calendar/import?preview=true") }
       Window.focus("top")
     }
   >
@@ -83,7 +80,6 @@ view ImportScreen() at "/calendar/import" in Shell {
       <label>
         "Schedule"
         <textarea
-          id="schedule"
           name="text"
           rows="10"
           wrap="off"
@@ -94,7 +90,7 @@ view ImportScreen() at "/calendar/import" in Shell {
         ></textarea>
       </label>
     </div>
-    <ChooseFile on.read={(@text, @errors) = (value, [])}/>
+    <ChooseFile on.read={(@text, @errors, @latest) = (value, [], none)}/>
     <p class="muted">
       "Paste CSV, or cells from a spreadsheet. The first line names the columns: Order, Truck and "
       "Day, and Minutes and Work if you have them. Where those two are blank, a visit keeps its own."
