@@ -36,6 +36,12 @@ pub type Verdict = wrong(List<Remark>) | ready(Preview)
 export query check_access(user: User) { access.permit(user, :change_visits) }
 
 export query preview(user: User, db: State, now: Now, given: Schedule) -> Verdict {
+  // The planner is sent the very changes that the fingerprint stands for.
+  claim if succeeds and result is :ready(shown) {
+    changes = work_out(db, given, db.today(now)).1.changes
+    is_permutation(shown.changes, changes) and shown.fingerprint == fingerprint_of(changes)
+  }
+
   access.permit(user, :change_visits)
   today = db.today(now)
   (reading, outcome) = work_out(db, given, today)
@@ -62,6 +68,27 @@ export query preview(user: User, db: State, now: Now, given: Schedule) -> Verdic
 
 // `fingerprint` is from the preview that the planner was shown.
 export mutation save(user: User, edit db: State, edit tx: Tx, given: Schedule, fingerprint: Text) {
+  // It makes just the changes that have that fingerprint, each with one entry in the history.
+  claim if succeeds {
+    changes = work_out(old db, given, (old db).today(old tx.now)).1.changes
+    fingerprint_of(changes) == fingerprint
+      and are_made(changes, old db, db)
+      and are_all_that_differ(changes, old db, db)
+      and have_an_entry_each(changes, old db, db)
+  }
+
+  claim identical(db, State { ..old db, visits: db.visits, history: db.history })
+  claim if fails { identical(db, old db) }
+
+  // No visit is lost unless the box was ticked, and never one that has no order or has passed.
+  claim every id: Text {
+    if (old db).visits.row(id) is some(was) and db.visits.row(id) is none {
+      given.is_whole_fleet
+        and was.order is not none
+        and was.details.day >= (old db).today(old tx.now)
+    }
+  }
+
   access.permit(user, :change_visits)
   today = db.today(tx.now)
   (reading, outcome) = work_out(db, given, today)
@@ -71,19 +98,68 @@ export mutation save(user: User, edit db: State, edit tx: Tx, given: Schedule, f
       .with_code(fleet.not_as_shown)
   }
 
-  for change in outcome.changes { make(edit db, edit tx, change) }
+  make_all(edit db, edit tx, outcome.changes)
+
+  // For the rule that a change to a visit adds to its truck's history.
+  prove every change in outcome.changes { has_new_entry(change.truck_id, old db, db) }
+  prove every id: Text {
+    (was, now) = ((old db).visits.row(id), db.visits.row(id))
+    was == now
+      or ((if was is some(it) { has_new_entry(it.truck_id, old db, db) })
+        and if now is some(it) { has_new_entry(it.truck_id, old db, db) })
+  }
 }
 
-fn make(edit db: State, edit tx: Tx, change: Change) {
-  truck_id = change.truck_id
-  id = change.was?.id else tx.new_id()
+fn make_all(edit db: State, edit tx: Tx, changes: [Change]) {
+  claim identical(db, State { ..old db, visits: db.visits, history: db.history })
+  claim are_made(changes, old db, db)
+  claim are_all_that_differ(changes, old db, db)
+  claim have_an_entry_each(changes, old db, db)
+
+  var done_ids = Set<Text>()
+  for done, change in changes {
+    invariant identical(db, State { ..old db, visits: db.visits, history: db.history })
+    invariant every id: Text {
+      done_ids.has(id) or db.visits.row(id) == (old db).visits.row(id)
+    }
+
+    invariant every it in changes[..done] {
+      any id: Text { done_ids.has(id) and is_made_at(id, it, old db, db) }
+    }
+
+    invariant are_all_that_differ(changes, old db, db)
+    invariant have_an_entry_each(changes[..done], old db, db)
+
+    id = change.was?.id else tx.new_id()
+    if done_ids.has(id) { panic("an import changes a visit only once") }
+    done_ids.add(id)
+    make(edit db, edit tx, id, change)
+  }
+}
+
+fn make(edit db: State, edit tx: Tx, id: Text, change: Change) {
   was = db.visits.get(id)
-  now = change.now.map(it => Visit { truck_id, details: it.details, order: it.order })
-  if now is some(visit) { db.visits.put(id, visit) } else { db.visits.remove(id) }
-  history.record(edit db, edit tx, truck_id, :imported(was, now))
+  now = change.now.map(it => Visit {
+    truck_id: change.truck_id,
+    details: it.details,
+    order: it.order,
+  })
+
+  match now {
+    some(visit) if change.was is none => db.visits.insert(id, visit)
+    some(visit) => db.visits.put(id, visit)
+    none => db.visits.remove(id)
+  }
+
+  history.record(edit db, edit tx, change.truck_id, :imported(was, now))
 }
 
 fn work_out(db: State, given: Schedule, today: Date) -> (Reading, Outcome) {
+  claim every it in result.1.changes {
+    matching.can_be_made(it, db, today)
+      and matching.spares_others(it, result.0.rows, given.is_whole_fleet, today)
+  }
+
   reading = schedule.read(given.text, db.trucks.all().to_list(), today)
   outcome = matching.outcome(db, reading.rows, given.is_whole_fleet, today)
   (reading, outcome)
@@ -112,4 +188,40 @@ fn fingerprint_of(changes: [Change]) -> Text {
   for change in changes { hash.add(json.encode(change)) }
 
   codec.hex(hash.digest())
+}
+
+// ## What the claims mean
+
+spec fn are_made(changes: [Change], before: State, after: State) -> Bool {
+  every change in changes {
+    any id: Text { is_made_at(id, change, before, after) }
+  }
+}
+
+spec fn are_all_that_differ(changes: [Change], before: State, after: State) -> Bool {
+  every id: Text {
+    after.visits.row(id) == before.visits.row(id)
+      or any change in changes { is_made_at(id, change, before, after) }
+  }
+}
+
+// The id is that of the change's visit, or is new, and what's saved there is the change's after.
+spec fn is_made_at(id: Text, change: Change, before: State, after: State) -> Bool {
+  is_its_visit = if change.was is some(was) { was.id == id } else { before.visits.row(id) is none }
+  is_its_visit and match change.now {
+    some(now) => after.visits.row(id)
+      == Visit { truck_id: change.truck_id, details: now.details, order: now.order }
+    none => after.visits.row(id) is none
+  }
+}
+
+spec fn have_an_entry_each(changes: [Change], before: State, after: State) -> Bool {
+  every truck_id: Text {
+    after.history.count_in(:under(truck_id))
+      == before.history.count_in(:under(truck_id)) + changes.count(it => it.truck_id == truck_id)
+  }
+}
+
+spec fn has_new_entry(truck_id: Text, before: State, after: State) -> Bool {
+  after.history.count_in(:under(truck_id)) > before.history.count_in(:under(truck_id))
 }

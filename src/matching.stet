@@ -13,6 +13,7 @@ pub Scheduled is Json
 
 // `was` is none for a visit that's booked, and `now` is none for one that's removed.
 pub data Change { truck_id: Text, was: BookedVisit?, now: Scheduled? }
+  where was is not none or now is not none
 
 pub Change is Json
 
@@ -30,10 +31,16 @@ pub data Outcome {
 }
 
 pub fn outcome(db: State, rows: [Row], is_whole_fleet: Bool, today: Date) -> Outcome {
+  proved require every row in rows { row.day >= today and is_working(db, row.truck_id) }
+  claim every change in result.changes { can_be_made(change, db, today) }
+  claim every change in result.changes { spares_others(change, rows, is_whole_fleet, today) }
+
   last_day = rows.map(row => row.day).max() else return Outcome {}
 
   var changes = List<Change>(), taken_ids = Set<Text>()
   for row in rows {
+    invariant every it in changes { can_be_made(it, db, today) and it.now is not none }
+
     was = visit_for(db, row)
     now = scheduled(row, was)
     if was is some(visit) {
@@ -46,6 +53,9 @@ pub fn outcome(db: State, rows: [Row], is_whole_fleet: Bool, today: Date) -> Out
 
   var staying = List<Visit>()
   for saved in db.visits.all() {
+    invariant every it in changes { can_be_made(it, db, today) }
+    invariant every it in changes { spares_others(it, rows, is_whole_fleet, today) }
+
     (id, visit) = (saved.key(), saved.value())
     if not (today <= visit.details.day <= last_day) or taken_ids.has(id) { continue }
     if db.trucks.get(visit.truck_id)?.is_retired != false { continue }
@@ -66,6 +76,8 @@ pub fn outcome(db: State, rows: [Row], is_whole_fleet: Bool, today: Date) -> Out
 
 // The truck's visit with the row's order, or else the one on the row's day if that has no order.
 fn visit_for(db: State, row: Row) -> BookedVisit? {
+  claim if result is some(visit) { is_saved(visit, db, row.truck_id) }
+
   order = (copy row.truck_id, fleet.as_read(row.order))
   if db.visits.find(it => it.truck_and_order, order) is some((id, visit)) {
     return visits.booked(id, visit)
@@ -96,4 +108,34 @@ fn clashes(rows: [Row], staying: [Visit]) -> List<Row> {
   }
 
   rows.filter(row => counts.get((copy row.truck_id, row.day)) != 1)
+}
+
+// ## What the claims mean
+
+// It's for a working truck, starts from the visit as it's saved, keeps any order that the visit
+// has, and doesn't put it on a day that has passed.
+pub spec fn can_be_made(change: Change, db: State, today: Date) -> Bool {
+  is_working(db, change.truck_id)
+    and (if change.was is some(was) { is_saved(was, db, change.truck_id) })
+    and if change.now is some(now) {
+      now.details.day >= today and (change.was?.order is none or change.was?.order == now.order)
+    }
+}
+
+// Only the whole fleet's schedule removes a visit, and only one with an order, in the days it
+// covers.
+pub spec fn spares_others(change: Change, rows: [Row], is_whole_fleet: Bool, today: Date) -> Bool {
+  if change.now is not none { return true }
+  was = change.was else return false
+  is_whole_fleet
+    and was.order is not none
+    and any row in rows { today <= was.details.day <= row.day }
+}
+
+spec fn is_working(db: State, truck_id: Text) -> Bool {
+  db.trucks.row(truck_id) is some(truck) and not truck.is_retired
+}
+
+spec fn is_saved(visit: BookedVisit, db: State, truck_id: Text) -> Bool {
+  db.visits.row(visit.id) == Visit { truck_id, details: visit.details, order: visit.order }
 }

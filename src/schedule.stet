@@ -24,6 +24,11 @@ pub data Reading { rows: List<Row> = [], skipped: List<Remark> = [], errors: Lis
 
 // `trucks` is the whole fleet, each with its id.
 pub fn read(text: Str, trucks: [(Text, Truck)], today: Date) -> Reading {
+  // No row is for a day that has passed, or for a truck that's unknown or retired.
+  claim every row in result.rows {
+    row.day >= today and any (id, truck) in trucks { id == row.truck_id and not truck.is_retired }
+  }
+
   separator = separator_of(text)
   var sheet = Sheet(text, separator)
   header = Header(edit sheet)
@@ -32,6 +37,8 @@ pub fn read(text: Str, trucks: [(Text, Truck)], today: Date) -> Reading {
   by_number = Map.of(trucks, it => (fleet.as_read(it.1.details.number), copy it))
   var reader = Reader { header, has_commas: separator == ',', by_number, today }
   while sheet.next() is some(line) {
+    invariant reader.today == today and every _, it in reader.by_number { trucks.has(it) }
+
     match line.cells {
       some(cells) => reader.add(line.number, cells)
       none => reader.reading.errors.push(Remark { line: line.number, reason: unreadable })
@@ -98,8 +105,13 @@ type Reader {
   first_lines: Map<(Text, Text), Int> = Map(),
   reading: Reading = Reading {},
 }
+  claim every row in @reading.rows {
+    row.day >= @today and any _, it in @by_number { it.0 == row.truck_id and not it.1.is_retired }
+  }
 
 fn Reader.add(edit self, line: Int, cells: [Text]) {
+  claim identical(@by_number, old @by_number) and @today == old @today
+
   number = @header.cell(cells, :truck)
   truck = @by_number.get(fleet.as_read(number))
   typed_day = @header.cell(cells, :day)
