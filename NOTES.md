@@ -1,8 +1,7 @@
 # Notes
 
 ## Open questions
-- **Should a work order that moves to another truck take its visit with it?** It doesn't, since an order is matched within its truck. The new truck gets a new visit, and the old one keeps its own until a whole fleet's schedule removes it.
-- **Should a CSV row with more cells than the first line be an error?** It is, unless they're blank, since a comma outside quotes has probably shifted its values. The ticket's "ignore other columns" could also mean that it's taken.
+There are none.
 
 ## Rules that always hold
 
@@ -37,6 +36,10 @@ The record:
 - Changing a truck never changes an update, a visit or a recorded installation.
 - Trucks and updates are never deleted, so an installation always has its truck and its update.
 
+Moving later visits too:
+- The visits that move stay the same number of days apart. All of them move, or none does.
+- Moving later visits never changes another truck's visits, or a later visit that has an order.
+
 Importing a schedule:
 - An import saves exactly the changes that the planner was shown, or nothing.
 - Importing the same schedule again straight away changes nothing, not even the history.
@@ -60,7 +63,7 @@ Importing a schedule:
 - An installation uses up minutes on the day that it was done. If that day's visit is moved, the installation stays behind, and the visit has all its minutes again.
 - A tick is for today, even if the update was planned for another day or for none. Its day can then be corrected, which puts the record in the corrector's name.
 - A visit that was missed stays on the calendar, where a planner can move it to a day that's to come.
-- A run of up to 52 repeating visits is booked whole or not at all, and each is then changed by itself.
+- A run of up to 52 repeating visits is booked whole or not at all. They're then like any other visits.
 - A truck's suggested stop is one stop, for all that's at risk. Past 1,440 minutes it's given no length.
 - The suggested stop is on the first deadline that would be missed, or today if that has passed. If the truck has a visit that day, the suggestion is to extend it.
 - Advice that gives a new stop's length says "on" its day, or "today", since it's only sure to be enough then. A planner may book any day, and the preview warns if that won't do.
@@ -70,14 +73,21 @@ Importing a schedule:
 - If no working truck has an update or needs it, its screen gives its finish as "No trucks".
 - The worklist has seven days of visits with software work, and a truck's screen has its latest 20 changes.
 
+Changing a visit's day:
+- Its dialog has a box, as in "Move 3 later visits too", which starts unticked. It's only shown, and only counts, while the day differs from the saved one and there's a later visit to move.
+- The later visits are that truck's visits after this one's old day, however they were booked, apart from those that have passed or have an order. Today's hasn't passed, even if something was ticked off in it. The visit that's being changed may itself have been missed, or have an order.
+- With the box ticked, they all move by as many days as this one, sooner or later, and keep their own minutes and work. They're taken as they stand when the planner saves, even if the box gave another number. The preview follows the box.
+- One visit a day is judged on the end result, so a visit may take a day that another is leaving. If any would land on a visit that stays, or after the year 9999, nothing is saved, and there's no preview.
+- The whole move adds one entry to the truck's history, in the planner's name, which ends as in "(3 later visits moved too)".
+
 Reading a schedule:
-- It's CSV or tab-separated. Its first line that isn't blank names the columns, in any order and capitals: Order, Truck, Day, and optionally Minutes and Work. Other columns, lines whose cells are all blank, and spaces around cells are ignored. Cells that a short row lacks are blank, and a line break inside quotes is a space.
+- It's CSV or tab-separated. Its first line that isn't blank names the columns, in any order and capitals: Order, Truck, Day, and optionally Minutes and Work. Other columns, lines whose cells are all blank, and spaces around cells are ignored. A CSV row with filled cells beyond the first line's columns is an error. Cells that a short row lacks are blank, and a line break inside quotes is a space.
 - An order has 1 to 30 characters. Orders and trucks match as names do, and a visit keeps its order's first spelling. A day is 2027-03-08 or 8/3/2027, with all four digits of its year. Minutes and Work have the limits that they have on the form.
 - A row for a retired truck or a day that has passed is skipped, whatever its other cells say. It isn't a repeat, doesn't set the schedule's last day, and doesn't save a visit from removal.
 - A missing or doubled column, an unknown truck, a bad value or a repeat of a truck's order is an error, and nothing is saved. Each wrong line is shown once, with all its reasons. Of a repeat, the later line is the wrong one. Lines are numbered as in the text, counting blank ones.
 
 What an import does:
-- A row goes to the truck's visit with its order, even a past one. Otherwise it takes over the truck's visit on its day, if that has no order, or else books a new one. Blank Minutes or Work keeps what the visit has, and a new visit has 0 minutes and no work.
+- A row goes to the truck's visit with its order, even a past one. Otherwise it takes over the truck's visit on its day, if that has no order, or else books a new one. So an order that moves to another truck books a new visit there, and the old truck keeps its own until a whole fleet's schedule removes it. Blank Minutes or Work keeps what the visit has, and a new visit has 0 minutes and no work.
 - "This is the whole fleet's schedule" starts unticked. Ticked, it also removes the working trucks' visits that have an order but no row, from today to the schedule's last day. With no rows, that's none.
 - One visit a day is judged on the end result, and each row that would share its day is an error. A row with wrong Minutes or Work still takes its day. One that's wrong in another way is left out of that judgment.
 - Each visit that's booked, changed or removed adds one entry to its truck's history, in the planner's name, saying that an import did it. Gaining an order is a change. A truck's screen shows each visit's order.
