@@ -38,6 +38,10 @@ fn describe(db: State, deed: Deed, today: Date) -> Text {
   match deed {
     :booked(booking) => describe_booking(booking, today)
     :changed(was, now) => describe_change(was, now, today)
+    :moved_with_later(was, now, later_count) => {
+      later = later_count.with_noun("later visit", "later visits")
+      "{describe_change(was, now, today)} ({later} moved too)"
+    }
     :cancelled(day) => describe_removal(day, today)
     :ticked_off(update_id) => "Ticked off {name_of(db, update_id)}"
     :corrected(update_id, was, now) =>

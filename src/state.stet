@@ -63,6 +63,7 @@ pub type Deed =
   | taken_back(update_id: Text)
   | changed_model(was: Model, now: Model, dropped_ids: List<Text>)
   | imported(was: Visit?, now: Visit?)  // One is none if the visit was booked or removed.
+  | moved_with_later(was: VisitDetails, now: VisitDetails, later_count: Int)
 
 pub data Event { by: Text, at: Moment, deed: Deed }
 
