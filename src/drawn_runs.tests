@@ -50,6 +50,7 @@ type Step =
   | retire_or_return(truck: Pick)
   | book(truck: Pick, day: DaysAway, spare: Spare, repeats: Bool)
   | change_visit(visit: Pick, day: DaysAway, spare: Spare)
+  | move_with_later(visit: Pick, day: DaysAway, spare: Spare)
   | cancel(visit: Pick)
   | book_stop(truck: Pick)
   | import_now(rows: DrawnRows, is_whole_fleet: Bool)
@@ -169,6 +170,29 @@ test "they agree through a long run of imports, with other changes before going 
   })
 }
 
+// This run is crowded too, with visits that have passed or have orders among those that can move.
+test "they agree through a long run of moves that take later visits along" {
+  set_time_limit(5m)
+  play(() => {
+    var run = Run(), rng = random.new(each(0..10))
+    for step in opening { run.make(step) }
+    for _ in 0..40 {
+      (truck, day, spare) = (rng.below(2), rng.below(17) - 1, rng.below(10))
+      match rng.below(10) {
+        0 => run.make(:book(truck, day, spare, false))
+        1 => {
+          row = DrawnRow { order: 1 + rng.below(4), truck, day, spare, task: :tyres }
+          run.make(:import_now([row], false))
+        }
+        2 => run.make(:pass_time(12))
+        else => run.make(:move_with_later(rng.below(12), day, spare))
+      }
+
+      plain_screens.compare(run.viewer, run.model)
+    }
+  })
+}
+
 // What Pat was last shown.
 type Previewed { given: PlainSchedule, changes: List<Change>, fingerprint: Text }
 
@@ -202,6 +226,9 @@ fn Run.make(edit self, step: Step) {
     :book(truck, day, spare, repeats) => @book(truck % trucks, today + day, spare, repeats)
     :change_visit(visit, day, spare) => if visits > 0 {
       @change_visit(visit % visits, today + day, spare)
+    }
+    :move_with_later(visit, day, spare) => if visits > 0 {
+      @move_with_later(visit % visits, today + day, spare)
     }
     :cancel(visit) => if visits > 0 { @cancel(visit % visits) }
     :book_stop(truck) => @book_stop(truck % trucks)
@@ -310,6 +337,19 @@ fn Run.change_visit(edit self, visit: Int, day: Int, spare: Int) {
   is_free = day == was.day or @model.visit_on(was.truck, day) is none
   if is_accepted_if(day >= @model.today() and is_free, reply) and now != was {
     @model.visits[visit] = now
+    @note(was.truck, "pat")
+  }
+}
+
+fn Run.move_with_later(edit self, visit: Int, day: Int, spare: Int) {
+  was = copy @model.visits[visit]
+  var after = @model.with_later_moved(was, day - was.day)
+  after.visits[visit] = PlainVisit { ..was, day, spare }
+  details = Edit.of(was.booked().details, after.visits[visit].booked().details)
+  reply = @pat.post_call(Server.visits.change(was.id, details, moves_later: true))
+  is_one_a_day = Set.of(after.visits.map(it => (it.truck, it.day))).size == after.visits.size
+  if is_accepted_if(day >= @model.today() and is_one_a_day, reply) and after != @model {
+    @model = after
     @note(was.truck, "pat")
   }
 }

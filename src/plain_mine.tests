@@ -88,6 +88,18 @@ fn PlainMine.used(self, truck: Int, day: Int) -> Int {
   @records.filter(it => it.truck == truck and it.day == day).sum(it => it.minutes)
 }
 
+// The mine once the visits that are later than `visit` have moved by `days`.
+pub fn PlainMine.with_later_moved(self, visit: PlainVisit, days: Int) -> PlainMine {
+  var after = copy self
+  for edit other in after.visits {
+    if other.truck != visit.truck or other.day <= visit.day { continue }
+    if other.day < @today() or other.order is not none { continue }
+    other.day += days
+  }
+
+  after
+}
+
 // ## The plan
 
 // `day` is none if no visit has room.
