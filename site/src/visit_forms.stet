@@ -7,6 +7,7 @@ import locale
 import time { Date }
 import widgets/dialog
 import ../../share/fleet { BookedVisit, Booking, SpareMinutes, VisitDetails }
+import ../../share/later_visits
 import ../../share/outlook
 import ../../share/planning { Workload }
 import ../../share/words
@@ -59,7 +60,7 @@ pub view NewVisitDialog(
           />
         </div>
       }
-      <Preview saved={@truck?.workload} replaced="" proposed={@draft.value()?.visits()}/>
+      <Preview saved={@truck?.workload} replaced_ids={[]} proposed={@draft.value()?.visits()}/>
       <FormButtons accept="Book" on.cancel={on.close()}/>
     </form>
   </dialog.Dialog>
@@ -79,6 +80,12 @@ pub view VisitDialog(
   live decision = calls.deciding_on(@saved)
   var draft = Draft.of(@saved.details)
 
+  live days = time.days_between(@saved.details.day, @draft.day.value() else @saved.details.day)
+  live later = later_visits.after(@truck?.workload.visits else [], @saved.details.day)
+  live has_box = @days != 0 and not @later.is_empty()
+  var is_ticked = false
+  live moves_later = @has_box and @is_ticked
+
   // A preset would be saved over someone else's change without asking, but an entry isn't.
   task enter_suggestion {
     if minutes is some(given) { await form_state.enter("visit", "spare_minutes", "{given}") }
@@ -91,7 +98,7 @@ pub view VisitDialog(
       edits={edit @draft}
       key={visit.id}
       on.submit={
-        await Server.visits.change(visit.id, form)
+        await Server.visits.change(visit.id, form, moves_later: @moves_later)
         await on.close()
       }
     >
@@ -100,10 +107,17 @@ pub view VisitDialog(
         <p class="alert">"This visit has {has} now. The suggestion is {given}."</p>
       }
       <VisitFields visit={edit @draft}/>
+      if @has_box {
+        <label>
+          <input type="checkbox" checked={edit @is_ticked}/>
+          "Move {@later.size.with_noun("later visit", "later visits")} too"
+        </label>
+      }
+      following = if @moves_later { @later[..] } else { [] }
       <Preview
         saved={@truck?.workload}
-        replaced={visit.id}
-        proposed={@draft.value().map(it => [copy it])}
+        replaced_ids={[copy visit.id] + following.map(it => copy it.id)}
+        proposed={with_following(@draft.value(), following, @days)}
       />
       <FormButtons accept="Save" on.cancel={on.close()}>
         <button
@@ -121,6 +135,11 @@ pub view VisitDialog(
       </FormButtons>
     </form>
   </dialog.Dialog>
+}
+
+fn with_following(typed: VisitDetails?, following: [BookedVisit], days: Int) -> List<VisitDetails>? {
+  moved = try later_visits.moved_by(following, days)
+  [try typed] + moved.map(it => copy it.details)
 }
 
 fn confirm_removal(number: Str, day: Date) -> Bool {
@@ -147,13 +166,12 @@ view VisitFields(edit visit: Draft<VisitDetails>) {
   <Field label="What it's in for" placeholder="500-hour service" value={edit @visit.work}/>
 }
 
-// `proposed` takes the place of the visit whose id is `replaced`. It's none until the form is
-// filled.
-view Preview(saved: Workload?, replaced: Str, proposed: List<VisitDetails>?) {
+// `proposed` takes the place of the visits in `replaced_ids`. It's none until the form is filled.
+view Preview(saved: Workload?, replaced_ids: [Text], proposed: List<VisitDetails>?) {
   <div class="preview" role="status">
     if saved is some(loaded)
         and proposed is some(visits)
-        and tried(loaded, replaced, visits) is some(workload) {
+        and tried(loaded, replaced_ids, visits) is some(workload) {
       missed = outlook.forecasts(workload.plan()).filter(it => it.standing() != :on_time)
       if workload.jobs.is_empty() {
         <p class="alert">"This truck has no updates to install."</p>
@@ -169,10 +187,12 @@ view Preview(saved: Workload?, replaced: Str, proposed: List<VisitDetails>?) {
 }
 
 // Returns none for visits that the server would refuse, which have no plan to show.
-fn tried(saved: Workload, replaced: Str, proposed: [VisitDetails]) -> Workload? {
-  var visits = saved.visits.filter(visit => visit.id != replaced)
+fn tried(saved: Workload, replaced_ids: [Text], proposed: [VisitDetails]) -> Workload? {
+  leaving_ids = Set.of(replaced_ids)
+  var visits = saved.visits.filter(visit => not leaving_ids.has(visit.id))
+  taken_days = Set.of(visits.map(it => it.details.day))
   for details in proposed {
-    if details.day < saved.today or visits.any(it => it.details.day == details.day) { return none }
+    if details.day < saved.today or taken_days.has(details.day) { return none }
     visits.push(BookedVisit { id: "", details })
   }
 
