@@ -1,7 +1,8 @@
 #!/usr/bin/env node
 // Runs the built server with a very large mine: 200 trucks, a year of visits and 40 open updates.
 // It books every stop that the overview suggests, and then tries backlogs of up to 200 updates.
-// Then every truck changes its model, and drops half of those. Last come the largest imports.
+// Then every truck changes its model, and drops half of those. Last come the largest imports,
+// and a move of 52,000 later visits.
 // No screen's query may take much longer than it takes to plan each truck once.
 import assert from "node:assert/strict"
 import { spawn } from "node:child_process"
@@ -211,4 +212,23 @@ for (const allWrong of [text.replaceAll("HT-", "XT-"), unclosed]) {
 
 const lone = schedule(1, () => 2, { delay: 500 })
 assert.deepEqual(await importTwice("79,800 removals", lone), [0, 200, 79_800])
+
+// Nothing limits a truck's visits. This one has one every day, so each moves onto another's day.
+const busy = await planner("trucks/add", { details: { number: "HT-200", model } })
+for (let run = 0; run < 1000; run++) {
+  const first = { day: inDays(2 + 52 * run), spare_minutes: 45, work: "w".repeat(80) }
+  await planner("visits/book", { truck_id: busy, booking: { first, repeat: { days_apart: 1, times: 52 } } })
+}
+
+let report = await planner("truck_report/get", { id: busy })
+for (const firstDay of [3, 2]) {
+  const [{ id, details: was }] = report.workload.visits
+  const move = { id, details: { was, now: { ...was, day: inDays(firstDay) } }, moves_later: true }
+  await timed("Moving 52,000 visits", () => planner("visits/change", move))
+  const expected = report.workload.visits.map((it, n) => ({ ...it, details: { ...was, day: inDays(firstDay + n) } }))
+  report = await planner("truck_report/get", { id: busy })
+  assert.deepEqual(report.workload.visits, expected)
+  assert.match(report.history[0].text, /\(51,?999 later visits moved too\)$/)
+}
+
 process.exit(0)
