@@ -43,12 +43,49 @@ export mutation change(
   details: Edit<VisitDetails>,
   moves_later: Bool = false,
 ) -> VisitDetails {
+  // If asked, each later visit moves as far as this one, and only its day changes. The rest stay.
+  claim if succeeds and (old db).visits.row(id) is some(leader) {
+    db.visits.row(id) == Visit { ..leader, details: result } and every other_id: Text {
+      (was, now) = ((old db).visits.row(other_id), db.visits.row(other_id))
+      if moves_later and is_later(was, leader, (old db).today(old tx.now)) {
+        is_moved_by(was, now, time.days_between(leader.details.day, result.day))
+      } else {
+        other_id == id or now == was
+      }
+    }
+  }
+
+  // No other truck's visit ever changes, nor another that has an order.
+  claim every other_id: Text {
+    if other_id != id
+        and (old db).visits.row(other_id) is some(was)
+        and (was.order is not none or was.truck_id != (old db).visits.row(id)?.truck_id) {
+      db.visits.row(other_id) == was
+    }
+  }
+
+  // The visits that move stay the same number of days apart.
+  claim every a: Text {
+    every b: Text {
+      if day_of(db, a) != day_of(old db, a) and day_of(db, b) != day_of(old db, b) {
+        days_apart(db, a, b) == days_apart(old db, a, b)
+      }
+    }
+  }
+
+  // However many move, the truck's history gets one entry.
+  claim if succeeds and (old db).visits.row(id) is some(was) and result != was.details {
+    db.history.count_in(:under(was.truck_id)) == (old db).history.count_in(:under(was.truck_id)) + 1
+  }
+
+  claim if fails { identical(db, old db) }
+
   access.permit(user, :change_visits)
   visit = access.visit(db, user, id)
   changed = tidied(details.over(visit.details))
   (today, days) = (db.today(tx.now), time.days_between(visit.details.day, changed.day))
   later: List<BookedVisit> = if moves_later and days != 0 {
-    later_visits.after(starting(db, visit.truck_id, today), visit.details.day)
+    later_than(db, visit, today)
   } else {
     []
   }
@@ -81,8 +118,28 @@ export mutation change(
   changed
 }
 
+// The visits that can follow `leader` when it moves.
+fn later_than(db: State, leader: Visit, today: Date) -> List<BookedVisit> {
+  claim every it in result {
+    db.visits.row(it.id) == Visit { truck_id: leader.truck_id, details: it.details }
+      and it.order is none
+  }
+
+  claim every id: Text {
+    is_later(db.visits.row(id), leader, today) == any it in result { it.id == id }
+  }
+
+  later_visits.after(starting(db, leader.truck_id, today), leader.details.day)
+}
+
 fn put_all(edit db: State, truck_id: Text, visits: [BookedVisit]) {
-  for visit in visits {
+  claim identical(db, State { ..old db, visits: db.visits })
+  claim are_put(visits, truck_id, old db, db)
+
+  for done, visit in visits {
+    invariant identical(db, State { ..old db, visits: db.visits })
+    invariant are_put(visits[..done], truck_id, old db, db)
+
     db.visits.put(visit.id, Visit { truck_id, details: visit.details, order: visit.order })
   }
 }
@@ -142,6 +199,8 @@ pub fn starting(db: State, truck_id: Str, first_day: Date) -> List<BookedVisit> 
   found
 }
 
+// ## What the claims mean
+
 // These are the truck's saved visits from `first_day` on, each of them once and in order.
 pub spec fn are_saved_from(
   visits: [BookedVisit],
@@ -163,4 +222,39 @@ pub spec fn are_saved_from(
     and every i in 0..visits.size {
       every j in i + 1..visits.size { visits[i].details.day < visits[j].details.day }
     }
+}
+
+spec fn is_later(saved: Visit?, leader: Visit, today: Date) -> Bool {
+  saved is some(visit)
+    and visit.truck_id == leader.truck_id
+    and visit.details.day > leader.details.day
+    and visit.details.day >= today
+    and visit.order is none
+}
+
+spec fn is_moved_by(before: Visit?, after: Visit?, days: Int) -> Bool {
+  before is some(was)
+    and after is some(now)
+    and now == Visit { ..was, details: VisitDetails { ..was.details, day: now.details.day } }
+    and time.days_between(was.details.day, now.details.day) == days
+}
+
+spec fn day_of(db: State, id: Text) -> Date? { db.visits.row(id)?.details.day }
+
+spec fn days_apart(db: State, a: Text, b: Text) -> Int? {
+  time.days_between(try day_of(db, a), try day_of(db, b))
+}
+
+// Each id that's among the visits has the row of one of them, and the other rows are as they were.
+spec fn are_put(visits: [BookedVisit], truck_id: Text, before: State, after: State) -> Bool {
+  every id: Text {
+    if any it in visits { it.id == id } {
+      any it in visits {
+        it.id == id
+          and after.visits.row(id) == Visit { truck_id, details: it.details, order: it.order }
+      }
+    } else {
+      after.visits.row(id) == before.visits.row(id)
+    }
+  }
 }

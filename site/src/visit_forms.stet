@@ -137,7 +137,11 @@ pub view VisitDialog(
   </dialog.Dialog>
 }
 
-fn with_following(typed: VisitDetails?, following: [BookedVisit], days: Int) -> List<VisitDetails>? {
+fn with_following(
+  typed: VisitDetails?,
+  following: [BookedVisit],
+  days: Int,
+) -> List<VisitDetails>? {
   moved = try later_visits.moved_by(following, days)
   [try typed] + moved.map(it => copy it.details)
 }
