@@ -6,7 +6,10 @@ A rollout planner for a mine's haul trucks. Workshop planners book each truck's 
 
 Open the address that it prints, and sign in. Under Admin, set the mine's time zone, and invite a workshop planner and someone for the software team, since an admin can't do their work. `stet run` prints each invitation's link in place of mailing it. `stet test` runs the tests, which need Node 22.15 or later, and Chromium for a few.
 
-NOTES.md has the open questions, who may do what, and the rules.
+NOTES.md has any open questions, who may do what, and the rules.
+
+## When a service slips
+A planner who changes a visit's day can tick "Move 3 later visits too". The truck's later visits then move by as many days, apart from those that have passed or have an order. If one would land on a visit that stays, nothing is saved.
 
 ## Importing a schedule
 On the calendar, a workshop planner presses "Import a schedule", and pastes CSV or cells from a spreadsheet, or chooses a file. They're shown what it would do before anything is saved.
@@ -33,6 +36,12 @@ Changing a truck's model (src/trucks.stet and src/truck_report.stet):
 - After a change is saved, the truck still needs each update that it needed, apart from those that the call agreed to drop. A retired truck is judged as if it were working. That the page agrees to just what the planner was shown is only tested.
 - The list that's sent for the planner to see has just the updates that the new model would drop, with their listed deadlines, nearest first.
 - A change of model adds exactly one entry to the truck's history.
+
+Moving later visits too (src/visits.stet):
+- When a call that asks for it is saved, each of that truck's visits after the old day moves by as many days as the changed one, unless it has passed or has an order. Each keeps its minutes and work, and no other visit changes. That the page asks just when its box is shown and ticked is only tested.
+- The visits that move stay the same number of days apart, and a call that's refused changes nothing. Which moves are refused is only tested.
+- Changing a visit never changes another truck's, or another that has an order.
+- The whole move adds exactly one entry to the truck's history. The number that it gives is only tested.
 
 Importing a schedule (src/imports.stet and src/matching.stet):
 - A preview is sent with a fingerprint of just the changes that it lists. An import is only saved if the changes that it then finds have the fingerprint that the call gave. That other changes have another fingerprint rests on SHA-256, and is only tested.
@@ -74,12 +83,13 @@ The compiler also checks that none of the fleet's routes looks up an account, wh
 - Reading a schedule, its wrong and skipped lines, which visit each row goes to, and the rest of a preview, including the stops and the finish. The drawn runs compare these with the model, and make other changes before going ahead.
 - That importing the same schedule again changes nothing. The drawn runs repeat every import that they save.
 - The screens' other contents: the worklist, the screens about updates and the trucks that they name or count as having dropped one, the calendar's squares, the counts, the exact date with the extra stops, and the order of each list. The queries are compared with that model after every change, and the page's main figures at the end of a run. The screens are also read back against a small mine that's planned by hand (src/small_mine.tests).
+- The box for moving later visits, its number, and the preview of the move.
 - That no shorter stop on that day would do, and that a stop has no length only when a whole day isn't enough. Both are compared with trying each length in turn.
 - That advice for a new stop is enough on every day that its words allow.
 - That of two updates, the one that was listed first has the lower id, and that a truck can't be ticked off twice for one update.
 - That visitors and leavers see nothing, that only admins invite people and give roles, and that nobody else can tell an email address from any reply. Everyone with an account sees the whole fleet, so no table is private.
-- Stale screens, changes while a dialog is open, people acting at once, lost replies and midnight. The four tests of people acting at once try only some ten orders each.
-- Size. With 200 trucks and a year of visits, the slowest query took about 0.2 s with 40 open updates, and under 1 s with 200. A change of model that drops 100 of them took under 10 ms. Importing a year of their weekly visits took about 0.15 s to preview, and the same to save. The largest schedule took about 1 s and under 3 s, during which other changes wait, and the server peaked at 400 MB (test/large_fleet.mjs).
+- Stale screens, changes while a dialog is open, people acting at once, lost replies and midnight. The five tests of people acting at once try only some ten orders each.
+- Size. With 200 trucks and a year of visits, the slowest query took about 0.2 s with 40 open updates, and under 1 s with 200. A change of model that drops 100 of them took under 10 ms. Moving 52,000 of one truck's visits took about 0.5 s, and a move of 520,000 was refused whole, for needing too much memory. Importing a year of their weekly visits took about 0.15 s to preview, and the same to save. The largest schedule took about 1 s and under 3 s, during which other changes wait, and the server peaked at 400 MB (test/large_fleet.mjs).
 
 ## The code
 - share/ has the planner, which the page also runs to preview a change. A plan is never saved.
@@ -91,7 +101,7 @@ The page uses Stet's look, data table, dialogs, menus, toasts, tooltips, combobo
 ## Putting it online
 Stet's pages are experimental, and `stet doc KNOWN.pages` lists their known bugs.
 
-Run `stet accept` whenever the saved types change. A release that doesn't keep changes of model in the history can't open data that has one, and one from before imports can't open data once an import has been saved. For a hosting service, run `stet release --verify --target x86_64-linux-gnu` and then `stet deploy docker`, which adds a Dockerfile and out/backup. Ship everything in out/, and give it these settings. `stet doc DEPLOY BACKUPS` has the rest.
+Run `stet accept` whenever the saved types change. A release that doesn't keep changes of model in the history can't open data that has one, and one from before imports can't open data once an import has been saved. Likewise, one that can't move later visits can't open data once some have been moved. For a hosting service, run `stet release --verify --target x86_64-linux-gnu` and then `stet deploy docker`, which adds a Dockerfile and out/backup. Ship everything in out/, and give it these settings. `stet doc DEPLOY BACKUPS` has the rest.
 - HOST=0.0.0.0 serves other machines, and PORT is 8080 by default. HOSTS lists the names that people call it by, separated by commas, such as notes.example.com or a router's nas.lan or nas.fritz.box. The server refuses any other, apart from an address or a local name such as localhost.
 - STET_BEHIND_PROXY=https says that a proxy in front of it handles TLS. With no proxy, as on a local network, set it to `none`. Passwords and cookies then travel unencrypted.
 - DATA is the folder that it saves in, which has to be on a disk that lasts. After the first start, set DATA_THERE=1, so that it won't start empty if that disk is missing. Back it up with `out/backup --from FOLDER --to NEW_FOLDER`, and never with cp.
