@@ -21,11 +21,13 @@ On the calendar, a workshop planner presses "Import a schedule", and pastes CSV 
 **A schedule can have up to 80,000 lines, and 10 MB.** That's enough for 200 trucks to have a visit on every day of a year. One row can have 1 MiB, and the store takes 64 MiB of changes at once. A file is read as UTF-8, as UTF-16 if it's marked as Windows marks it, or else as Windows-1252.
 
 ## What's proved
+These are about what the server saves and sends. See also "Where the proofs stop", below.
+
 A truck's plan (share/planning.stet and src/rollout.stet):
-- It has each update that the truck needs, once, with its listed minutes and deadline. That's whole in one visit, or listed as having no room. It has nothing that's installed, withdrawn or for another model, and a retired truck needs nothing.
+- The plan has each update that the truck needs, once, with its listed minutes and deadline. Each goes whole into one visit, or is listed as having no room. The plan has nothing that's installed, withdrawn or for another model, and a retired truck needs nothing.
 - It uses just that truck's saved visits from today on, earliest first.
-- The minutes that a visit has used are those of the installations recorded for that truck and day. The updates that are suggested for it never exceed its saved spare minutes, less those.
-- An update only passes a visit over if it wouldn't fit there even with all that choose after it giving way. The nearest deadline chooses first, then the longer update, and then the lower id.
+- The updates that are suggested for a visit never exceed its spare minutes, less those of the installations recorded for that truck and day.
+- Each update gets the earliest visit that still has room when its turn comes. The nearest deadline goes first, and then the longer update. That a tie goes to the one listed first is only tested.
 
 Extra stops (share/outlook.stet and share/extra_stop.stet):
 - The updates at risk are just those that have no room, or are late and not going in today.
@@ -33,45 +35,49 @@ Extra stops (share/outlook.stet and share/extra_stop.stet):
 - The search for the stop's length always ends. That it finds a length, and the shortest, is only tested.
 
 Changing a truck's model (src/trucks.stet and src/truck_report.stet):
-- After a change is saved, the truck still needs each update that it needed, apart from those that the call agreed to drop. A retired truck is judged as if it were working. That the page agrees to just what the planner was shown is only tested.
+- After a change is saved, the truck still needs each update that it needed, apart from those that the planner agreed to drop. A retired truck is judged as if it were working.
 - The list that's sent for the planner to see has just the updates that the new model would drop, with their listed deadlines, nearest first.
 - A change of model adds exactly one entry to the truck's history.
 
 Moving later visits too (src/visits.stet):
-- When a call that asks for it is saved, each of that truck's visits after the old day moves by as many days as the changed one, unless it has passed or has an order. Each keeps its minutes and work, and no other visit changes. That the page asks just when its box is shown and ticked is only tested.
-- The visits that move stay the same number of days apart, and a call that's refused changes nothing. Which moves are refused is only tested.
-- Changing a visit never changes another truck's, or another that has an order.
-- The whole move adds exactly one entry to the truck's history. The number that it gives is only tested.
+- When a move is saved with the box ticked, each of that truck's visits after the old day moves by as many days as the changed one, unless it has passed or has an order. Each keeps its minutes and work, and no other visit changes.
+- The visits that move stay the same number of days apart, and a move that's refused changes nothing.
+- Changing one visit never changes another truck's visits, or any other visit that has an order.
+- The whole move adds exactly one entry to the truck's history.
 
 Importing a schedule (src/imports.stet and src/matching.stet):
-- A preview is sent with a fingerprint of just the changes that it lists. An import is only saved if the changes that it then finds have the fingerprint that the call gave. That other changes have another fingerprint rests on SHA-256, and is only tested.
-- It makes each of those changes, alters no other visit, and adds one entry to a truck's history for each. One that's refused changes nothing. Finding the right changes for a schedule is only tested.
+- Going ahead works the changes out again, and saves them only if they have the same checksum (SHA-256) as those in the preview. That the checksum catches every difference is only tested.
+- An import makes each of those changes, alters no other visit, and adds one entry to a truck's history for each. One that's refused changes nothing.
 - It never changes a truck, an update, an installation or a retired truck's visits.
-- It removes no visit unless the box was ticked, and never one that has no order or has passed.
+- It removes no visit unless "This is the whole fleet's schedule" was ticked, and never one that has no order or has passed.
+- Finding the right changes is only tested. So it isn't proved that every row is read, or that a visit that has a row is kept.
 
 What the server sends for the screens:
 - The overview lists just the working trucks that need a stop, each once, with its stop and its updates at risk. The calendar and the list of trucks have every working truck, and give a stop or "needs a stop" to just those same ones.
 - The fleet's finish date is the last day on which any working truck has an update planned. There's none while any update has no room, and it's "done" only if no truck needs anything.
-- The date "with the extra stops" is never after the last deadline of the updates that are still needed, or after today if those have all passed.
-- A truck's screen is sent that truck's saved visits, outstanding updates and used minutes, from which the page makes the plan.
+- If there's a date "with the extra stops", it's never after the last deadline of the updates that are still needed, or after today if those have all passed.
+- A truck's screen is sent that truck's coming visits, outstanding updates and used minutes, from which the page makes the plan.
 
-Every mutation, and these are checked again as each is saved (src/rules.stet):
+Every change that's saved (src/rules.stet, which also checks these as it's saved):
 - Only a planner changes trucks or visits, and only the software team changes updates or installations. Only an admin sets the time zone, or someone else's name.
 - A change to a visit never changes an installation. A change to a truck never changes an update, a visit or an installation.
-- No visit is put on a day that has passed, and one that has an order keeps it. A tick is in its maker's name, and for a day that has come.
-- A tick takes the minutes that its update has then, and its record keeps them.
-- Each change to a visit or a tick adds to that truck's history, which is only added to, and in one's own name. What the entry says is only tested.
-- Each change of model is saved in that truck's history with both models. Of the updates that are listed, the entry has just those that it dropped. How that's worded is only tested.
+- No visit is put on a day that has passed, and one that has an order keeps it. A tick is for a day that has come, and in the name of whoever made it or last corrected it.
+- An installation keeps the minutes that its update had when it was ticked off.
+- Each change to a visit or a tick adds to that truck's history, in the name of whoever made it. No entry is ever changed or removed.
+- Each change of model is saved in that truck's history with both models, and with just the updates that it dropped.
 - No truck or update is deleted, and no visit or installation is saved for one that doesn't exist.
 
 The compiler also checks that none of the fleet's routes looks up an account, which is where email addresses are kept (src/routes.stet), and that no mutation skips these proofs (package.stet).
 
 ### Where the proofs stop
-- They end at what a query returns. What the page draws from that is only tested.
-- They take "today" as given. Working out the day at the mine is only tested.
+- What the page shows is only tested, and that includes a dialog's preview. So is what it sends: what was typed, which boxes were ticked, and what the planner agreed to.
+- The proofs don't say which changes are accepted, or that a visit is saved with the day and minutes that were typed. Both are only tested.
+- A history entry's wording is only tested, and so are the days, minutes and number of visits that it gives.
+- The proofs take "today" as given. Working out the day at the mine is only tested.
 - Telling whether two models or names are the same, whatever their capitals and spacing, is only tested.
+- The proofs take each person's role as given. That only admins give roles is only tested.
 - They trust Stet's store and its sign-in. They say nothing of a call that panics or runs out of memory.
-- The rules about mutations cover this build's changes. Of the rows that it starts with, it checks just that their trucks and updates exist, and that what should be unique is.
+- The rules about every change cover those that this release makes. In data that was saved earlier, it checks just that the trucks and updates exist, and that what should be unique is.
 
 ## What's checked as it runs
 - A suggested length puts the truck right. A quick search finds it, and the truck is then planned in full with it. It's proved that no length is given without passing that check.
@@ -86,7 +92,7 @@ The compiler also checks that none of the fleet's routes looks up an account, wh
 - The box for moving later visits, its number, and the preview of the move.
 - That no shorter stop on that day would do, and that a stop has no length only when a whole day isn't enough. Both are compared with trying each length in turn.
 - That advice for a new stop is enough on every day that its words allow.
-- That of two updates, the one that was listed first has the lower id, and that a truck can't be ticked off twice for one update.
+- That of two updates, the one that was listed first wins a tie, and that a truck can't be ticked off twice for one update.
 - That visitors and leavers see nothing, that only admins invite people and give roles, and that nobody else can tell an email address from any reply. Everyone with an account sees the whole fleet, so no table is private.
 - Stale screens, changes while a dialog is open, people acting at once, lost replies and midnight. The five tests of people acting at once try only some ten orders each.
 - Size. With 200 trucks and a year of visits, the slowest query took about 0.2 s with 40 open updates, and under 1 s with 200. A change of model that drops 100 of them took under 10 ms. Moving 52,000 of one truck's visits took about 0.5 s, and a move of 520,000 was refused whole, for needing too much memory. Importing a year of their weekly visits took about 0.15 s to preview, and the same to save. The largest schedule took about 1 s and under 3 s, during which other changes wait, and the server peaked at 400 MB (test/large_fleet.mjs).
