@@ -203,6 +203,45 @@ test "every wrong line is shown with its reason, and nothing is saved" {
   })
 }
 
+// Four rows, with `opening` and `closing` in the last cells of lines 3 and 5.
+fn with_quotes(heading: Str, opening: Str, closing: Str) -> Text {
+  """
+    Order,Truck,Day,Minutes,{heading}
+    W1,HT-1,22/3/2027,60,Bay 1
+    W2,HT-2,22/3/2027,60,{opening}
+    W3,HT-3,22/3/2027,60,Bay 2
+    W4,HT-4,22/3/2027,60,{closing}
+    """
+}
+
+test "ditto marks and other stray quotes make their lines wrong, and swallow no rows" {
+  set_time_limit(2m)
+  play(() => {
+    tab = small_mine().pat.open_tab("/calendar/import")
+    if each(false, true) { tab.click(box) }
+    (heading, separator) = (each("Notes", "Work"), each("\t", ","))
+    cases: List<(Str, Str, List<Int>)> = [(`"`, `"`, [3, 5]), (`"A service`, `Tyres 57"`, [3])]
+    for (opening, closing, wrong) in cases {
+      tab.type("Schedule", with_quotes(heading, opening, closing).replace(",", separator))
+      tab.click("Preview")
+      expect listed(tab, "errors")
+        == wrong.map(it => "{it} | This line can't be split into cells. Check its quotation marks.")
+      expect not tab.is_visible("Go ahead")
+    }
+  })
+}
+
+test "a cell in quotes may run over a line break, and mention a truck" {
+  play(() => {
+    mine = small_mine()
+    tab = mine.paste("Order,Truck,Day,Work\nW1,HT-1,22/3/2027,\"Tyres, front\nand HT-2's spare\"")
+    expect listed(tab, "changes")
+      == ["HT-1 | Book No minutes | — | W1 · Mon 22 Mar · 0 min · Tyres, front and HT-2's spare"]
+    tab.click("Go ahead")
+    expect visits_of(mine, 0)[2..] == ["W1 22 0 Tyres, front and HT-2's spare"]
+  })
+}
+
 test "if a visit has changed since the preview, nothing is saved and it's shown afresh" {
   play(() => {
     (mine, (pia, _)) = (small_mine(), invited("pia", :planner))
