@@ -121,3 +121,42 @@ test "a skipped row is never wrong, and isn't repeated by a later one" {
     == ["2: HT-9 is retired.", "3: Sun 28 Feb has passed.", "4: Thu 31 Dec 2026 has passed."]
   expect reading.errors.is_empty() and reading.rows.map(row => row.line) == [5]
 }
+
+// ## Drawn schedules, with the quotes that people type and a spreadsheet doesn't escape
+
+table Jotting | text: Str {
+  blank       | ""
+  plain       | "Bay 1"
+  ditto       | `"`
+  spaced      | ` " `
+  opening     | `"A service`
+  inches      | `Tyres 57"`
+  doubled     | `""`
+  quoted      | `"Oil"`
+}
+
+table Named | text: Str {
+  plain     | "HT-1"
+  respelled | " ht–2\u{200b}"
+  retired   | "HT-9"
+}
+
+data JottedRow { truck: Named, work: Jotting, notes: Jotting }
+
+// The columns that people write in are both after the truck's, or both before it.
+fn in_order(cells: [Str; 5], is_reversed: Bool, separator: Str) -> Text {
+  if is_reversed { cells.reversed().join(separator) } else { cells.join(separator) }
+}
+
+test "each line that names a truck is read, skipped or wrong" (drawn: List<JottedRow>) {
+  (is_reversed, separator) = (each(false, true), each(",", "\t"))
+  lines = List.filled_by(drawn.size, i => {
+    JottedRow { truck, work, notes } = drawn[i]
+    in_order([truck.text, "W{i}", "8/3/2027", work.text, notes.text], is_reversed, separator)
+  })
+
+  header = in_order(["Truck", "Order", "Day", "Work", "Notes"], is_reversed, separator)
+  reading = reading_of([header, lines.join("\n")])
+  seen = reading.rows.map(it => it.line) + (reading.skipped + reading.errors).map(it => it.line)
+  for line in 2..drawn.size + 2 { expect seen.has(line) }
+}
