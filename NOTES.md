@@ -82,6 +82,7 @@ Changing a visit's day:
 
 Reading a schedule:
 - It's CSV or tab-separated. Its first line that isn't blank names the columns, in any order and capitals: Order, Truck, Day, and optionally Minutes and Work. Other columns, lines whose cells are all blank, and spaces around cells are ignored. A CSV row with filled cells beyond the first line's columns is an error. Cells that a short row lacks are blank, and a line break inside quotes is a space.
+- In README.md's rule for a quote that runs over a line break, the separator is the schedule's own, the fleet includes its retired trucks, and numbers match as names do. The line where the quote opens is the wrong one, and those after it are read as rows.
 - An order has 1 to 30 characters. Orders and trucks match as names do, and a visit keeps its order's first spelling. A day is 2027-03-08 or 8/3/2027, with all four digits of its year. Minutes and Work have the limits that they have on the form.
 - A row for a retired truck or a day that has passed is skipped, whatever its other cells say. It isn't a repeat, doesn't set the schedule's last day, and doesn't save a visit from removal.
 - A missing or doubled column, an unknown truck, a bad value or a repeat of a truck's order is an error, and nothing is saved. Each wrong line is shown once, with all its reasons. Of a repeat, the later line is the wrong one. Lines are numbered as in the text, counting blank ones.

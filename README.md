@@ -18,6 +18,8 @@ On the calendar, a workshop planner presses "Import a schedule", and pastes CSV 
     W1,HT-101,8/3/2027,60,500-hour service
     W2,HT-102,2027-03-09,,"Tyres, front"
 
+A cell in quotes may run over a line break, which is read as a space. But two stray quotes, such as ditto marks, look just the same, and would swallow the rows between them. So **a quote that runs over a line break counts as never closed if any piece of its cell, between separators or line breaks, is one of the fleet's numbers.** A line with a quote that's never closed is wrong, and nothing can be saved.
+
 **A schedule can have up to 80,000 lines, and 10 MB.** That's enough for 200 trucks to have a visit on every day of a year. One row can have 1 MiB, and the store takes 64 MiB of changes at once. A file is read as UTF-8, as UTF-16 if it's marked as Windows marks it, or else as Windows-1252.
 
 ## What's proved

@@ -29,8 +29,9 @@ pub fn read(text: Str, trucks: [(Text, Truck)], today: Date) -> Reading {
     row.day >= today and any (id, truck) in trucks { id == row.truck_id and not truck.is_retired }
   }
 
+  numbers = trucks.map(it => Text(it.1.details.number))
   separator = separator_of(text)
-  var sheet = Sheet(text, separator)
+  var sheet = Sheet(text, separator, numbers)
   header = Header(edit sheet)
   if header.error() is some(error) { return Reading { errors: [error] } }
 
@@ -90,7 +91,7 @@ fn separator_of(text: Str) -> csv.Separator {
 }
 
 fn columns_found(text: Str, separator: csv.Separator) -> Int {
-  var sheet = Sheet(text, separator)
+  var sheet = Sheet(text, separator, [])
   Header(edit sheet).columns.count(it => it is not none)
 }
 

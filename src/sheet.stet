@@ -2,18 +2,31 @@
 // that every wrong one can be reported.
 import csv
 import unicode
+import ../share/fleet
 
 // A row goes by the line that it starts on. It has no `cells` if it can't be split.
 pub data Line { number: Int, cells: List<Text>? }
 
 // `done` counts the lines that it has read, and `furthest` is where it last went back from.
-pub type Sheet { lines: List<Text>, done: Int = 0, furthest: Int = 0, reader: csv.LineReader }
+pub type Sheet {
+  lines: List<Text>,
+  separator: csv.Separator,
+  fleet_numbers: Set<Text>,
+  done: Int = 0,
+  furthest: Int = 0,
+  reader: csv.LineReader,
+}
 
-pub fn Sheet.new(text: Str, separator: csv.Separator) -> Sheet {
+pub fn Sheet.new(text: Str, separator: csv.Separator, fleet_numbers: [Text]) -> Sheet {
   // A quote may stand for inches, and a spreadsheet doesn't escape those when it's copied from.
   leniency = csv.Leniency { quotes: :allow_stray, trim_around_quotes: true }
   Sheet {
     lines: text.replace("\r\n", "\n").replace("\r", "\n").lines().map(line => Text(line)),
+    separator,
+    // An earlier release may have saved a number that reads as blank.
+    fleet_numbers: Set.of(
+      fleet_numbers.map(it => fleet.as_read(it)).filter(it => not it.is_empty())
+    ),
     reader: csv.line_reader_with(csv.Options { separator, leniency }),
   }
 }
@@ -47,8 +60,25 @@ fn Sheet.read_row(edit self) -> csv.LineResult {
     outcome = @reader.add_line(@lines[@done])
     @done += 1
     if outcome is :invalid(_) { _ = @reader.end() }
+    if outcome is :row and @reader.row.any(cell => @has_swallowed_row(cell)) {
+      return :invalid(:unclosed_quote)
+    }
+
     if not @reader.is_mid_row() { return outcome }
   }
 
   @reader.end()
+}
+
+// Two stray quotes, such as ditto marks, make one cell of all that's between them. A truck's number
+// that stands by itself there is the sign of that.
+fn Sheet.has_swallowed_row(self, cell: Str) -> Bool {
+  if not cell.has('\n') { return false }
+  for line in cell.split('\n') {
+    for piece in line.split(@separator) {
+      if @fleet_numbers.has(fleet.as_read(piece)) { return true }
+    }
+  }
+
+  false
 }

@@ -1,5 +1,8 @@
+// The second is blank, as an earlier release allowed.
+const numbers: List<Text> = ["HT-1", "\u{200b}"]
+
 fn lines_of(text: Str, separator: csv.Separator = ',') -> List<Text> {
-  var sheet = Sheet(text, separator), lines = List<Text>()
+  var sheet = Sheet(text, separator, numbers), lines = List<Text>()
   while sheet.next() is some(line) { lines.push("{line.number} {line.cells?.join("|") else "?"}") }
 
   lines
@@ -35,8 +38,21 @@ test "nor does a second one hide the lines after it" {
   expect lines_of("a,\"b\nc,\"d\ne\"\nf") == ["1 ?", "2 c|d e", "4 f"]
 }
 
+test "a quote over a line break is never closed if a piece of its cell is a fleet number" {
+  expect lines_of("a,\"b\n ht–1 ,c\"\nd") == ["1 ?", "2 ht–1|c\"", "3 d"]
+  expect lines_of("a,\"HT-1\nb\"") == ["1 ?", "2 b\""]
+  expect lines_of("a\t\"\nHT-1\t\"\nHT-1\t\"", '\t') == ["1 ?", "2 ?", "3 ?"]
+}
+
+test "but it's closed if the number is on one line, or is only part of a piece" {
+  expect lines_of("HT-1,\"a,HT-1\",\"b,\nc\"") == ["1 HT-1|a,HT-1|b, c"]
+  expect lines_of("\"a\nHT-1's spare,HT-10,b\tHT-1\"") == ["1 a HT-1's spare,HT-10,b\tHT-1"]
+  expect lines_of("\"a\nb, HT-1\"", '\t') == ["1 a b, HT-1"]
+}
+
 table Piece       | text: Str {
   letter          | "é"
+  truck           | "HT-1"
   comma           | ","
   tab             | "\t"
   quote           | "\""
@@ -46,7 +62,7 @@ table Piece       | text: Str {
 }
 
 test "any text is read to its end, with its lines in order" (pieces: List<Piece>) {
-  var sheet = Sheet(pieces.map(it => it.text).join(""), each(',', '\t')), last = 0
+  var sheet = Sheet(pieces.map(it => it.text).join(""), each(',', '\t'), numbers), last = 0
   while sheet.next() is some(line) {
     expect last < line.number <= pieces.size
     last = line.number
