@@ -237,8 +237,41 @@ test "a cell in quotes may run over a line break, and mention a truck" {
     tab = mine.paste("Order,Truck,Day,Work\nW1,HT-1,22/3/2027,\"Tyres, front\nand HT-2's spare\"")
     expect listed(tab, "changes")
       == ["HT-1 | Book No minutes | — | W1 · Mon 22 Mar · 0 min · Tyres, front and HT-2's spare"]
+    expect ignored(tab).is_empty()
     tab.click("Go ahead")
     expect visits_of(mine, 0)[2..] == ["W1 22 0 Tyres, front and HT-2's spare"]
+  })
+}
+
+fn ignored(tab: BrowserTab) -> List<Text> { tab.texts(css("#ignored")) }
+
+fn under_headings(headings: Str) -> Text { "Order,Truck,Day,{headings}\nW1,HT-1,8/3/2027,10,2" }
+
+test "Spare minutes is another name for Minutes" {
+  play(() => {
+    mine = small_mine()
+    tab = mine.paste(under_headings("Spare minutes,Bay"))
+    expect impact(tab)[1] == "1 truck: HT-1"
+    expect ignored(tab) == ["1 column is ignored: “Bay”."]
+    tab.click("Go ahead")
+    expect mine.advice(0) == ["Needs a stop of 45 min on Sat 20 Mar"]
+
+    expect listed(mine.paste(under_headings("Spare minutes,Minutes")), "errors")
+      == ["1 | There's more than one Minutes column."]
+  })
+}
+
+test "a preview names the columns that it ignores, even if there's nothing to save" {
+  play(() => {
+    mine = small_mine()
+    tab = mine.paste(under_headings("Mins,Bay"))
+    named: List<Text> = ["2 columns are ignored: “Mins”, “Bay”."]
+    expect ignored(tab) == named
+    tab.click("Go ahead")
+    expect visits_of(mine, 0)[1] == "W1 8 50 Service"
+
+    again = mine.paste(under_headings("Mins,Bay"))
+    expect again.is_visible("There's nothing to save.") and ignored(again) == named
   })
 }
 
