@@ -6,6 +6,7 @@ import ./installations { tick }
 import ./main { play }
 import ./people { invited }
 import ./small_mine { Mine, small_mine }
+import ./trucks { add_truck }
 import ./visits { book_visit, change_visit, coming_visits, service }
 import ./calendar
 
@@ -272,6 +273,51 @@ test "a preview names the columns that it ignores, even if there's nothing to sa
 
     again = mine.paste(under_headings("Mins,Bay"))
     expect again.is_visible("There's nothing to save.") and ignored(again) == named
+  })
+}
+
+type Meaning = minutes | work | other | unheaded
+
+table Heading | text: Str               | meaning: Meaning {
+  minutes     | "MINUTES"               | :minutes
+  spare       | " spare\u{a0} Minutes " | :minutes
+  work        | "Work"                  | :work
+  mins        | "Mins"                  | :other
+  longer      | "Work done"             | :other
+  with_comma  | "Bay, side"             | :other
+  blank       | " "                     | :unheaded
+  invisible   | "\u{200b}"              | :unheaded
+}
+
+type Headings = List<Heading> where it.size <= 4
+
+test "each headed column is read, or else named as ignored" (before: Headings, after: Headings) {
+  set_time_limit(2m)
+  play(() => {
+    (pat, _) = invited("pat", :planner)
+    _ = add_truck(pat, "HT-1")
+    header = before.map(it => it.text) + ["Order\tTruck\tDay"] + after.map(it => it.text)
+    row = "{"7\t".repeat(before.size)}W1\tHT-1\t8/3/2027{"\t7".repeat(after.size)}"
+    tab = pat.open_tab("/calendar/import")
+    tab.type("Schedule", "{header.join("\t")}\n{row}")
+    tab.click("Preview")
+
+    drawn = before + after
+    (minutes, work) =
+      (drawn.count(it => it.meaning is :minutes), drawn.count(it => it.meaning is :work))
+    if minutes > 1 or work > 1 {
+      expect tab.texts(css("#errors td:first-child")) == ["1"]
+      return
+    }
+
+    expect tab.texts(css("#changes td:last-child"))
+      == ["W1 · Mon 8 Mar · {7 * minutes} min{" · 7".repeat(work)}"]
+    others = drawn.filter(it => it.meaning is :other).map(it => "“{it.text}”")
+    if others.is_empty() {
+      expect ignored(tab).is_empty()
+    } else {
+      expect tab.has_text(css("#ignored"), "ignored: {others.join(", ")}.")
+    }
   })
 }
 
