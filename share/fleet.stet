@@ -85,6 +85,8 @@ pub fn UpdateDetails.is_for(self, truck: TruckDetails) -> Bool {
 
 pub fn is_same_name(a: Str, b: Str) -> Bool { as_read(a) == as_read(b) }
 
+pub fn is_blank(text: Str) -> Bool { as_read(text).is_empty() }
+
 // Leaves out what a reader wouldn't notice, or wouldn't take for a difference.
 pub fn as_read(name: Str) -> Text {
   var shown = ""

@@ -26,6 +26,7 @@ pub data Preview {
   fingerprint: Text,
   unchanged: Int,
   skipped: List<Remark>,
+  ignored_columns: List<Text>,
   unordered: List<Unordered>,
   impact: Impact,
 }
@@ -59,6 +60,7 @@ export query preview(user: User, db: State, now: Now, given: Schedule) -> Verdic
     fingerprint: fingerprint_of(outcome.changes),
     unchanged: reading.rows.size - outcome.changes.count(it => it.now is not none),
     skipped: reading.skipped,
+    ignored_columns: reading.ignored,
     unordered: outcome.unordered
       .map(it => Unordered { truck_id: it.truck_id, details: it.details })
       .sorted_by(it => (places[it.truck_id], it.details.day)),

@@ -20,7 +20,13 @@ pub data Row {
 pub data Remark { key line: Int, reason: Text }
 
 // A line with only its minutes or work wrong is in `rows` too, since it's clear what day it wants.
-pub data Reading { rows: List<Row> = [], skipped: List<Remark> = [], errors: List<Remark> = [] }
+// `ignored` has the headings of the columns that aren't read.
+pub data Reading {
+  rows: List<Row> = [],
+  skipped: List<Remark> = [],
+  errors: List<Remark> = [],
+  ignored: List<Text> = [],
+}
 
 // `trucks` is the whole fleet, each with its id.
 pub fn read(text: Str, trucks: [(Text, Truck)], today: Date) -> Reading {
@@ -46,7 +52,7 @@ pub fn read(text: Str, trucks: [(Text, Truck)], today: Date) -> Reading {
     }
   }
 
-  reader.reading
+  Reading { ..reader.reading, ignored: header.ignored() }
 }
 
 const unreadable = "This line can't be split into cells. Check its quotation marks."
@@ -61,13 +67,22 @@ table Column | title: Str | is_required: Bool {
   work       | "Work"     | false
 }
 
-// Each cell has an entry in `columns`, which is none for a column that's ignored.
-type Header { line: Int, columns: List<Column?> }
+fn column_headed(heading: Str) -> Column? {
+  name = fleet.as_read(heading)
+  if name == "spare minutes" { :minutes } else { Column.from_name(name) }
+}
+
+// Each heading has an entry in `columns`, which is none for a column that's ignored.
+type Header { line: Int, headings: List<Text>, columns: List<Column?> }
 
 fn Header.new(edit sheet: Sheet) -> Header {
-  first = sheet.next() else return Header { line: 1, columns: [] }
-  names = first.cells else []
-  Header { line: first.number, columns: names.map(name => Column.from_name(fleet.as_read(name))) }
+  first = sheet.next() else return Header { line: 1, headings: [], columns: [] }
+  headings = first.cells else []
+  Header { line: first.number, headings, columns: headings.map(it => column_headed(it)) }
+}
+
+fn Header.ignored(self) -> List<Text> {
+  @headings.filter(it => column_headed(it) is none and not fleet.is_blank(it))
 }
 
 fn Header.error(self) -> Remark? {
@@ -159,7 +174,7 @@ fn why_skipped(truck: Truck?, day: Date?, today: Date) -> Text? {
 }
 
 fn parse_order(cell: Str) -> Order? {
-  if fleet.as_read(cell).is_empty() { none } else { Order.of(cell) }
+  if fleet.is_blank(cell) { none } else { Order.of(cell) }
 }
 
 const day_forms = "Write one as 2027-03-08 or 8/3/2027."

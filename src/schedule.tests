@@ -18,12 +18,18 @@ const all_columns = "Order,Truck,Day,Minutes,Work"
 fn errors_in(row: Str) -> List<Text> { spelled(reading_of([all_columns, row]).errors) }
 
 test "columns come in any order and capitals, between commas or tabs, and others are ignored" {
-  lines = each(
-    ["WORK, day ,Bay,Bay,truck,minutes,Order", `"Tyres, front",8/3/2027,3,4,ht–1,0, W1`],
-    [
-      "Work\tDay\tBay, a, b, c, d, e, f\tTruck\tMinutes\tOrder",
-      "Tyres, front\t2027-03-08\t\tHT-1\t0\tW1\tx",
-    ],
+  (lines, ignored): ([Str; 2], List<Text>) = each(
+    (
+      ["WORK, day ,Bay,Bay,truck,minutes,Order", `"Tyres, front",8/3/2027,3,4,ht–1,0, W1`],
+      ["Bay", "Bay"],
+    ),
+    (
+      [
+        "Work\tDay\tBay, a, b, c, d, e, f\tTruck\tMinutes\tOrder",
+        "Tyres, front\t2027-03-08\t\tHT-1\t0\tW1\tx",
+      ],
+      ["Bay, a, b, c, d, e, f"],
+    ),
   )
 
   row = Row {
@@ -35,7 +41,7 @@ test "columns come in any order and capitals, between commas or tabs, and others
     work: "Tyres, front",
   }
 
-  expect reading_of(lines) == Reading { rows: [row] }
+  expect reading_of(lines) == Reading { rows: [row], ignored }
 }
 
 test "minutes and work may be blank, left off the row or have no column" {

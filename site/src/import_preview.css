@@ -2,3 +2,4 @@
 .fact { flex-wrap: wrap }
 .fact > span { flex: 0 0 13rem }
 .fact > strong { flex: 1 1 14rem }
+#ignored { overflow-wrap: anywhere }

@@ -25,6 +25,11 @@ fn lacks_minutes(change: Change) -> Bool {
 
 pub view PreviewDetails(preview: Preview) {
   if preview.changes.is_empty() { <p class="alert success">"There's nothing to save."</p> }
+  if not preview.ignored_columns.is_empty() {
+    count = preview.ignored_columns.size.with_noun("column is", "columns are")
+    headings = preview.ignored_columns.map(it => "“{it}”").join(", ")
+    <p class="alert" id="ignored">"{count} ignored: {headings}."</p>
+  }
   <Totals preview={preview}/>
   <EffectOnPlan preview={preview}/>
   if not preview.changes.is_empty() {

@@ -93,7 +93,8 @@ view ImportScreen(preview: Bool = false) at "/calendar/import" in Shell {
     <ChooseFile on.read={(@text, @errors, @latest) = (value, [], none)}/>
     <p class="muted">
       "Paste CSV, or cells from a spreadsheet. The first line names the columns: Order, Truck and "
-      "Day, and Minutes and Work if you have them. Where those two are blank, a visit keeps its own."
+      "Day, and Minutes (or Spare minutes) and Work if you have them. Where those two are blank, a "
+      "visit keeps its own."
     </p>
     <div>
       <label>
