@@ -1,0 +1,65 @@
+// What a visit's dialog says about the stop that the truck would still need.
+import calls { Edit }
+import test_tabs { BrowserTab, css }
+import server/scenarios { wait }
+import ../share/fleet { UpdateDetails }
+import ./main { play }
+import ./plain_mine { date }
+import ./small_mine { Mine, small_mine }
+import ./trucks { add_truck }
+import ./update_report
+import ./updates
+
+with scenarios, test_tabs
+
+const brakes_missed = "With this, Brakes would miss the deadline."
+const no_stop = "No extra stop is needed."
+
+fn preview(tab: BrowserTab) -> List<Text> { tab.texts(css(".preview p")) }
+
+// `deadline` is counted in days from 1 March.
+fn change_brakes(mine: Mine, minutes: Int, deadline: Int) {
+  was = mine.sam.send(Server.update_report.get(mine.brakes)).update.details
+  now = UpdateDetails { ..was, minutes, deadline: date(deadline) }
+  _ = mine.sam.send(Server.updates.change(mine.brakes, Edit.of(was, now)))
+}
+
+test "once an update is overdue, the preview of a new stop says whether it's enough" {
+  play(() => {
+    mine = small_mine()
+    mine.sam.send(Server.updates.set_withdrawn(mine.radar, true))
+    truck = add_truck(mine.pat, "HT-5")
+    wait(24h * 10)
+    tab = mine.pat.open_tab(each("/", "/trucks/{truck}"))
+    tab.click("Book stop for HT-5")
+    expect tab.value("Day") == "2027-03-11" and tab.value("Spare minutes") == "30"
+    expect preview(tab) == [brakes_missed, no_stop]
+
+    tab.type("Spare minutes", "5")
+    expect preview(tab) == [brakes_missed, "Needs 25 min more in its visit on Thu 11 Mar"]
+    tab.type("Spare minutes", "30")
+    tab.type("Day", "2027-05-11")
+    expect preview(tab) == [brakes_missed, "Needs a stop of 30 min today"]
+
+    tab.type("Day", "2027-03-11")
+    change_brakes(mine, 45, 9)
+    wait(3s)
+    expect preview(tab) == [brakes_missed, "Needs 15 min more in its visit on Thu 11 Mar"]
+  })
+}
+
+test "so does the preview of a change to a visit" {
+  play(() => {
+    mine = small_mine()
+    change_brakes(mine, 30, -1)
+    tab = mine.pat.open_tab("/trucks/{mine.trucks[0]}")
+    tab.click("Change the visit on Mon 1 Mar")
+    expect preview(tab) == [brakes_missed, no_stop]
+
+    tab.type("Spare minutes", "10")
+    advice = "Needs 20 min more in its visit on Mon 1 Mar"
+    expect preview(tab) == ["With this, Brakes and Radar would miss the deadline.", advice]
+    tab.click("Save")
+    expect tab.texts(css(".advice strong")) == [advice]
+  })
+}
