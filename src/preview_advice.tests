@@ -1,5 +1,6 @@
 // What a visit's dialog says about the stop that the truck would still need.
 import calls { Edit }
+import random
 import test_tabs { BrowserTab, css }
 import server/scenarios { wait }
 import ../share/fleet { UpdateDetails }
@@ -61,5 +62,57 @@ test "so does the preview of a change to a visit" {
     expect preview(tab) == ["With this, Brakes and Radar would miss the deadline.", advice]
     tab.click("Save")
     expect tab.texts(css(".advice strong")) == [advice]
+  })
+}
+
+// ## Drawn bookings and changes, with Brakes due before, among or after the visits
+
+// A change is to the truck's first visit.
+type Errand = book | book_run | change | change_with_later
+
+fn fill_in(tab: BrowserTab, errand: Errand, day: Int, spare_minutes: Int) {
+  if errand is :book | :book_run {
+    tab.click("Book a visit")
+  } else {
+    tab.click("Change the visit on {tab.texts(css(".visit:not(.unplaced) h3"))[0]}")
+  }
+
+  tab.type("Day", "{date(day)}")
+  tab.type("Spare minutes", "{spare_minutes}")
+  if errand is :book_run {
+    tab.click("Repeat")
+    tab.type("Days apart", "5")
+    tab.type("Visits in all", "2")
+  }
+
+  box = css("dialog [type=checkbox]")
+  if errand is :change_with_later and tab.count(box) > 0 { tab.click(box) }
+}
+
+test "a preview's advice is what the truck's screen gives once it's saved" {
+  set_time_limit(5m)
+  play(() => {
+    mine = small_mine()
+    tab = mine.pat.open_tab("/")
+    var rng = random.new(each(0..5))
+    for _ in 0..20 {
+      change_brakes(mine, 30, 3 * rng.below(4) - 3)
+      tab.visit("/trucks/{mine.trucks[rng.below(4)]}")
+      fill_in(tab, Errand.all[rng.below(4)], max(0, rng.below(16) - 4), 5 * rng.below(15))
+      shown = preview(tab)
+      tab.click(css("dialog .primary"))
+
+      // What would be refused has no preview.
+      expect (tab.count(css("dialog")) > 0) == shown.is_empty()
+      advice = tab.texts(css(".advice strong"))
+      if shown.is_empty() {
+        tab.click("Cancel")
+      } else if tab.texts(css(".job .badge")).all(it => it == "On time") {
+        expect shown.size == 1 and not shown[0].contains("miss") and advice.is_empty()
+      } else {
+        expect shown[0].ends_with("would miss the deadline.")
+        expect shown[1..] == [advice.first() else no_stop]
+      }
+    }
   })
 }
