@@ -23,6 +23,7 @@ The plan:
 - An update that goes in on the day of its deadline is on time.
 - Nothing is suggested for a day that has passed, and nothing that's installed is suggested again.
 - A truck that would miss a deadline is always shown as needing an extra stop, unless the update is already overdue and goes in today.
+- The advice in a dialog's preview is what the truck's screen gives once that's saved, if nothing else has changed.
 - The fleet has no finish date while any update has no room.
 
 The record:
@@ -68,6 +69,7 @@ Importing a schedule:
 - A truck's suggested stop is one stop, for all that's at risk. Past 1,440 minutes it's given no length.
 - The suggested stop is on the first deadline that would be missed, or today if that has passed. If the truck has a visit that day, the suggestion is to extend it.
 - Advice that gives a new stop's length says "on" its day, or "today", since it's only sure to be enough then. A planner may book any day, and the preview warns if that won't do.
+- Whenever the preview of a booking or a change says that an update would miss its deadline, it adds the advice for the stop that would still be needed, or else "No extra stop is needed."
 - A visit that's too short opens with the suggested minutes filled in, and says what it has now.
 - An open dialog keeps the stop that was pressed, even if the suggestion changes, and its preview says whether that's still enough. If another planner has changed that visit meanwhile, it says so before it saves.
 - The overview's figures cover the updates that some working truck still needs. It has no date "with the extra stops" while any truck needs more than a whole day's stop.

@@ -47,6 +47,8 @@ dialog:modal { margin: auto; white-space: normal; text-align: start }
 .unplaced { border-style: dashed; border-color: var(--destructive) }
 .advice { display: flex; flex-wrap: wrap; align-items: center; justify-content: space-between; gap: 0.5rem 1rem }
 #dropped ul { margin-block: 0.25rem 0 }
+.preview { display: grid; gap: 0.5rem }
+.preview > p { margin: 0 }
 .preview:empty { display: none }
 .notes { max-width: 65ch; white-space: pre-line; overflow-wrap: anywhere }
 

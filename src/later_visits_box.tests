@@ -67,9 +67,10 @@ test "a visit can take the next one's day once the box is ticked" {
 test "the preview follows the box" {
   play(() => {
     tab = start_moving(small_mine(), 0, "Mon 1 Mar", "2027-03-14")
-    both_missed = "With this, Brakes and Radar would miss the deadline."
+    both_missed =
+      "With this, Brakes and Radar would miss the deadline. Needs a stop of 30 min on Wed 10 Mar"
     for preview in [all_on_time, both_missed, all_on_time] {
-      expect tab.texts(css(".preview p")) == [preview]
+      expect tab.texts(css(".preview p")).join(" ") == preview
       tab.click(move_one)
     }
 

@@ -6,6 +6,7 @@ import form_state
 import locale
 import time { Date }
 import widgets/dialog
+import ../../share/extra_stop
 import ../../share/fleet { BookedVisit, Booking, SpareMinutes, VisitDetails }
 import ../../share/later_visits
 import ../../share/outlook
@@ -14,6 +15,7 @@ import ../../share/words
 import ../../src/truck_report
 import ../../src/visits
 import ./layout { Field, FormButtons }
+import ./stop_parts
 
 // The fields start with `day`, `minutes` and `work`.
 pub view NewVisitDialog(
@@ -185,6 +187,12 @@ view Preview(saved: Workload?, replaced_ids: [Text], proposed: List<VisitDetails
         <p class="alert warning">
           "With this, {locale.list(missed.map(it => copy it.job.name))} would miss the deadline."
         </p>
+        // An overdue update misses its deadline whatever is booked, so that doesn't say enough.
+        if extra_stop.suggest(workload) is some(stop) {
+          <p class="alert warning">{stop_parts.advice(stop, workload.today)}</p>
+        } else {
+          <p class="alert success">"No extra stop is needed."</p>
+        }
       }
     }
   </div>
