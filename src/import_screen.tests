@@ -1,7 +1,7 @@
 // Importing a schedule from the page, against the small mine.
 import test_tabs { BrowserTab, css }
 import server/scenarios { kill, start, wait }
-import ./imports { mine_after_a, reports, text_a, visits_of }
+import ./imports { import_schedule, mine_after_a, reports, rows, text_a, visits_of }
 import ./installations { tick }
 import ./main { play }
 import ./people { invited }
@@ -318,6 +318,45 @@ test "each headed column is read, or else named as ignored" (before: Headings, a
     } else {
       expect tab.has_text(css("#ignored"), "ignored: {others.join(", ")}.")
     }
+  })
+}
+
+// W1 is saved for HT-1 on the 8th. Pat pastes a row that puts it in the past, and then `more`.
+fn paste_done_early(more: Str) -> BrowserTab {
+  mine = small_mine()
+  import_schedule(mine.pat, rows(["W1,HT-1,8/3/2027"]))
+  mine.paste("Order,Truck,Day\nW1,HT-1,26/2/2027\n{more}")
+}
+
+const stays = "HT-1 | W1 · Mon 8 Mar · 50 min · Service"
+
+test "a preview warns of a coming visit whose order is only dated in the past" {
+  play(() => {
+    tab = paste_done_early("")
+    expect listed(tab, "dated-in-past") == [stays]
+    expect tab.is_visible("There's nothing to save.")
+    expect listed(tab, "skipped") == ["2 | Fri 26 Feb has passed."]
+    expect tab.texts(css("#dated-in-past ~ #totals, #dated-in-past ~ #skipped")).size == 2
+  })
+}
+
+test "there's no such warning if the visit is moved or removed" {
+  play(() => {
+    (more, is_ticked, is_warned) = each(
+      ("W1,HT-1,9/3/2027", false, false),
+      ("W2,HT-2,12/3/2027", true, false),
+      ("W2,HT-2,12/3/2027", false, true),
+      ("W2,HT-2,7/3/2027", true, true),  // The visit is after the schedule's last day.
+    )
+
+    tab = paste_done_early(more)
+    if is_ticked {
+      for button in ["Go back", box, "Preview"] { tab.click(button) }
+    }
+
+    expect tab.is_visible("Go ahead")
+    expect listed(tab, "dated-in-past").join("") == if is_warned { stays } else { "" }
+    expect tab.count(css("#dated-in-past")) == if is_warned { 1 } else { 0 }
   })
 }
 
