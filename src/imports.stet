@@ -5,7 +5,7 @@ import json
 import sha256
 import time { Date }
 import server/backend { Now, Tx, User }
-import ../share/fleet { Schedule, VisitDetails }
+import ../share/fleet { Order, Schedule, VisitDetails }
 import ../share/words
 import ./access
 import ./history
@@ -17,7 +17,10 @@ import ./state { State, Visit }
 
 pub data Unordered { truck_id: Text, details: VisitDetails }
 
-// `changes` and `unordered` go by truck and then day, and `numbers` has each truck's, by its id.
+// A coming visit that would stay, though its order's only rows are for days that have passed.
+pub data DatedInPast { truck_id: Text, order: Order, details: VisitDetails }
+
+// The lists of visits go by truck and then day, and `numbers` has each truck's, by its id.
 // `fingerprint` stands for the changes, which may be too many to send back.
 pub data Preview {
   today: Date,
@@ -27,6 +30,7 @@ pub data Preview {
   unchanged: Int,
   skipped: List<Remark>,
   ignored_columns: List<Text>,
+  dated_in_past: List<DatedInPast>,
   unordered: List<Unordered>,
   impact: Impact,
 }
@@ -61,6 +65,7 @@ export query preview(user: User, db: State, now: Now, given: Schedule) -> Verdic
     unchanged: reading.rows.size - outcome.changes.count(it => it.now is not none),
     skipped: reading.skipped,
     ignored_columns: reading.ignored,
+    dated_in_past: [],
     unordered: outcome.unordered
       .map(it => Unordered { truck_id: it.truck_id, details: it.details })
       .sorted_by(it => (places[it.truck_id], it.details.day)),

@@ -1,7 +1,7 @@
 // The plain model of an import, written from the ticket's words. It never calls the app's code.
 import ../share/fleet { Schedule }
 import ./impact { Impact }
-import ./imports { Preview, Unordered }
+import ./imports { DatedInPast, Preview, Unordered }
 import ./matching { Change, Scheduled }
 import ./plain_mine { PlainMine, PlainVisit, date, finish_of }
 import ./plain_screens { working }
@@ -34,6 +34,7 @@ pub data PlainImport {
   rows: List<PlainRow>,
   skipped: List<Int>,
   wrong: List<Int>,
+  dated_in_past: List<PlainVisit>,
   last_day: Int,
 }
 
@@ -66,7 +67,24 @@ pub fn PlainImport.new(mine: PlainMine, given: PlainSchedule) -> PlainImport {
     }
   }
 
-  PlainImport { after, rows, skipped, wrong: wrong.sorted(), last_day }
+  dated_in_past = after.visits.filter(visit => {
+    working(mine).has(visit.truck)
+      and visit.day >= mine.today()
+      and is_dated_in_past(mine, visit, given.rows)
+  })
+
+  PlainImport { after, rows, skipped, wrong: wrong.sorted(), dated_in_past, last_day }
+}
+
+// A retired truck's row for a day that's to come is as if it weren't there.
+fn is_dated_in_past(mine: PlainMine, visit: PlainVisit, rows: [PlainRow]) -> Bool {
+  with_order = rows.filter(it => {
+    it.order == visit.order and (it.day < mine.today() or working(mine).has(it.truck))
+  })
+
+  own = with_order.filter(it => it.truck == visit.truck)
+  counted = if own.is_empty() { with_order } else { own }
+  not counted.is_empty() and counted.all(it => it.day < mine.today())
 }
 
 fn follow(edit visits: List<PlainVisit>, row: PlainRow) {
@@ -106,6 +124,13 @@ pub fn compare_preview(shown: Preview, mine: PlainMine, expected: PlainImport) {
   expect shown.unchanged == expected.rows.count(row => {
     after.visits.any(it => it.truck == row.truck and it.order == row.order and mine.visits.has(it))
   })
+
+  expect shown.dated_in_past
+    == expected.dated_in_past.sorted_by(it => (mine.trucks[it.truck].number, it.day)).map(visit => {
+      booked = visit.booked()
+      order = booked.order else panic("it has an order")
+      DatedInPast { truck_id: mine.trucks[visit.truck].id, order, details: booked.details }
+    })
 
   unordered = after.visits.filter(it => {
     it.order is none and working(mine).has(it.truck) and mine.today() <= it.day <= expected.last_day
