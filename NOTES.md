@@ -45,7 +45,7 @@ Importing a schedule:
 - An import saves exactly the changes that the planner was shown, or nothing.
 - Importing the same schedule again straight away changes nothing, not even the history.
 - An import never changes a truck, an update or a recorded installation, and never removes a visit that has no order.
-- An import's preview names every headed column that it ignores. A heading of only invisible characters is no heading.
+- An import's preview names every headed column that it ignores, and every coming visit that stays although the schedule only dates its order in the past.
 - A visit that has an order keeps it, and no two of a truck's visits have the same one.
 
 ## Other rules
@@ -84,7 +84,7 @@ Changing a visit's day:
 - The whole move adds one entry to the truck's history, in the planner's name, which ends as in "(3 later visits moved too)".
 
 Reading a schedule:
-- It's CSV or tab-separated. Its first line that isn't blank names the columns, in any order and capitals: Order, Truck, Day, and optionally Minutes and Work. "Spare minutes" is another name for Minutes, so having both is a doubled column. Other columns, lines whose cells are all blank, and spaces around cells are ignored. A CSV row with filled cells beyond the first line's columns is an error. Cells that a short row lacks are blank, and a line break inside quotes is a space.
+- It's CSV or tab-separated. Its first line that isn't blank names the columns, in any order and capitals: Order, Truck, Day, and optionally Minutes and Work. "Spare minutes" is another name for Minutes, so having both is a doubled column. A heading of only invisible characters is no heading. Other columns, lines whose cells are all blank, and spaces around cells are ignored. A CSV row with filled cells beyond the first line's columns is an error. Cells that a short row lacks are blank, and a line break inside quotes is a space.
 - In README.md's rule for a quote that runs over a line break, the separator is the schedule's own, the fleet includes its retired trucks, and numbers match as names do. The line where the quote opens is the wrong one, and those after it are read as rows.
 - An order has 1 to 30 characters. Orders and trucks match as names do, and a visit keeps its order's first spelling. A day is 2027-03-08 or 8/3/2027, with all four digits of its year. Minutes and Work have the limits that they have on the form.
 - A row for a retired truck or a day that has passed is skipped, whatever its other cells say. It isn't a repeat, doesn't set the schedule's last day, and doesn't save a visit from removal.
@@ -95,5 +95,6 @@ What an import does:
 - "This is the whole fleet's schedule" starts unticked. Ticked, it also removes the working trucks' visits that have an order but no row, from today to the schedule's last day. With no rows, that's none.
 - One visit a day is judged on the end result, and each row that would share its day is an error. A row with wrong Minutes or Work still takes its day. One that's wrong in another way is left out of that judgment.
 - Each visit that's booked, changed or removed adds one entry to its truck's history, in the planner's name, saying that an import did it. Gaining an order is a change. A truck's screen shows each visit's order.
-- The planner first sees any ignored columns, the totals, the fleet's finish before and after, and the trucks that would start or cease to need a stop. Then come the changes, the skipped rows, and the working trucks' visits that stay with no order from today to the last day. Changes go by truck and then day, which is the new day for one that moves. New visits with no minutes are pointed out.
+- The preview warns of each working truck's visit, today or later, that would stay although its order's only rows are for days that have passed. It names the truck, the order and the visit's day, even if there's nothing to save. An order's rows are those for the visit's truck, or if there are none, those for any truck.
+- The planner first sees any ignored columns and those warnings, and next the totals, the fleet's finish before and after, and the trucks that would start or cease to need a stop. Then come the changes, the skipped rows, and the working trucks' visits that stay with no order from today to the last day. Changes go by truck and then day, which is the new day for one that moves. New visits with no minutes are pointed out.
 - Going back, by the button or the browser, keeps the text and the box. A chosen file's text takes the place of what was pasted. If the changes are no longer those that were shown, going ahead saves nothing and shows them afresh. A different finish or stop doesn't by itself prevent saving.

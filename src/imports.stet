@@ -5,20 +5,17 @@ import json
 import sha256
 import time { Date }
 import server/backend { Now, Tx, User }
-import ../share/fleet { Order, Schedule, VisitDetails }
+import ../share/fleet { Schedule, VisitDetails }
 import ../share/words
 import ./access
 import ./history
 import ./impact { Impact }
-import ./matching { Change, Outcome }
+import ./matching { Change, DatedInPast, Outcome }
 import ./rollout
 import ./schedule { Reading, Remark }
 import ./state { State, Visit }
 
 pub data Unordered { truck_id: Text, details: VisitDetails }
-
-// A coming visit that would stay, though its order's only rows are for days that have passed.
-pub data DatedInPast { truck_id: Text, order: Order, details: VisitDetails }
 
 // The lists of visits go by truck and then day, and `numbers` has each truck's, by its id.
 // `fingerprint` stands for the changes, which may be too many to send back.
@@ -65,7 +62,8 @@ export query preview(user: User, db: State, now: Now, given: Schedule) -> Verdic
     unchanged: reading.rows.size - outcome.changes.count(it => it.now is not none),
     skipped: reading.skipped,
     ignored_columns: reading.ignored,
-    dated_in_past: [],
+    dated_in_past: matching.dated_in_past(db, reading, outcome.changes, today)
+      .sorted_by(it => (places[it.truck_id], it.details.day)),
     unordered: outcome.unordered
       .map(it => Unordered { truck_id: it.truck_id, details: it.details })
       .sorted_by(it => (places[it.truck_id], it.details.day)),

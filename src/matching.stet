@@ -2,7 +2,7 @@
 import json { Json }
 import time { Date }
 import ../share/fleet { BookedVisit, Order, VisitDetails }
-import ./schedule { Row }
+import ./schedule { Reading, Row }
 import ./state { State, Visit }
 import ./visits
 
@@ -108,6 +108,49 @@ fn clashes(rows: [Row], staying: [Visit]) -> List<Row> {
   }
 
   rows.filter(row => counts.get((copy row.truck_id, row.day)) != 1)
+}
+
+// A coming visit that would stay, though its order's only rows are for days that have passed.
+pub data DatedInPast { truck_id: Text, order: Order, details: VisitDetails }
+
+// An order's rows are those for the visit's truck, or if there are none, those for any truck.
+pub fn dated_in_past(
+  db: State,
+  reading: Reading,
+  changes: [Change],
+  today: Date,
+) -> List<DatedInPast> {
+  if reading.past_rows.is_empty() { return [] }
+
+  // Whether all the rows have passed, by truck and order. With no truck, it covers them all.
+  var have_passed = Map<(Text?, Text), Bool>()
+  for row in reading.past_rows {
+    for truck_id in [copy row.truck_id, none] {
+      have_passed[(truck_id, fleet.as_read(row.order))] = true
+    }
+  }
+
+  for row in reading.rows {
+    for truck_id in [some(row.truck_id), none] {
+      have_passed[(truck_id, fleet.as_read(row.order))] = false
+    }
+  }
+
+  changed_ids = Set.of(changes.filter_map(change => change.was.map(it => copy it.id)))
+  var found = List<DatedInPast>()
+  for saved in db.visits.all() {
+    Visit { truck_id, details, order } = saved.value()
+    if details.day < today or changed_ids.has(saved.key()) { continue }
+    if db.trucks.get(truck_id)?.is_retired != false { continue }
+
+    named = order else continue
+    key = fleet.as_read(named)
+    if have_passed.get((truck_id, key)) else have_passed.get((none, key)) else false {
+      found.push(DatedInPast { truck_id, order: named, details })
+    }
+  }
+
+  found
 }
 
 // ## What the claims mean

@@ -1,8 +1,8 @@
 // The plain model of an import, written from the ticket's words. It never calls the app's code.
 import ../share/fleet { Schedule }
 import ./impact { Impact }
-import ./imports { DatedInPast, Preview, Unordered }
-import ./matching { Change, Scheduled }
+import ./imports { Preview, Unordered }
+import ./matching { Change, DatedInPast, Scheduled }
 import ./plain_mine { PlainMine, PlainVisit, date, finish_of }
 import ./plain_screens { working }
 

@@ -16,14 +16,18 @@ pub data Row {
   work: Work?,
 }
 
+// A row whose day has passed. It's never checked, so it may have no known truck, and any order.
+pub data PastRow { truck_id: Text?, order: Text }
+
 // Why a line is wrong, or was skipped.
 pub data Remark { key line: Int, reason: Text }
 
 // A line with only its minutes or work wrong is in `rows` too, since it's clear what day it wants.
-// `ignored` has the headings of the columns that aren't read.
+// Each of `past_rows` is in `skipped` too. `ignored` has the headings of the columns that aren't read.
 pub data Reading {
   rows: List<Row> = [],
   skipped: List<Remark> = [],
+  past_rows: List<PastRow> = [],
   errors: List<Remark> = [],
   ignored: List<Text> = [],
 }
@@ -134,6 +138,10 @@ fn Reader.add(edit self, line: Int, cells: [Text]) {
   day = parse_day(typed_day)
   if why_skipped(truck?.1, day, @today) is some(reason) {
     @reading.skipped.push(Remark { line, reason })
+    if day is some(given) and given < @today {
+      @reading.past_rows.push(PastRow { truck_id: truck?.0, order: @header.cell(cells, :order) })
+    }
+
     return
   }
 

@@ -30,6 +30,7 @@ pub view PreviewDetails(preview: Preview) {
     headings = preview.ignored_columns.map(it => "“{it}”").join(", ")
     <p class="alert" id="ignored">"{count} ignored: {headings}."</p>
   }
+  if not preview.dated_in_past.is_empty() { <DatedInPast preview={preview}/> }
   <Totals preview={preview}/>
   <EffectOnPlan preview={preview}/>
   if not preview.changes.is_empty() {
@@ -147,6 +148,21 @@ fn visit_text(order: Order?, details: VisitDetails, today: Date) -> Text {
 fn details_text(details: VisitDetails, today: Date) -> Text {
   short: Text = "{words.day(details.day, today)} · {details.spare_minutes} min"
   if details.work.is_empty() { short } else { "{short} · {details.work}" }
+}
+
+view DatedInPast(preview: Preview) {
+  live pairs = preview.dated_in_past.map(it => Pair {
+    first: preview.numbers[it.truck_id],
+    second: visit_text(it.order, it.details, preview.today),
+  })
+
+  <div class="stack" id="dated-in-past">
+    <p class="alert warning">
+      "{@pairs.size.with_noun("coming visit stays", "coming visits stay")} in the plan, although "
+      "the schedule only dates the order in the past. If the work has been done, remove the visit."
+    </p>
+    <Pairs pairs={@pairs} label="Visits whose order is dated in the past" first="Truck" second="Visit"/>
+  </div>
 }
 
 view UnorderedVisits(preview: Preview) {
