@@ -1,6 +1,7 @@
 // Leaving the page asks, warns or waits only while a change really is in doubt.
 import test_tabs { BrowserTab, css }
 import server/scenarios { wait }
+import ./imports { reports }
 import ./main { play }
 import ./small_mine { Mine, small_mine }
 
@@ -49,5 +50,66 @@ test "a tick or an Undo that hasn't been answered still warns" {
     tab.reload()
     expect tab.browser_messages() == ["Leave site?"] and tab.is_visible(in_doubt)
     wait(30s)  // for the late request to arrive
+  })
+}
+
+// ## Each way of changing the fleet from the page
+
+type Person = pat | sam
+
+// A step is a button to press, or a field's label, "=" and what to type in it.
+data Errand { by: Person, at: Text, steps: List<Text> }
+
+fn errands(mine: Mine) -> List<Errand> {
+  (first, fourth): (Text, Text) = ("/trucks/{mine.trucks[0]}", "/trucks/{mine.trucks[3]}")
+  brakes: Text = "/updates/{mine.brakes}"
+  (change, correct) = ("Change the visit on Mon 8 Mar", "Correct Drive on HT-4")
+  [
+    Errand { by: :sam, at: "/worklist", steps: [tick_brakes] },
+    Errand { by: :sam, at: brakes, steps: [tick_brakes, "Tick off Brakes on HT-2"] },
+    Errand { by: :sam, at: first, steps: [tick_brakes, "Undo"] },
+    Errand { by: :sam, at: fourth, steps: [correct, "Installed on=2027-02-26", "Save"] },
+    Errand { by: :sam, at: fourth, steps: [correct, "It isn't installed"] },
+    Errand { by: :sam, at: brakes, steps: ["Edit", "Minutes to install=35", "Save"] },
+    Errand { by: :sam, at: brakes, steps: ["Withdraw", "Withdraw it"] },
+    Errand {
+      by: :sam,
+      at: "/updates",
+      steps: ["List an update", "Name=Horn", "Minutes to install=5", "Deadline=2027-04-01", "Add"],
+    },
+    Errand { by: :pat, at: "/", steps: ["Book stop for HT-2", "Book"] },
+    Errand { by: :pat, at: first, steps: [change, "Spare minutes=55", "Save"] },
+    Errand { by: :pat, at: first, steps: [change, "Remove visit", "Remove"] },
+    Errand {
+      by: :pat,
+      at: first,
+      steps: ["More for HT-1", "Edit truck", "Fleet number=HT-7", "Save"],
+    },
+    Errand { by: :pat, at: first, steps: ["More for HT-1", "Retire truck", "Retire"] },
+    Errand {
+      by: :pat,
+      at: "/calendar/import",
+      steps: ["Schedule=Order,Truck,Day\nW1,HT-1,9/3/2027", "Preview", "Go ahead"],
+    },
+  ]
+}
+
+test "once a change has been saved, a reload neither asks nor warns" {
+  set_time_limit(2m)
+  play(() => {
+    mine = small_mine()
+    (before, errand) = (reports(mine), each(errands(mine)))
+    tab = (if errand.by is :pat { mine.pat } else { mine.sam }).open_tab(errand.at)
+    for step in errand.steps {
+      match step.cut('=') {
+        (label, some(typed)) => tab.type(label, typed)
+        (button, none) => tab.click(button)
+      }
+
+      wait(1s)
+    }
+
+    expect reports(mine) != before
+    expect_quiet_reload(tab)
   })
 }
