@@ -64,6 +64,7 @@ Importing a schedule:
 - An update that wasn't ticked off by the end of its visit's day moves to the next visit with room.
 - An installation uses up minutes on the day that it was done. If that day's visit is moved, the installation stays behind, and the visit has all its minutes again.
 - A tick is for today, even if the update was planned for another day or for none. Its day can then be corrected, which puts the record in the corrector's name.
+- Once a tick is saved, reloading or signing out neither warns nor waits, even while its Undo is on offer. A tick or an Undo that hasn't been answered does warn.
 - A visit that was missed stays on the calendar, where a planner can move it to a day that's to come.
 - A run of up to 52 repeating visits is booked whole or not at all. They're then like any other visits.
 - A truck's suggested stop is one stop, for all that's at risk. Past 1,440 minutes it's given no length.

@@ -21,6 +21,25 @@ test "a tick is saved once even if its reply is lost, and can be undone" {
   })
 }
 
+test "each tick has its own Undo, which lasts to another screen, and then goes" {
+  play(() => {
+    mine = small_mine()
+    tab = mine.sam.open_tab("/trucks/{mine.trucks[2]}")
+    for update in ["Brakes", "Drive", "Radar"] {
+      tab.click("Tick off {update} on HT-3")
+      wait(1s)
+    }
+
+    tab.click("Worklist")
+    tab.click(css(".toast:nth-child(2) button", text: "Undo"))
+    tab.back()
+    expect tab.texts(css("#installed a")) == ["Radar", "Brakes"] and tab.count("Undo") == 2
+    tab.click("Trucks")
+    wait(15s)
+    expect not tab.is_visible("Undo")
+  })
+}
+
 test "a double click doesn't tick off the update that moves up" {
   play(() => {
     mine = small_mine()

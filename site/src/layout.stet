@@ -7,6 +7,7 @@ import widgets/toasts
 import widgets/tooltips
 import ../../src/account
 import ./sign_in { SignInAgain }
+import ./tick_parts { UndoOffers }
 
 // Goes around every screen.
 pub view Layout(children: view()) {
@@ -18,6 +19,7 @@ pub view Layout(children: view()) {
     children()
     <dialog.ConfirmDialog/>
     <toasts.ToastList/>
+    <UndoOffers/>
     <tooltips.Tooltips/>
   </div>
 

@@ -25,16 +25,33 @@ action tick_off(what: Text, truck_id: Text, update_id: Text) {
   skip if running for what
 
   record = await Server.installations.tick_off(truck_id, update_id)
-  offer_undo(what, record)
+  @offers.push(Offer { what, record })
 }
 
-action offer_undo(what: Text, record: Record) {
+// A saved tick whose Undo is on offer.
+data Offer { what: Text, record: Record }
+
+var offers = List<Offer>()
+
+// The layout draws this, so that an offer lasts from one screen to the next.
+pub view UndoOffers() {
+  for offer in @offers key offer.record { <UndoOffer offer={offer}/> }
+}
+
+view UndoOffer(offer: Offer) {
+  // If an action waited for the toast, the page would take it for a change that isn't saved yet.
+  task wait_for_undo {
+    text: Text = "Ticked off {offer.what}, as done today."
+    if await toasts.show_with_button(text, "Undo", kind: :success) { undo(offer.record) }
+    @offers.retain(it => it != offer)
+  }
+}
+
+action undo(record: Record) {
   overlap if running
 
-  if await toasts.show_with_button("Ticked off {what}, as done today.", "Undo", kind: :success) {
-    // allow(unchecked-edit): this is the record as the tick made it, which no refresh changes.
-    await Server.installations.take_back(Seen.of(record))
-  }
+  // allow(unchecked-edit): this is the record as the tick made it, which no refresh changes.
+  await Server.installations.take_back(Seen.of(record))
 }
 
 pub view CorrectButton(record: Record, what: Text) {
