@@ -87,6 +87,14 @@ pub fn is_same_name(a: Str, b: Str) -> Bool { as_read(a) == as_read(b) }
 
 pub fn is_blank(text: Str) -> Bool { as_read(text).is_empty() }
 
+// A tab doesn't count, since it reads as a space.
+pub fn has_control_character(text: Str) -> Bool {
+  text.chars.any(char => char != '\t' and unicode.category(char) is :control)
+}
+
+// A name has to be this from now on. Its type can't say so, or older data wouldn't open.
+pub fn is_readable(name: Str) -> Bool { not is_blank(name) and not has_control_character(name) }
+
 // Leaves out what a reader wouldn't notice, or wouldn't take for a difference.
 pub fn as_read(name: Str) -> Text {
   var shown = ""

@@ -52,6 +52,12 @@ pub State is saved_state.Stored {
       tx.keeps_rule("a visit that has an order keeps it", keep_their_orders(before, after))
     proved require same_orders
 
+    readable = tx.keeps_rule(
+      "no new name is blank, and no new name or work has a control character",
+      is_new_text_readable(before, after),
+    )
+    proved require readable
+
     honest = tx.keeps_rule(
       "a tick is in its maker's name, and for a day that has come",
       are_honest(before, after, tx.user_id, today),
@@ -120,6 +126,24 @@ fn keep_their_orders(before: State, after: State) -> Bool {
     (some(was), some(now)) = (earlier, saved) else return true
     was.order is none or now.order == was.order
   })
+}
+
+// What an earlier release saved may stay as it is.
+fn is_new_text_readable(before: State, after: State) -> Bool {
+  State { trucks, updates, visits, .. } = after
+  trucks.all_new_values(before.trucks, it => it.details.number, it => fleet.is_readable(it))
+    and trucks.all_new_values(before.trucks, it => it.details.model, it => fleet.is_readable(it))
+    and updates.all_new_values(before.updates, it => it.details.name, it => fleet.is_readable(it))
+    and visits.all_new_values(
+      before.visits,
+      it => it.order,
+      order => fleet.is_readable(order else return true),
+    )
+    and visits.all_new_values(
+      before.visits,
+      it => it.details.work,
+      it => not fleet.has_control_character(it),
+    )
 }
 
 fn are_honest(before: State, after: State, user_id: Str, today: Date) -> Bool {

@@ -139,6 +139,32 @@ test "a change to a visit or a tick has to add to that truck's own history" {
   expect who_may(db => change_a_visit_or_a_tick(edit db, change), noted: []).is_empty()
 }
 
+// Puts the text in the sample as a fleet number, a model, an update's name, an order or work.
+fn put_text(edit db: State, place: Str, text: Str) {
+  match place {
+    "number" => db.trucks.put("t1", truck(text))
+    "model" => db.trucks.put("t4", Truck { details: TruckDetails { number: "HT-4", model: text } })
+    "name" => db.updates.put("u1", Update { details: details_of(text, 30, 12) })
+    "order" => db.visits.put("v1", Visit { ..visit(4, 60), order: text })
+    else => _ = db.visits.update("v1", saved => { saved.details.work = text })
+  }
+}
+
+test "no name is newly invisible, and neither it nor work gains a control character but a tab" {
+  place = each("number", "model", "name", "order", "work")
+  for text in ["A\tB", "A\u{200b}", "A\u{a0}é", "A ~"] {
+    expect who_may(db => put_text(edit db, place, text)).size == 1
+  }
+
+  for text in ["A\0", "A\nB", "A\rB", "A\u{1f}", "A\u{7f}", "A\u{85}B", "A\u{9f}"] {
+    expect who_may(db => put_text(edit db, place, text)).is_empty()
+  }
+
+  for text in ["\u{200b}", "\u{ad} \u{2060}", "\u{3164}", "\u{fe0f}"] {
+    expect who_may(db => put_text(edit db, place, text)).size == if place == "work" { 1 } else { 0 }
+  }
+}
+
 test "only an admin sets the time zone" {
   expect who_may(db => db.region = :queensland) == [:admin]
 }
