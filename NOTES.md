@@ -35,6 +35,8 @@ The record:
 - Every change to a visit or a tick adds to that truck's history, which is only ever added to.
 - A change of model never drops an update that the planner didn't agree to drop, and it's always in the truck's history.
 - Changing a truck never changes an update, a visit or a recorded installation.
+- No change saves a new fleet number, model, update's name or order that's blank, or one of those or work that has a control character other than a tab. One with only invisible characters counts as blank.
+- Everything that's already saved still opens, even what would now be refused.
 - Trucks and updates are never deleted, so an installation always has its truck and its update.
 
 Moving later visits too:
@@ -54,7 +56,8 @@ Importing a schedule:
 - An update is for the whole fleet or for some models, and that includes trucks that are added later.
 - No two trucks have the same fleet number, and no two updates have the same name.
 - Renaming an update keeps its ticks, so that a spelling can be corrected. The form for editing one says so, and that a new version is a new update.
-- Names and models are the same whatever their capitals, extra spaces, kind of dash or invisible characters. A truck's model takes the spelling that the rest of the fleet has.
+- Names and models are the same whatever their capitals, extra spaces, kind of dash or invisible characters. A truck's model takes the spelling that the rest of the fleet has, unless that has a control character.
+- Spaces and line breaks around a name or work are dropped before it's judged. A saved value that would now be refused may be left as it is while something else is changed.
 - A change of model drops an update if the truck has it outstanding before, and wouldn't need it afterwards. A retired truck is judged as if it were working. Another spelling of the same model isn't a change of model. A withdrawn update isn't outstanding, so it's never asked about.
 - Taking a model off an update doesn't ask first, and nothing names the trucks that stop needing it.
 - Before such a change is saved, the planner is shown those updates with their deadlines, nearest first. Going back saves nothing, and leaves the form as it was typed. Going ahead covers just what was shown, so if it would by then drop any other, nothing is saved and they're asked again. A change that drops nothing saves at once.

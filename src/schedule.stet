@@ -23,7 +23,8 @@ pub data PastRow { truck_id: Text?, order: Text }
 pub data Remark { key line: Int, reason: Text }
 
 // A line with only its minutes or work wrong is in `rows` too, since it's clear what day it wants.
-// Each of `past_rows` is in `skipped` too. `ignored` has the headings of the columns that aren't read.
+// Each of `past_rows` is in `skipped` too. `ignored` has the headings of the columns that aren't
+// read.
 pub data Reading {
   rows: List<Row> = [],
   skipped: List<Remark> = [],
@@ -146,8 +147,7 @@ fn Reader.add(edit self, line: Int, cells: [Text]) {
   }
 
   var reasons = List<Text>()
-  order = parse_order(@header.cell(cells, :order))
-  if order is none { reasons.push("An order has 1 to 30 characters.") }
+  order = order_in(@header.cell(cells, :order), edit reasons)
   if truck is none { reasons.push("There's no such truck as “{number}”.") }
   if day is none {
     reasons.push("There's no such day as “{typed_day}”. {day_forms}")
@@ -181,8 +181,12 @@ fn why_skipped(truck: Truck?, day: Date?, today: Date) -> Text? {
   none
 }
 
-fn parse_order(cell: Str) -> Order? {
-  if fleet.is_blank(cell) { none } else { Order.of(cell) }
+fn order_in(cell: Str, edit reasons: List<Text>) -> Order? {
+  order = if fleet.is_blank(cell) { none } else { Order.of(cell) }
+  if order is none { reasons.push("An order has 1 to 30 characters.") }
+  if not fleet.has_control_character(cell) { return order }
+  reasons.push("An order can't have control characters.")
+  none
 }
 
 const day_forms = "Write one as 2027-03-08 or 8/3/2027."
@@ -206,7 +210,9 @@ fn minutes_in(cell: Str, edit reasons: List<Text>) -> SpareMinutes? {
 
 fn work_in(cell: Str, edit reasons: List<Text>) -> Work? {
   if cell.is_empty() { return none }
-  if Work.of(cell) is some(work) { return work }
-  reasons.push("Work can have up to 80 characters.")
+  work = Work.of(cell)
+  if work is none { reasons.push("Work can have up to 80 characters.") }
+  if not fleet.has_control_character(cell) { return work }
+  reasons.push("Work can't have control characters.")
   none
 }

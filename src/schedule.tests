@@ -78,6 +78,14 @@ test "each value is taken up to its limit, and no further" {
     == ["2: Work can have up to 80 characters."]
 }
 
+test "an order or work may have a tab, or a line break in quotes, but no other control character" {
+  rows = reading_of([all_columns, "\"W\t1\n2\",HT-1,8/3/2027,,\"a\tb\r\nc\""]).rows
+  expect rows.map(it => "{it.order}|{it.work else ""}") == ["W\t1 2|a\tb c"]
+  char = each('\0', '\u{b}', '\u{7f}', '\u{85}')
+  expect errors_in("W{char}1,HT-1,8/3/2027,,a{char}b")
+    == ["2: An order can't have control characters. Work can't have control characters."]
+}
+
 test "a day in any other form is an error, and isn't taken for one that has passed" {
   day = each(
     "",

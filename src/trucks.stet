@@ -7,6 +7,7 @@ import ./access
 import ./history
 import ./rollout
 import ./state { State, Truck }
+import ./typed_text
 
 // The models that are in the fleet, in order.
 pub fn models(db: State) -> List<Text> {
@@ -80,7 +81,11 @@ export mutation set_retired(user: User, edit db: State, id: Text, is_retired: Bo
 // Returns the details as they should be saved, and refuses a number that another truck has. A model
 // takes the spelling that the rest of the fleet has, so that it's only listed once.
 fn tidied(db: State, id: Str, typed: TruckDetails) -> TruckDetails {
+  saved = db.trucks.get(id)?.details
+  number = unicode.trim(typed.number)
   var model = Text(unicode.trim(typed.model))
+  typed_text.check_name(number, saved?.number, "number", "Enter a fleet number of up to 20 characters.")
+  typed_text.check_name(model, saved?.model, "model", "Enter a model of up to 60 characters.")
   for row in db.trucks.all() {
     if row.key() == id { continue }
     other = row.value().details
@@ -88,8 +93,8 @@ fn tidied(db: State, id: Str, typed: TruckDetails) -> TruckDetails {
       fail calls.invalid("{other.number} is already in the fleet.", field: "number")
     }
 
-    if fleet.is_same_name(other.model, model) { model = other.model }
+    if fleet.is_same_name(other.model, model) and fleet.is_readable(other.model) { model = other.model }
   }
 
-  TruckDetails { number: unicode.trim(typed.number), model }
+  TruckDetails { number, model }
 }

@@ -1,14 +1,16 @@
 // Names and work that can't be seen, or that have control characters in them.
+import calls { Edit }
 import test_tabs { css }
 import server/scenarios
+import ../share/fleet { Booking, Schedule, TruckDetails, VisitDetails }
 import ./imports { reports }
 import ./main { play }
-import ./small_mine { small_mine }
-import ./trucks { add_truck }
-import ./visits { service }
-import ../share/fleet { Booking, Schedule, VisitDetails }
 import ./schedule { spelled }
+import ./small_mine { Mine, small_mine }
 import ./truck_list
+import ./trucks { add_truck }
+import ./updates { details_of }
+import ./visits { coming_visits, service }
 
 with scenarios
 
@@ -53,5 +55,57 @@ test "a fleet number can't have a line break, nor an order or work a NUL" {
       and spelled(lines)
         == ["2: An order can't have control characters.", "3: Work can't have control characters."]
     expect reports(mine) == before and mine.pat.send(Server.truck_list.get()).trucks.size == 5
+  })
+}
+
+type Place = number | model | name | work
+
+// Sends the text in something new, or in a change to something that's saved.
+fn send_text(mine: Mine, place: Place, is_new: Bool, text: Str) {
+  match place {
+    :number | :model => {
+      was = TruckDetails { number: "HT-1", model: "Cat 793F" }
+      now = if place is :number {
+        TruckDetails { ..was, number: text }
+      } else {
+        TruckDetails { number: "HT-7", model: text }
+      }
+
+      if is_new {
+        _ = mine.pat.send(Server.trucks.add(now))
+      } else {
+        _ = mine.pat.send(Server.trucks.change(mine.trucks[0], Edit.of(was, now)))
+      }
+    }
+    :name => {
+      (was, now) = (details_of("Brakes", 30, 10), details_of(text, 30, 10))
+      if is_new {
+        _ = mine.sam.send(Server.updates.add(now))
+      } else {
+        _ = mine.sam.send(Server.updates.change(mine.brakes, Edit.of(was, now)))
+      }
+    }
+    :work => {
+      (was, now) =
+        (coming_visits(mine.pat, mine.trucks[0])[0], VisitDetails { ..service(22, 60), work: text })
+      if is_new {
+        mine.pat.send(Server.visits.book(mine.trucks[0], Booking { first: now }))
+      } else {
+        _ = mine.pat.send(Server.visits.change(was.id, Edit.of(was.details, now)))
+      }
+    }
+  }
+}
+
+test "each form refuses control characters other than a tab, at its field" {
+  play(() => {
+    (mine, place, is_new) = (small_mine(), each(Place.all), each(true, false))
+    for char in ['\0', '\n', '\r', '\u{1b}', '\u{7f}', '\u{85}', '\u{9f}'] {
+      expect send_text(mine, place, is_new, "Cat{char}793F") fails e
+        and e.message == no_controls
+        and e.field?.ends_with(place.name) == true
+    }
+
+    expect send_text(mine, place, is_new, "Cat\t793F") succeeds
   })
 }

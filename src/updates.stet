@@ -6,6 +6,7 @@ import ../share/fleet { UpdateDetails }
 import ./access
 import ./state { State, Update }
 import ./trucks
+import ./typed_text
 
 export mutation add(user: User, edit db: State, edit tx: Tx, details: UpdateDetails) -> Text {
   access.permit(user, :change_updates)
@@ -35,6 +36,9 @@ export mutation set_withdrawn(user: User, edit db: State, id: Text, is_withdrawn
 // Returns the details as they should be saved. It refuses a name that another update has, and a
 // model that's new to this update if no truck has it.
 fn tidied(db: State, id: Str, typed: UpdateDetails) -> UpdateDetails {
+  saved = db.updates.get(id)?.details
+  name = unicode.trim(typed.name)
+  typed_text.check_name(name, saved?.name, "name", "Enter a name of up to 80 characters.")
   for row in db.updates.all() {
     other = row.value().details
     if row.key() != id and fleet.is_same_name(other.name, typed.name) {
@@ -42,14 +46,14 @@ fn tidied(db: State, id: Str, typed: UpdateDetails) -> UpdateDetails {
     }
   }
 
-  known = trucks.models(db) + (db.updates.get(id)?.details.models else [])
+  known = trucks.models(db) + (saved?.models else [])
   if typed.models.first_where(model => not known.has(model)) is some(unknown) {
     fail calls.invalid("The fleet has no {unknown}.", field: "models")
   }
 
   UpdateDetails {
     ..typed,
-    name: unicode.trim(typed.name),
+    name,
     models: Set.of(typed.models).into_list(),
     notes: unicode.trim(typed.notes),
   }
