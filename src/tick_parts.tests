@@ -1,10 +1,14 @@
 // The software team's ticks, through the page.
+import calls { Edit }
 import test_tabs { css }
+import time { Date }
 import server/scenarios { wait }
+import ./imports { reports }
 import ./installations { tick }
 import ./main { play }
 import ./people { invited }
 import ./small_mine { small_mine }
+import ./visits { march }
 
 with scenarios, test_tabs
 
@@ -77,6 +81,29 @@ test "a record's day is corrected, and then the tick is taken back" {
     tab.click("Correct Drive on HT-4")
     tab.click("It isn't installed")
     expect tab.texts(css(".job a")) == ["Drive"]
+  })
+}
+
+test "a record can't be corrected to a day before 2000" {
+  play(() => {
+    mine = small_mine()
+    (before, tab) = (reports(mine), mine.sam.open_tab("/trucks/{mine.trucks[3]}"))
+    refusal = "Choose a day in 2000 or later."
+    to_year_27 = Edit.of(march(1), Date { year: 27, month: 2, day: 26 })
+    expect mine.sam.send(
+      Server.installations.correct_day(mine.trucks[3], mine.drive, to_year_27)
+    ) fails e and e.message == refusal
+
+    tab.click("Correct Drive on HT-4")
+    for (day, message) in [("0027-02-26", "Enter the year in full."), ("1999-12-31", refusal)] {
+      tab.type("Installed on", day)
+      tab.click("Save")
+      expect tab.is_visible(message) and reports(mine) == before
+    }
+
+    tab.type("Installed on", "2000-01-01")
+    tab.click("Save")
+    expect tab.texts(css("#installed li:last-child small")) == ["Sat 1 Jan 2000 · sam"]
   })
 }
 

@@ -84,7 +84,12 @@ fn tidied(db: State, id: Str, typed: TruckDetails) -> TruckDetails {
   saved = db.trucks.get(id)?.details
   number = unicode.trim(typed.number)
   var model = Text(unicode.trim(typed.model))
-  typed_text.check_name(number, saved?.number, "number", "Enter a fleet number of up to 20 characters.")
+  typed_text.check_name(
+    number,
+    saved?.number,
+    "number",
+    "Enter a fleet number of up to 20 characters.",
+  )
   typed_text.check_name(model, saved?.model, "model", "Enter a model of up to 60 characters.")
   for row in db.trucks.all() {
     if row.key() == id { continue }
@@ -93,7 +98,9 @@ fn tidied(db: State, id: Str, typed: TruckDetails) -> TruckDetails {
       fail calls.invalid("{other.number} is already in the fleet.", field: "number")
     }
 
-    if fleet.is_same_name(other.model, model) and fleet.is_readable(other.model) { model = other.model }
+    if fleet.is_same_name(other.model, model) and fleet.is_readable(other.model) {
+      model = other.model
+    }
   }
 
   TruckDetails { number, model }

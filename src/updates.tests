@@ -1,4 +1,5 @@
 import test_tabs { css }
+import time { Date }
 import server/scenarios { TestClient, becomes_true }
 import ../share/roles { Role }
 import ./main { play }
@@ -50,6 +51,38 @@ test "an update can't be listed twice, or for a model that the fleet doesn't hav
     for_others = UpdateDetails { ..details_of("Radar", 20, 9), models: ["Liebherr"] }
     expect sam.send(Server.updates.add(for_others)) fails e
       and e.message == "The fleet has no Liebherr."
+  })
+}
+
+test "a deadline can't be set to a day before 2000" with test_tabs {
+  play(() => {
+    (sam, _) = invited("sam", :software)
+    is_new = each(true, false)
+    tab = sam.open_tab(
+      if is_new { "/updates" } else { "/updates/{add_update(sam, "Brakes", 30, 12)}" }
+    )
+    before = sam.send(Server.update_report.list())
+    tab.click(if is_new { "List an update" } else { "Edit" })
+    tab.type("Name", "Brakes")
+    tab.type("Minutes to install", "30")
+    tab.type("Deadline", "1999-12-31")
+    tab.click(css("dialog .primary"))
+    refusal = "Choose a day in 2000 or later."
+    expect tab.texts(css(".pair .field-error")) == [refusal]
+
+    // The form doesn't send a year like this, but a call can.
+    in_year_27 = UpdateDetails {
+      ..details_of("Radar", 45, 20),
+      deadline: Date { year: 27, month: 3, day: 20 },
+    }
+
+    expect sam.send(Server.updates.add(in_year_27)) fails e and e.message == refusal
+    expect sam.send(Server.update_report.list()) == before
+
+    tab.type("Deadline", "2000-01-01")
+    tab.click(css("dialog .primary"))
+    expect sam.send(Server.update_report.list()).updates.map(it => "{it.details.deadline}")
+      == ["2000-01-01"]
   })
 }
 

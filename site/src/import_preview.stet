@@ -161,7 +161,12 @@ view DatedInPast(preview: Preview) {
       "{@pairs.size.with_noun("coming visit stays", "coming visits stay")} in the plan, although "
       "the schedule only dates the order in the past. If the work has been done, remove the visit."
     </p>
-    <Pairs pairs={@pairs} label="Visits whose order is dated in the past" first="Truck" second="Visit"/>
+    <Pairs
+      pairs={@pairs}
+      label="Visits whose order is dated in the past"
+      first="Truck"
+      second="Visit"
+    />
   </div>
 }
 
