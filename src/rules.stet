@@ -58,6 +58,12 @@ pub State is saved_state.Stored {
     )
     proved require readable
 
+    recent = tx.keeps_rule(
+      "no deadline is set, and no tick corrected, to a day before 2000",
+      are_new_days_recent(before, after),
+    )
+    proved require recent
+
     honest = tx.keeps_rule(
       "a tick is in its maker's name, and for a day that has come",
       are_honest(before, after, tx.user_id, today),
@@ -144,6 +150,14 @@ fn is_new_text_readable(before: State, after: State) -> Bool {
       it => it.details.work,
       it => not fleet.has_control_character(it),
     )
+}
+
+fn are_new_days_recent(before: State, after: State) -> Bool {
+  after.updates.all_new_values(before.updates, it => it.details.deadline, day => day.year >= 2000)
+    and after.installations.all_changes(before.installations, (_, earlier, saved) => {
+      (some(was), some(now)) = (earlier, saved) else return true
+      now.day == was.day or now.day.year >= 2000
+    })
 }
 
 fn are_honest(before: State, after: State, user_id: Str, today: Date) -> Bool {

@@ -165,6 +165,16 @@ test "no name is newly invisible, and neither it nor work gains a control charac
   }
 }
 
+test "no deadline is set, and no tick corrected, to a day before 2000" {
+  for (year, allowed) in [(2000, List.filled(1, Role.software)), (1999, [])] {
+    day = Date { year, month: 1, day: 1 }
+    update = Update { details: UpdateDetails { ..details_of("Brakes", 30, 12), deadline: day } }
+    expect who_may(db => db.updates.put(each("u1", "u3"), update)) == allowed
+    expect who_may(db => db.installations.put(("t1", "u1"), Installation { ..installed(1), day }))
+      == allowed
+  }
+}
+
 test "only an admin sets the time zone" {
   expect who_may(db => db.region = :queensland) == [:admin]
 }
