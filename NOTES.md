@@ -36,6 +36,7 @@ The record:
 - A change of model never drops an update that the planner didn't agree to drop, and it's always in the truck's history.
 - Changing a truck never changes an update, a visit or a recorded installation.
 - No change saves a new fleet number, model, update's name or order that's blank, or one of those or work that has a control character other than a tab. One with only invisible characters counts as blank.
+- No deadline is set, and no tick corrected, to a day before 2000.
 - Everything that's already saved still opens, even what would now be refused.
 - Trucks and updates are never deleted, so an installation always has its truck and its update.
 

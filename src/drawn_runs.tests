@@ -112,10 +112,15 @@ test "they agree on days at the ends of the calendar, and when the mine's day go
     for step in opening { run.make(step) }
     (first_day, last_day) = (-740_406, 2_912_018)
     expect "{date(first_day)} {date(last_day)}" == "0000-01-01 9999-12-31"
-    run.add_update(2, first_day, none)
+    expect "{date(start_of_2000)}" == "2000-01-01"
+    for day in [first_day, start_of_2000 - 1, start_of_2000] {
+      run.add_update(2, day, none)
+      run.change_update(1, 3, day, none)
+      run.correct(0, day, :sue)
+    }
+
     run.add_update(40, last_day, none)
     run.book(0, last_day, 40, false)
-    run.correct(0, first_day, :sue)
 
     // It's 1 am in Brisbane, so this tick is for a day that Perth has yet to reach.
     for step in [
@@ -447,6 +452,8 @@ fn Run.go_ahead(edit self) {
 
 // ## Updates and installations
 
+const start_of_2000 = -9921
+
 fn Run.fleet_has(self, make: Make?) -> Bool {
   only = make else return true
   @model.trucks.any(it => it.model == only.name)
@@ -457,7 +464,7 @@ fn Run.add_update(edit self, minutes: Int, deadline: Int, make: Make?) {
   name: Text = "Update {999 - @model.updates.size}"
   update = PlainUpdate { id: "", name, minutes, deadline, model: make.map(it => Text(it.name)) }
   reply = @tickers[0].post_call(Server.updates.add(update.details()))
-  if is_accepted_if(@fleet_has(make), reply) {
+  if is_accepted_if(@fleet_has(make) and deadline >= start_of_2000, reply) {
     @model.updates.push(PlainUpdate { ..update, id: reply.text_at("") })
   }
 }
@@ -467,9 +474,8 @@ fn Run.change_update(edit self, update: Int, minutes: Int, deadline: Int, make: 
   now = PlainUpdate { ..was, minutes, deadline, model: make.map(it => Text(it.name)) }
   reply =
     @tickers[0].post_call(Server.updates.change(was.id, Edit.of(was.details(), now.details())))
-  if is_accepted_if(@fleet_has(make) or now.model == was.model, reply) {
-    @model.updates[update] = now
-  }
+  is_valid = (@fleet_has(make) or now.model == was.model) and deadline >= start_of_2000
+  if is_accepted_if(is_valid, reply) { @model.updates[update] = now }
 }
 
 fn Run.withdraw_or_reinstate(edit self, update: Int) {
@@ -493,7 +499,7 @@ fn Run.correct(edit self, record: Int, day: Int, by: Ticker) {
   (truck_id, update_id) = (copy @model.trucks[was.truck].id, copy @model.updates[was.update].id)
   correcting =
     Server.installations.correct_day(truck_id, update_id, Edit.of(date(was.day), date(day)))
-  is_valid = day <= @model.today() or day == was.day
+  is_valid = start_of_2000 <= day <= @model.today() or day == was.day
   if is_accepted_if(is_valid, @tickers[Int(by)].post_call(correcting)) and day != was.day {
     at = @time_of_new_record(was.truck, was.update)
     @model.records[record] = PlainRecord { ..was, day, by: by.name, at }

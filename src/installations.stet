@@ -5,6 +5,7 @@ import time { Date }
 import server/backend { Tx, User }
 import ./access
 import ./account
+import ./entered
 import ./history
 import ./state { Installation, State }
 
@@ -76,6 +77,7 @@ export mutation correct_day(
   day = change.over(saved.day)
   if day == saved.day { return day }
   if day > db.today(tx.now) { fail calls.invalid("That day hasn't come yet.") }
+  entered.check_day(day, saved.day)
 
   corrected = Installation { ..saved, day, recorded_by: user.id, recorded_at: tx.now }
   db.installations.put((truck_id, update_id), corrected)

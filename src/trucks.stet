@@ -4,10 +4,10 @@ import unicode
 import server/backend { Tx, User }
 import ../share/fleet { TruckDetails }
 import ./access
+import ./entered
 import ./history
 import ./rollout
 import ./state { State, Truck }
-import ./typed_text
 
 // The models that are in the fleet, in order.
 pub fn models(db: State) -> List<Text> {
@@ -84,13 +84,13 @@ fn tidied(db: State, id: Str, typed: TruckDetails) -> TruckDetails {
   saved = db.trucks.get(id)?.details
   number = unicode.trim(typed.number)
   var model = Text(unicode.trim(typed.model))
-  typed_text.check_name(
+  entered.check_name(
     number,
     saved?.number,
     "number",
     "Enter a fleet number of up to 20 characters.",
   )
-  typed_text.check_name(model, saved?.model, "model", "Enter a model of up to 60 characters.")
+  entered.check_name(model, saved?.model, "model", "Enter a model of up to 60 characters.")
   for row in db.trucks.all() {
     if row.key() == id { continue }
     other = row.value().details

@@ -4,9 +4,9 @@ import unicode
 import server/backend { Tx, User }
 import ../share/fleet { UpdateDetails }
 import ./access
+import ./entered
 import ./state { State, Update }
 import ./trucks
-import ./typed_text
 
 export mutation add(user: User, edit db: State, edit tx: Tx, details: UpdateDetails) -> Text {
   access.permit(user, :change_updates)
@@ -38,7 +38,8 @@ export mutation set_withdrawn(user: User, edit db: State, id: Text, is_withdrawn
 fn tidied(db: State, id: Str, typed: UpdateDetails) -> UpdateDetails {
   saved = db.updates.get(id)?.details
   name = unicode.trim(typed.name)
-  typed_text.check_name(name, saved?.name, "name", "Enter a name of up to 80 characters.")
+  entered.check_name(name, saved?.name, "name", "Enter a name of up to 80 characters.")
+  entered.check_day(typed.deadline, saved?.deadline, field: "deadline")
   for row in db.updates.all() {
     other = row.value().details
     if row.key() != id and fleet.is_same_name(other.name, typed.name) {

@@ -7,9 +7,9 @@ import ../share/fleet { BookedVisit, Booking, VisitDetails }
 import ../share/later_visits
 import ../share/words
 import ./access
+import ./entered
 import ./history
 import ./state { Deed, State, Visit }
-import ./typed_text
 
 const too_far = "That's too far in the future."
 
@@ -29,7 +29,7 @@ export mutation book(user: User, edit db: State, edit tx: Tx, truck_id: Text, bo
     }
 
     visit = Visit { truck_id, details: tidied(details) }
-    typed_text.check(visit.details.work, none, "first.work")
+    entered.check_text(visit.details.work, none, "first.work")
     db.visits.insert(tx.new_id(), visit)
   }
 
@@ -86,7 +86,7 @@ export mutation change(
   access.permit(user, :change_visits)
   visit = access.visit(db, user, id)
   changed = tidied(details.over(visit.details))
-  typed_text.check(changed.work, visit.details.work, "work")
+  entered.check_text(changed.work, visit.details.work, "work")
   (today, days) = (db.today(tx.now), time.days_between(visit.details.day, changed.day))
   later: List<BookedVisit> = if moves_later and days != 0 {
     later_than(db, visit, today)
