@@ -32,6 +32,7 @@ pub data Outcome {
 
 pub fn outcome(db: State, rows: [Row], is_whole_fleet: Bool, today: Date) -> Outcome {
   proved require every row in rows { row.day >= today and is_working(db, row.truck_id) }
+  proved require every row in rows { row.is_readable() }
   claim every change in result.changes { can_be_made(change, db, today) }
   claim every change in result.changes { spares_others(change, rows, is_whole_fleet, today) }
 
@@ -156,12 +157,16 @@ pub fn dated_in_past(
 // ## What the claims mean
 
 // It's for a working truck, starts from the visit as it's saved, keeps any order that the visit
-// has, and doesn't put it on a day that has passed.
+// has, and doesn't put it on a day that has passed. Any new order or work can be read.
 pub spec fn can_be_made(change: Change, db: State, today: Date) -> Bool {
   is_working(db, change.truck_id)
     and (if change.was is some(was) { is_saved(was, db, change.truck_id) })
     and if change.now is some(now) {
-      now.details.day >= today and (change.was?.order is none or change.was?.order == now.order)
+      now.details.day >= today
+        and (change.was?.order == now.order
+          or (change.was?.order is none and fleet.is_readable(now.order)))
+        and (change.was?.details.work == now.details.work
+          or not fleet.has_control_character(now.details.work))
     }
 }
 

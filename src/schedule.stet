@@ -16,6 +16,10 @@ pub data Row {
   work: Work?,
 }
 
+pub spec fn Row.is_readable(self) -> Bool {
+  fleet.is_readable(@order) and if @work is some(work) { not fleet.has_control_character(work) }
+}
+
 // A row whose day has passed. It's never checked, so it may have no known truck, and any order.
 pub data PastRow { truck_id: Text?, order: Text }
 
@@ -39,6 +43,8 @@ pub fn read(text: Str, trucks: [(Text, Truck)], today: Date) -> Reading {
   claim every row in result.rows {
     row.day >= today and any (id, truck) in trucks { id == row.truck_id and not truck.is_retired }
   }
+
+  claim every row in result.rows { row.is_readable() }
 
   numbers = trucks.map(it => Text(it.1.details.number))
   separator = separator_of(text)
@@ -129,6 +135,7 @@ type Reader {
   claim every row in @reading.rows {
     row.day >= @today and any _, it in @by_number { it.0 == row.truck_id and not it.1.is_retired }
   }
+  claim every row in @reading.rows { row.is_readable() }
 
 fn Reader.add(edit self, line: Int, cells: [Text]) {
   claim identical(@by_number, old @by_number) and @today == old @today

@@ -81,6 +81,12 @@ export mutation set_retired(user: User, edit db: State, id: Text, is_retired: Bo
 // Returns the details as they should be saved, and refuses a number that another truck has. A model
 // takes the spelling that the rest of the fleet has, so that it's only listed once.
 fn tidied(db: State, id: Str, typed: TruckDetails) -> TruckDetails {
+  claim if succeeds {
+    (result.number == db.trucks.row(Text(id))?.details.number or fleet.is_readable(result.number))
+      and (result.model == db.trucks.row(Text(id))?.details.model
+        or fleet.is_readable(result.model))
+  }
+
   saved = db.trucks.get(id)?.details
   number = unicode.trim(typed.number)
   var model = Text(unicode.trim(typed.model))
@@ -92,6 +98,8 @@ fn tidied(db: State, id: Str, typed: TruckDetails) -> TruckDetails {
   )
   entered.check_name(model, saved?.model, "model", "Enter a model of up to 60 characters.")
   for row in db.trucks.all() {
+    invariant model == db.trucks.row(Text(id))?.details.model or fleet.is_readable(model)
+
     if row.key() == id { continue }
     other = row.value().details
     if fleet.is_same_name(other.number, typed.number) {

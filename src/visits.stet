@@ -21,7 +21,11 @@ export mutation book(user: User, edit db: State, edit tx: Tx, truck_id: Text, bo
   for details in run {
     invariant every id: Text {
       db.visits.row(id) == (old db).visits.row(id)
-        or ((old db).visits.row(id) is none and db.visits.row(id)?.truck_id == truck_id)
+        or ((old db).visits.row(id) is none
+          and db.visits.row(id) is some(new)
+          and new.truck_id == truck_id
+          and new.order is none
+          and not fleet.has_control_character(new.details.work))
     }
 
     if why_not(db, tx, Set(), truck_id, details.day) is some(reason) {
