@@ -121,25 +121,22 @@ pub fn dated_in_past(
   changes: [Change],
   today: Date,
 ) -> List<DatedInPast> {
+  claim every id: Text {
+    if is_left_behind(id, db, reading, changes, today) { is_among(id, result, db) }
+  }
+
   if reading.past_rows.is_empty() { return [] }
 
-  // Whether all the rows have passed, by truck and order. With no truck, it covers them all.
-  var have_passed = Map<(Text?, Text), Bool>()
-  for row in reading.past_rows {
-    for truck_id in [copy row.truck_id, none] {
-      have_passed[(truck_id, fleet.as_read(row.order))] = true
-    }
-  }
-
-  for row in reading.rows {
-    for truck_id in [some(row.truck_id), none] {
-      have_passed[(truck_id, fleet.as_read(row.order))] = false
-    }
-  }
-
+  have_passed = which_have_passed(reading)
   changed_ids = Set.of(changes.filter_map(change => change.was.map(it => copy it.id)))
   var found = List<DatedInPast>()
   for saved in db.visits.all() {
+    invariant every id: Text {
+      if is_left_behind(id, db, reading, changes, today) and _rest.rows_left().get(id) is none {
+        is_among(id, found, db)
+      }
+    }
+
     Visit { truck_id, details, order } = saved.value()
     if details.day < today or changed_ids.has(saved.key()) { continue }
     if db.trucks.get(truck_id)?.is_retired != false { continue }
@@ -152,6 +149,43 @@ pub fn dated_in_past(
   }
 
   found
+}
+
+// Whether all of an order's rows have passed, for each truck that has one. A key with no truck
+// covers the whole schedule.
+fn which_have_passed(reading: Reading) -> Map<(Text?, Text), Bool> {
+  claim every truck_id: Text {
+    every key: Text {
+      if has_only_past_rows(reading, truck_id, key) { result.get((some(truck_id), key)) == true }
+    }
+  }
+
+  var have_passed = Map<(Text?, Text), Bool>()
+  for done, row in reading.past_rows {
+    invariant every it in reading.past_rows[..done] {
+      have_passed.get((it.truck_id, fleet.as_read(it.order))) == true
+    }
+
+    key = fleet.as_read(row.order)
+    have_passed[(row.truck_id, key)] = true
+    have_passed[(none, key)] = true
+  }
+
+  for row in reading.rows {
+    invariant every truck_id: Text {
+      every key: Text {
+        if has_only_past_rows(reading, truck_id, key) {
+          have_passed.get((some(truck_id), key)) == true
+        }
+      }
+    }
+
+    key = fleet.as_read(row.order)
+    have_passed[(row.truck_id, key)] = false
+    have_passed[(none, key)] = false
+  }
+
+  have_passed
 }
 
 // ## What the claims mean
@@ -178,6 +212,33 @@ pub spec fn spares_others(change: Change, rows: [Row], is_whole_fleet: Bool, tod
   is_whole_fleet
     and was.order is not none
     and any row in rows { today <= was.details.day <= row.day }
+}
+
+// The visit is to come and isn't changed, though its truck has only past rows for its order.
+spec fn is_left_behind(
+  id: Text,
+  db: State,
+  reading: Reading,
+  changes: [Change],
+  today: Date,
+) -> Bool {
+  db.visits.row(id) is some(visit)
+    and visit.order is some(order)
+    and is_working(db, visit.truck_id)
+    and visit.details.day >= today
+    and has_only_past_rows(reading, visit.truck_id, fleet.as_read(order))
+    and every it in changes { it.was?.id != id }
+}
+
+spec fn has_only_past_rows(reading: Reading, truck_id: Text, key: Text) -> Bool {
+  (any it in reading.past_rows { it.truck_id == truck_id and fleet.as_read(it.order) == key })
+    and every it in reading.rows { it.truck_id != truck_id or fleet.as_read(it.order) != key }
+}
+
+spec fn is_among(id: Text, listed: [DatedInPast], db: State) -> Bool {
+  any it in listed {
+    db.visits.row(id) == Visit { truck_id: it.truck_id, details: it.details, order: it.order }
+  }
 }
 
 spec fn is_working(db: State, truck_id: Text) -> Bool {
