@@ -204,11 +204,26 @@ for (const tooMuch of [`${text}\nx`, text.padEnd(10_000_001, "x")]) {
 }
 
 const unclosed = "Order,Truck,Day" + '\na","'.repeat(80_000)
-for (const allWrong of [text.replaceAll("HT-", "XT-"), unclosed]) {
+const dittos = text.replace(/,x*$/gm, ',"').replaceAll(`"${"w".repeat(80)}"`, "Service")
+for (const allWrong of [text.replaceAll("HT-", "XT-"), unclosed, dittos]) {
   const given = { ...weekly, text: allWrong }
   const { wrong } = await timed("80,000 wrong lines", () => planner("imports/preview", { given }))
   assert.equal(wrong.length, 80_000)
 }
+
+const doneEarly = { ...weekly, text: text.replace(/\d{4}-\d\d-\d\d/g, inDays(-1)) }
+const warned = await timed("80,000 past rows", () => planner("imports/preview", { given: doneEarly }))
+assert.equal(warned.ready.dated_in_past.length, 80_000)
+
+// Each piece of a cell that runs over a line break is looked for among the fleet's numbers.
+const inPieces = n => `\nX${n},HT-${n},${inDays(600)},"${"é,".repeat(330_000)}\n"`
+const pieces = { text: `Order,Truck,Day,Notes${[...Array(10).keys()].map(inPieces).join("")}`, is_whole_fleet: false }
+const pieced = await timed("3,300,000 pieces", () => planner("imports/preview", { given: pieces }))
+assert.equal(pieced.ready.changes.length, 10)
+
+const wide = { ...weekly, text: `Order,Truck,Day${",x".repeat(500_000)}` }
+const named = await timed("500,000 ignored columns", () => planner("imports/preview", { given: wide }))
+assert.equal(named.ready.ignored_columns.length, 500_000)
 
 const lone = schedule(1, () => 2, { delay: 500 })
 assert.deepEqual(await importTwice("79,800 removals", lone), [0, 200, 79_800])
