@@ -101,5 +101,5 @@ What an import does:
 - One visit a day is judged on the end result, and each row that would share its day is an error. A row with wrong Minutes or Work still takes its day. One that's wrong in another way is left out of that judgment.
 - Each visit that's booked, changed or removed adds one entry to its truck's history, in the planner's name, saying that an import did it. Gaining an order is a change. A truck's screen shows each visit's order.
 - The preview warns of each working truck's visit, today or later, that would stay although its order's only rows are for days that have passed. It names the truck, the order and the visit's day, even if there's nothing to save. An order's rows are those for the visit's truck, or if there are none, those for any truck.
-- The planner first sees any ignored columns and those warnings, and next the totals, the fleet's finish before and after, and the trucks that would start or cease to need a stop. Then come the changes, the skipped rows, and the working trucks' visits that stay with no order from today to the last day. Changes go by truck and then day, which is the new day for one that moves. New visits with no minutes are pointed out.
+- The planner first sees the totals, any ignored columns, those warnings, the fleet's finish before and after, and the trucks that would start or cease to need a stop. Then come the changes, the skipped rows, and the working trucks' visits that stay with no order from today to the last day. Changes go by truck and then day, which is the new day for one that moves. New visits with no minutes are pointed out.
 - Going back, by the button or the browser, keeps the text and the box. A chosen file's text takes the place of what was pasted. If the changes are no longer those that were shown, going ahead saves nothing and shows them afresh. A different finish or stop doesn't by itself prevent saving.

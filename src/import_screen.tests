@@ -336,7 +336,7 @@ test "a preview warns of a coming visit whose order is only dated in the past" {
     expect listed(tab, "dated-in-past") == [stays]
     expect tab.is_visible("There's nothing to save.")
     expect listed(tab, "skipped") == ["2 | Fri 26 Feb has passed."]
-    expect tab.texts(css("#dated-in-past ~ #totals, #dated-in-past ~ #skipped")).size == 2
+    expect tab.texts(css("#dated-in-past ~ #impact, #dated-in-past ~ #skipped")).size == 2
   })
 }
 

@@ -25,13 +25,13 @@ fn lacks_minutes(change: Change) -> Bool {
 
 pub view PreviewDetails(preview: Preview) {
   if preview.changes.is_empty() { <p class="alert success">"There's nothing to save."</p> }
+  <Totals preview={preview}/>
   if not preview.ignored_columns.is_empty() {
     count = preview.ignored_columns.size.with_noun("column is", "columns are")
     headings = preview.ignored_columns.map(it => "“{it}”").join(", ")
     <p class="alert" id="ignored">"{count} ignored: {headings}."</p>
   }
   if not preview.dated_in_past.is_empty() { <DatedInPast preview={preview}/> }
-  <Totals preview={preview}/>
   <EffectOnPlan preview={preview}/>
   if not preview.changes.is_empty() {
     <section id="changes"><h2>"Changes"</h2><Changes preview={preview}/></section>
