@@ -1,7 +1,8 @@
 # Notes
 
 ## Open questions
-There are none.
+- Should two more uses of ditto marks be errors? README.md's rule for quotes covers neither. In cells pasted with tabs, a mark after the Truck column, followed by one before that column on the next line, still loses the second row. And two marks side by side on one line are read as one cell, so the cells after them shift left.
+- Should an order's past row for another truck bring a warning about this truck's visit? It does now, if the order has no row for this truck and no coming row for another, since a needless warning costs less than a missed one.
 
 ## Rules that always hold
 

@@ -12,7 +12,7 @@ NOTES.md has any open questions, who may do what, and the rules.
 A planner who changes a visit's day can tick "Move 3 later visits too". The truck's later visits then move by as many days, apart from those that have passed or have an order. If one would land on a visit that stays, nothing is saved.
 
 ## Importing a schedule
-On the calendar, a workshop planner presses "Import a schedule", and pastes CSV or cells from a spreadsheet, or chooses a file. They're shown what it would do before anything is saved.
+On the calendar, a workshop planner presses "Import a schedule", and pastes CSV or cells from a spreadsheet, or chooses a file. They're shown what it would do before anything is saved. That includes the columns that are ignored, and any coming visit that would stay although the schedule only dates its order in the past. Minutes may also be headed "Spare minutes".
 
     Order,Truck,Day,Minutes,Work
     W1,HT-101,8/3/2027,60,500-hour service
@@ -20,7 +20,7 @@ On the calendar, a workshop planner presses "Import a schedule", and pastes CSV 
 
 A cell in quotes may run over a line break, which is read as a space. But two stray quotes, such as ditto marks, look just the same, and would swallow the rows between them. So **a quote that runs over a line break counts as never closed if any piece of its cell, between separators or line breaks, is one of the fleet's numbers.** A line with a quote that's never closed is wrong, and nothing can be saved.
 
-**A schedule can have up to 80,000 lines, and 10 MB.** That's enough for 200 trucks to have a visit on every day of a year. One row can have 1 MiB, and the store takes 64 MiB of changes at once. A file is read as UTF-8, as UTF-16 if it's marked as Windows marks it, or else as Windows-1252.
+**A schedule can have up to 80,000 lines, and 10 MB.** That's enough for 200 trucks to have a visit on every day of a year. One row can have 1 MiB, and the store takes 64 MiB of changes at once. An import that both books and removes over some 64,000 visits is refused whole, for needing too much memory. A file is read as UTF-8, as UTF-16 if it's marked as Windows marks it, or else as Windows-1252.
 
 ## What's proved
 These are about what the server saves and sends. See also "Where the proofs stop", below.
@@ -52,6 +52,7 @@ Importing a schedule (src/imports.stet and src/matching.stet):
 - An import makes each of those changes, alters no other visit, and adds one entry to a truck's history for each. One that's refused changes nothing.
 - It never changes a truck, an update, an installation or a retired truck's visits.
 - It removes no visit unless "This is the whole fleet's schedule" was ticked, and never one that has no order or has passed.
+- A working truck's coming visit that stays is among those to warn of, if the rows that were read give that truck's order only days that have passed. Reading those rows, counting other trucks' rows, sending the warnings and giving no others are only tested.
 - Finding the right changes is only tested. So it isn't proved that every row is read, or that a visit that has a row is kept.
 
 What the server sends for the screens:
@@ -64,6 +65,8 @@ Every change that's saved (src/rules.stet, which also checks these as it's saved
 - Only a planner changes trucks or visits, and only the software team changes updates or installations. Only an admin sets the time zone, or someone else's name.
 - A change to a visit never changes an installation. A change to a truck never changes an update, a visit or an installation.
 - No visit is put on a day that has passed, and one that has an order keeps it. A tick is for a day that has come, and in the name of whoever made it or last corrected it.
+- No fleet number, model, update's name or order is set to one that's blank. None of those, and no visit's work, is set to one with a control character other than a tab. Telling which characters are invisible or control characters is only tested.
+- No deadline is set, and no tick corrected, to a day before 2000.
 - An installation keeps the minutes that its update had when it was ticked off.
 - Each change to a visit or a tick adds to that truck's history, in the name of whoever made it. No entry is ever changed or removed.
 - Each change of model is saved in that truck's history with both models, and with just the updates that it dropped.
@@ -89,9 +92,13 @@ The compiler also checks that none of the fleet's routes looks up an account, wh
 ## What's only tested
 - That each valid change is accepted and saved as it was asked for, and that invalid ones are refused. Drawn runs of changes, with days passing, restarts and a change of time zone, are made on the server and in a plain model (src/drawn_runs.tests).
 - Reading a schedule, its wrong and skipped lines, which visit each row goes to, and the rest of a preview, including the stops and the finish. The drawn runs compare these with the model, and make other changes before going ahead.
+- That stray quotes lose no row, in drawn schedules whose free text is all on one side of the Truck column, and that each headed column is either read or named as ignored.
 - That importing the same schedule again changes nothing. The drawn runs repeat every import that they save.
 - The screens' other contents: the worklist, the screens about updates and the trucks that they name or count as having dropped one, the calendar's squares, the counts, the exact date with the extra stops, and the order of each list. The queries are compared with that model after every change, and the page's main figures at the end of a run. The screens are also read back against a small mine that's planned by hand (src/small_mine.tests).
 - The box for moving later visits, its number, and the preview of the move.
+- That a dialog's advice is what the truck's screen gives after saving, for drawn bookings and changes.
+- That leaving the page is quiet once a change is saved, and warns while a tick or its Undo is unanswered.
+- That data with names and days that are now refused still opens, on a sample that an earlier release wrote (src/earlier_data.tests).
 - That no shorter stop on that day would do, and that a stop has no length only when a whole day isn't enough. Both are compared with trying each length in turn.
 - That advice for a new stop is enough on every day that its words allow.
 - That of two updates, the one that was listed first wins a tie, and that a truck can't be ticked off twice for one update.
