@@ -6,13 +6,13 @@ A rollout planner for a mine's haul trucks. Workshop planners book each truck's 
 
 Open the address that it prints, and sign in. Under Admin, set the mine's time zone, and invite a workshop planner and someone for the software team, since an admin can't do their work. `stet run` prints each invitation's link in place of mailing it. `stet test` runs the tests, which need Node 22.15 or later, and Chromium for a few.
 
-NOTES.md has any open questions, who may do what, and the rules.
+NOTES.md has who may do what, and the rest of the rules.
 
 ## When a service slips
 A planner who changes a visit's day can tick "Move 3 later visits too". The truck's later visits then move by as many days, apart from those that have passed or have an order. If one would land on a visit that stays, nothing is saved.
 
 ## Importing a schedule
-On the calendar, a workshop planner presses "Import a schedule", and pastes CSV or cells from a spreadsheet, or chooses a file. They're shown what it would do before anything is saved. That includes the columns that are ignored, and any coming visit that would stay although the schedule only dates its order in the past. Minutes may also be headed "Spare minutes".
+On the calendar, a workshop planner presses "Import a schedule", and pastes CSV or cells from a spreadsheet, or chooses a file. They're shown what it would do before anything is saved. That includes the columns that are ignored, and any coming visit that would stay although the schedule only dates its order in the past. A schedule needs the columns Order, Truck and Day, and may have Minutes and Work. Minutes may also be headed "Spare minutes".
 
     Order,Truck,Day,Minutes,Work
     W1,HT-101,8/3/2027,60,500-hour service
@@ -20,7 +20,14 @@ On the calendar, a workshop planner presses "Import a schedule", and pastes CSV 
 
 A cell in quotes may run over a line break, which is read as a space. But two stray quotes, such as ditto marks, look just the same, and would swallow the rows between them. So **a quote that runs over a line break counts as never closed if any piece of its cell, between separators or line breaks, is one of the fleet's numbers.** A line with a quote that's never closed is wrong, and nothing can be saved.
 
-**A schedule can have up to 80,000 lines, and 10 MB.** That's enough for 200 trucks to have a visit on every day of a year. One row can have 1 MiB, and the store takes 64 MiB of changes at once. An import that both books and removes over some 64,000 visits is refused whole, for needing too much memory. A file is read as UTF-8, as UTF-16 if it's marked as Windows marks it, or else as Windows-1252.
+**A schedule can have up to 80,000 lines, and 10 MB.** That's enough for 200 trucks to have a visit on every day of a year. One row can have 1 MiB, and the store takes 64 MiB of changes at once. A file is read as UTF-8, as UTF-16 if it's marked as Windows marks it, or else as Windows-1252.
+
+## Known limits
+- The rule for quotes misses two uses of ditto marks, so fill such cells in before importing. In cells that are pasted with tabs, a mark after the Truck column, followed by one before that column on the next line, loses the second row. And two marks side by side on one line are read as one cell, so the cells after them shift left.
+- Replacing a very large schedule can be refused for memory, and nothing is saved then. That happens when one import both books and removes over some 64,000 visits.
+- After a model's capitals are corrected, an update's form can offer both spellings. Either one covers that model's trucks.
+- On a phone, a long name with no spaces runs off an update's screen.
+- Reloading while a confirmation such as "Withdraw?" is open warns of an unsaved change, though nothing was sent.
 
 ## What's proved
 These are about what the server saves and sends. See also "Where the proofs stop", below.
