@@ -9,7 +9,7 @@ import test_tabs { css }
 import server/scenarios
 import ../share/fleet { TruckDetails, UpdateDetails, VisitDetails }
 import ./imports { import_schedule, rows }
-import ./main { play }
+import ./main { play_with_files }
 import ./people { invited }
 import ./truck_list
 import ./truck_report
@@ -22,7 +22,7 @@ with scenarios
 
 const saved: [u8] = embed "samples/earlier_data.bin"
 
-fn play_on_it(scene: fn()) { play(files: [("data/state.1", saved)], scene) }
+fn play_on_it(scene: fn()) { play_with_files([("data/state.1", saved)], scene) }
 
 test "it still opens, and the screens show it" with test_tabs {
   play_on_it(() => {

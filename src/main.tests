@@ -1,8 +1,12 @@
 // Scenes run the real main on a simulated network, disk and clock.
 import server/scenarios
 
-// Starts the server and runs a scene. Put any settings that the server needs here, as in "LIMIT=5".
-pub fn play(files: [(Str, [u8])] = [], scene: fn()) {
+// Starts the server and runs a scene. `stet eval` starts its scenes here too, but only while this
+// takes nothing but the scene.
+pub fn play(scene: fn()) { play_with_files([], scene) }
+
+// `files` are on the disk when the server starts. Put any settings that it needs here.
+pub fn play_with_files(files: [(Str, [u8])], scene: fn()) {
   settings: [Str] = [
     "ADMIN_EMAIL=admin@example.com",
     "ADMIN_PASSWORD=a-password",
