@@ -5,13 +5,15 @@ import server/scenarios { TestClient, anonymous, checkpoint }
 import server/two_worlds
 import ../share/fleet { Booking, Repeat, TruckDetails, UpdateDetails }
 import ./account { mailed_code, signed_in }
+import ./helpers {
+  add_truck, add_update, book_visit, details_of, import_schedule, march, rows, service,
+}
 import ./main { play }
 import ./people { invited }
-import ./updates { add_update, details_of }
-import ./visits { book_visit, march, service }
-import ./trucks { add_truck }
+import ./updates
+import ./visits
+import ./trucks
 import ./truck_report
-import ./imports { import_schedule, rows }
 import ./installations
 import ./reset
 

@@ -1,8 +1,8 @@
 import test_tabs { BrowserTab, css }
 import server/scenarios { wait }
+import ./helpers { book_visit }
 import ./main { play }
 import ./small_mine { small_mine }
-import ./visits { book_visit }
 
 with scenarios, test_tabs
 

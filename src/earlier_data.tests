@@ -8,15 +8,15 @@ import calls { Edit }
 import test_tabs { css }
 import server/scenarios
 import ../share/fleet { TruckDetails, UpdateDetails, VisitDetails }
-import ./imports { import_schedule, rows }
+import ./helpers { add_truck, coming_visits, import_schedule, march, rows }
 import ./main { play_with_files }
 import ./people { invited }
 import ./truck_list
 import ./truck_report
-import ./trucks { add_truck }
+import ./trucks
 import ./update_report
 import ./updates
-import ./visits { coming_visits, march }
+import ./visits
 
 with scenarios
 

@@ -2,13 +2,12 @@ import calls { Edit, Seen }
 import test_tabs { css }
 import server/scenarios { wait }
 import ../share/fleet { Repeat }
-import ./installations { tick }
+import ./helpers { add_truck, add_update, book_visit, change_visit, march, service, tick }
+import ./installations
 import ./main { play }
 import ./people { invited }
 import ./truck_report
-import ./trucks { add_truck }
-import ./updates { add_update }
-import ./visits { book_visit, change_visit, march, service }
+import ./visits
 
 with scenarios
 

@@ -1,13 +1,13 @@
 // Importing a schedule from the page, against the small mine.
 import test_tabs { BrowserTab, css }
 import server/scenarios { kill, start, wait }
-import ./imports { import_schedule, mine_after_a, reports, rows, text_a, visits_of }
-import ./installations { tick }
+import ./helpers {
+  add_truck, book_visit, change_visit, coming_visits, import_schedule, rows, service, tick,
+}
+import ./imports { mine_after_a, reports, text_a, visits_of }
 import ./main { play }
 import ./people { invited }
 import ./small_mine { Mine, small_mine }
-import ./trucks { add_truck }
-import ./visits { book_visit, change_visit, coming_visits, service }
 import ./calendar
 
 with scenarios, test_tabs

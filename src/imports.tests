@@ -4,12 +4,15 @@ import tasks
 import server/scenarios { TestClient, anonymous, wait }
 import ../share/fleet { BookedVisit, TruckDetails }
 import ./account { signed_in }
+import ./helpers {
+  book_visit, change_visit, coming_visits, import_schedule, march, preview_of, rows, service,
+}
 import ./main { play }
 import ./people { invited }
 import ./small_mine { Mine, small_mine }
 import ./truck_report { TruckReport }
 import ./trucks
-import ./visits { book_visit, change_visit, coming_visits, march, service }
+import ./visits
 
 with scenarios
 
@@ -24,19 +27,6 @@ pub const text_a = """
   """
 
 const schedule_a = Schedule { text: text_a, is_whole_fleet: false }
-
-pub fn rows(lines: [Str], is_whole_fleet: Bool = false) -> Schedule {
-  Schedule { text: "Order,Truck,Day\n{lines.join("\n")}", is_whole_fleet }
-}
-
-fn shown(planner: TestClient, given: Schedule) -> Preview {
-  :ready(ready) = planner.send(Server.imports.preview(given)) else panic("it has no errors")
-  ready
-}
-
-pub fn import_schedule(planner: TestClient, given: Schedule) {
-  planner.send(Server.imports.save(given, shown(planner, given).fingerprint))
-}
 
 pub fn mine_after_a() -> Mine {
   mine = small_mine()
@@ -72,7 +62,7 @@ test "an import saves each change with one entry in the history, and a second sa
   play(() => {
     mine = small_mine()
     before = reports(mine)
-    ready = shown(mine.pat, schedule_a)
+    ready = preview_of(mine.pat, schedule_a)
     expect reports(mine) == before
 
     mine.pat.send(Server.imports.save(schedule_a, ready.fingerprint))
@@ -95,7 +85,7 @@ test "an import saves each change with one entry in the history, and a second sa
 test "a preview says which trucks would start or cease to need a stop, and the finish" {
   play(() => {
     mine = small_mine()
-    expect shown(mine.pat, schedule_a).impact == Impact {
+    expect preview_of(mine.pat, schedule_a).impact == Impact {
       starting: [],
       ceasing: ["HT-2", "HT-3"],
       finish_before: :unknown,
@@ -103,7 +93,7 @@ test "a preview says which trucks would start or cease to need a stop, and the f
     }
 
     import_schedule(mine.pat, schedule_a)
-    expect shown(mine.pat, rows(["W1,HT-1,9/3/2027"], is_whole_fleet: true)).impact == Impact {
+    expect preview_of(mine.pat, rows(["W1,HT-1,9/3/2027"], is_whole_fleet: true)).impact == Impact {
       starting: ["HT-2", "HT-3"],
       ceasing: [],
       finish_before: :on(march(12)),
@@ -141,7 +131,7 @@ test "only a workshop planner can preview or import, even with the right fingerp
   play(() => {
     mine = small_mine()
     (before, given) = (reports(mine), rows(["W7,HT-4,1/3/2027"]))
-    fingerprint = shown(mine.pat, given).fingerprint
+    fingerprint = preview_of(mine.pat, given).fingerprint
     for (caller, status) in [
       (copy mine.sam, 403),
       (signed_in("admin"), 403),
@@ -167,7 +157,7 @@ test "a call saves nothing unless its own changes were shown, and it has no wron
   play(() => {
     mine = mine_after_a()
     row = "W1,HT-1,9/3/2027"
-    fingerprint = shown(mine.pat, rows([row])).fingerprint
+    fingerprint = preview_of(mine.pat, rows([row])).fingerprint
     expect_refusal(mine, rows([row]), "")
     expect_refusal(mine, rows(["W1,HT-1,10/3/2027"]), fingerprint)
     expect_refusal(mine, rows([row], is_whole_fleet: true), fingerprint)
@@ -192,7 +182,7 @@ type Upset =
 test "nothing is saved if the changes are no longer those that were shown" {
   play(() => {
     (mine, (pia, _)) = (mine_after_a(), invited("pia", :planner))
-    fingerprint = shown(mine.pat, next_week()).fingerprint
+    fingerprint = preview_of(mine.pat, next_week()).fingerprint
     saved = mine.trucks.map(id => coming_visits(pia, id))
     match each(Upset.all) {
       :before_differs => change_visit(pia, saved[0][1], service(7, 50))
@@ -211,7 +201,7 @@ test "nothing is saved if the changes are no longer those that were shown" {
 test "a change that leaves those that were shown as they are doesn't stop the import" {
   play(() => {
     (mine, (pia, _)) = (mine_after_a(), invited("pia", :planner))
-    fingerprint = shown(mine.pat, next_week()).fingerprint
+    fingerprint = preview_of(mine.pat, next_week()).fingerprint
     change_visit(pia, coming_visits(pia, mine.trucks[1])[0], service(9, 45))
     _ = book_visit(pia, mine.trucks[2], 4, 60)
     ht_3 = TruckDetails { number: "HT-3", model: "Komatsu 930E" }
@@ -232,7 +222,7 @@ test "of two imports and an edit of the same visit at once, just one is saved, a
     simulate(only: [], () => {
       (mine, (pia, _)) = (small_mine(), invited("pia", :planner))
       (before, visit) = (reports(mine), coming_visits(pia, mine.trucks[2])[0])
-      going_ahead = Server.imports.save(schedule_a, shown(pia, schedule_a).fingerprint)
+      going_ahead = Server.imports.save(schedule_a, preview_of(pia, schedule_a).fingerprint)
       replies = tasks.map_index(3, i => match i {
         0 => mine.pat.post_call(going_ahead)
         1 => pia.post_call(going_ahead)

@@ -2,11 +2,14 @@ import tasks
 import server/scenarios { TestClient, kill, start, wait }
 import ../share/fleet { TruckDetails, UpdateDetails }
 import ../share/roles { Role }
+import ./helpers {
+  add_truck, add_update, book_visit, change_visit, details_of, march, service, tick,
+}
 import ./main { play }
 import ./people { invited }
-import ./trucks { add_truck }
-import ./updates { add_update, details_of }
-import ./visits { book_visit, change_visit, march, service }
+import ./trucks
+import ./updates
+import ./visits
 import ./truck_report
 
 with scenarios
@@ -18,10 +21,6 @@ fn set_up() -> Scene {
   ((pat, _), (sam, _)) = (invited("pat", :planner), invited("sam", :software))
   (truck, brakes) = (add_truck(pat, "HT-1"), add_update(sam, "Brakes", 30, 12))
   Scene { pat, sam, truck, brakes }
-}
-
-pub fn tick(software: TestClient, truck: Str, update: Str) -> Record {
-  software.send(Server.installations.tick_off(truck, update))
 }
 
 fn Scene.records(self) -> List<Record> {

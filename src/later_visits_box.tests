@@ -3,12 +3,13 @@ import calls { Seen }
 import test_tabs { BrowserTab, css }
 import server/scenarios { wait }
 import ../share/fleet { Booking, Repeat, Schedule, VisitDetails }
-import ./imports { import_schedule, reports, rows, visits_of }
+import ./helpers { book_visit, change_visit, coming_visits, import_schedule, rows, service }
+import ./imports { reports, visits_of }
 import ./main { play }
 import ./moving_later { newest_entry }
 import ./people { invited }
 import ./small_mine { Mine, small_mine }
-import ./visits { book_visit, change_visit, coming_visits, service }
+import ./visits
 
 with scenarios, test_tabs
 

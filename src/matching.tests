@@ -1,6 +1,6 @@
 import ../share/fleet { TruckDetails }
+import ./helpers { march, service }
 import ./state { Truck }
-import ./visits { march, service }
 
 // Today is the 3rd, and HT-9 is retired. Each visit has 60 minutes, and is for a service.
 fn sample() -> State {

@@ -1,10 +1,10 @@
 import test_tabs
 import server/scenarios { wait }
 import ./account { signed_in }
+import ./helpers { march }
 import ./main { play }
 import ./overview
 import ./people { invited }
-import ./visits { march }
 
 test "an admin moves the mine to Queensland, where the day changes two hours sooner"
     with scenarios, test_tabs {

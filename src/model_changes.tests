@@ -4,14 +4,13 @@ import tasks
 import test_tabs { BrowserTab, css }
 import server/scenarios { kill, start, wait }
 import ../share/fleet { TruckDetails, UpdateDetails }
-import ./installations { tick }
+import ./helpers { add_truck, book_visit, details_of, tick }
 import ./main { play }
 import ./people { invited }
 import ./small_mine { Mine, small_mine }
 import ./truck_report
-import ./trucks { add_truck }
-import ./updates { details_of }
-import ./visits { book_visit }
+import ./trucks
+import ./updates
 
 with scenarios, test_tabs
 

@@ -4,12 +4,12 @@ import tasks
 import time { Date }
 import server/scenarios { TestClient, anonymous, kill, start, wait }
 import ../share/fleet { BookedVisit, VisitDetails }
-import ./imports { import_schedule, reports, rows, visits_of }
-import ./installations { tick }
+import ./helpers { book_visit, coming_visits, import_schedule, march, rows, service, tick }
+import ./imports { reports, visits_of }
 import ./main { play }
 import ./people { invited }
 import ./small_mine { Mine, small_mine }
-import ./visits { book_visit, coming_visits, march, service }
+import ./visits
 
 with scenarios
 

@@ -1,12 +1,12 @@
 // Names that look the same on the screen have to be the same to the app.
 import server/scenarios
 import ../share/fleet { UpdateDetails }
+import ./helpers { add_truck, add_update, details_of }
 import ./main { play }
 import ./people { invited }
 import ./truck_list
 import ./truck_report
-import ./trucks { add_truck }
-import ./updates { add_update, details_of }
+import ./updates
 
 with scenarios
 

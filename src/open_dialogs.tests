@@ -3,11 +3,10 @@ import calls { Seen }
 import test_tabs { BrowserTab, css }
 import server/scenarios { TestClient, wait }
 import ../share/fleet { BookedVisit, VisitDetails }
+import ./helpers { add_truck, add_update, book_visit, change_visit, coming_visits, service }
 import ./main { play }
 import ./people { invited }
-import ./trucks { add_truck }
-import ./updates { add_update }
-import ./visits { book_visit, change_visit, coming_visits, service }
+import ./visits
 
 with scenarios, test_tabs
 

@@ -1,12 +1,9 @@
 import test_tabs { BrowserTab, css }
 import server/scenarios { becomes_true, wait }
-import ./installations { tick }
+import ./helpers { add_truck, add_update, book_visit, tick }
 import ./main { play }
 import ./people { invited }
 import ./small_mine { small_mine }
-import ./trucks { add_truck }
-import ./updates { add_update }
-import ./visits { book_visit }
 
 with scenarios, test_tabs
 

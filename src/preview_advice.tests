@@ -4,10 +4,10 @@ import random
 import test_tabs { BrowserTab, css }
 import server/scenarios { wait }
 import ../share/fleet { UpdateDetails }
+import ./helpers { add_truck }
 import ./main { play }
 import ./plain_mine { date }
 import ./small_mine { Mine, small_mine }
-import ./trucks { add_truck }
 import ./update_report
 import ./updates
 

@@ -1,5 +1,5 @@
 import ../share/fleet { TruckDetails }
-import ./visits { march }
+import ./helpers { march, spelled }
 
 // Each truck's id is its number, and HT-9 is retired. Today is 1 March.
 fn reading_of(lines: [Str]) -> Reading {
@@ -10,8 +10,6 @@ fn reading_of(lines: [Str]) -> Reading {
 
   read(lines.join("\n"), trucks, march(1))
 }
-
-pub fn spelled(remarks: [Remark]) -> List<Text> { remarks.map(it => "{it.line}: {it.reason}") }
 
 const all_columns = "Order,Truck,Day,Minutes,Work"
 

@@ -11,11 +11,10 @@
 // HT-9 is retired and Maps is withdrawn, so neither should count anywhere.
 import server/scenarios { TestClient }
 import ../share/fleet { UpdateDetails }
-import ./installations { tick }
+import ./helpers { add_truck, add_update, book_visit, details_of, tick }
 import ./people { invited }
-import ./trucks { add_truck }
-import ./updates { add_update, details_of }
-import ./visits { book_visit }
+import ./trucks
+import ./updates
 
 // Pat is a planner, and Sam is on the software team. `trucks[0]` is HT-1.
 pub data Mine {

@@ -1,7 +1,6 @@
 // These tests break each rule on purpose. The mutations never do, so nothing else would notice if
 // one were weakened or removed.
-import ./updates { details_of }
-import ./visits { march, service }
+import ./helpers { details_of, march, service }
 
 fn truck(number: Str) -> Truck {
   Truck { details: TruckDetails { number, model: "Cat 793F" } }

@@ -3,12 +3,12 @@ import calls { Edit }
 import test_tabs { css }
 import time { Date }
 import server/scenarios { wait }
+import ./helpers { march, tick }
 import ./imports { reports }
-import ./installations { tick }
+import ./installations
 import ./main { play }
 import ./people { invited }
 import ./small_mine { small_mine }
-import ./visits { march }
 
 with scenarios, test_tabs
 

@@ -1,9 +1,9 @@
 import test_tabs { css }
 import server/scenarios { wait }
+import ./helpers { add_update }
 import ./main { play }
 import ./people { invited }
 import ./small_mine { small_mine }
-import ./updates { add_update }
 
 with scenarios, test_tabs
 

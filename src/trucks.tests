@@ -1,14 +1,11 @@
 import test_tabs { css }
 import server/scenarios { TestClient }
 import ../share/roles { Role }
+import ./helpers { add_truck }
 import ./main { play }
 import ./people { invited }
 
 with scenarios
-
-pub fn add_truck(planner: TestClient, number: Str, model: Str = "Cat 793F") -> Text {
-  planner.send(Server.trucks.add(TruckDetails { number, model }))
-}
 
 test "a planner adds trucks, which everyone sees in order" with test_tabs {
   play(() => {

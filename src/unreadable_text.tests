@@ -3,14 +3,14 @@ import calls { Edit }
 import test_tabs { css }
 import server/scenarios
 import ../share/fleet { Booking, Schedule, TruckDetails, VisitDetails }
+import ./helpers { add_truck, coming_visits, details_of, service, spelled }
 import ./imports { reports }
 import ./main { play }
-import ./schedule { spelled }
 import ./small_mine { Mine, small_mine }
 import ./truck_list
-import ./trucks { add_truck }
-import ./updates { details_of }
-import ./visits { coming_visits, service }
+import ./trucks
+import ./updates
+import ./visits
 
 with scenarios
 

@@ -2,21 +2,12 @@ import test_tabs { css }
 import time { Date }
 import server/scenarios { TestClient, becomes_true }
 import ../share/roles { Role }
+import ./helpers { add_truck, add_update, details_of }
 import ./main { play }
 import ./people { invited }
-import ./trucks { add_truck }
 import ./update_report
-import ./visits { march }
 
 with scenarios
-
-pub fn details_of(name: Str, minutes: Int, deadline: Int) -> UpdateDetails {
-  UpdateDetails { name, minutes, deadline: march(deadline) }
-}
-
-pub fn add_update(software: TestClient, name: Str, minutes: Int, deadline: Int) -> Text {
-  software.send(Server.updates.add(details_of(name, minutes, deadline)))
-}
 
 test "the software team lists an update for one model, after a mistake" with test_tabs {
   play(() => {

@@ -1,12 +1,10 @@
 // Planners' work on visits, through the page.
 import test_tabs { css }
 import server/scenarios { wait }
+import ./helpers { add_truck, add_update, book_visit }
 import ./main { play }
 import ./people { invited }
 import ./small_mine { small_mine }
-import ./trucks { add_truck }
-import ./updates { add_update }
-import ./visits { book_visit }
 
 with scenarios, test_tabs
 

@@ -2,33 +2,12 @@ import tasks
 import server/scenarios { TestClient, kill, start, wait }
 import ../share/fleet { Repeat }
 import ../share/roles { Role }
+import ./helpers { add_truck, book_visit, change_visit, coming_visits, service }
 import ./main { play }
 import ./people { invited }
-import ./truck_report
-import ./trucks { add_truck }
+import ./trucks
 
 with scenarios
-
-// A scene starts on Monday 1 March 2027, at 5 pm in Perth.
-pub fn march(day: Int) -> Date { Date.of(2027, 3, day) else panic("March has 31 days") }
-
-pub fn service(day: Int, spare_minutes: Int) -> VisitDetails {
-  VisitDetails { day: march(day), spare_minutes, work: "Service" }
-}
-
-pub fn book_visit(planner: TestClient, truck: Str, day: Int, spare_minutes: Int) -> BookedVisit {
-  planner.send(Server.visits.book(truck, Booking { first: service(day, spare_minutes) }))
-  coming_visits(planner, truck).first_where(visit => visit.details.day == march(day))
-    else panic("it was just booked")
-}
-
-pub fn change_visit(planner: TestClient, visit: BookedVisit, details: VisitDetails) {
-  _ = planner.send(Server.visits.change(visit.id, Edit.of(visit.details, details)))
-}
-
-pub fn coming_visits(client: TestClient, truck: Str) -> List<BookedVisit> {
-  client.send(Server.truck_report.get(truck)).workload.visits
-}
 
 fn coming_days(client: TestClient, truck: Str) -> List<Int> {
   coming_visits(client, truck).map(visit => visit.details.day.day)

@@ -1,10 +1,9 @@
 import test_tabs { css }
 import server/scenarios
+import ./helpers { add_truck, book_visit }
 import ./main { play }
 import ./people { invited }
 import ./small_mine { small_mine }
-import ./trucks { add_truck }
-import ./visits { book_visit }
 
 with scenarios, test_tabs
 

@@ -1,0 +1,69 @@
+// What the tests of the fleet share, whichever mine they use. A day is one of March 2027.
+// small_mine.tests has a mine to start from, and people come from account.tests and people.tests.
+import calls { Edit }
+import time { Date }
+import server/scenarios { TestClient }
+import ../share/fleet { BookedVisit, Booking, Schedule, TruckDetails, UpdateDetails, VisitDetails }
+import ./imports { Preview }
+import ./installations { Record }
+import ./schedule { Remark }
+import ./truck_report
+import ./trucks
+import ./updates
+import ./visits
+
+// ## Values
+
+// A scene starts on Monday 1 March 2027, at 5 pm in Perth.
+pub fn march(day: Int) -> Date { Date.of(2027, 3, day) else panic("March has 31 days") }
+
+pub fn service(day: Int, spare_minutes: Int) -> VisitDetails {
+  VisitDetails { day: march(day), spare_minutes, work: "Service" }
+}
+
+pub fn details_of(name: Str, minutes: Int, deadline: Int) -> UpdateDetails {
+  UpdateDetails { name, minutes, deadline: march(deadline) }
+}
+
+pub fn rows(lines: [Str], is_whole_fleet: Bool = false) -> Schedule {
+  Schedule { text: "Order,Truck,Day\n{lines.join("\n")}", is_whole_fleet }
+}
+
+pub fn spelled(remarks: [Remark]) -> List<Text> { remarks.map(it => "{it.line}: {it.reason}") }
+
+// ## Calls to the server
+
+pub fn add_truck(planner: TestClient, number: Str, model: Str = "Cat 793F") -> Text {
+  planner.send(Server.trucks.add(TruckDetails { number, model }))
+}
+
+pub fn add_update(software: TestClient, name: Str, minutes: Int, deadline: Int) -> Text {
+  software.send(Server.updates.add(details_of(name, minutes, deadline)))
+}
+
+pub fn book_visit(planner: TestClient, truck: Str, day: Int, spare_minutes: Int) -> BookedVisit {
+  planner.send(Server.visits.book(truck, Booking { first: service(day, spare_minutes) }))
+  coming_visits(planner, truck).first_where(visit => visit.details.day == march(day))
+    else panic("it was just booked")
+}
+
+pub fn change_visit(planner: TestClient, visit: BookedVisit, details: VisitDetails) {
+  _ = planner.send(Server.visits.change(visit.id, Edit.of(visit.details, details)))
+}
+
+pub fn coming_visits(client: TestClient, truck: Str) -> List<BookedVisit> {
+  client.send(Server.truck_report.get(truck)).workload.visits
+}
+
+pub fn tick(software: TestClient, truck: Str, update: Str) -> Record {
+  software.send(Server.installations.tick_off(truck, update))
+}
+
+pub fn preview_of(planner: TestClient, given: Schedule) -> Preview {
+  :ready(ready) = planner.send(Server.imports.preview(given)) else panic("it has no errors")
+  ready
+}
+
+pub fn import_schedule(planner: TestClient, given: Schedule) {
+  planner.send(Server.imports.save(given, preview_of(planner, given).fingerprint))
+}
