@@ -4,10 +4,9 @@ import server/scenarios { kill, start, wait }
 import ./helpers {
   add_truck, book_visit, change_visit, coming_visits, import_schedule, rows, service, tick,
 }
-import ./imports { mine_after_a, reports, text_a, visits_of }
 import ./main { play }
 import ./people { invited }
-import ./small_mine { Mine, small_mine }
+import ./small_mine { Mine, mine_with_orders, sample_text, small_mine }
 import ./calendar
 
 with scenarios, test_tabs
@@ -26,8 +25,6 @@ fn Mine.advice(self, truck: Int) -> List<Text> {
   @pat.open_tab("/trucks/{@trucks[truck]}").texts(css(".advice strong"))
 }
 
-fn Mine.entry_count(self) -> Int { reports(self).sum(truck => truck.history.size) }
-
 // To book, change and remove, and then unchanged, skipped and left with no order.
 fn totals(tab: BrowserTab) -> Text { tab.texts(css("#totals dd")).join(", ") }
 
@@ -43,8 +40,8 @@ fn listed(tab: BrowserTab, id: Str) -> List<Text> {
 test "a planner is shown what a schedule would do, and goes back or goes ahead" {
   play(() => {
     mine = small_mine()
-    (before, entries) = (reports(mine), mine.entry_count())
-    tab = mine.paste(text_a)
+    before = mine.reports()
+    tab = mine.paste(sample_text)
     expect totals(tab) == "2, 1 with no minutes, 2, 0, 0, 2, 3"
     expect impact(tab) == ["No date yet → Fri 12 Mar", "No trucks", "2 trucks: HT-2, HT-3"]
     expect listed(tab, "changes") == [
@@ -61,13 +58,15 @@ test "a planner is shown what a schedule would do, and goes back or goes ahead" 
     ]
 
     tab.click("Go back")
-    expect tab.value("Schedule") == text_a and not tab.is_checked(box) and reports(mine) == before
+    expect tab.value("Schedule") == sample_text
+      and not tab.is_checked(box)
+      and mine.reports() == before
 
     tab.click("Preview")
     tab.set_network(each(:ok, :lost_request(1), :lost_reply(1)))
     tab.click("Go ahead")
     wait(45s)
-    expect tab.address() == "/calendar" and mine.entry_count() == entries + 4
+    expect tab.address() == "/calendar" and mine.entries_since(before).size == 4
     tab.click("Import a schedule")
     expect tab.value("Schedule") == ""
     tab.click("Overview")
@@ -81,9 +80,9 @@ test "a planner is shown what a schedule would do, and goes back or goes ahead" 
 
 test "the browser's Back keeps the text too, and Forward doesn't offer a preview of older text" {
   play(() => {
-    tab = small_mine().paste(text_a)
+    tab = small_mine().paste(sample_text)
     tab.back()
-    expect tab.value("Schedule") == text_a and not tab.is_visible("Go ahead")
+    expect tab.value("Schedule") == sample_text and not tab.is_visible("Go ahead")
     tab.forward()
     expect tab.is_visible("Go ahead")
     tab.back()
@@ -100,17 +99,17 @@ fn choose(tab: BrowserTab, bytes: [u8]) {
 
 test "after a restart, the same schedule from a spreadsheet's file has nothing to save" {
   play(() => {
-    mine = mine_after_a()
+    mine = mine_with_orders()
     kill()
     start([])
     tab = mine.pat.open_tab("/calendar/import")
-    choose(tab, "\u{feff}{text_a.replace("\n", "\r\n")}\r\n")
+    choose(tab, "\u{feff}{sample_text.replace("\n", "\r\n")}\r\n")
     tab.click(box)
     tab.click("Preview")
     expect totals(tab) == "0, 0, 0, 4, 2, 3"
     expect tab.is_visible("There's nothing to save.") and not tab.is_visible("Go ahead")
     tab.click("Go back")
-    expect tab.value("Schedule").lines() == text_a.lines()
+    expect tab.value("Schedule").lines() == sample_text.lines()
   })
 }
 
@@ -127,15 +126,16 @@ test "a file may be in any of the encodings that a spreadsheet saves" {
 test "a file that isn't text is refused, and leaves what was pasted" {
   play(() => {
     tab = invited("pat", :planner).0.open_tab("/calendar/import")
-    tab.type("Schedule", text_a)
+    tab.type("Schedule", sample_text)
     choose(tab, ['P', 'K', 3, 4, 0, 0, 0x96])
-    expect tab.has_text(css("form [role=alert]"), "isn't text") and tab.value("Schedule") == text_a
+    expect tab.has_text(css("form [role=alert]"), "isn't text")
+      and tab.value("Schedule") == sample_text
   })
 }
 
 test "two visits swap days, by cells that are pasted from a spreadsheet" {
   play(() => {
-    mine = mine_after_a()
+    mine = mine_with_orders()
     tab = mine.paste("day\tBay\tTRUCK\torder\n17/3/2027\t2\tHT-3\tw3\n3/3/2027\t\tHT-3\tW4\n")
     expect impact(tab) == ["Fri 12 Mar → Wed 17 Mar", "1 truck: HT-3", "No trucks"]
     expect listed(tab, "changes") == [
@@ -144,14 +144,14 @@ test "two visits swap days, by cells that are pasted from a spreadsheet" {
     ]
 
     tab.click("Go ahead")
-    expect visits_of(mine, 2) == ["W4 3 0 Oil", "W3 17 135 Service"]
+    expect mine.visits(2) == ["W4 3 0 Oil", "W3 17 135 Service"]
     expect mine.advice(2) == ["Needs a stop of 90 min on Wed 10 Mar"]
   })
 }
 
 test "only the whole fleet's schedule removes visits" {
   play(() => {
-    mine = mine_after_a()
+    mine = mine_with_orders()
     tab = mine.paste("Order,Truck,Day\nW1,HT-1,9/3/2027\nW2,HT-2,28/2/2027")
     move = "HT-1 | Change | W1 · Mon 8 Mar · 50 min · Service | W1 · Tue 9 Mar · 50 min · Service"
     expect listed(tab, "changes") == [move]
@@ -167,7 +167,7 @@ test "only the whole fleet's schedule removes visits" {
     ]
 
     tab.click("Go ahead")
-    expect [0, 1, 2, 3].map(truck => visits_of(mine, truck).join(", "))
+    expect [0, 1, 2, 3].map(truck => mine.visits(truck).join(", "))
       == ["- 1 60 Service, W1 9 50 Service", "- 12 90 Service", "W4 17 0 Oil", "- 1 150 Service"]
     tab.click("Import a schedule")
     expect not tab.is_checked(box)
@@ -178,8 +178,8 @@ test "only the whole fleet's schedule removes visits" {
 
 test "every wrong line is shown with its reason, and nothing is saved" {
   play(() => {
-    mine = mine_after_a()
-    before = reports(mine)
+    mine = mine_with_orders()
+    before = mine.reports()
     text = """
       Order,Truck,Day,Minutes
       W7,HT-1,22/3/2027,60
@@ -200,7 +200,7 @@ test "every wrong line is shown with its reason, and nothing is saved" {
     ]
     expect tab.value("Schedule") == text
       and not tab.is_visible("Go ahead")
-      and reports(mine) == before
+      and mine.reports() == before
   })
 }
 
@@ -240,7 +240,7 @@ test "a cell in quotes may run over a line break, and mention a truck" {
       == ["HT-1 | Book No minutes | — | W1 · Mon 22 Mar · 0 min · Tyres, front and HT-2's spare"]
     expect ignored(tab).is_empty()
     tab.click("Go ahead")
-    expect visits_of(mine, 0)[2..] == ["W1 22 0 Tyres, front and HT-2's spare"]
+    expect mine.visits(0)[2..] == ["W1 22 0 Tyres, front and HT-2's spare"]
   })
 }
 
@@ -269,7 +269,7 @@ test "a preview names the columns that it ignores, even if there's nothing to sa
     named: List<Text> = ["2 columns are ignored: “Mins”, “Bay”."]
     expect ignored(tab) == named
     tab.click("Go ahead")
-    expect visits_of(mine, 0)[1] == "W1 8 50 Service"
+    expect mine.visits(0)[1] == "W1 8 50 Service"
 
     again = mine.paste(under_headings("Mins,Bay"))
     expect again.is_visible("There's nothing to save.") and ignored(again) == named
@@ -363,24 +363,24 @@ test "there's no such warning if the visit is moved or removed" {
 test "if a visit has changed since the preview, nothing is saved and it's shown afresh" {
   play(() => {
     (mine, (pia, _)) = (small_mine(), invited("pia", :planner))
-    tab = mine.paste(text_a)
+    tab = mine.paste(sample_text)
     change_visit(pia, coming_visits(pia, mine.trucks[0])[1], service(8, 40))
-    before = reports(mine)
+    before = mine.reports()
     wait(each(0s, 6m))
     tab.click("Go ahead")
-    expect tab.has_text(css("#refused"), "Nothing was saved") and reports(mine) == before
+    expect tab.has_text(css("#refused"), "Nothing was saved") and mine.reports() == before
     expect listed(tab, "changes")[0].ends_with("| W1 · Mon 8 Mar · 40 min · Service")
     expect impact(tab)[0] == "No date yet → No date yet"
 
     _ = tick(mine.sam, mine.trucks[0], mine.brakes)
     tab.click("Go ahead")
-    expect visits_of(mine, 0) == ["- 1 60 Service", "W1 8 40 Service"]
+    expect mine.visits(0) == ["- 1 60 Service", "W1 8 40 Service"]
   })
 }
 
 test "a line that has become wrong since the preview is shown, with the text" {
   play(() => {
-    mine = mine_after_a()
+    mine = mine_with_orders()
     text = "Order,Truck,Day\nW1,HT-1,9/3/2027"
     tab = mine.paste(text)
     _ = book_visit(mine.pat, mine.trucks[0], 9, 20)
@@ -392,7 +392,7 @@ test "a line that has become wrong since the preview is shown, with the text" {
 
 test "a visit keeps its order when it's changed by hand, and is found by it after it's missed" {
   play(() => {
-    mine = mine_after_a()
+    mine = mine_with_orders()
     office = mine.pat.open_tab("/trucks/{mine.trucks[2]}")
     office.click("Change the visit on Wed 3 Mar")
     office.type("Spare minutes", "140")
@@ -403,18 +403,18 @@ test "a visit keeps its order when it's changed by hand, and is found by it afte
     tab = mine.paste("Order,Truck,Day\nW3,HT-3,5/3/2027")
     expect impact(tab)[1..] == ["No trucks", "1 truck: HT-3"]
     tab.click("Go ahead")
-    expect visits_of(mine, 2) == ["W3 5 140 Service", "W4 17 0 Oil"] and mine.advice(2).is_empty()
+    expect mine.visits(2) == ["W3 5 140 Service", "W4 17 0 Oil"] and mine.advice(2).is_empty()
     expect mine.pat.send(Server.calendar.get(-1)).trucks[2].visits.map(it => it.day().day) == [5]
   })
 }
 
 test "a visit that has an order can be removed by hand" {
   play(() => {
-    mine = mine_after_a()
+    mine = mine_with_orders()
     tab = mine.pat.open_tab("/trucks/{mine.trucks[2]}")
     for button in ["Change the visit on Wed 3 Mar", "Remove visit", "Remove"] { tab.click(button) }
 
-    expect visits_of(mine, 2) == ["W4 17 0 Oil"]
+    expect mine.visits(2) == ["W4 17 0 Oil"]
   })
 }
 

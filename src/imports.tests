@@ -9,90 +9,47 @@ import ./helpers {
 }
 import ./main { play }
 import ./people { invited }
-import ./small_mine { Mine, small_mine }
-import ./truck_report { TruckReport }
+import ./small_mine { Mine, mine_with_orders, sample_schedule, small_mine }
 import ./trucks
 import ./visits
 
 with scenarios
 
-pub const text_a = """
-  Order,Truck,Day,Minutes,Work
-  W1,HT-1,8/3/2027,,
-  W2,ht-2,9/3/2027,30,"Tyres, front"
-  W3,HT-3,2027-03-03,135,
-  W4,HT-3,17/03/2027,,Oil
-  W5,HT-9,4/3/2027,60,
-  W6,HT-1,26/2/2027,60,
-  """
-
-const schedule_a = Schedule { text: text_a, is_whole_fleet: false }
-
-pub fn mine_after_a() -> Mine {
-  mine = small_mine()
-  import_schedule(mine.pat, schedule_a)
-  mine
-}
-
-// All that the working trucks' screens are sent, which includes their histories.
-pub fn reports(mine: Mine) -> List<TruckReport> {
-  mine.trucks.map(id => mine.pat.send(Server.truck_report.get(id)))
-}
-
-// Each of a truck's coming visits, as its order, day of the month, minutes and work.
-pub fn visits_of(mine: Mine, truck: Int) -> List<Text> {
-  coming_visits(mine.pat, mine.trucks[truck]).map(it => {
-    "{it.order else "-"} {it.details.day.day} {it.details.spare_minutes} {it.details.work}"
-  })
-}
-
-// What has been added to the histories since `before`, oldest first for each truck.
-fn new_entries(mine: Mine, before: [TruckReport]) -> List<Text> {
-  var added = List<Text>()
-  for i, truck in reports(mine) {
-    for entry in truck.history.reversed()[before[i].history.size..] {
-      added.push("{truck.details.number} {entry.by}: {entry.text}")
-    }
-  }
-
-  added
-}
-
 test "an import saves each change with one entry in the history, and a second saves nothing" {
   play(() => {
     mine = small_mine()
-    before = reports(mine)
-    ready = preview_of(mine.pat, schedule_a)
-    expect reports(mine) == before
+    before = mine.reports()
+    ready = preview_of(mine.pat, sample_schedule)
+    expect mine.reports() == before
 
-    mine.pat.send(Server.imports.save(schedule_a, ready.fingerprint))
-    expect visits_of(mine, 0) == ["- 1 60 Service", "W1 8 50 Service"]
-    expect visits_of(mine, 1) == ["W2 9 30 Tyres, front", "- 12 90 Service"]
-    expect visits_of(mine, 2) == ["W3 3 135 Service", "W4 17 0 Oil"]
-    expect new_entries(mine, before) == [
+    mine.pat.send(Server.imports.save(sample_schedule, ready.fingerprint))
+    expect mine.visits(0) == ["- 1 60 Service", "W1 8 50 Service"]
+    expect mine.visits(1) == ["W2 9 30 Tyres, front", "- 12 90 Service"]
+    expect mine.visits(2) == ["W3 3 135 Service", "W4 17 0 Oil"]
+    expect mine.entries_since(before) == [
       "HT-1 pat: Gave an order to the visit on Mon 8 Mar (W1, by import)",
       "HT-2 pat: Booked 30 min on Tue 9 Mar (W2, by import)",
       "HT-3 pat: Changed the visit on Wed 3 Mar from 100 to 135 min, and gave it an order (W3, by import)",
       "HT-3 pat: Booked 0 min on Wed 17 Mar (W4, by import)",
     ]
 
-    after = reports(mine)
-    import_schedule(mine.pat, Schedule { ..schedule_a, is_whole_fleet: each(false, true) })
-    expect reports(mine) == after
+    after = mine.reports()
+    import_schedule(mine.pat, Schedule { ..sample_schedule, is_whole_fleet: each(false, true) })
+    expect mine.reports() == after
   })
 }
 
 test "a preview says which trucks would start or cease to need a stop, and the finish" {
   play(() => {
     mine = small_mine()
-    expect preview_of(mine.pat, schedule_a).impact == Impact {
+    expect preview_of(mine.pat, sample_schedule).impact == Impact {
       starting: [],
       ceasing: ["HT-2", "HT-3"],
       finish_before: :unknown,
       finish_after: :on(march(12)),
     }
 
-    import_schedule(mine.pat, schedule_a)
+    import_schedule(mine.pat, sample_schedule)
     expect preview_of(mine.pat, rows(["W1,HT-1,9/3/2027"], is_whole_fleet: true)).impact == Impact {
       starting: ["HT-2", "HT-3"],
       ceasing: [],
@@ -104,10 +61,10 @@ test "a preview says which trucks would start or cease to need a stop, and the f
 
 test "the history says that an import moved or removed a visit" {
   play(() => {
-    mine = mine_after_a()
-    before = reports(mine)
+    mine = mine_with_orders()
+    before = mine.reports()
     import_schedule(invited("pia", :planner).0, rows(["w1,HT-1,7/3/2027"], is_whole_fleet: true))
-    expect new_entries(mine, before) == [
+    expect mine.entries_since(before) == [
       "HT-1 pia: Moved the visit on Mon 8 Mar to Sun 7 Mar (W1, by import)",
       "HT-3 pia: Removed the visit on Wed 3 Mar (W3, by import)",
     ]
@@ -117,11 +74,11 @@ test "the history says that an import moved or removed a visit" {
 test "moving a visit by import leaves that day's records as they were" {
   play(() => {
     mine = small_mine()
-    before = reports(mine)[3].installed
+    before = mine.report(3).installed
     for day in [1, 5] { import_schedule(mine.pat, rows(["W7,HT-4,{day}/3/2027"])) }
 
-    after = reports(mine)[3]
-    expect visits_of(mine, 3) == ["W7 5 150 Service"]
+    after = mine.report(3)
+    expect mine.visits(3) == ["W7 5 150 Service"]
     expect after.workload.plan().visits.all(it => it.used == 0 and it.jobs.is_empty())
     expect after.installed == before and before.map(it => it.record.day) == [march(1); 3]
   })
@@ -130,7 +87,7 @@ test "moving a visit by import leaves that day's records as they were" {
 test "only a workshop planner can preview or import, even with the right fingerprint" {
   play(() => {
     mine = small_mine()
-    (before, given) = (reports(mine), rows(["W7,HT-4,1/3/2027"]))
+    (before, given) = (mine.reports(), rows(["W7,HT-4,1/3/2027"]))
     fingerprint = preview_of(mine.pat, given).fingerprint
     for (caller, status) in [
       (copy mine.sam, 403),
@@ -142,20 +99,20 @@ test "only a workshop planner can preview or import, even with the right fingerp
       expect caller.post_call(Server.imports.save(given, fingerprint)).status() == status
     }
 
-    expect reports(mine) == before
+    expect mine.reports() == before
   })
 }
 
 fn expect_refusal(mine: Mine, given: Schedule, fingerprint: Str) {
-  before = reports(mine)
+  before = mine.reports()
   expect mine.pat.send(Server.imports.save(given, fingerprint)) fails e
     and e.code == fleet.not_as_shown
-  expect reports(mine) == before
+  expect mine.reports() == before
 }
 
 test "a call saves nothing unless its own changes were shown, and it has no wrong line" {
   play(() => {
-    mine = mine_after_a()
+    mine = mine_with_orders()
     row = "W1,HT-1,9/3/2027"
     fingerprint = preview_of(mine.pat, rows([row])).fingerprint
     expect_refusal(mine, rows([row]), "")
@@ -165,7 +122,7 @@ test "a call saves nothing unless its own changes were shown, and it has no wron
   })
 }
 
-// After schedule A, this books W7, moves W1, leaves W2 as it is and removes W3.
+// After the sample schedule, this books W7, moves W1, leaves W2 as it is and removes W3.
 fn next_week() -> Schedule {
   rows(["W7,HT-2,1/3/2027", "W1,HT-1,10/3/2027", "W2,HT-2,9/3/2027"], is_whole_fleet: true)
 }
@@ -181,7 +138,7 @@ type Upset =
 
 test "nothing is saved if the changes are no longer those that were shown" {
   play(() => {
-    (mine, (pia, _)) = (mine_after_a(), invited("pia", :planner))
+    (mine, (pia, _)) = (mine_with_orders(), invited("pia", :planner))
     fingerprint = preview_of(mine.pat, next_week()).fingerprint
     saved = mine.trucks.map(id => coming_visits(pia, id))
     match each(Upset.all) {
@@ -200,7 +157,7 @@ test "nothing is saved if the changes are no longer those that were shown" {
 
 test "a change that leaves those that were shown as they are doesn't stop the import" {
   play(() => {
-    (mine, (pia, _)) = (mine_after_a(), invited("pia", :planner))
+    (mine, (pia, _)) = (mine_with_orders(), invited("pia", :planner))
     fingerprint = preview_of(mine.pat, next_week()).fingerprint
     change_visit(pia, coming_visits(pia, mine.trucks[1])[0], service(9, 45))
     _ = book_visit(pia, mine.trucks[2], 4, 60)
@@ -211,8 +168,8 @@ test "a change that leaves those that were shown as they are doesn't stop the im
     })))
 
     mine.pat.send(Server.imports.save(next_week(), fingerprint))
-    expect visits_of(mine, 1) == ["W7 1 0 ", "W2 9 45 Service", "- 12 90 Service"]
-    expect visits_of(mine, 2) == ["- 4 60 Service", "W4 17 0 Oil"]
+    expect mine.visits(1) == ["W7 1 0 ", "W2 9 45 Service", "- 12 90 Service"]
+    expect mine.visits(2) == ["- 4 60 Service", "W4 17 0 Oil"]
   })
 }
 
@@ -221,8 +178,9 @@ test "of two imports and an edit of the same visit at once, just one is saved, a
   play(() => {
     simulate(only: [], () => {
       (mine, (pia, _)) = (small_mine(), invited("pia", :planner))
-      (before, visit) = (reports(mine), coming_visits(pia, mine.trucks[2])[0])
-      going_ahead = Server.imports.save(schedule_a, preview_of(pia, schedule_a).fingerprint)
+      (before, visit) = (mine.reports(), coming_visits(pia, mine.trucks[2])[0])
+      going_ahead =
+        Server.imports.save(sample_schedule, preview_of(pia, sample_schedule).fingerprint)
       replies = tasks.map_index(3, i => match i {
         0 => mine.pat.post_call(going_ahead)
         1 => pia.post_call(going_ahead)
@@ -232,10 +190,10 @@ test "of two imports and an edit of the same visit at once, just one is saved, a
 
       expect replies.count(it => it.status() == 200) == 1
       if replies[2].status() == 200 {
-        expect visits_of(mine, 2) == ["- 3 40 Service"] and new_entries(mine, before).size == 1
+        expect mine.visits(2) == ["- 3 40 Service"] and mine.entries_since(before).size == 1
       } else {
-        expect visits_of(mine, 2) == ["W3 3 135 Service", "W4 17 0 Oil"]
-        expect new_entries(mine, before).size == 4
+        expect mine.visits(2) == ["W3 3 135 Service", "W4 17 0 Oil"]
+        expect mine.entries_since(before).size == 4
       }
     })
   })

@@ -4,9 +4,7 @@ import test_tabs { BrowserTab, css }
 import server/scenarios { wait }
 import ../share/fleet { Booking, Repeat, Schedule, VisitDetails }
 import ./helpers { book_visit, change_visit, coming_visits, import_schedule, rows, service }
-import ./imports { reports, visits_of }
 import ./main { play }
-import ./moving_later { newest_entry }
 import ./people { invited }
 import ./small_mine { Mine, small_mine }
 import ./visits
@@ -38,7 +36,7 @@ test "the later visit moves once if the box is ticked, whatever the network does
     wait(45s)
 
     (day, ending) = if is_ticked { (10, " (1 later visit moved too)") } else { (8, "") }
-    expect visits_of(mine, 0) == ["- 3 60 Service", "- {day} 50 Service"]
+    expect mine.visits(0) == ["- 3 60 Service", "- {day} 50 Service"]
     expect tab.texts(css(".visit .job a")) == ["Brakes", "Radar"]
     expect tab.texts(css("#history span"))[..2]
       == ["Moved the visit on Mon 1 Mar to Wed 3 Mar{ending}", "Booked 60 min on Mon 1 Mar"]
@@ -93,14 +91,14 @@ test "a run moves sooner, and keeps its own minutes and work" {
     expect tab.is_visible(all_on_time)
     tab.click("Save")
 
-    expect visits_of(mine, 1) == ["- 9 30 Service", "- 16 45 Oil", "- 23 45 Oil", "- 30 45 Oil"]
-    expect reports(mine)[1].workload
+    expect mine.visits(1) == ["- 9 30 Service", "- 16 45 Oil", "- 23 45 Oil", "- 30 45 Oil"]
+    expect mine.report(1).workload
         .plan().visits
         .map(it => it.jobs.map(job => copy job.name).join(""))
       == ["Brakes", "Radar", "", ""]
     expect tab.count(css(".advice")) == 0
-    expect newest_entry(mine, 1)
-      == "Moved the visit on Fri 12 Mar to Tue 9 Mar, "
+    expect mine.history(1)[0]
+      == "pat: Moved the visit on Fri 12 Mar to Tue 9 Mar, "
         + "and changed it from 90 to 30 min (3 later visits moved too)"
   })
 }
@@ -118,7 +116,7 @@ test "a later visit that has an order stays, but may itself take others along" {
       tab = start_moving(mine, 2, day, new_day)
       tab.click(move_one)
       tab.click("Save")
-      expect visits_of(mine, 2) == expected.map(it => Text(it))
+      expect mine.visits(2) == expected.map(it => Text(it))
     }
   })
 }
@@ -159,7 +157,7 @@ test "there's no box unless the day differs and a later visit could move" {
     }
 
     tab.click("Save")
-    expect visits_of(mine, 0) == ["- 1 70 Service", "- 8 50 Service"]
+    expect mine.visits(0) == ["- 1 70 Service", "- 8 50 Service"]
   })
 }
 
@@ -180,13 +178,13 @@ test "a move that would land on an order has no preview, and says why it's refus
   play(() => {
     mine = small_mine()
     import_schedule(mine.pat, rows(["W1,HT-1,10/3/2027"]))
-    before = reports(mine)
+    before = mine.reports()
     tab = start_moving(mine, 0, "Mon 1 Mar", "2027-03-03")
     tab.click(move_one)
     expect tab.count(css(".preview p")) == 0
     tab.click("Save")
     expect tab.has_text(css(".field-error"), "The visit on Mon 8 Mar would move to Wed 10 Mar")
-    expect reports(mine) == before and tab.is_checked(move_one)
+    expect mine.reports() == before and tab.is_checked(move_one)
   })
 }
 
@@ -210,8 +208,8 @@ test "the later visits are taken as they stand when the planner saves" {
     wait(3s)
     expect tab.is_checked(if is_heard { "Move 2 later visits too" } else { move_one })
     save_and_reconnect(tab)
-    expect visits_of(mine, 0) == ["- 3 60 Service", "- 11 55 Service", "- 22 10 Service"]
-    expect newest_entry(mine, 0).ends_with("(2 later visits moved too)")
+    expect mine.visits(0) == ["- 3 60 Service", "- 11 55 Service", "- 22 10 Service"]
+    expect mine.history(0)[0].ends_with("(2 later visits moved too)")
   })
 }
 
@@ -226,7 +224,7 @@ test "a tick doesn't count once its box has gone" {
     _ = book_visit(pia, mine.trucks[0], 20, 10)
     expect not has_box(tab)
     save_and_reconnect(tab)
-    expect visits_of(mine, 0) == ["- 3 60 Service", "- 20 10 Service"]
+    expect mine.visits(0) == ["- 3 60 Service", "- 20 10 Service"]
   })
 }
 
@@ -238,6 +236,6 @@ test "two planners who make the same move don't move the later visits twice" {
     if each(true, false) { tabs[1].set_network(:offline) }
 
     for tab in tabs { save_and_reconnect(tab) }
-    expect visits_of(mine, 0) == ["- 3 60 Service", "- 10 50 Service"]
+    expect mine.visits(0) == ["- 3 60 Service", "- 10 50 Service"]
   })
 }

@@ -1,7 +1,6 @@
 // Leaving the page asks, warns or waits only while a change really is in doubt.
 import test_tabs { BrowserTab, css }
 import server/scenarios { wait }
-import ./imports { reports }
 import ./main { play }
 import ./small_mine { Mine, small_mine }
 
@@ -98,7 +97,7 @@ test "once a change has been saved, a reload neither asks nor warns" {
   set_time_limit(2m)
   play(() => {
     mine = small_mine()
-    (before, errand) = (reports(mine), each(errands(mine)))
+    (before, errand) = (mine.reports(), each(errands(mine)))
     tab = (if errand.by is :pat { mine.pat } else { mine.sam }).open_tab(errand.at)
     for step in errand.steps {
       match step.cut('=') {
@@ -109,7 +108,7 @@ test "once a change has been saved, a reload neither asks nor warns" {
       wait(1s)
     }
 
-    expect reports(mine) != before
+    expect mine.reports() != before
     expect_quiet_reload(tab)
   })
 }

@@ -8,7 +8,6 @@ import ./helpers { add_truck, book_visit, details_of, tick }
 import ./main { play }
 import ./people { invited }
 import ./small_mine { Mine, small_mine }
-import ./truck_report
 import ./trucks
 import ./updates
 
@@ -17,11 +16,6 @@ with scenarios, test_tabs
 const ht_3 = TruckDetails { number: "HT-3", model: "Komatsu 930E" }
 const corrected = TruckDetails { number: "HT-3", model: "Komatsu 930E-5" }
 const correction = "Changed the model from Komatsu 930E to Komatsu 930E-5"
-
-// The newest comes first.
-fn Mine.history(self, truck: Int) -> List<Text> {
-  @pat.send(Server.truck_report.get(@trucks[truck])).history.map(it => "{it.by}: {it.text}")
-}
 
 fn hoist() -> UpdateDetails {
   UpdateDetails { ..details_of("Hoist", 20, 12), models: ["Komatsu 930E"] }
@@ -45,12 +39,12 @@ fn shown(tab: BrowserTab) -> List<Text> {
 test "a planner is shown what a change of model would drop, and goes back or goes ahead" {
   play(() => {
     mine = small_mine()
-    (tab, before) = (mine.open_truck(2), mine.pat.send(Server.truck_report.get(mine.trucks[2])))
+    (tab, before) = (mine.open_truck(2), mine.report(2))
     history = mine.history(2)
     save_model(tab, "HT-3", "Komatsu 930E-5")
     expect shown(tab) == ["Drive, due Mon 15 Mar"]
     tab.click("Go back")
-    expect mine.pat.send(Server.truck_report.get(mine.trucks[2])) == before
+    expect mine.report(2) == before
 
     tab.click("Save")
     expect shown(tab) == ["Drive, due Mon 15 Mar"]
@@ -73,7 +67,7 @@ test "going ahead covers just what was shown, and asks again about any other" {
     _ = mine.sam.send(Server.updates.add(hoist()))
     wait(each(0s, 3s))
     tab.click("Go ahead")
-    expect mine.pat.send(Server.truck_report.get(mine.trucks[2])).details == ht_3
+    expect mine.report(2).details == ht_3
     expect mine.history(2) == history
     expect tab.has_text(css("[role=alertdialog]"), "Nothing was saved")
     expect shown(tab) == ["Hoist, due Fri 12 Mar", "Drive, due Mon 15 Mar"]
@@ -110,7 +104,7 @@ test "going ahead doesn't override what another planner has just done with the t
     ]))
     wait(each(0s, 3s))
     tab.click("Go ahead")
-    expect mine.pat.send(Server.truck_report.get(mine.trucks[2])).details == pias
+    expect mine.report(2).details == pias
     expect tab.count(css("dialog .form-error, dialog .field-error")) > 0
   })
 }
@@ -135,10 +129,10 @@ test "a change that drops nothing saves at once, and another spelling isn't in t
     save_model(tab, "HT-3", "komatsu  930e")
     expect tab.count(css("dialog")) == 0 and mine.history(2) == history
 
-    before = mine.pat.send(Server.truck_report.get(mine.trucks[3]))
+    before = mine.report(3)
     tab.visit("/trucks/{mine.trucks[3]}")
     save_model(tab, "HT-4", "Cat 793F")
-    after = mine.pat.send(Server.truck_report.get(mine.trucks[3]))
+    after = mine.report(3)
     expect tab.count(css("dialog")) == 0 and after.details.model == "Cat 793F"
     expect mine.history(3)[0] == "pat: Changed the model from Komatsu 930E to Cat 793F"
     expect after.history[1..] == before.history
@@ -149,11 +143,11 @@ test "a change that drops nothing saves at once, and another spelling isn't in t
 test "a call that hasn't agreed to drop an update saves nothing" {
   play(() => {
     mine = small_mine()
-    before = mine.pat.send(Server.truck_report.get(mine.trucks[2]))
+    before = mine.report(2)
     change = Edit.of(ht_3, TruckDetails { number: "HT-33", model: "Cat 793F" })
     expect mine.pat.send(Server.trucks.change(mine.trucks[2], change)) fails e
       and e.kind is :invalid
-    expect mine.pat.send(Server.truck_report.get(mine.trucks[2])) == before
+    expect mine.report(2) == before
   })
 }
 
@@ -183,7 +177,7 @@ test "an update that's listed while two planners go ahead isn't dropped unseen" 
       })
 
       // Either Hoist came first and stopped them both, or just one of them changed the model.
-      saved = mine.pat.send(Server.truck_report.get(mine.trucks[2])).details
+      saved = mine.report(2).details
       expect replies[2].status() == 200
       if saved == ht_3 {
         expect replies[..2].all(it => it.contains("would drop Hoist, Drive."))

@@ -5,7 +5,6 @@ import time { Date }
 import server/scenarios { TestClient, anonymous, kill, start, wait }
 import ../share/fleet { BookedVisit, VisitDetails }
 import ./helpers { book_visit, coming_visits, import_schedule, march, rows, service, tick }
-import ./imports { reports, visits_of }
 import ./main { play }
 import ./people { invited }
 import ./small_mine { Mine, small_mine }
@@ -22,20 +21,18 @@ fn move_with_later(planner: TestClient, visit: BookedVisit, day: Date) {
   _ = planner.send(Server.visits.change(visit.id, details, moves_later: true))
 }
 
-pub fn newest_entry(mine: Mine, truck: Int) -> Text { reports(mine)[truck].history[0].text }
-
 test "a later visit moves by as many days, with one entry in the history, and outlasts a crash" {
   play(() => {
     mine = small_mine()
-    before = reports(mine)
+    before = mine.reports()
     move_with_later(mine.pat, first_visit(mine, 0), march(3))
     kill()
     start([])
-    after = reports(mine)
-    expect visits_of(mine, 0) == ["- 3 60 Service", "- 10 50 Service"]
-    expect after[0].history[0].text
-      == "Moved the visit on Mon 1 Mar to Wed 3 Mar (1 later visit moved too)"
-    expect after[0].history[0].by == "pat" and after[0].history[1..] == before[0].history
+    after = mine.reports()
+    expect mine.visits(0) == ["- 3 60 Service", "- 10 50 Service"]
+    expect mine.history(0)[0]
+      == "pat: Moved the visit on Mon 1 Mar to Wed 3 Mar (1 later visit moved too)"
+    expect after[0].history[1..] == before[0].history
     expect after[1..] == before[1..]
   })
 }
@@ -45,9 +42,9 @@ test "a visit may take the day that another is leaving, whichever way they go" {
     mine = small_mine()
     _ = book_visit(mine.pat, mine.trucks[0], 15, 40)
     move_with_later(mine.pat, first_visit(mine, 0), march(8))
-    expect visits_of(mine, 0) == ["- 8 60 Service", "- 15 50 Service", "- 22 40 Service"]
+    expect mine.visits(0) == ["- 8 60 Service", "- 15 50 Service", "- 22 40 Service"]
     move_with_later(mine.pat, first_visit(mine, 0), march(1))
-    expect visits_of(mine, 0) == ["- 1 60 Service", "- 8 50 Service", "- 15 40 Service"]
+    expect mine.visits(0) == ["- 1 60 Service", "- 8 50 Service", "- 15 40 Service"]
   })
 }
 
@@ -56,7 +53,7 @@ test "nothing moves if any visit would land on one that stays, or off the calend
     mine = small_mine()
     import_schedule(mine.pat, rows(["W1,HT-2,20/3/2027"]))
     for day in [9, 14, 18] { _ = book_visit(mine.pat, mine.trucks[1], day, 30) }
-    before = reports(mine)
+    before = mine.reports()
     on_the_12th = before[1].workload.visits[1]
     for (day, refusal) in [
       (
@@ -73,7 +70,7 @@ test "nothing moves if any visit would land on one that stays, or off the calend
       (Date { year: 9999, month: 12, day: 26 }, "That's too far in the future."),
     ] {
       expect move_with_later(mine.pat, on_the_12th, day) fails e and e.message == refusal
-      expect reports(mine) == before
+      expect mine.reports() == before
     }
 
     move_with_later(mine.pat, on_the_12th, Date { year: 9999, month: 12, day: 25 })
@@ -88,11 +85,11 @@ test "with the same day, or with nothing later, it's an ordinary change" {
     visit = first_visit(mine, 0)
     longer = Edit.of(visit.details, service(1, 70))
     _ = mine.pat.send(Server.visits.change(visit.id, longer, moves_later: true))
-    expect visits_of(mine, 0) == ["- 1 70 Service", "- 8 50 Service"]
-    expect newest_entry(mine, 0) == "Changed the visit on Mon 1 Mar from 60 to 70 min"
+    expect mine.visits(0) == ["- 1 70 Service", "- 8 50 Service"]
+    expect mine.history(0)[0] == "pat: Changed the visit on Mon 1 Mar from 60 to 70 min"
 
     move_with_later(mine.pat, first_visit(mine, 1), march(9))
-    expect newest_entry(mine, 1) == "Moved the visit on Fri 12 Mar to Tue 9 Mar"
+    expect mine.history(1)[0] == "pat: Moved the visit on Fri 12 Mar to Tue 9 Mar"
   })
 }
 
@@ -102,17 +99,17 @@ test "today's visit follows a missed one, and what was installed in it stays beh
     missed = first_visit(mine, 0)
     wait(24h * 7)
     _ = tick(mine.sam, mine.trucks[0], mine.brakes)
-    installed = reports(mine)[0].installed
+    installed = mine.report(0).installed
     move_with_later(mine.pat, missed, march(8))
-    expect visits_of(mine, 0) == ["- 8 60 Service", "- 15 50 Service"]
-    expect reports(mine)[0].installed == installed
+    expect mine.visits(0) == ["- 8 60 Service", "- 15 50 Service"]
+    expect mine.report(0).installed == installed
   })
 }
 
 test "nobody but a planner can move later visits" {
   play(() => {
     mine = small_mine()
-    (before, visit) = (reports(mine), first_visit(mine, 0))
+    (before, visit) = (mine.reports(), first_visit(mine, 0))
     for other in [copy mine.sam, invited("ada", :admin).0, invited("viv", :viewer).0] {
       expect move_with_later(other, visit, march(3)) fails e
         and e.message == "Only workshop planners can change visits."
@@ -121,7 +118,7 @@ test "nobody but a planner can move later visits" {
     moving =
       Server.visits.change(visit.id, Edit.of(visit.details, service(3, 60)), moves_later: true)
     expect anonymous().post_call(moving).status() == 401
-    expect reports(mine) == before
+    expect mine.reports() == before
   })
 }
 

@@ -10,9 +10,10 @@
 //
 // HT-9 is retired and Maps is withdrawn, so neither should count anywhere.
 import server/scenarios { TestClient }
-import ../share/fleet { UpdateDetails }
-import ./helpers { add_truck, add_update, book_visit, details_of, tick }
+import ../share/fleet { Schedule, UpdateDetails }
+import ./helpers { add_truck, add_update, book_visit, details_of, import_schedule, tick }
 import ./people { invited }
+import ./truck_report { TruckReport }
 import ./trucks
 import ./updates
 
@@ -45,4 +46,62 @@ pub fn small_mine() -> Mine {
   pat.send(Server.trucks.set_retired(retired, true))
   sam.send(Server.updates.set_withdrawn(withdrawn, true))
   Mine { pat, sam, trucks, brakes, radar, drive }
+}
+
+// ## A schedule for it
+
+// W1 and W3 go to visits that are already booked, and W2 and W4 book new ones. The last two rows
+// are skipped.
+pub const sample_text = """
+  Order,Truck,Day,Minutes,Work
+  W1,HT-1,8/3/2027,,
+  W2,ht-2,9/3/2027,30,"Tyres, front"
+  W3,HT-3,2027-03-03,135,
+  W4,HT-3,17/03/2027,,Oil
+  W5,HT-9,4/3/2027,60,
+  W6,HT-1,26/2/2027,60,
+  """
+
+pub const sample_schedule = Schedule { text: sample_text, is_whole_fleet: false }
+
+// The small mine once Pat has imported the sample schedule.
+pub fn mine_with_orders() -> Mine {
+  mine = small_mine()
+  import_schedule(mine.pat, sample_schedule)
+  mine
+}
+
+// ## Reading it back, where `truck` is a place in `trucks`
+
+// All that the truck's screen is sent, which includes its history.
+pub fn Mine.report(self, truck: Int) -> TruckReport {
+  @pat.send(Server.truck_report.get(@trucks[truck]))
+}
+
+pub fn Mine.reports(self) -> List<TruckReport> {
+  List.filled_by(@trucks.size, truck => @report(truck))
+}
+
+// Each of the truck's coming visits, as its order, day of the month, minutes and work.
+pub fn Mine.visits(self, truck: Int) -> List<Text> {
+  @report(truck).workload.visits.map(it => {
+    "{it.order else "-"} {it.details.day.day} {it.details.spare_minutes} {it.details.work}"
+  })
+}
+
+// The newest comes first, and each is as in "sam: Ticked off Brakes".
+pub fn Mine.history(self, truck: Int) -> List<Text> {
+  @report(truck).history.map(it => "{it.by}: {it.text}")
+}
+
+// What the histories have gained since the reports in `before`, oldest first for each truck.
+pub fn Mine.entries_since(self, before: [TruckReport]) -> List<Text> {
+  var added = List<Text>()
+  for truck, was in before {
+    for entry in @history(truck).reversed()[was.history.size..] {
+      added.push("{was.details.number} {entry}")
+    }
+  }
+
+  added
 }

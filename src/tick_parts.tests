@@ -4,7 +4,6 @@ import test_tabs { css }
 import time { Date }
 import server/scenarios { wait }
 import ./helpers { march, tick }
-import ./imports { reports }
 import ./installations
 import ./main { play }
 import ./people { invited }
@@ -87,7 +86,7 @@ test "a record's day is corrected, and then the tick is taken back" {
 test "a record can't be corrected to a day before 2000" {
   play(() => {
     mine = small_mine()
-    (before, tab) = (reports(mine), mine.sam.open_tab("/trucks/{mine.trucks[3]}"))
+    (before, tab) = (mine.reports(), mine.sam.open_tab("/trucks/{mine.trucks[3]}"))
     refusal = "Choose a day in 2000 or later."
     to_year_27 = Edit.of(march(1), Date { year: 27, month: 2, day: 26 })
     expect mine.sam.send(
@@ -98,7 +97,7 @@ test "a record can't be corrected to a day before 2000" {
     for (day, message) in [("0027-02-26", "Enter the year in full."), ("1999-12-31", refusal)] {
       tab.type("Installed on", day)
       tab.click("Save")
-      expect tab.is_visible(message) and reports(mine) == before
+      expect tab.is_visible(message) and mine.reports() == before
     }
 
     tab.type("Installed on", "2000-01-01")

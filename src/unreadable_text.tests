@@ -4,7 +4,7 @@ import test_tabs { css }
 import server/scenarios
 import ../share/fleet { Booking, Schedule, TruckDetails, VisitDetails }
 import ./helpers { add_truck, coming_visits, details_of, service, spelled }
-import ./imports { reports }
+import ./imports
 import ./main { play }
 import ./small_mine { Mine, small_mine }
 import ./truck_list
@@ -42,7 +42,7 @@ test "a fleet number, model or update's name that's invisible counts as blank" w
 test "a fleet number can't have a line break, nor an order or work a NUL" {
   play(() => {
     mine = small_mine()
-    before = reports(mine)
+    before = mine.reports()
     expect add_truck(mine.pat, "HT\n7") fails e and e.message == no_controls and e.field == "number"
     booking = Booking { first: VisitDetails { ..service(22, 60), work: "Oil\0" } }
     expect mine.pat.send(Server.visits.book(mine.trucks[0], booking)) fails e
@@ -54,7 +54,7 @@ test "a fleet number can't have a line break, nor an order or work a NUL" {
     expect verdict is :wrong(lines)
       and spelled(lines)
         == ["2: An order can't have control characters.", "3: Work can't have control characters."]
-    expect reports(mine) == before and mine.pat.send(Server.truck_list.get()).trucks.size == 5
+    expect mine.reports() == before and mine.pat.send(Server.truck_list.get()).trucks.size == 5
   })
 }
 
