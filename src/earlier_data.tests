@@ -8,7 +8,9 @@ import calls { Edit }
 import test_tabs { css }
 import server/scenarios
 import ../share/fleet { TruckDetails, UpdateDetails, VisitDetails }
-import ./helpers { add_truck, coming_visits, import_schedule, march, rows }
+import ./helpers {
+  add_truck, coming_visits, import_schedule, march, open_truck, rows, truck_address,
+}
 import ./main { play_with_files }
 import ./people { invited }
 import ./truck_list
@@ -36,7 +38,7 @@ test "it still opens, and the screens show it" with test_tabs {
     expect report.workload.visits.map(it => "{it.order else "-"}|{it.details.work}")
       == ["-|Oil\0change", "W\01|Ty\0res", "-|Oil\0change"]
 
-    tab = viv.open_tab("/trucks/{trucks[1].id}")
+    tab = open_truck(viv, trucks[1].id)
     expect tab.texts(css("h1")) == ["HT 7"]
     expect tab.texts(css("#installed small")) == ["Fri 26 Feb 27 · software"]
     for (address, heading) in [
@@ -45,7 +47,7 @@ test "it still opens, and the screens show it" with test_tabs {
       ("/worklist", "Worklist"),
       ("/trucks", "Trucks"),
       ("/updates", "Updates"),
-      ("/trucks/{trucks[0].id}", "\u{200b}"),
+      (truck_address(trucks[0].id), "\u{200b}"),
       ("/updates/{updates[0].id}", "\u{200b}"),
     ] {
       tab.visit(address)

@@ -1,6 +1,7 @@
 // What the tests of the fleet share, whichever mine they use. A day is one of March 2027.
 // small_mine.tests has a mine to start from, and people come from account.tests and people.tests.
 import calls { Edit }
+import test_tabs { BrowserTab }
 import time { Date }
 import server/scenarios { TestClient }
 import ../share/fleet { BookedVisit, Booking, Schedule, TruckDetails, UpdateDetails, VisitDetails }
@@ -66,4 +67,12 @@ pub fn preview_of(planner: TestClient, given: Schedule) -> Preview {
 
 pub fn import_schedule(planner: TestClient, given: Schedule) {
   planner.send(Server.imports.save(given, preview_of(planner, given).fingerprint))
+}
+
+// ## A truck's screen
+
+pub fn truck_address(truck: Str) -> Text { "/trucks/{truck}" }
+
+pub fn open_truck(client: TestClient, truck: Str) -> BrowserTab {
+  client.open_tab(truck_address(truck))
 }

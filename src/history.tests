@@ -2,7 +2,9 @@ import calls { Edit, Seen }
 import test_tabs { css }
 import server/scenarios { wait }
 import ../share/fleet { Repeat }
-import ./helpers { add_truck, add_update, book_visit, change_visit, march, service, tick }
+import ./helpers {
+  add_truck, add_update, book_visit, change_visit, march, open_truck, service, tick,
+}
 import ./installations
 import ./main { play }
 import ./people { invited }
@@ -32,7 +34,7 @@ test "a truck's screen says who did what, newest first" with test_tabs {
     installed = sam.send(Server.truck_report.get(truck)).installed
     sam.send(Server.installations.take_back(Seen.of(installed[0].record)))
 
-    tab = pat.open_tab("/trucks/{truck}")
+    tab = open_truck(pat, truck)
     expect tab.texts(css("#history span")) == [
       "Took back the tick for Brakes",
       "Corrected Brakes from Tue 2 Mar to Mon 1 Mar",

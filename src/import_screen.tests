@@ -2,7 +2,8 @@
 import test_tabs { BrowserTab, css }
 import server/scenarios { kill, start, wait }
 import ./helpers {
-  add_truck, book_visit, change_visit, coming_visits, import_schedule, rows, service, tick,
+  add_truck, book_visit, change_visit, coming_visits, import_schedule, open_truck, rows, service,
+  tick, truck_address,
 }
 import ./main { play }
 import ./people { invited }
@@ -22,7 +23,7 @@ fn Mine.paste(self, text: Str) -> BrowserTab {
 }
 
 fn Mine.advice(self, truck: Int) -> List<Text> {
-  @pat.open_tab("/trucks/{@trucks[truck]}").texts(css(".advice strong"))
+  open_truck(@pat, @trucks[truck]).texts(css(".advice strong"))
 }
 
 // To book, change and remove, and then unchanged, skipped and left with no order.
@@ -72,7 +73,7 @@ test "a planner is shown what a schedule would do, and goes back or goes ahead" 
     tab.click("Overview")
     expect tab.texts(css("#finish dd"))[0] == "Fri 12 Mar"
       and tab.texts(css("#trucks-at-risk dd"))[0] == "0"
-    tab.visit("/trucks/{mine.trucks[1]}")
+    tab.visit(truck_address(mine.trucks[1]))
     expect tab.texts(css(".visit h3 + small"))
       == ["Order W2 · Tyres, front · in 8 days", "Service · in 11 days"]
   })
@@ -393,7 +394,7 @@ test "a line that has become wrong since the preview is shown, with the text" {
 test "a visit keeps its order when it's changed by hand, and is found by it after it's missed" {
   play(() => {
     mine = mine_with_orders()
-    office = mine.pat.open_tab("/trucks/{mine.trucks[2]}")
+    office = open_truck(mine.pat, mine.trucks[2])
     office.click("Change the visit on Wed 3 Mar")
     office.type("Spare minutes", "140")
     office.click("Save")
@@ -411,7 +412,7 @@ test "a visit keeps its order when it's changed by hand, and is found by it afte
 test "a visit that has an order can be removed by hand" {
   play(() => {
     mine = mine_with_orders()
-    tab = mine.pat.open_tab("/trucks/{mine.trucks[2]}")
+    tab = open_truck(mine.pat, mine.trucks[2])
     for button in ["Change the visit on Wed 3 Mar", "Remove visit", "Remove"] { tab.click(button) }
 
     expect mine.visits(2) == ["W4 17 0 Oil"]

@@ -3,7 +3,10 @@ import calls { Seen }
 import test_tabs { BrowserTab, css }
 import server/scenarios { wait }
 import ../share/fleet { Booking, Repeat, Schedule, VisitDetails }
-import ./helpers { book_visit, change_visit, coming_visits, import_schedule, rows, service }
+import ./helpers {
+  book_visit, change_visit, coming_visits, import_schedule, open_truck, rows, service,
+  truck_address,
+}
 import ./main { play }
 import ./people { invited }
 import ./small_mine { Mine, small_mine }
@@ -16,7 +19,7 @@ const all_on_time = "With this, every update is on time."
 
 // Pat opens the truck's visit on `day`, and types `new_day`.
 fn start_moving(mine: Mine, truck: Int, day: Str, new_day: Str) -> BrowserTab {
-  tab = mine.pat.open_tab("/trucks/{mine.trucks[truck]}")
+  tab = open_truck(mine.pat, mine.trucks[truck])
   tab.click("Change the visit on {day}")
   tab.type("Day", new_day)
   tab
@@ -133,7 +136,7 @@ test "a missed visit takes along just those that haven't passed" {
     tab.click("Save")
     expect tab.is_visible("HT-3 on Fri 5 Mar") and not tab.is_visible("HT-3 on Wed 3 Mar")
 
-    tab.visit("/trucks/{mine.trucks[2]}")
+    tab.visit(truck_address(mine.trucks[2]))
     expect tab.texts(css(".visit h3")) == ["Tue 9 Mar", "Tue 23 Mar"]
     expect tab.is_visible("Needs a stop of 45 min on Sat 20 Mar")
   })

@@ -1,6 +1,7 @@
 // Leaving the page asks, warns or waits only while a change really is in doubt.
 import test_tabs { BrowserTab, css }
 import server/scenarios { wait }
+import ./helpers { open_truck, truck_address }
 import ./main { play }
 import ./small_mine { Mine, small_mine }
 
@@ -9,8 +10,6 @@ with scenarios, test_tabs
 const tick_brakes = "Tick off Brakes on HT-1"
 const in_doubt = "Your last change may not have been saved before you left. Please check."
 
-fn at_first_truck(mine: Mine) -> BrowserTab { mine.sam.open_tab("/trucks/{mine.trucks[0]}") }
-
 fn expect_quiet_reload(tab: BrowserTab) {
   tab.reload()
   expect tab.browser_messages().is_empty() and not tab.screen().contains("before you left")
@@ -18,7 +17,8 @@ fn expect_quiet_reload(tab: BrowserTab) {
 
 test "a saved tick doesn't hold up a reload while its Undo is on offer" {
   play(() => {
-    tab = at_first_truck(small_mine())
+    mine = small_mine()
+    tab = open_truck(mine.sam, mine.trucks[0])
     tab.click(tick_brakes)
     wait(3s)
     expect tab.is_visible("Undo")
@@ -29,7 +29,8 @@ test "a saved tick doesn't hold up a reload while its Undo is on offer" {
 
 test "nor does it hold up signing out" {
   play(() => {
-    tab = at_first_truck(small_mine())
+    mine = small_mine()
+    tab = open_truck(mine.sam, mine.trucks[0])
     tab.click(tick_brakes)
     wait(3s)
     tab.click("Sign out")
@@ -39,7 +40,8 @@ test "nor does it hold up signing out" {
 
 test "a tick or an Undo that hasn't been answered still warns" {
   play(() => {
-    tab = at_first_truck(small_mine())
+    mine = small_mine()
+    tab = open_truck(mine.sam, mine.trucks[0])
     is_undo = each(false, true)
     if is_undo { tab.click(tick_brakes) }
     wait(3s)
@@ -60,7 +62,7 @@ type Person = pat | sam
 data Errand { by: Person, at: Text, steps: List<Text> }
 
 fn errands(mine: Mine) -> List<Errand> {
-  (first, fourth): (Text, Text) = ("/trucks/{mine.trucks[0]}", "/trucks/{mine.trucks[3]}")
+  (first, fourth) = (truck_address(mine.trucks[0]), truck_address(mine.trucks[3]))
   brakes: Text = "/updates/{mine.brakes}"
   (change, correct) = ("Change the visit on Mon 8 Mar", "Correct Drive on HT-4")
   [

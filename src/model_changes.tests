@@ -4,7 +4,7 @@ import tasks
 import test_tabs { BrowserTab, css }
 import server/scenarios { kill, start, wait }
 import ../share/fleet { TruckDetails, UpdateDetails }
-import ./helpers { add_truck, book_visit, details_of, tick }
+import ./helpers { add_truck, book_visit, details_of, open_truck, tick, truck_address }
 import ./main { play }
 import ./people { invited }
 import ./small_mine { Mine, small_mine }
@@ -20,8 +20,6 @@ const correction = "Changed the model from Komatsu 930E to Komatsu 930E-5"
 fn hoist() -> UpdateDetails {
   UpdateDetails { ..details_of("Hoist", 20, 12), models: ["Komatsu 930E"] }
 }
-
-fn Mine.open_truck(self, truck: Int) -> BrowserTab { @pat.open_tab("/trucks/{@trucks[truck]}") }
 
 fn save_model(tab: BrowserTab, number: Str, model: Str) {
   tab.click("More for {number}")
@@ -39,7 +37,7 @@ fn shown(tab: BrowserTab) -> List<Text> {
 test "a planner is shown what a change of model would drop, and goes back or goes ahead" {
   play(() => {
     mine = small_mine()
-    (tab, before) = (mine.open_truck(2), mine.report(2))
+    (tab, before) = (open_truck(mine.pat, mine.trucks[2]), mine.report(2))
     history = mine.history(2)
     save_model(tab, "HT-3", "Komatsu 930E-5")
     expect shown(tab) == ["Drive, due Mon 15 Mar"]
@@ -62,7 +60,7 @@ test "a planner is shown what a change of model would drop, and goes back or goe
 test "going ahead covers just what was shown, and asks again about any other" {
   play(() => {
     mine = small_mine()
-    (tab, history) = (mine.open_truck(2), mine.history(2))
+    (tab, history) = (open_truck(mine.pat, mine.trucks[2]), mine.history(2))
     save_model(tab, "HT-3", "Komatsu 930E-5")
     _ = mine.sam.send(Server.updates.add(hoist()))
     wait(each(0s, 3s))
@@ -79,7 +77,7 @@ test "going ahead covers just what was shown, and asks again about any other" {
 test "an update that was shown isn't dropped if it has been ticked off or withdrawn since" {
   play(() => {
     mine = small_mine()
-    tab = mine.open_truck(2)
+    tab = open_truck(mine.pat, mine.trucks[2])
     save_model(tab, "HT-3", "Komatsu 930E-5")
     if each(true, false) {
       _ = tick(mine.sam, mine.trucks[2], mine.drive)
@@ -95,7 +93,7 @@ test "an update that was shown isn't dropped if it has been ticked off or withdr
 test "going ahead doesn't override what another planner has just done with the truck" {
   play(() => {
     (mine, (pia, _)) = (small_mine(), invited("pia", :planner))
-    tab = mine.open_truck(2)
+    tab = open_truck(mine.pat, mine.trucks[2])
     save_model(tab, "HT-3", "Komatsu 930E-5")
     pias =
       each(TruckDetails { ..ht_3, number: "HT-33" }, TruckDetails { ..ht_3, model: "Cat 793F" })
@@ -112,7 +110,7 @@ test "going ahead doesn't override what another planner has just done with the t
 test "neither a stray key nor an earlier answer agrees to a drop" {
   play(() => {
     mine = small_mine()
-    (tab, history) = (mine.open_truck(2), mine.history(2))
+    (tab, history) = (open_truck(mine.pat, mine.trucks[2]), mine.history(2))
     save_model(tab, "HT-3", "Komatsu 930E-5")
     tab.press(each("enter", "escape"))
     expect shown(tab).is_empty()
@@ -125,12 +123,12 @@ test "neither a stray key nor an earlier answer agrees to a drop" {
 test "a change that drops nothing saves at once, and another spelling isn't in the history" {
   play(() => {
     mine = small_mine()
-    (tab, history) = (mine.open_truck(2), mine.history(2))
+    (tab, history) = (open_truck(mine.pat, mine.trucks[2]), mine.history(2))
     save_model(tab, "HT-3", "komatsu  930e")
     expect tab.count(css("dialog")) == 0 and mine.history(2) == history
 
     before = mine.report(3)
-    tab.visit("/trucks/{mine.trucks[3]}")
+    tab.visit(truck_address(mine.trucks[3]))
     save_model(tab, "HT-4", "Cat 793F")
     after = mine.report(3)
     expect tab.count(css("dialog")) == 0 and after.details.model == "Cat 793F"
@@ -216,7 +214,7 @@ test "an update's screen names a truck that dropped it, until that truck needs i
     tab.click("Komatsu 930E-5")
     tab.click("Save")
     expect named(tab).is_empty() and figures(tab) == ["1 of 2", "Wed 3 Mar"]
-    expect mine.open_truck(2).texts(css(".advice strong"))
+    expect open_truck(mine.pat, mine.trucks[2]).texts(css(".advice strong"))
       == ["Needs a stop of 45 min on Sat 20 Mar"]
     tab.click("Tick off Drive on HT-3")
     expect named(tab).is_empty() and figures(tab) == ["2 of 2", "Done"]
@@ -226,7 +224,7 @@ test "an update's screen names a truck that dropped it, until that truck needs i
 test "the list of updates counts the trucks that dropped one, until they need it again" {
   play(() => {
     mine = small_mine()
-    office = mine.open_truck(2)
+    office = open_truck(mine.pat, mine.trucks[2])
     save_model(office, "HT-3", "Komatsu 930E-5")
     office.click("Go ahead")
     tab = mine.sam.open_tab("/updates")
@@ -258,7 +256,7 @@ test "a retired truck is asked about as if it were working, and is named once it
   play(() => {
     mine = small_mine()
     mine.pat.send(Server.trucks.set_retired(mine.trucks[2], true))
-    tab = mine.open_truck(2)
+    tab = open_truck(mine.pat, mine.trucks[2])
     save_model(tab, "HT-3", "Cat 793F")
     expect shown(tab) == ["Drive, due Mon 15 Mar"]
     tab.click("Go ahead")
@@ -278,7 +276,7 @@ test "an update that its only truck has dropped has no trucks, even after a rest
       models: ["Komatsu 93E"],
     }))
 
-    office = pat.open_tab("/trucks/{truck}")
+    office = open_truck(pat, truck)
     save_model(office, "HT-7", "Komatsu 930E")
     office.click("Go ahead")
     if each(false, true) {

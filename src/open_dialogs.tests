@@ -3,7 +3,9 @@ import calls { Seen }
 import test_tabs { BrowserTab, css }
 import server/scenarios { TestClient, wait }
 import ../share/fleet { BookedVisit, VisitDetails }
-import ./helpers { add_truck, add_update, book_visit, change_visit, coming_visits, service }
+import ./helpers {
+  add_truck, add_update, book_visit, change_visit, coming_visits, service, truck_address,
+}
 import ./main { play }
 import ./people { invited }
 import ./visits
@@ -65,8 +67,8 @@ fn Workshop.open_stop(self, screen: Screen, has_visit: Bool) -> BrowserTab {
   (address, button): (Text, Text) = match (screen, has_visit) {
     (:overview, true) => ("/", "Extend visit for HT-1")
     (:overview, false) => ("/", "Book stop for HT-1")
-    (:truck, true) => ("/trucks/{@truck}", "Extend visit for HT-1")
-    (:truck, false) => ("/trucks/{@truck}", "Book stop for HT-1")
+    (:truck, true) => (truck_address(@truck), "Extend visit for HT-1")
+    (:truck, false) => (truck_address(@truck), "Book stop for HT-1")
     (:calendar, true) => ("/calendar", "HT-1 on Wed 10 Mar")
     (:calendar, false) => ("/calendar", "Stop for HT-1 on Wed 10 Mar")
   }
@@ -133,7 +135,7 @@ test "however a visit is opened, its dialog shows the minutes that it really has
     // The visit on the 10th is long enough, too short, or too short even if it took all day.
     _ = add_update(shop.sam, "Brakes", each(5, 60, 1440), 10)
     _ = add_update(shop.sam, "Maps", 15, 10)
-    tab = shop.pat.open_tab(each("/", "/calendar", "/trucks/{shop.truck}"))
+    tab = shop.pat.open_tab(each("/", "/calendar", truck_address(shop.truck)))
     for button in [
       "Extend visit for HT-1",
       "HT-1 on Wed 10 Mar",

@@ -3,6 +3,7 @@
 import test_tabs { BrowserTab, css }
 import ../share/outlook { Finish }
 import ../share/words
+import ./helpers { truck_address }
 import ./plain_mine { PlainMine, date, finish_of }
 import ./plain_screens { progress_of, under_way, working }
 
@@ -143,7 +144,7 @@ fn compare_update(tab: BrowserTab, mine: PlainMine, update: Int) {
 }
 
 fn compare_truck(tab: BrowserTab, mine: PlainMine, truck: Int) {
-  tab.visit("/trucks/{mine.trucks[truck].id}")
+  tab.visit(truck_address(mine.trucks[truck].id))
   slots = mine.plan(truck)
   minutes = slots.sum(it => mine.updates[it.update].minutes)
   expect tab.texts(css(".stats dd"))

@@ -4,7 +4,7 @@ import random
 import test_tabs { BrowserTab, css }
 import server/scenarios { wait }
 import ../share/fleet { UpdateDetails }
-import ./helpers { add_truck }
+import ./helpers { add_truck, open_truck, truck_address }
 import ./main { play }
 import ./plain_mine { date }
 import ./small_mine { Mine, small_mine }
@@ -31,7 +31,7 @@ test "once an update is overdue, the preview of a new stop says whether it's eno
     mine.sam.send(Server.updates.set_withdrawn(mine.radar, true))
     truck = add_truck(mine.pat, "HT-5")
     wait(24h * 10)
-    tab = mine.pat.open_tab(each("/", "/trucks/{truck}"))
+    tab = mine.pat.open_tab(each("/", truck_address(truck)))
     tab.click("Book stop for HT-5")
     expect tab.value("Day") == "2027-03-11" and tab.value("Spare minutes") == "30"
     expect preview(tab) == [brakes_missed, no_stop]
@@ -53,7 +53,7 @@ test "so does the preview of a change to a visit" {
   play(() => {
     mine = small_mine()
     change_brakes(mine, 30, -1)
-    tab = mine.pat.open_tab("/trucks/{mine.trucks[0]}")
+    tab = open_truck(mine.pat, mine.trucks[0])
     tab.click("Change the visit on Mon 1 Mar")
     expect preview(tab) == [brakes_missed, no_stop]
 
@@ -97,7 +97,7 @@ test "a preview's advice is what the truck's screen gives once it's saved" {
     var rng = random.new(each(0..5))
     for _ in 0..20 {
       change_brakes(mine, 30, 3 * rng.below(4) - 3)
-      tab.visit("/trucks/{mine.trucks[rng.below(4)]}")
+      tab.visit(truck_address(mine.trucks[rng.below(4)]))
       fill_in(tab, Errand.all[rng.below(4)], max(0, rng.below(16) - 4), 5 * rng.below(15))
       shown = preview(tab)
       tab.click(css("dialog .primary"))

@@ -3,7 +3,7 @@ import calls { Edit }
 import test_tabs { css }
 import time { Date }
 import server/scenarios { wait }
-import ./helpers { march, tick }
+import ./helpers { march, open_truck, tick }
 import ./installations
 import ./main { play }
 import ./people { invited }
@@ -14,7 +14,7 @@ with scenarios, test_tabs
 test "a tick is saved once even if its reply is lost, and can be undone" {
   play(() => {
     mine = small_mine()
-    tab = mine.sam.open_tab("/trucks/{mine.trucks[0]}")
+    tab = open_truck(mine.sam, mine.trucks[0])
     tab.set_network(:lost_reply(1), only: "/_calls/installations/tick_off")
     tab.click("Tick off Brakes on HT-1")
     wait(5s)
@@ -27,7 +27,7 @@ test "a tick is saved once even if its reply is lost, and can be undone" {
 test "each tick has its own Undo, which lasts to another screen, and then goes" {
   play(() => {
     mine = small_mine()
-    tab = mine.sam.open_tab("/trucks/{mine.trucks[2]}")
+    tab = open_truck(mine.sam, mine.trucks[2])
     for update in ["Brakes", "Drive", "Radar"] {
       tab.click("Tick off {update} on HT-3")
       wait(1s)
@@ -46,7 +46,7 @@ test "each tick has its own Undo, which lasts to another screen, and then goes" 
 test "a double click doesn't tick off the update that moves up" {
   play(() => {
     mine = small_mine()
-    tab = mine.sam.open_tab("/trucks/{mine.trucks[2]}")
+    tab = open_truck(mine.sam, mine.trucks[2])
     tab.double_click("Tick off Brakes on HT-3")
     expect tab.texts(css("#installed a")) == ["Brakes"]
   })
@@ -55,7 +55,7 @@ test "a double click doesn't tick off the update that moves up" {
 test "the slower of two people is told who ticked the update off" {
   play(() => {
     mine = small_mine()
-    tab = invited("sue", :software).0.open_tab("/trucks/{mine.trucks[0]}")
+    tab = open_truck(invited("sue", :software).0, mine.trucks[0])
     tab.set_network(:late_request(2s))
     tab.click("Tick off Brakes on HT-1")
     _ = tick(mine.sam, mine.trucks[0], mine.brakes)
@@ -67,7 +67,7 @@ test "the slower of two people is told who ticked the update off" {
 test "a record's day is corrected, and then the tick is taken back" {
   play(() => {
     mine = small_mine()
-    tab = mine.sam.open_tab("/trucks/{mine.trucks[3]}")
+    tab = open_truck(mine.sam, mine.trucks[3])
     tab.click("Correct Drive on HT-4")
     tab.type("Installed on", "2027-03-02")
     tab.click("Save")
@@ -86,7 +86,7 @@ test "a record's day is corrected, and then the tick is taken back" {
 test "a record can't be corrected to a day before 2000" {
   play(() => {
     mine = small_mine()
-    (before, tab) = (mine.reports(), mine.sam.open_tab("/trucks/{mine.trucks[3]}"))
+    (before, tab) = (mine.reports(), open_truck(mine.sam, mine.trucks[3]))
     refusal = "Choose a day in 2000 or later."
     to_year_27 = Edit.of(march(1), Date { year: 27, month: 2, day: 26 })
     expect mine.sam.send(
@@ -109,7 +109,7 @@ test "a record can't be corrected to a day before 2000" {
 test "a planner isn't offered the software team's buttons" {
   play(() => {
     mine = small_mine()
-    tab = mine.pat.open_tab("/trucks/{mine.trucks[1]}")
+    tab = open_truck(mine.pat, mine.trucks[1])
     expect tab.count(css(".job")) == 2 and tab.count(css("#installed li")) == 1
     expect tab.count(css(".job button, #installed button")) == 0
   })

@@ -1,6 +1,6 @@
 import test_tabs { css }
 import server/scenarios { wait }
-import ./helpers { add_update }
+import ./helpers { add_update, open_truck, truck_address }
 import ./main { play }
 import ./people { invited }
 import ./small_mine { small_mine }
@@ -10,7 +10,7 @@ with scenarios, test_tabs
 test "a truck's screen shows each visit with its updates and its minutes" {
   play(() => {
     mine = small_mine()
-    tab = invited("viv").0.open_tab("/trucks/{mine.trucks[0]}")
+    tab = open_truck(invited("viv").0, mine.trucks[0])
     expect tab.texts(css(".stats dd")) == ["2", "75", "Mon 8 Mar"]
     expect tab.texts(css(".visit h3")) == ["Mon 1 Mar", "Mon 8 Mar"]
     expect tab.texts(css(".visit:nth-of-type(1) .job a")) == ["Brakes"]
@@ -25,17 +25,17 @@ test "a truck's screen shows each visit with its updates and its minutes" {
 test "a truck's screen shows what's late, what has no room and what's installed" {
   play(() => {
     mine = small_mine()
-    tab = mine.pat.open_tab("/trucks/{mine.trucks[1]}")
+    tab = open_truck(mine.pat, mine.trucks[1])
     expect tab.texts(css(".job small")) == ["30 min · due Wed 10 Mar", "45 min · due Sat 20 Mar"]
     expect tab.texts(css(".job .badge")) == ["2 days late", "On time"]
     expect [1, 2].map(n => tab.attribute(css(".bar span:nth-child({n})"), "class"))
       == [some("late"), some("on_time")]
 
-    tab.visit("/trucks/{mine.trucks[2]}")
+    tab.visit(truck_address(mine.trucks[2]))
     expect tab.texts(css(".stats dd")) == ["3", "135", "No date yet"]
     expect tab.texts(css(".unplaced .job a")) == ["Radar"]
 
-    tab.visit("/trucks/{mine.trucks[3]}")
+    tab.visit(truck_address(mine.trucks[3]))
     expect tab.texts(css(".stats dd")) == ["0", "0", "Done"]
     expect tab.texts(css(".meter small")) == ["135 installed, 0 planned, 15 free of 150 min"]
     expect tab.texts(css("#installed a")) == ["Radar", "Drive", "Brakes"]
@@ -51,7 +51,7 @@ test "an update is only overdue, or installed late, after the day of its deadlin
     mine = small_mine()
     wait(24h)
     (old_one, due_today) = (add_update(mine.sam, "Old", 5, 1), add_update(mine.sam, "New", 5, 2))
-    tab = mine.sam.open_tab("/trucks/{mine.trucks[3]}")
+    tab = open_truck(mine.sam, mine.trucks[3])
     expect tab.texts(css(".job small")) == ["5 min · was due Mon 1 Mar", "5 min · due Tue 2 Mar"]
     tab.click("Tick off New on HT-4")
     expect tab.count(css("#installed .badge")) == 0
@@ -69,7 +69,7 @@ test "an update is only overdue, or installed late, after the day of its deadlin
 test "a planner corrects a truck's model, retires it and brings it back" {
   play(() => {
     mine = small_mine()
-    tab = mine.pat.open_tab("/trucks/{mine.trucks[0]}")
+    tab = open_truck(mine.pat, mine.trucks[0])
     tab.click("More for HT-1")
     tab.click("Edit truck")
     tab.type(css("[role=combobox]"), "komatsu 930e")

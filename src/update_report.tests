@@ -1,5 +1,6 @@
 import test_tabs { css }
 import server/scenarios
+import ./helpers { truck_address }
 import ./main { play }
 import ./small_mine { small_mine }
 import ./trucks
@@ -61,7 +62,7 @@ test "changing an update replans it, and leaves what's installed as it was" {
     tab.click("Save")
     expect tab.texts(css("tbody .badge"))
       == ["1 day late", "12 days late", "3 days late", "Installed late"]
-    tab.visit("/trucks/{mine.trucks[3]}")
+    tab.visit(truck_address(mine.trucks[3]))
     expect tab.texts(css(".meter small")) == ["135 installed, 0 planned, 15 free of 150 min"]
   })
 }

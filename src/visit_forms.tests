@@ -1,7 +1,7 @@
 // Planners' work on visits, through the page.
 import test_tabs { css }
 import server/scenarios { wait }
-import ./helpers { add_truck, add_update, book_visit }
+import ./helpers { add_truck, add_update, book_visit, open_truck, truck_address }
 import ./main { play }
 import ./people { invited }
 import ./small_mine { small_mine }
@@ -11,7 +11,7 @@ with scenarios, test_tabs
 test "a planner sees what moving a visit would do, and then moves it" {
   play(() => {
     mine = small_mine()
-    tab = mine.pat.open_tab("/trucks/{mine.trucks[1]}")
+    tab = open_truck(mine.pat, mine.trucks[1])
     tab.click("Change the visit on Fri 12 Mar")
     expect tab.is_visible("With this, Brakes would miss the deadline.")
     tab.type("Day", "2027-03-10")
@@ -26,7 +26,7 @@ test "a planner sees what moving a visit would do, and then moves it" {
 test "a planner books a run of visits, after choosing days that can't be had" {
   play(() => {
     mine = small_mine()
-    tab = mine.pat.open_tab("/trucks/{mine.trucks[2]}")
+    tab = open_truck(mine.pat, mine.trucks[2])
     tab.click("Book a visit")
     tab.type("Spare minutes", "45")
     for (day, refusal) in [
@@ -52,7 +52,7 @@ test "a planner books a run of visits, after choosing days that can't be had" {
 test "a planner removes a visit, and its updates move on" {
   play(() => {
     mine = small_mine()
-    tab = mine.pat.open_tab("/trucks/{mine.trucks[0]}")
+    tab = open_truck(mine.pat, mine.trucks[0])
     tab.click("Change the visit on Mon 1 Mar")
     tab.click("Remove visit")
     tab.click("Remove")
@@ -64,7 +64,7 @@ test "a planner removes a visit, and its updates move on" {
 test "the suggested stop is booked once, whatever the network does, and puts the truck right" {
   play(() => {
     mine = small_mine()
-    tab = mine.pat.open_tab("/trucks/{mine.trucks[1]}")
+    tab = open_truck(mine.pat, mine.trucks[1])
     expect tab.is_visible("Needs a stop of 30 min on Wed 10 Mar")
     tab.click("Book stop for HT-2")
     tab.set_network(each(:ok, :lost_request(1), :lost_reply(1)), only: "/_calls/visits/book")
@@ -81,7 +81,7 @@ test "a stop is advised on its day, since an earlier one may go to another updat
     truck = add_truck(pat, "HT-1")
     _ = book_visit(pat, truck, 5, 30)
     (_, _) = (add_update(sam, "Maps", 30, 6), add_update(sam, "Brakes", 45, 10))
-    tab = pat.open_tab(each("/", "/trucks/{truck}"))
+    tab = pat.open_tab(each("/", truck_address(truck)))
     advice = css("#stops strong, .advice strong")
     expect tab.texts(advice) == ["Needs a stop of 45 min on Wed 10 Mar"]
 
@@ -98,7 +98,7 @@ test "a visit on the day of the stop is extended instead" {
   play(() => {
     mine = small_mine()
     _ = add_update(mine.sam, "Urgent", 80, 1)
-    tab = mine.pat.open_tab("/trucks/{mine.trucks[3]}")
+    tab = open_truck(mine.pat, mine.trucks[3])
     expect tab.is_visible("Needs 65 min more in its visit on Mon 1 Mar")
     tab.click("Extend visit for HT-4")
     tab.click("Save")
@@ -109,7 +109,7 @@ test "a visit on the day of the stop is extended instead" {
 test "two planners change one visit, and neither change is lost" {
   play(() => {
     mine = small_mine()
-    address = "/trucks/{mine.trucks[1]}"
+    address = truck_address(mine.trucks[1])
     (pat, pia) = (mine.pat.open_tab(address), invited("pia", :planner).0.open_tab(address))
     for tab in [pat, pia] { tab.click("Change the visit on Fri 12 Mar") }
     pat.type("Day", "2027-03-09")
@@ -126,7 +126,7 @@ test "two planners change one visit, and neither change is lost" {
 test "the software team is told of a stop, but isn't offered the planners' buttons" {
   play(() => {
     mine = small_mine()
-    tab = mine.sam.open_tab("/trucks/{mine.trucks[1]}")
+    tab = open_truck(mine.sam, mine.trucks[1])
     expect tab.is_visible("Needs a stop of 30 min on Wed 10 Mar")
     for button in ["Book a visit", "Book stop for HT-2", "Change the visit on Fri 12 Mar"] {
       expect not tab.is_visible(button)
