@@ -59,35 +59,35 @@ test "a tick or an Undo that hasn't been answered still warns" {
 type Person = pat | sam
 
 // A step is a button to press, or a field's label, "=" and what to type in it.
-data Errand { by: Person, at: Text, steps: List<Text> }
+data FleetChange { by: Person, at: Text, steps: List<Text> }
 
-fn errands(mine: Mine) -> List<Errand> {
+fn fleet_changes(mine: Mine) -> List<FleetChange> {
   (first, fourth) = (truck_address(mine.trucks[0]), truck_address(mine.trucks[3]))
   brakes: Text = "/updates/{mine.brakes}"
   (change, correct) = ("Change the visit on Mon 8 Mar", "Correct Drive on HT-4")
   [
-    Errand { by: :sam, at: "/worklist", steps: [tick_brakes] },
-    Errand { by: :sam, at: brakes, steps: [tick_brakes, "Tick off Brakes on HT-2"] },
-    Errand { by: :sam, at: first, steps: [tick_brakes, "Undo"] },
-    Errand { by: :sam, at: fourth, steps: [correct, "Installed on=2027-02-26", "Save"] },
-    Errand { by: :sam, at: fourth, steps: [correct, "It isn't installed"] },
-    Errand { by: :sam, at: brakes, steps: ["Edit", "Minutes to install=35", "Save"] },
-    Errand { by: :sam, at: brakes, steps: ["Withdraw", "Withdraw it"] },
-    Errand {
+    FleetChange { by: :sam, at: "/worklist", steps: [tick_brakes] },
+    FleetChange { by: :sam, at: brakes, steps: [tick_brakes, "Tick off Brakes on HT-2"] },
+    FleetChange { by: :sam, at: first, steps: [tick_brakes, "Undo"] },
+    FleetChange { by: :sam, at: fourth, steps: [correct, "Installed on=2027-02-26", "Save"] },
+    FleetChange { by: :sam, at: fourth, steps: [correct, "It isn't installed"] },
+    FleetChange { by: :sam, at: brakes, steps: ["Edit", "Minutes to install=35", "Save"] },
+    FleetChange { by: :sam, at: brakes, steps: ["Withdraw", "Withdraw it"] },
+    FleetChange {
       by: :sam,
       at: "/updates",
       steps: ["List an update", "Name=Horn", "Minutes to install=5", "Deadline=2027-04-01", "Add"],
     },
-    Errand { by: :pat, at: "/", steps: ["Book stop for HT-2", "Book"] },
-    Errand { by: :pat, at: first, steps: [change, "Spare minutes=55", "Save"] },
-    Errand { by: :pat, at: first, steps: [change, "Remove visit", "Remove"] },
-    Errand {
+    FleetChange { by: :pat, at: "/", steps: ["Book stop for HT-2", "Book"] },
+    FleetChange { by: :pat, at: first, steps: [change, "Spare minutes=55", "Save"] },
+    FleetChange { by: :pat, at: first, steps: [change, "Remove visit", "Remove"] },
+    FleetChange {
       by: :pat,
       at: first,
       steps: ["More for HT-1", "Edit truck", "Fleet number=HT-7", "Save"],
     },
-    Errand { by: :pat, at: first, steps: ["More for HT-1", "Retire truck", "Retire"] },
-    Errand {
+    FleetChange { by: :pat, at: first, steps: ["More for HT-1", "Retire truck", "Retire"] },
+    FleetChange {
       by: :pat,
       at: "/calendar/import",
       steps: ["Schedule=Order,Truck,Day\nW1,HT-1,9/3/2027", "Preview", "Go ahead"],
@@ -99,9 +99,9 @@ test "once a change has been saved, a reload neither asks nor warns" {
   set_time_limit(2m)
   play(() => {
     mine = small_mine()
-    (before, errand) = (mine.reports(), each(errands(mine)))
-    tab = (if errand.by is :pat { mine.pat } else { mine.sam }).open_tab(errand.at)
-    for step in errand.steps {
+    (before, change) = (mine.reports(), each(fleet_changes(mine)))
+    tab = (if change.by is :pat { mine.pat } else { mine.sam }).open_tab(change.at)
+    for step in change.steps {
       match step.cut('=') {
         (label, some(typed)) => tab.type(label, typed)
         (button, none) => tab.click(button)

@@ -68,10 +68,10 @@ test "so does the preview of a change to a visit" {
 // ## Drawn bookings and changes, with Brakes due before, among or after the visits
 
 // A change is to the truck's first visit.
-type Errand = book | book_run | change | change_with_later
+type VisitAction = book | book_run | change | change_with_later
 
-fn fill_in(tab: BrowserTab, errand: Errand, day: Int, spare_minutes: Int) {
-  if errand is :book | :book_run {
+fn fill_in(tab: BrowserTab, chosen: VisitAction, day: Int, spare_minutes: Int) {
+  if chosen is :book | :book_run {
     tab.click("Book a visit")
   } else {
     tab.click("Change the visit on {tab.texts(css(".visit:not(.unplaced) h3"))[0]}")
@@ -79,14 +79,14 @@ fn fill_in(tab: BrowserTab, errand: Errand, day: Int, spare_minutes: Int) {
 
   tab.type("Day", "{date(day)}")
   tab.type("Spare minutes", "{spare_minutes}")
-  if errand is :book_run {
+  if chosen is :book_run {
     tab.click("Repeat")
     tab.type("Days apart", "5")
     tab.type("Visits in all", "2")
   }
 
   box = css("dialog [type=checkbox]")
-  if errand is :change_with_later and tab.count(box) > 0 { tab.click(box) }
+  if chosen is :change_with_later and tab.count(box) > 0 { tab.click(box) }
 }
 
 test "a preview's advice is what the truck's screen gives once it's saved" {
@@ -98,7 +98,7 @@ test "a preview's advice is what the truck's screen gives once it's saved" {
     for _ in 0..20 {
       change_brakes(mine, 30, 3 * rng.below(4) - 3)
       tab.visit(truck_address(mine.trucks[rng.below(4)]))
-      fill_in(tab, Errand.all[rng.below(4)], max(0, rng.below(16) - 4), 5 * rng.below(15))
+      fill_in(tab, VisitAction.all[rng.below(4)], max(0, rng.below(16) - 4), 5 * rng.below(15))
       shown = preview(tab)
       tab.click(css("dialog .primary"))
 
