@@ -18,7 +18,7 @@ import ./plain_mine {
   PlainEvent, PlainMine, PlainRecord, PlainTruck, PlainUpdate, PlainVisit, date,
 }
 import ./plain_pages
-import ./plain_screens
+import ./plain_queries
 import ./truck_report
 import ./trucks
 import ./updates
@@ -88,10 +88,10 @@ test "the server agrees with the plain model after each change" (steps: Steps) {
   play(() => {
     var run = Run()
     for step in opening { run.make(step) }
-    plain_screens.compare(run.viewer, run.model)
+    plain_queries.compare(run.viewer, run.model)
     for step in steps {
       run.make(step)
-      plain_screens.compare(run.viewer, run.model)
+      plain_queries.compare(run.viewer, run.model)
     }
   })
 }
@@ -131,7 +131,7 @@ test "they agree on days at the ends of the calendar, and when the mine's day go
       :change_time_zone,
     ] {
       run.make(step)
-      plain_screens.compare(run.viewer, run.model)
+      plain_queries.compare(run.viewer, run.model)
     }
 
     expect run.model.record(1, 0)?.day == run.model.today() + 1
@@ -171,7 +171,7 @@ test "they agree through a long run of imports, with other changes before going 
       run.make(:go_ahead)
     }
 
-    plain_screens.compare(run.viewer, run.model)
+    plain_queries.compare(run.viewer, run.model)
   })
 }
 
@@ -193,7 +193,7 @@ test "they agree through a long run of moves that take later visits along" {
         else => run.make(:move_with_later(rng.below(12), day, spare))
       }
 
-      plain_screens.compare(run.viewer, run.model)
+      plain_queries.compare(run.viewer, run.model)
     }
   })
 }
@@ -509,7 +509,7 @@ fn Run.correct(edit self, record: Int, day: Int, by: Ticker) {
 
 fn Run.take_back(edit self, record: Int, by: Ticker) {
   was = @model.records.remove(record)
-  seen = Seen.of(plain_screens.shown_record(@model, was))
+  seen = Seen.of(plain_mine.shown_record(@model, was))
   @tickers[Int(by)].send(Server.installations.take_back(seen))
   @note(was.truck, by.name)
 }

@@ -1,10 +1,9 @@
-// The plain model of an import, written from the ticket's words. It never calls the app's code.
+// The plain model of an import, written from NOTES.md. It never calls the app's code.
 import ../share/fleet { Schedule }
 import ./impact { Impact }
 import ./imports { Preview, Unordered }
 import ./matching { Change, DatedInPast, Scheduled }
-import ./plain_mine { PlainMine, PlainVisit, date, finish_of }
-import ./plain_screens { working }
+import ./plain_mine { PlainMine, PlainVisit, date, finish_of, working }
 
 pub data PlainRow { line: Int, order: Int, truck: Int, day: Int, minutes: Int?, work: Text? }
 pub data PlainSchedule { rows: List<PlainRow>, is_whole_fleet: Bool }

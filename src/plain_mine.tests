@@ -5,8 +5,9 @@
 import time { Date }
 import ../share/extra_stop { ExtraStop }
 import ../share/fleet { BookedVisit, Order, TruckDetails, UpdateDetails, VisitDetails }
-import ../share/outlook { Finish, Forecast }
+import ../share/outlook { Finish, Forecast, Progress }
 import ../share/planning { Job, PlannedVisit }
+import ./installations { Record }
 
 pub data PlainTruck { id: Text, number: Int, model: Text, is_retired: Bool = false }
 
@@ -148,6 +149,36 @@ pub fn finish_of(slots: [Slot]) -> Finish {
   :on(date(slots.filter_map(it => it.day).max() else return :done))
 }
 
+// ## The whole fleet
+
+// The trucks that aren't retired, in the order of their numbers.
+pub fn working(mine: PlainMine) -> List<Int> {
+  List
+    .filled_by(mine.trucks.size, i => i)
+    .filter(truck => not mine.trucks[truck].is_retired)
+    .sorted_by(truck => mine.trucks[truck].number)
+}
+
+// The updates that some truck still needs, nearest deadline first.
+pub fn under_way(mine: PlainMine) -> List<Int> {
+  List
+    .filled_by(mine.updates.size, i => i)
+    .filter(update => working(mine).any(truck => mine.needs(truck, update)))
+    .sorted_by(update => mine.updates[update].deadline)
+}
+
+// Where some updates stand, over all of the working trucks.
+pub fn progress_of(mine: PlainMine, updates: [Int]) -> Progress {
+  slots = working(mine).flat_map(truck => mine.plan(truck)).filter(it => updates.has(it.update))
+  Progress {
+    installed: mine.records.count(it => updates.has(it.update) and working(mine).has(it.truck)),
+    on_time: slots.count(it => it.day is some(day) and day <= mine.updates[it.update].deadline),
+    late: slots.count(it => it.day is some(day) and day > mine.updates[it.update].deadline),
+    no_room: slots.count(it => it.day is none),
+    finish: finish_of(slots),
+  }
+}
+
 // ## The same, in the app's types
 
 pub fn PlainTruck.details(self) -> TruckDetails {
@@ -169,6 +200,17 @@ pub fn PlainUpdate.details(self) -> UpdateDetails {
 
 pub fn PlainUpdate.job(self) -> Job {
   Job { update_id: @id, name: @name, minutes: @minutes, deadline: date(@deadline) }
+}
+
+pub fn shown_record(mine: PlainMine, record: PlainRecord) -> Record {
+  Record {
+    truck_id: mine.trucks[record.truck].id,
+    update_id: mine.updates[record.update].id,
+    day: date(record.day),
+    minutes: record.minutes,
+    recorded_by: record.by,
+    recorded_at: record.at,
+  }
 }
 
 pub fn PlainMine.forecast(self, slot: Slot) -> Forecast {

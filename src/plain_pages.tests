@@ -4,8 +4,7 @@ import test_tabs { BrowserTab, css }
 import ../share/outlook { Finish }
 import ../share/words
 import ./helpers { truck_address }
-import ./plain_mine { PlainMine, date, finish_of }
-import ./plain_screens { progress_of, under_way, working }
+import ./plain_mine { PlainMine, date, finish_of, progress_of, under_way, working }
 
 pub fn compare(tab: BrowserTab, mine: PlainMine) {
   compare_overview(tab, mine)

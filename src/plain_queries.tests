@@ -1,11 +1,10 @@
 // What each screen's query should send, going by the plain model.
 import server/scenarios { TestClient }
 import ../share/extra_stop
-import ../share/outlook { Progress }
+import ../share/outlook
 import ./calendar { CalendarDay, CalendarTruck }
-import ./installations { Record }
 import ./overview { TruckAtRisk }
-import ./plain_mine { PlainMine, PlainRecord, Slot, date, finish_of }
+import ./plain_mine { PlainMine, date, finish_of, progress_of, shown_record, under_way, working }
 import ./truck_list { ListedTruck, Stage }
 import ./truck_report { InstalledUpdate }
 import ./update_report { DroppedBy, ListedUpdate, TruckStatus }
@@ -18,17 +17,6 @@ pub fn compare(viewer: TestClient, mine: PlainMine) {
   compare_overview(viewer, mine)
   for week in [-1, 0, 1] { compare_calendar(viewer, mine, week) }
   compare_worklist(viewer, mine)
-}
-
-pub fn shown_record(mine: PlainMine, record: PlainRecord) -> Record {
-  Record {
-    truck_id: mine.trucks[record.truck].id,
-    update_id: mine.updates[record.update].id,
-    day: date(record.day),
-    minutes: record.minutes,
-    recorded_by: record.by,
-    recorded_at: record.at,
-  }
 }
 
 // The newest comes first.
@@ -87,26 +75,6 @@ fn compare_truck_list(viewer: TestClient, mine: PlainMine) {
   }
 }
 
-// The trucks that aren't retired, in the order of their numbers.
-pub fn working(mine: PlainMine) -> List<Int> {
-  List
-    .filled_by(mine.trucks.size, i => i)
-    .filter(truck => not mine.trucks[truck].is_retired)
-    .sorted_by(truck => mine.trucks[truck].number)
-}
-
-// Where some updates stand, over all of the working trucks.
-pub fn progress_of(mine: PlainMine, updates: [Int]) -> Progress {
-  slots = working(mine).flat_map(truck => mine.plan(truck)).filter(it => updates.has(it.update))
-  Progress {
-    installed: mine.records.count(it => updates.has(it.update) and working(mine).has(it.truck)),
-    on_time: slots.count(it => it.day is some(day) and day <= mine.updates[it.update].deadline),
-    late: slots.count(it => it.day is some(day) and day > mine.updates[it.update].deadline),
-    no_room: slots.count(it => it.day is none),
-    finish: finish_of(slots),
-  }
-}
-
 fn listed_update(mine: PlainMine, update: Int) -> ListedUpdate {
   saved = mine.updates[update]
   ListedUpdate {
@@ -150,14 +118,6 @@ fn compare_updates(viewer: TestClient, mine: PlainMine) {
 
     expect list.dropped_counts.get(saved.id) == shown.dropped_by.size
   }
-}
-
-// The updates that some truck still needs, nearest deadline first.
-pub fn under_way(mine: PlainMine) -> List<Int> {
-  List
-    .filled_by(mine.updates.size, i => i)
-    .filter(update => working(mine).any(truck => mine.needs(truck, update)))
-    .sorted_by(update => mine.updates[update].deadline)
 }
 
 fn compare_overview(viewer: TestClient, mine: PlainMine) {
