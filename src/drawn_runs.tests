@@ -17,7 +17,7 @@ import ./plain_import { PlainImport, PlainRow, PlainSchedule, differences }
 import ./plain_mine {
   PlainEvent, PlainMine, PlainRecord, PlainTruck, PlainUpdate, PlainVisit, date,
 }
-import ./plain_pages
+import ./plain_screens
 import ./plain_queries
 import ./truck_report
 import ./trucks
@@ -101,7 +101,7 @@ test "the page shows the plain model's figures at the end of a run" (steps: Step
   play(() => {
     var run = Run()
     for step in opening + steps { run.make(step) }
-    plain_pages.compare(run.viewer.open_tab("/"), run.model)
+    plain_screens.compare(run.viewer.open_tab("/"), run.model)
   })
 }
 
@@ -135,7 +135,7 @@ test "they agree on days at the ends of the calendar, and when the mine's day go
     }
 
     expect run.model.record(1, 0)?.day == run.model.today() + 1
-    plain_pages.compare(run.viewer.open_tab("/"), run.model)
+    plain_screens.compare(run.viewer.open_tab("/"), run.model)
   })
 }
 
