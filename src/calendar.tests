@@ -1,6 +1,6 @@
 import test_tabs { BrowserTab, css }
 import server/scenarios { wait }
-import ./helpers { book_visit }
+import ./helpers { book_visit, truck_address }
 import ./main { play }
 import ./small_mine { small_mine }
 
@@ -31,6 +31,20 @@ test "the calendar has each visit, stop and deadline under its day" {
     expect row(tab, 3) == ". . . . . . . . . . . . Stop ."
     tab.visit("/calendar?week={each(999_999, Int.max_value())}")
     expect tab.is_visible("That's off the calendar.")
+  })
+}
+
+test "the software team can read a visit's tip, search by model, and go on to a truck" {
+  play(() => {
+    mine = small_mine()
+    tab = mine.sam.open_tab("/calendar")
+    expect tab.attribute("HT-1 on Mon 8 Mar", "data-tip") == "Service: Radar"
+    expect tab.attribute("HT-4 on Mon 1 Mar", "data-tip") == "Service: nothing to install"
+    tab.type("Find a truck or a model", "komatsu")
+    wait(1s)
+    expect tab.texts(css("tbody .two-lines a")) == ["HT-3", "HT-4"]
+    tab.click("HT-3 on Wed 3 Mar")
+    expect tab.address() == truck_address(mine.trucks[2]) and tab.texts(css("h1")) == ["HT-3"]
   })
 }
 

@@ -4,7 +4,7 @@ import random
 import test_tabs { BrowserTab, css }
 import server/scenarios { wait }
 import ../share/fleet { UpdateDetails }
-import ./helpers { add_truck, open_truck, truck_address }
+import ./helpers { add_truck, add_update, open_truck, truck_address }
 import ./main { play }
 import ./plain_mine { date }
 import ./small_mine { Mine, small_mine }
@@ -62,6 +62,30 @@ test "so does the preview of a change to a visit" {
     expect preview(tab) == ["With this, Brakes and Radar would miss the deadline.", advice]
     tab.click("Save")
     expect tab.texts(css(".advice strong")) == [advice]
+  })
+}
+
+test "a dialog's preview and an import's agree on what's enough, counting the minutes that are used" {
+  play(() => {
+    mine = small_mine()
+    _ = add_update(mine.sam, "Horn", 20, 1)
+    tab = open_truck(mine.pat, mine.trucks[3])
+    expect tab.texts(css(".advice strong")) == ["Needs 5 min more in its visit on Mon 1 Mar"]
+    tab.click("Change the visit on Mon 1 Mar")
+    tab.type("Spare minutes", "154")
+    expect preview(tab)
+      == ["With this, Horn would miss the deadline.", "Needs 1 min more in its visit on Mon 1 Mar"]
+    tab.type("Spare minutes", "155")
+    expect preview(tab) == ["With this, every update is on time."]
+    tab.click("Cancel")
+
+    tab.visit("/calendar/import")
+    for (minutes, ceasing) in [(154, "No trucks"), (155, "1 truck: HT-4")] {
+      tab.type("Schedule", "Order,Truck,Day,Minutes\nW1,HT-4,1/3/2027,{minutes}")
+      tab.click("Preview")
+      expect tab.texts(css("#impact strong"))[1..] == ["No trucks", ceasing]
+      tab.click("Go back")
+    }
   })
 }
 

@@ -1,5 +1,5 @@
 // The software team's ticks, through the page.
-import calls { Edit }
+import calls { Edit, Seen }
 import test_tabs { css }
 import time { Date }
 import server/scenarios { wait }
@@ -40,6 +40,21 @@ test "each tick has its own Undo, which lasts to another screen, and then goes" 
     tab.click("Trucks")
     wait(15s)
     expect not tab.is_visible("Undo")
+  })
+}
+
+test "an Undo says so if someone else has already taken the tick back" {
+  play(() => {
+    (mine, (sue, _)) = (small_mine(), invited("sue", :software))
+    (before, tab) = (mine.reports(), open_truck(mine.sam, mine.trucks[0]))
+    tab.click("Tick off Brakes on HT-1")
+    sue.send(Server.installations.take_back(Seen.of(mine.report(0).installed[0].record)))
+    wait(each(0s, 3s))
+    tab.click("Undo")
+    expect tab.is_visible("That tick has been taken back.")
+    expect mine.entries_since(before)
+      == ["HT-1 sam: Ticked off Brakes", "HT-1 sue: Took back the tick for Brakes"]
+    expect tab.texts(css(".job a")) == ["Brakes", "Radar"]
   })
 }
 

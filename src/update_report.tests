@@ -4,6 +4,7 @@ import ./helpers { truck_address }
 import ./main { play }
 import ./small_mine { small_mine }
 import ./trucks
+import ./update_report
 
 with scenarios, test_tabs
 
@@ -64,6 +65,23 @@ test "changing an update replans it, and leaves what's installed as it was" {
       == ["1 day late", "12 days late", "3 days late", "Installed late"]
     tab.visit(truck_address(mine.trucks[3]))
     expect tab.texts(css(".meter small")) == ["135 installed, 0 planned, 15 free of 150 min"]
+  })
+}
+
+test "an update's notes have a limit, and keep their line breaks but not the spaces around them" {
+  play(() => {
+    mine = small_mine()
+    (tab, label) = (mine.sam.open_tab("/updates/{mine.brakes}"), "Notes for the installer")
+    tab.click("Edit")
+    tab.type(label, "x".repeat(1001))
+    tab.click("Save")
+    expect tab.texts(css("dialog .field-error")) == ["Keep the notes to 1,000 characters."]
+
+    notes = "Park on level ground.\nIsolate first."
+    tab.type(label, "  {notes}  ")
+    tab.click("Save")
+    expect mine.sam.send(Server.update_report.get(mine.brakes)).update.details.notes == notes
+    expect tab.texts(css(".notes")) == ["Park on level ground. Isolate first."]
   })
 }
 

@@ -49,6 +49,42 @@ test "a planner books a run of visits, after choosing days that can't be had" {
   })
 }
 
+test "a run's visits may be a year apart, and there may be up to 52" {
+  play(() => {
+    mine = small_mine()
+    tab = open_truck(mine.pat, mine.trucks[3])
+    tab.click("Book a visit")
+    tab.type("Day", "2027-03-09")
+    tab.type("Spare minutes", "30")
+    expect tab.texts(css(".preview p")) == ["This truck has no updates to install."]
+    tab.click("Repeat")
+    tab.type("Days apart", "366")
+    tab.type("Visits in all", "53")
+    tab.click("Book")
+    expect tab.texts(css("dialog .field-error"))
+      == ["Enter from 1 to 365 days.", "Enter from 2 to 52 visits."]
+
+    tab.type("Days apart", "365")
+    tab.type("Visits in all", "2")
+    tab.click("Book")
+    expect tab.texts(css(".visit h3")) == ["Mon 1 Mar", "Tue 9 Mar", "Wed 8 Mar 2028"]
+    expect mine.history(3)[0] == "pat: Booked 2 visits of 30 min, starting on Tue 9 Mar"
+  })
+}
+
+test "a planner who keeps a visit after all is back in its dialog, with nothing changed" {
+  play(() => {
+    mine = small_mine()
+    (before, tab) = (mine.reports(), open_truck(mine.pat, mine.trucks[0]))
+    tab.click("Change the visit on Mon 8 Mar")
+    tab.click("Remove visit")
+    expect tab.is_visible("Remove HT-1's visit on 8 Mar?")
+    tab.click("Keep it")
+    expect tab.is_visible("Change HT-1's visit") and tab.value("Spare minutes") == "50"
+    expect mine.visits(0) == ["- 1 60 Service", "- 8 50 Service"] and mine.reports() == before
+  })
+}
+
 test "a planner removes a visit, and its updates move on" {
   play(() => {
     mine = small_mine()
