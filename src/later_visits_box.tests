@@ -164,6 +164,15 @@ test "there's no box unless the day differs and a later visit could move" {
   })
 }
 
+test "the box is still ticked when it comes back in the same dialog" {
+  play(() => {
+    tab = start_moving(small_mine(), 0, "Mon 1 Mar", "2027-03-03")
+    tab.click(move_one)
+    for day in ["2027-03-01", "2027-03-04"] { tab.type("Day", day) }
+    expect tab.is_checked(move_one)
+  })
+}
+
 test "the box starts unticked each time, and doesn't wait for the minutes" {
   play(() => {
     tab = start_moving(small_mine(), 0, "Mon 1 Mar", "2027-03-03")

@@ -84,6 +84,13 @@ test "an order or work may have a tab, or a line break in quotes, but no other c
     == ["2: An order can't have control characters. Work can't have control characters."]
 }
 
+test "an order or work that's too long and has a control character is told both" {
+  expect errors_in("{"\0".repeat(31)},HT-1,8/3/2027,,{"\0".repeat(81)}") == [
+    "2: An order has 1 to 30 characters. An order can't have control characters. "
+      + "Work can have up to 80 characters. Work can't have control characters.",
+  ]
+}
+
 test "a day in any other form is an error, and isn't taken for one that has passed" {
   day = each(
     "",
@@ -132,6 +139,12 @@ test "a skipped row is never wrong, and isn't repeated by a later one" {
   expect spelled(reading.skipped)
     == ["2: HT-9 is retired.", "3: Sun 28 Feb has passed.", "4: Thu 31 Dec 2026 has passed."]
   expect reading.errors.is_empty() and reading.rows.map(row => row.line) == [5]
+}
+
+test "a retired truck's past row is skipped for its truck, and is still a past row" {
+  reading = reading_of([all_columns, "W1,HT-9,28/2/2027", "W2,HT-9,1/3/2027"])
+  expect spelled(reading.skipped) == ["2: HT-9 is retired.", "3: HT-9 is retired."]
+  expect reading.past_rows == [PastRow { truck_id: "HT-9", order: "W1" }]
 }
 
 // ## Drawn schedules, with the quotes that people type and a spreadsheet doesn't escape

@@ -3,7 +3,7 @@ import calls { Edit }
 import test_tabs { css }
 import server/scenarios
 import ../share/fleet { Booking, Schedule, TruckDetails, VisitDetails }
-import ./helpers { add_truck, coming_visits, details_of, service, spelled }
+import ./helpers { add_truck, change_visit, coming_visits, details_of, service, spelled }
 import ./imports
 import ./main { play }
 import ./small_mine { Mine, small_mine }
@@ -55,6 +55,17 @@ test "a fleet number can't have a line break, nor an order or work a NUL" {
       and spelled(lines)
         == ["2: An order can't have control characters.", "3: Work can't have control characters."]
     expect mine.reports() == before and mine.pat.send(Server.truck_list.get()).trucks.size == 5
+  })
+}
+
+test "if a visit's day and work are both wrong, a booking names the day and a change the work" {
+  play(() => {
+    mine = small_mine()
+    wrong = VisitDetails { ..service(8, 60), work: "Oil\0" }
+    expect mine.pat.send(Server.visits.book(mine.trucks[0], Booking { first: wrong })) fails e
+      and e.field == "first.day"
+    expect change_visit(mine.pat, coming_visits(mine.pat, mine.trucks[0])[0], wrong) fails e
+      and e.field == "work"
   })
 }
 
