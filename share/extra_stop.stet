@@ -52,9 +52,8 @@ pub fn with_stop(workload: Workload, day: Date, spare_minutes: SpareMinutes) -> 
   claim result.visits.filter(it => it.details.day == day).map(it => it.details.spare_minutes)
     == [spare_minutes]
 
-  var visits = workload.visits.filter(visit => visit.details.day != day)
-  visits.push(BookedVisit { id: "", details: VisitDetails { day, spare_minutes, work: "" } })
-  Workload { ..workload, visits }
+  stop = VisitDetails { day, spare_minutes, work: "" }
+  workload.with_visits([stop], visit => visit.details.day == day)
 }
 
 // Adding up the late updates isn't enough, since others may move forward into a new stop and crowd

@@ -1,7 +1,7 @@
 // Fits one truck's outstanding updates into its visits. A plan is never saved. It's worked out
 // afresh from what is, so it can't fall behind, and making one can't disturb a record.
 import time { Date }
-import ./fleet { BookedVisit, Minutes }
+import ./fleet { BookedVisit, Minutes, VisitDetails }
 
 // An update that the truck still needs.
 pub data Job { key update_id: Text, name: Text, minutes: Minutes, deadline: Date }
@@ -20,6 +20,21 @@ pub data Plan { today: Date, visits: List<PlannedVisit>, unplaced: List<Job> }
 pub fn total_minutes(jobs: [Job]) -> Int { jobs.sum(job => job.minutes) }
 
 pub fn PlannedVisit.day(self) -> Date { @booked.details.day }
+
+// The workload as it would be if the `proposed` visits took the place of those that are leaving.
+pub fn Workload.with_visits(
+  self,
+  take proposed: List<VisitDetails>,
+  is_leaving: fn(BookedVisit) -> Bool,
+) -> Workload {
+  var visits = @visits.filter(visit => not is_leaving(visit))
+  for details in take proposed { visits.push(BookedVisit { id: not_saved, details }) }
+  Workload { ..self, visits }
+}
+
+// A visit gets its id when it's saved, so all those that are only proposed share this one. A plan
+// doesn't look at ids.
+const not_saved = ""
 
 pub fn Workload.plan(self) -> Plan {
   // Each update is whole in one visit or else has no room, and none is lost or made up.

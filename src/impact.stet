@@ -1,5 +1,4 @@
 // What an import's changes would do to the fleet's plan.
-import ../share/fleet { BookedVisit }
 import ../share/outlook { Finish, Forecast }
 import ../share/planning { Workload }
 import ./matching { Change }
@@ -38,10 +37,6 @@ pub fn Impact.new(plans: [TruckPlan], changes: [Change]) -> Impact {
 
 fn with_changes(workload: Workload, changes: [Change]) -> Workload {
   replaced_ids = Set.of(changes.filter_map(change => change.was.map(it => copy it.id)))
-  var visits = workload.visits.filter(visit => not replaced_ids.has(visit.id))
-  for change in changes {
-    if change.now is some(now) { visits.push(BookedVisit { id: "", details: now.details }) }
-  }
-
-  Workload { ..workload, visits }
+  proposed = changes.filter_map(change => change.now.map(it => copy it.details))
+  workload.with_visits(proposed, visit => replaced_ids.has(visit.id))
 }

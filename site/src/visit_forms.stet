@@ -201,12 +201,10 @@ view Preview(saved: Workload?, replaced_ids: [Text], proposed: List<VisitDetails
 // Returns none for visits that the server would refuse, which have no plan to show.
 fn tried(saved: Workload, replaced_ids: [Text], proposed: [VisitDetails]) -> Workload? {
   leaving_ids = Set.of(replaced_ids)
-  var visits = saved.visits.filter(visit => not leaving_ids.has(visit.id))
-  taken_days = Set.of(visits.map(it => it.details.day))
-  for details in proposed {
-    if details.day < saved.today or taken_days.has(details.day) { return none }
-    visits.push(BookedVisit { id: "", details })
-  }
+  taken_days = Set.of(saved.visits.filter_map(visit => {
+    if leaving_ids.has(visit.id) { none } else { some(visit.details.day) }
+  }))
 
-  Workload { ..saved, visits }
+  if proposed.any(it => it.day < saved.today or taken_days.has(it.day)) { return none }
+  saved.with_visits(proposed, visit => leaving_ids.has(visit.id))
 }
