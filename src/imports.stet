@@ -5,17 +5,15 @@ import json
 import sha256
 import time { Date }
 import server/backend { Now, Tx, User }
-import ../share/fleet { Schedule, VisitDetails }
+import ../share/fleet { Schedule }
 import ../share/words
 import ./access
 import ./history
 import ./impact { Impact }
-import ./matching { Change, DatedInPast, Outcome }
+import ./matching { Change, Outcome }
 import ./rollout
 import ./schedule { Reading, Remark }
 import ./state { State, Visit }
-
-pub data Unordered { truck_id: Text, details: VisitDetails }
 
 // The lists of visits go by truck and then day, and `numbers` has each truck's, by its id.
 // `fingerprint` stands for the changes, which may be too many to send back.
@@ -27,8 +25,8 @@ pub data Preview {
   unchanged: Int,
   skipped: List<Remark>,
   ignored_columns: List<Text>,
-  dated_in_past: List<DatedInPast>,
-  unordered: List<Unordered>,
+  dated_in_past: List<Visit>,
+  unordered: List<Visit>,
   impact: Impact,
 }
 
@@ -54,6 +52,7 @@ export query preview(user: User, db: State, now: Now, given: Schedule) -> Verdic
   var places = Map<Text, Int>()
   for place, truck in plans { places[truck.id] = place }
 
+  dated_in_past = matching.dated_in_past(db, reading, outcome.changes, today)
   :ready(Preview {
     today,
     numbers: Map.of(plans, truck => (copy truck.id, Text(truck.details.number))),
@@ -62,13 +61,15 @@ export query preview(user: User, db: State, now: Now, given: Schedule) -> Verdic
     unchanged: reading.rows.size - outcome.changes.count(it => it.now is not none),
     skipped: reading.skipped,
     ignored_columns: reading.ignored,
-    dated_in_past: matching.dated_in_past(db, reading, outcome.changes, today)
-      .sorted_by(it => (places[it.truck_id], it.details.day)),
-    unordered: outcome.unordered
-      .map(it => Unordered { truck_id: it.truck_id, details: it.details })
-      .sorted_by(it => (places[it.truck_id], it.details.day)),
+    dated_in_past: by_truck_and_day(dated_in_past, places),
+    unordered: by_truck_and_day(outcome.unordered, places),
     impact: Impact(plans, outcome.changes),
   })
+}
+
+// `places` has each truck's place in the fleet, by its id.
+fn by_truck_and_day(visits: [Visit], places: Map<Text, Int>) -> List<Visit> {
+  visits.sorted_by(it => (places[it.truck_id], it.details.day))
 }
 
 // `fingerprint` is from the preview that the planner was shown.

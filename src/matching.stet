@@ -111,16 +111,9 @@ fn clashes(rows: [Row], staying: [Visit]) -> List<Row> {
   rows.filter(row => counts.get((copy row.truck_id, row.day)) != 1)
 }
 
-// A coming visit that would stay, though its order's only rows are for days that have passed.
-pub data DatedInPast { truck_id: Text, order: Order, details: VisitDetails }
-
+// The coming visits that would stay, though their orders' only rows are for days that have passed.
 // An order's rows are those for the visit's truck, or if there are none, those for any truck.
-pub fn dated_in_past(
-  db: State,
-  reading: Reading,
-  changes: [Change],
-  today: Date,
-) -> List<DatedInPast> {
+pub fn dated_in_past(db: State, reading: Reading, changes: [Change], today: Date) -> List<Visit> {
   claim every id: Text {
     if is_left_behind(id, db, reading, changes, today) { is_among(id, result, db) }
   }
@@ -129,7 +122,7 @@ pub fn dated_in_past(
 
   have_passed = which_have_passed(reading)
   changed_ids = Set.of(changes.filter_map(change => change.was.map(it => copy it.id)))
-  var found = List<DatedInPast>()
+  var found = List<Visit>()
   for saved in db.visits.all() {
     invariant every id: Text {
       if is_left_behind(id, db, reading, changes, today) and _rest.rows_left().get(id) is none {
@@ -137,14 +130,13 @@ pub fn dated_in_past(
       }
     }
 
-    Visit { truck_id, details, order } = saved.value()
-    if details.day < today or changed_ids.has(saved.key()) { continue }
-    if db.trucks.get(truck_id)?.is_retired != false { continue }
+    visit = saved.value()
+    if visit.details.day < today or changed_ids.has(saved.key()) { continue }
+    if db.trucks.get(visit.truck_id)?.is_retired != false { continue }
 
-    named = order else continue
-    key = fleet.as_read(named)
-    if have_passed.get((truck_id, key)) else have_passed.get((none, key)) else false {
-      found.push(DatedInPast { truck_id, order: named, details })
+    key = fleet.as_read(visit.order else continue)
+    if have_passed.get((visit.truck_id, key)) else have_passed.get((none, key)) else false {
+      found.push(visit)
     }
   }
 
@@ -235,10 +227,8 @@ spec fn has_only_past_rows(reading: Reading, truck_id: Text, key: Text) -> Bool 
     and every it in reading.rows { it.truck_id != truck_id or fleet.as_read(it.order) != key }
 }
 
-spec fn is_among(id: Text, listed: [DatedInPast], db: State) -> Bool {
-  any it in listed {
-    db.visits.row(id) == Visit { truck_id: it.truck_id, details: it.details, order: it.order }
-  }
+spec fn is_among(id: Text, listed: [Visit], db: State) -> Bool {
+  any it in listed { db.visits.row(id) == it }
 }
 
 spec fn is_working(db: State, truck_id: Text) -> Bool {

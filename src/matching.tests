@@ -95,7 +95,7 @@ fn warned(lines: [Str], is_whole_fleet: Bool = false) -> List<Text> {
   reading =
     schedule.read("Order,Truck,Day\n{lines.join("\n")}", db.trucks.all().to_list(), march(3))
   changes = outcome(db, reading.rows, is_whole_fleet, march(3)).changes
-  dated_in_past(db, reading, changes, march(3)).map(it => "{it.truck_id} {it.order}")
+  dated_in_past(db, reading, changes, march(3)).map(it => "{it.truck_id} {it.order else "-"}")
 }
 
 test "an order that's dated in the past is warned of for a working truck's visit, from today on" {

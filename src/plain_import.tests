@@ -1,9 +1,10 @@
 // The plain model of an import, written from NOTES.md. It never calls the app's code.
 import ../share/fleet { Schedule }
 import ./impact { Impact }
-import ./imports { Preview, Unordered }
-import ./matching { Change, DatedInPast, Scheduled }
+import ./imports { Preview }
+import ./matching { Change, Scheduled }
 import ./plain_mine { PlainMine, PlainVisit, date, finish_of, working }
+import ./state { Visit }
 
 pub data PlainRow { line: Int, order: Int, truck: Int, day: Int, minutes: Int?, work: Text? }
 pub data PlainSchedule { rows: List<PlainRow>, is_whole_fleet: Bool }
@@ -124,27 +125,25 @@ pub fn compare_preview(shown: Preview, mine: PlainMine, expected: PlainImport) {
     after.visits.any(it => it.truck == row.truck and it.order == row.order and mine.visits.has(it))
   })
 
-  expect shown.dated_in_past
-    == expected.dated_in_past.sorted_by(it => (mine.trucks[it.truck].number, it.day)).map(visit => {
-      booked = visit.booked()
-      order = booked.order else panic("it has an order")
-      DatedInPast { truck_id: mine.trucks[visit.truck].id, order, details: booked.details }
-    })
-
+  expect shown.dated_in_past == as_listed(mine, expected.dated_in_past)
   unordered = after.visits.filter(it => {
     it.order is none and working(mine).has(it.truck) and mine.today() <= it.day <= expected.last_day
   })
 
-  expect shown.unordered
-    == unordered
-      .sorted_by(it => (mine.trucks[it.truck].number, it.day))
-      .map(it => Unordered { truck_id: mine.trucks[it.truck].id, details: it.booked().details })
+  expect shown.unordered == as_listed(mine, unordered)
   expect shown.impact == Impact {
     starting: needing_stops(after).filter(it => not needing_stops(mine).has(it)),
     ceasing: needing_stops(mine).filter(it => not needing_stops(after).has(it)),
     finish_before: finish_of(working(mine).flat_map(truck => mine.plan(truck))),
     finish_after: finish_of(working(mine).flat_map(truck => after.plan(truck))),
   }
+}
+
+fn as_listed(mine: PlainMine, visits: [PlainVisit]) -> List<Visit> {
+  visits.sorted_by(it => (mine.trucks[it.truck].number, it.day)).map(visit => {
+    booked = visit.booked()
+    Visit { truck_id: mine.trucks[visit.truck].id, details: booked.details, order: booked.order }
+  })
 }
 
 fn needing_stops(mine: PlainMine) -> List<Text> {

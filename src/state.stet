@@ -2,6 +2,7 @@
 // the reply is sent. rules.stet says how they may change.
 part rules
 
+import json { Json }
 import time { Date }
 import tzdata
 import unicode
@@ -27,6 +28,9 @@ pub TruckIndexes is store.Indexes<Text, Truck> {
 }
 
 pub data Visit { truck_id: Text, details: VisitDetails, order: Order? = none }
+
+// An import's preview sends these whole, so a field that's added is sent too.
+pub Visit is Json
 
 pub data VisitIndexes {
   truck_and_day: store.Index<(Text, Date)>,

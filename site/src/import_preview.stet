@@ -7,6 +7,7 @@ import ../../share/words
 import ../../src/imports { Preview }
 import ../../src/matching { Change }
 import ../../src/schedule { Remark }
+import ../../src/state { Visit }
 import ./plan_parts { finish_text }
 
 table Kind | title: Str | tone: Literal {
@@ -48,7 +49,7 @@ pub view PreviewDetails(preview: Preview) {
       <p class="muted">
         "These may be duplicates of visits in the schedule. An import never removes them."
       </p>
-      <UnorderedVisits preview={preview}/>
+      <Visits visits={preview.unordered} preview={preview} label="Visits with no order"/>
     </section>
   }
 }
@@ -70,6 +71,18 @@ view Totals(preview: Preview) {
     <div><dt>"Rows skipped"</dt><dd>{preview.skipped.size.with_commas()}</dd></div>
     <div><dt>"Left with no order"</dt><dd>{preview.unordered.size.with_commas()}</dd></div>
   </dl>
+}
+
+view DatedInPast(preview: Preview) {
+  visits = preview.dated_in_past
+
+  <div class="stack" id="dated-in-past">
+    <p class="alert warning">
+      "{visits.size.with_noun("coming visit stays", "coming visits stay")} in the plan, although "
+      "the schedule only dates the order in the past. If the work has been done, remove the visit."
+    </p>
+    <Visits visits={visits} preview={preview} label="Visits whose order is dated in the past"/>
+  </div>
 }
 
 view EffectOnPlan(preview: Preview) {
@@ -150,33 +163,16 @@ fn details_text(details: VisitDetails, today: Date) -> Text {
   if details.work.is_empty() { short } else { "{short} · {details.work}" }
 }
 
-view DatedInPast(preview: Preview) {
-  live pairs = preview.dated_in_past.map(it => Pair {
-    first: preview.numbers[it.truck_id],
-    second: visit_text(it.order, it.details, preview.today),
+view Visits(visits: [Visit], preview: Preview, label: Str) {
+  live pairs = visits.map(visit => {
+    details = details_text(visit.details, preview.today)
+    Pair {
+      first: preview.numbers[visit.truck_id],
+      second: if visit.order is some(order) { "{order} · {details}" } else { details },
+    }
   })
 
-  <div class="stack" id="dated-in-past">
-    <p class="alert warning">
-      "{@pairs.size.with_noun("coming visit stays", "coming visits stay")} in the plan, although "
-      "the schedule only dates the order in the past. If the work has been done, remove the visit."
-    </p>
-    <Pairs
-      pairs={@pairs}
-      label="Visits whose order is dated in the past"
-      first="Truck"
-      second="Visit"
-    />
-  </div>
-}
-
-view UnorderedVisits(preview: Preview) {
-  live pairs = preview.unordered.map(it => Pair {
-    first: preview.numbers[it.truck_id],
-    second: details_text(it.details, preview.today),
-  })
-
-  <Pairs pairs={@pairs} label="Visits with no order" first="Truck" second="Visit"/>
+  <Pairs pairs={@pairs} label={label} first="Truck" second="Visit"/>
 }
 
 pub view Remarks(remarks: [Remark], label: Str) {
