@@ -4,10 +4,11 @@ import calls { Edit }
 import test_tabs { BrowserTab }
 import time { Date }
 import server/scenarios { TestClient }
-import ../share/fleet { BookedVisit, Booking, Schedule, TruckDetails, UpdateDetails, VisitDetails }
+import ../share/fleet { BookedVisit, Booking, Order, Schedule, TruckDetails, UpdateDetails, VisitDetails }
 import ./imports { Preview }
 import ./installations { Record }
 import ./schedule { Remark }
+import ./state { State, Truck, Visit }
 import ./truck_report
 import ./trucks
 import ./updates
@@ -31,6 +32,28 @@ pub fn rows(lines: [Str], is_whole_fleet: Bool = false) -> Schedule {
 }
 
 pub fn spelled(remarks: [Remark]) -> List<Text> { remarks.map(it => "{it.line}: {it.reason}") }
+
+// Rows to match a schedule with, for the tests that need no server. Today is the 3rd, and HT-9 is
+// retired. Each visit has 60 minutes, and is for a service.
+pub fn saved_visits() -> State {
+  var db = State {}
+  for number in ["HT-1", "HT-2", "HT-9"] {
+    details = TruckDetails { number, model: "Cat 793F" }
+    db.trucks.insert(number, Truck { details, is_retired: number == "HT-9" })
+  }
+
+  booked: List<(Text, Int, Order?)> = [
+    ("HT-1", 2, "A"), ("HT-1", 3, "B"), ("HT-1", 5, none), ("HT-1", 8, "C"),
+    ("HT-2", 2, none), ("HT-2", 3, none), ("HT-2", 7, "D"), ("HT-2", 9, none),
+    ("HT-9", 4, "E"), ("HT-9", 5, none),
+  ]
+
+  for (truck_id, day, order) in booked {
+    db.visits.insert("{truck_id} {day}", Visit { truck_id, details: service(day, 60), order })
+  }
+
+  db
+}
 
 // ## Calls to the server
 

@@ -11,6 +11,7 @@ import ./access
 import ./history
 import ./impact { Impact }
 import ./matching { Change, Outcome }
+import ./past_orders
 import ./rollout
 import ./schedule { Reading, Remark }
 import ./state { State, Visit }
@@ -52,7 +53,7 @@ export query preview(user: User, db: State, now: Now, given: Schedule) -> Verdic
   var places = Map<Text, Int>()
   for place, truck in plans { places[truck.id] = place }
 
-  dated_in_past = matching.dated_in_past(db, reading, outcome.changes, today)
+  dated_in_past = past_orders.left_behind(db, reading, outcome.changes, today)
   :ready(Preview {
     today,
     numbers: Map.of(plans, truck => (copy truck.id, Text(truck.details.number))),

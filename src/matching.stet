@@ -2,7 +2,7 @@
 import json { Json }
 import time { Date }
 import ../share/fleet { BookedVisit, Order, VisitDetails }
-import ./schedule { Reading, Row }
+import ./schedule { Row }
 import ./state { State, Visit }
 import ./visits
 
@@ -59,7 +59,7 @@ pub fn outcome(db: State, rows: [Row], is_whole_fleet: Bool, today: Date) -> Out
 
     (id, visit) = (saved.key(), saved.value())
     if not (today <= visit.details.day <= last_day) or taken_ids.has(id) { continue }
-    if db.trucks.get(visit.truck_id)?.is_retired != false { continue }
+    if not db.has_working_truck(visit.truck_id) { continue }
 
     if is_whole_fleet and visit.order is not none {
       changes.push(Change { truck_id: visit.truck_id, was: visits.booked(id, visit), now: none })
@@ -111,75 +111,6 @@ fn clashes(rows: [Row], staying: [Visit]) -> List<Row> {
   rows.filter(row => counts.get((copy row.truck_id, row.day)) != 1)
 }
 
-// The coming visits that would stay, though their orders' only rows are for days that have passed.
-// An order's rows are those for the visit's truck, or if there are none, those for any truck.
-pub fn dated_in_past(db: State, reading: Reading, changes: [Change], today: Date) -> List<Visit> {
-  claim every id: Text {
-    if is_left_behind(id, db, reading, changes, today) { is_among(id, result, db) }
-  }
-
-  if reading.past_rows.is_empty() { return [] }
-
-  have_passed = which_have_passed(reading)
-  changed_ids = Set.of(changes.filter_map(change => change.was.map(it => copy it.id)))
-  var found = List<Visit>()
-  for saved in db.visits.all() {
-    invariant every id: Text {
-      if is_left_behind(id, db, reading, changes, today) and _rest.rows_left().get(id) is none {
-        is_among(id, found, db)
-      }
-    }
-
-    visit = saved.value()
-    if visit.details.day < today or changed_ids.has(saved.key()) { continue }
-    if db.trucks.get(visit.truck_id)?.is_retired != false { continue }
-
-    key = fleet.as_read(visit.order else continue)
-    if have_passed.get((visit.truck_id, key)) else have_passed.get((none, key)) else false {
-      found.push(visit)
-    }
-  }
-
-  found
-}
-
-// Whether all of an order's rows have passed, for each truck that has one. A key with no truck
-// covers the whole schedule.
-fn which_have_passed(reading: Reading) -> Map<(Text?, Text), Bool> {
-  claim every truck_id: Text {
-    every key: Text {
-      if has_only_past_rows(reading, truck_id, key) { result.get((some(truck_id), key)) == true }
-    }
-  }
-
-  var have_passed = Map<(Text?, Text), Bool>()
-  for done, row in reading.past_rows {
-    invariant every it in reading.past_rows[..done] {
-      have_passed.get((it.truck_id, fleet.as_read(it.order))) == true
-    }
-
-    key = fleet.as_read(row.order)
-    have_passed[(row.truck_id, key)] = true
-    have_passed[(none, key)] = true
-  }
-
-  for row in reading.rows {
-    invariant every truck_id: Text {
-      every key: Text {
-        if has_only_past_rows(reading, truck_id, key) {
-          have_passed.get((some(truck_id), key)) == true
-        }
-      }
-    }
-
-    key = fleet.as_read(row.order)
-    have_passed[(row.truck_id, key)] = false
-    have_passed[(none, key)] = false
-  }
-
-  have_passed
-}
-
 // ## What the claims mean
 
 // It's for a working truck, starts from the visit as it's saved, keeps any order that the visit
@@ -206,32 +137,7 @@ pub spec fn spares_others(change: Change, rows: [Row], is_whole_fleet: Bool, tod
     and any row in rows { today <= was.details.day <= row.day }
 }
 
-// The visit is to come and isn't changed, though its truck has only past rows for its order.
-spec fn is_left_behind(
-  id: Text,
-  db: State,
-  reading: Reading,
-  changes: [Change],
-  today: Date,
-) -> Bool {
-  db.visits.row(id) is some(visit)
-    and visit.order is some(order)
-    and is_working(db, visit.truck_id)
-    and visit.details.day >= today
-    and has_only_past_rows(reading, visit.truck_id, fleet.as_read(order))
-    and every it in changes { it.was?.id != id }
-}
-
-spec fn has_only_past_rows(reading: Reading, truck_id: Text, key: Text) -> Bool {
-  (any it in reading.past_rows { it.truck_id == truck_id and fleet.as_read(it.order) == key })
-    and every it in reading.rows { it.truck_id != truck_id or fleet.as_read(it.order) != key }
-}
-
-spec fn is_among(id: Text, listed: [Visit], db: State) -> Bool {
-  any it in listed { db.visits.row(id) == it }
-}
-
-spec fn is_working(db: State, truck_id: Text) -> Bool {
+pub spec fn is_working(db: State, truck_id: Text) -> Bool {
   db.trucks.row(truck_id) is some(truck) and not truck.is_retired
 }
 

@@ -1,30 +1,7 @@
-import ../share/fleet { TruckDetails }
-import ./helpers { march, service }
-import ./state { Truck }
-
-// Today is the 3rd, and HT-9 is retired. Each visit has 60 minutes, and is for a service.
-fn sample() -> State {
-  var db = State {}
-  for number in ["HT-1", "HT-2", "HT-9"] {
-    details = TruckDetails { number, model: "Cat 793F" }
-    db.trucks.insert(number, Truck { details, is_retired: number == "HT-9" })
-  }
-
-  booked: List<(Text, Int, Order?)> = [
-    ("HT-1", 2, "A"), ("HT-1", 3, "B"), ("HT-1", 5, none), ("HT-1", 8, "C"),
-    ("HT-2", 2, none), ("HT-2", 3, none), ("HT-2", 7, "D"), ("HT-2", 9, none),
-    ("HT-9", 4, "E"), ("HT-9", 5, none),
-  ]
-
-  for (truck_id, day, order) in booked {
-    db.visits.insert("{truck_id} {day}", Visit { truck_id, details: service(day, 60), order })
-  }
-
-  db
-}
+import ./helpers { march, saved_visits }
 
 fn outcome_of(lines: [Str], is_whole_fleet: Bool = false) -> Outcome {
-  db = sample()
+  db = saved_visits()
   text: Text = "Order,Truck,Day,Minutes,Work\n{lines.join("\n")}"
   outcome(
     db,
@@ -88,27 +65,4 @@ test "each row that would share its day clashes, even one that changes nothing" 
 test "a row with wrong minutes still leaves its old day, and takes its new one" {
   expect clashing(["B,HT-1,8/3/2027", "C,HT-1,3/3/2027,1441"]).is_empty()
   expect clashing(["B,HT-1,9/3/2027", "C,HT-1,9/3/2027,1441"]) == [2, 3]
-}
-
-fn warned(lines: [Str], is_whole_fleet: Bool = false) -> List<Text> {
-  db = sample()
-  reading =
-    schedule.read("Order,Truck,Day\n{lines.join("\n")}", db.trucks.all().to_list(), march(3))
-  changes = outcome(db, reading.rows, is_whole_fleet, march(3)).changes
-  dated_in_past(db, reading, changes, march(3)).map(it => "{it.truck_id} {it.order else "-"}")
-}
-
-test "an order that's dated in the past is warned of for a working truck's visit, from today on" {
-  lines = [
-    "A,HT-1,1/3/2027", " b,ht-1,2/3/2027", "B,HT-1,1/3/2027", "D,HT-2,2/3/2027", "E,HT-9,2/3/2027",
-  ]
-  expect warned(lines, is_whole_fleet: each(false, true)) == ["HT-1 B", "HT-2 D"]
-  expect warned(["C,HT-1,2/3/2027", "C,HT-1,8/3/2027"]).is_empty()
-}
-
-test "another truck's rows only count for an order that has none for its own" {
-  expect warned(["C,HT-1,2/3/2027", "C,HT-2,8/3/2027"]) == ["HT-1 C"]
-  expect warned(["C,HT-1,8/3/2027", "C,HT-2,2/3/2027"]).is_empty()
-  expect warned(["C,{each("HT-2", "HT-9", "HT-77")},2/3/2027"]) == ["HT-1 C"]
-  expect warned(["C,HT-2,2/3/2027", "C,HT-2,8/3/2027"]).is_empty()
 }

@@ -97,6 +97,10 @@ pub type State {
 
 pub State is store.Tables
 
+pub fn State.has_working_truck(self, id: Str) -> Bool {
+  @trucks.get(id) is some(truck) and not truck.is_retired
+}
+
 // The day that it is at the mine.
 pub fn State.today(self, now: Moment) -> Date {
   zone = tzdata.load(@region.zone) else panic("every region's zone is built in")
