@@ -107,7 +107,9 @@ fn Header.error(self) -> Remark? {
 }
 
 // A cell is blank if there's no such column, or the row stops short of it.
-fn Header.cell(self, cells: [Text], column: Column) -> Text {
+fn Header.cell(self, cells: [Text], column: Column) -> Str {
+  from cells
+
   cells.get(@columns.find(column) else return "") else ""
 }
 
@@ -140,24 +142,76 @@ type Reader {
 fn Reader.add(edit self, line: Int, cells: [Text]) {
   claim identical(@by_number, old @by_number) and @today == old @today
 
-  number = @header.cell(cells, :truck)
-  truck = @by_number.get(fleet.as_read(number))
-  typed_day = @header.cell(cells, :day)
-  day = parse_day(typed_day)
-  if why_skipped(truck?.1, day, @today) is some(reason) {
-    @reading.skipped.push(Remark { line, reason })
-    if day is some(given) and given < @today {
-      @reading.past_rows.push(PastRow { truck_id: truck?.0, order: @header.cell(cells, :order) })
-    }
-
-    return
+  truck = @by_number.get(fleet.as_read(@header.cell(cells, :truck)))
+  day = parse_day(@header.cell(cells, :day))
+  past_day = if day is some(given) and given < @today { day } else { none }
+  if past_day is not none {
+    @reading.past_rows.push(PastRow { truck_id: truck?.0, order: @header.cell(cells, :order) })
   }
 
+  match why_skipped(truck?.1, past_day, @today) {
+    some(reason) => @reading.skipped.push(Remark { line, reason })
+    none => @add_checked(line, truck, day, @check(cells, truck is not none, day is not none))
+  }
+}
+
+fn why_skipped(truck: Truck?, past_day: Date?, today: Date) -> Text? {
+  if truck is some(saved) and saved.is_retired { return "{saved.details.number} is retired." }
+  "{words.day(try past_day, today)} has passed."
+}
+
+// The line becomes a row if its truck, order and day are good, and it isn't a repeat.
+fn Reader.add_checked(
+  edit self,
+  line: Int,
+  truck: (Text, Truck)?,
+  day: Date?,
+  take checked: Checked,
+) {
+  proved require if day is some(given) { given >= @today }
+  proved require if truck is some(found) {
+    not found.1.is_retired and any _, it in @by_number { it == found }
+  }
+
+  claim identical(@by_number, old @by_number) and @today == old @today
+
+  if truck is some((truck_id, saved)) and checked.order is some(order) {
+    first = copy @first_lines.get_or_insert((copy truck_id, fleet.as_read(order)), line)
+    if first != line {
+      checked.reasons.push("{saved.details.number}'s {order} is already on line {first}.")
+    } else if day is some(given) {
+      @reading.rows.push(Row {
+        line,
+        truck_id,
+        order,
+        day: given,
+        minutes: checked.minutes,
+        work: checked.work,
+      })
+    }
+  }
+
+  if not checked.reasons.is_empty() {
+    @reading.errors.push(Remark { line, reason: checked.reasons.join(" ") })
+  }
+}
+
+// ## The cells
+
+// A value is none if its cell is blank or wrong. `reasons` says what's wrong, cell by cell.
+type Checked { order: Order?, minutes: SpareMinutes?, work: Work?, reasons: List<Text> }
+  claim if @order is some(order) { fleet.is_readable(order) }
+  claim if @work is some(work) { not fleet.has_control_character(work) }
+
+fn Reader.check(self, cells: [Text], has_truck: Bool, has_day: Bool) -> Checked {
   var reasons = List<Text>()
   order = order_in(@header.cell(cells, :order), edit reasons)
-  if truck is none { reasons.push("There's no such truck as “{number}”.") }
-  if day is none {
-    reasons.push("There's no such day as “{typed_day}”. {day_forms}")
+  if not has_truck {
+    reasons.push("There's no such truck as “{@header.cell(cells, :truck)}”.")
+  }
+
+  if not has_day {
+    reasons.push("There's no such day as “{@header.cell(cells, :day)}”. {day_forms}")
   }
 
   minutes = minutes_in(@header.cell(cells, :minutes), edit reasons)
@@ -168,32 +222,18 @@ fn Reader.add(edit self, line: Int, cells: [Text]) {
     reasons.push("It has more cells than the first line. Put quotes around any that has a comma.")
   }
 
-  if truck is some((truck_id, saved)) and order is some(named) {
-    first = copy @first_lines.get_or_insert((copy truck_id, fleet.as_read(named)), line)
-    if first != line {
-      reasons.push("{saved.details.number}'s {named} is already on line {first}.")
-    } else if day is some(given) {
-      @reading.rows.push(Row { line, truck_id, order: named, day: given, minutes, work })
-    }
-  }
-
-  if not reasons.is_empty() {
-    @reading.errors.push(Remark { line, reason: reasons.join(" ") })
-  }
-}
-
-fn why_skipped(truck: Truck?, day: Date?, today: Date) -> Text? {
-  if truck is some(saved) and saved.is_retired { return "{saved.details.number} is retired." }
-  if day is some(given) and given < today { return "{words.day(given, today)} has passed." }
-  none
+  Checked { order, minutes, work, reasons }
 }
 
 fn order_in(cell: Str, edit reasons: List<Text>) -> Order? {
   order = if fleet.is_blank(cell) { none } else { Order.of(cell) }
   if order is none { reasons.push("An order has 1 to 30 characters.") }
-  if not fleet.has_control_character(cell) { return order }
-  reasons.push("An order can't have control characters.")
-  none
+  if fleet.has_control_character(cell) {
+    reasons.push("An order can't have control characters.")
+    return none
+  }
+
+  order
 }
 
 const day_forms = "Write one as 2027-03-08 or 8/3/2027."
@@ -219,7 +259,10 @@ fn work_in(cell: Str, edit reasons: List<Text>) -> Work? {
   if cell.is_empty() { return none }
   work = Work.of(cell)
   if work is none { reasons.push("Work can have up to 80 characters.") }
-  if not fleet.has_control_character(cell) { return work }
-  reasons.push("Work can't have control characters.")
-  none
+  if fleet.has_control_character(cell) {
+    reasons.push("Work can't have control characters.")
+    return none
+  }
+
+  work
 }
