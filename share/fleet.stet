@@ -1,10 +1,12 @@
 // What people enter about the fleet. A form shows the message that follows each `where`.
 import json { Json }
 import time { Date }
-import unicode
+import ./typed_text { as_read, is_same_name, is_storable_name }
 
-pub type FleetNumber = Text where is_name(it, 20), "Enter a fleet number of up to 20 characters."
-pub type Model = Text where is_name(it, 60), "Enter a model of up to 60 characters."
+pub type FleetNumber = Text
+  where is_storable_name(it, 20), "Enter a fleet number of up to 20 characters."
+
+pub type Model = Text where is_storable_name(it, 60), "Enter a model of up to 60 characters."
 
 pub data TruckDetails { number: FleetNumber, model: Model }
 
@@ -17,7 +19,7 @@ pub type SpareMinutes = Int where 0 <= it <= minutes_in_a_day, "Enter from 0 to 
 pub type Work = Text where it.char_count() <= 80, "Describe the work in up to 80 characters."
 
 // A work order, which is what the maintenance system calls a visit.
-pub type Order = Text where is_name(it, 30)
+pub type Order = Text where is_storable_name(it, 30)
 
 // `work` is what the truck is in for, and `spare_minutes` is what's left over for software.
 pub data VisitDetails { day: Date, spare_minutes: SpareMinutes, work: Work }
@@ -63,7 +65,7 @@ pub data Schedule { text: ScheduleText, is_whole_fleet: Bool }
 // The code on the refusal of an import that wouldn't do just what the planner was shown.
 pub const not_as_shown = "not_as_shown"
 
-pub type UpdateName = Text where is_name(it, 80), "Enter a name of up to 80 characters."
+pub type UpdateName = Text where is_storable_name(it, 80), "Enter a name of up to 80 characters."
 pub type Minutes = Int where 1 <= it <= minutes_in_a_day, "Enter from 1 to 1,440 minutes."
 pub type Notes = Text where it.char_count() <= 1000, "Keep the notes to 1,000 characters."
 
@@ -83,33 +85,6 @@ pub fn UpdateDetails.is_for(self, truck: TruckDetails) -> Bool {
   @models.is_empty() or @models.any(model => is_same_name(model, truck.model))
 }
 
-pub fn is_same_name(a: Str, b: Str) -> Bool { as_read(a) == as_read(b) }
-
-pub fn is_blank(text: Str) -> Bool { as_read(text).is_empty() }
-
-// A tab doesn't count, since it reads as a space.
-pub fn has_control_character(text: Str) -> Bool {
-  text.chars.any(char => char != '\t' and unicode.category(char) is :control)
-}
-
-// A name has to be this from now on. Its type can't say so, or older data wouldn't open.
-pub fn is_readable(name: Str) -> Bool { not is_blank(name) and not has_control_character(name) }
-
-// Leaves out what a reader wouldn't notice, or wouldn't take for a difference.
-pub fn as_read(name: Str) -> Text {
-  var shown = ""
-  for char in name.chars {
-    if unicode.is_default_ignorable(char) { continue }
-    shown.push_char(if unicode.category(char) is :dash_punctuation { '-' } else { char })
-  }
-
-  unicode.name_key(unicode.words(shown).join(" "))
-}
-
 pub fn UpdateDetails.scope(self) -> Text {
   if @models.is_empty() { "Whole fleet" } else { @models.join(", ") }
-}
-
-fn is_name(text: Str, longest: Int) -> Bool {
-  not unicode.trim(text).is_empty() and text.char_count() <= longest
 }

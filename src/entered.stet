@@ -2,19 +2,19 @@
 // that's left as it was `saved` passes, so that it doesn't stop a change to something else.
 import calls
 import time { Date }
-import ../share/fleet
+import ../share/typed_text
 
 pub fn check_name(typed: Str, saved: Text?, field: Str, if_blank: Str) {
-  claim succeeds == (saved == typed or fleet.is_readable(typed))
+  claim succeeds == (saved == typed or typed_text.is_readable(typed))
 
-  if saved != typed and fleet.is_blank(typed) { fail calls.invalid(if_blank, field: field) }
+  if saved != typed and typed_text.looks_blank(typed) { fail calls.invalid(if_blank, field: field) }
   check_text(typed, saved, field)
 }
 
 pub fn check_text(typed: Str, saved: Text?, field: Str) {
-  claim succeeds == (saved == typed or not fleet.has_control_character(typed))
+  claim succeeds == (saved == typed or not typed_text.has_control_character(typed))
 
-  if saved != typed and fleet.has_control_character(typed) {
+  if saved != typed and typed_text.has_control_character(typed) {
     fail calls.invalid("Leave out any line breaks or other control characters.", field: field)
   }
 }

@@ -4,7 +4,9 @@ import calls { Edit }
 import test_tabs { BrowserTab }
 import time { Date }
 import server/scenarios { TestClient }
-import ../share/fleet { BookedVisit, Booking, Order, Schedule, TruckDetails, UpdateDetails, VisitDetails }
+import ../share/fleet {
+  BookedVisit, Booking, Order, Schedule, TruckDetails, UpdateDetails, VisitDetails,
+}
 import ./imports { Preview }
 import ./installations { Record }
 import ./schedule { Remark }

@@ -2,6 +2,7 @@
 import json { Json }
 import time { Date }
 import ../share/fleet { BookedVisit, Order, VisitDetails }
+import ../share/typed_text
 import ./schedule { Row }
 import ./state { State, Visit }
 import ./visits
@@ -79,7 +80,7 @@ pub fn outcome(db: State, rows: [Row], is_whole_fleet: Bool, today: Date) -> Out
 fn visit_for(db: State, row: Row) -> BookedVisit? {
   claim if result is some(visit) { is_saved(visit, db, row.truck_id) }
 
-  order = (copy row.truck_id, fleet.as_read(row.order))
+  order = (copy row.truck_id, typed_text.as_read(row.order))
   if db.visits.find(it => it.truck_and_order, order) is some((id, visit)) {
     return visits.booked(id, visit)
   }
@@ -121,9 +122,9 @@ pub spec fn can_be_made(change: Change, db: State, today: Date) -> Bool {
     and if change.now is some(now) {
       now.details.day >= today
         and (change.was?.order == now.order
-          or (change.was?.order is none and fleet.is_readable(now.order)))
+          or (change.was?.order is none and typed_text.is_readable(now.order)))
         and (change.was?.details.work == now.details.work
-          or not fleet.has_control_character(now.details.work))
+          or not typed_text.has_control_character(now.details.work))
     }
 }
 

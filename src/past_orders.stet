@@ -1,7 +1,7 @@
 // An import skips a row whose day has passed, so an order that was done early would keep its visit,
 // and the plan would still count on it. This finds those visits, for a preview to warn of.
 import time { Date }
-import ../share/fleet
+import ../share/typed_text
 import ./matching { Change }
 import ./schedule { Reading }
 import ./state { State, Visit }
@@ -41,7 +41,7 @@ type Passed { by_truck: Map<(Text, Text), Bool> = Map(), overall: Map<Text, Bool
 
 // Other trucks' rows only count for an order that has none for this one.
 fn Passed.covers(self, truck_id: Text, order: Str) -> Bool {
-  key = fleet.as_read(order)
+  key = typed_text.as_read(order)
   match @by_truck.get((truck_id, key)) {
     some(have_passed) => have_passed
     none => @overall.get(key) == true
@@ -58,10 +58,12 @@ fn which_have_passed(reading: Reading) -> Passed {
   var passed = Passed {}
   for done, row in reading.past_rows {
     invariant every it in reading.past_rows[..done] {
-      if it.truck_id is some(id) { passed.by_truck.get((id, fleet.as_read(it.order))) == true }
+      if it.truck_id is some(id) {
+        passed.by_truck.get((id, typed_text.as_read(it.order))) == true
+      }
     }
 
-    key = fleet.as_read(row.order)
+    key = typed_text.as_read(row.order)
     if row.truck_id is some(id) { passed.by_truck[(id, key)] = true }
     passed.overall[key] = true
   }
@@ -75,7 +77,7 @@ fn which_have_passed(reading: Reading) -> Passed {
       }
     }
 
-    key = fleet.as_read(row.order)
+    key = typed_text.as_read(row.order)
     passed.by_truck[(row.truck_id, key)] = false
     passed.overall[key] = false
   }
@@ -97,13 +99,17 @@ spec fn is_left_behind(
     and visit.order is some(order)
     and matching.is_working(db, visit.truck_id)
     and visit.details.day >= today
-    and has_only_past_rows(reading, visit.truck_id, fleet.as_read(order))
+    and has_only_past_rows(reading, visit.truck_id, typed_text.as_read(order))
     and every it in changes { it.was?.id != id }
 }
 
 spec fn has_only_past_rows(reading: Reading, truck_id: Text, key: Text) -> Bool {
-  (any it in reading.past_rows { it.truck_id == truck_id and fleet.as_read(it.order) == key })
-    and every it in reading.rows { it.truck_id != truck_id or fleet.as_read(it.order) != key }
+  (any it in reading.past_rows {
+    it.truck_id == truck_id and typed_text.as_read(it.order) == key
+  })
+    and every it in reading.rows {
+      it.truck_id != truck_id or typed_text.as_read(it.order) != key
+    }
 }
 
 spec fn is_among(id: Text, listed: [Visit], db: State) -> Bool {

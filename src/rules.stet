@@ -137,18 +137,26 @@ fn keep_their_orders(before: State, after: State) -> Bool {
 // What an earlier release saved may stay as it is.
 fn is_new_text_readable(before: State, after: State) -> Bool {
   State { trucks, updates, visits, .. } = after
-  trucks.all_new_values(before.trucks, it => it.details.number, it => fleet.is_readable(it))
-    and trucks.all_new_values(before.trucks, it => it.details.model, it => fleet.is_readable(it))
-    and updates.all_new_values(before.updates, it => it.details.name, it => fleet.is_readable(it))
+  trucks.all_new_values(before.trucks, it => it.details.number, it => typed_text.is_readable(it))
+    and trucks.all_new_values(
+      before.trucks,
+      it => it.details.model,
+      it => typed_text.is_readable(it),
+    )
+    and updates.all_new_values(
+      before.updates,
+      it => it.details.name,
+      it => typed_text.is_readable(it),
+    )
     and visits.all_new_values(
       before.visits,
       it => it.order,
-      order => fleet.is_readable(order else return true),
+      order => typed_text.is_readable(order else return true),
     )
     and visits.all_new_values(
       before.visits,
       it => it.details.work,
-      it => not fleet.has_control_character(it),
+      it => not typed_text.has_control_character(it),
     )
 }
 
@@ -196,7 +204,7 @@ fn has_new_event(before: State, after: State, truck_id: Text) -> Bool {
 fn are_models_in_history(before: State, after: State) -> Bool {
   after.trucks.all_changes(before.trucks, (truck_id, earlier, saved) => {
     (some(was), some(now)) = (earlier, saved) else return true
-    if fleet.is_same_name(was.details.model, now.details.model) { return true }
+    if typed_text.is_same_name(was.details.model, now.details.model) { return true }
 
     has_new_event(before, after, truck_id)
       and after.history.all_changes(before.history, (key, _, added) => {

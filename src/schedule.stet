@@ -2,6 +2,7 @@
 import csv
 import time { Date }
 import ../share/fleet { Order, SpareMinutes, Work }
+import ../share/typed_text
 import ../share/words
 import ./sheet { Sheet }
 import ./state { Truck }
@@ -17,7 +18,8 @@ pub data Row {
 }
 
 pub spec fn Row.is_readable(self) -> Bool {
-  fleet.is_readable(@order) and if @work is some(work) { not fleet.has_control_character(work) }
+  typed_text.is_readable(@order)
+    and if @work is some(work) { not typed_text.has_control_character(work) }
 }
 
 // A row whose day has passed. It's never checked, so it may have no known truck, and any order.
@@ -52,7 +54,7 @@ pub fn read(text: Str, trucks: [(Text, Truck)], today: Date) -> Reading {
   header = Header(edit sheet)
   if header.error() is some(error) { return Reading { errors: [error] } }
 
-  by_number = Map.of(trucks, it => (fleet.as_read(it.1.details.number), copy it))
+  by_number = Map.of(trucks, it => (typed_text.as_read(it.1.details.number), copy it))
   var reader = Reader { header, has_commas: separator == ',', by_number, today }
   while sheet.next() is some(line) {
     invariant reader.today == today and every _, it in reader.by_number { trucks.has(it) }
@@ -79,7 +81,7 @@ table Column | title: Str | is_required: Bool {
 }
 
 fn column_headed(heading: Str) -> Column? {
-  name = fleet.as_read(heading)
+  name = typed_text.as_read(heading)
   if name == "spare minutes" { :minutes } else { Column.from_name(name) }
 }
 
@@ -93,7 +95,7 @@ fn Header.new(edit sheet: Sheet) -> Header {
 }
 
 fn Header.ignored(self) -> List<Text> {
-  @headings.filter(it => column_headed(it) is none and not fleet.is_blank(it))
+  @headings.filter(it => column_headed(it) is none and not typed_text.looks_blank(it))
 }
 
 fn Header.error(self) -> Remark? {
@@ -142,7 +144,7 @@ type Reader {
 fn Reader.add(edit self, line: Int, cells: [Text]) {
   claim identical(@by_number, old @by_number) and @today == old @today
 
-  truck = @by_number.get(fleet.as_read(@header.cell(cells, :truck)))
+  truck = @by_number.get(typed_text.as_read(@header.cell(cells, :truck)))
   day = parse_day(@header.cell(cells, :day))
   past_day = if day is some(given) and given < @today { day } else { none }
   if past_day is not none {
@@ -176,7 +178,7 @@ fn Reader.add_checked(
   claim identical(@by_number, old @by_number) and @today == old @today
 
   if truck is some((truck_id, saved)) and checked.order is some(order) {
-    first = copy @first_lines.get_or_insert((copy truck_id, fleet.as_read(order)), line)
+    first = copy @first_lines.get_or_insert((copy truck_id, typed_text.as_read(order)), line)
     if first != line {
       checked.reasons.push("{saved.details.number}'s {order} is already on line {first}.")
     } else if day is some(given) {
@@ -200,8 +202,8 @@ fn Reader.add_checked(
 
 // A value is none if its cell is blank or wrong. `reasons` says what's wrong, cell by cell.
 type Checked { order: Order?, minutes: SpareMinutes?, work: Work?, reasons: List<Text> }
-  claim if @order is some(order) { fleet.is_readable(order) }
-  claim if @work is some(work) { not fleet.has_control_character(work) }
+  claim if @order is some(order) { typed_text.is_readable(order) }
+  claim if @work is some(work) { not typed_text.has_control_character(work) }
 
 fn Reader.check(self, cells: [Text], has_truck: Bool, has_day: Bool) -> Checked {
   var reasons = List<Text>()
@@ -226,9 +228,9 @@ fn Reader.check(self, cells: [Text], has_truck: Bool, has_day: Bool) -> Checked 
 }
 
 fn order_in(cell: Str, edit reasons: List<Text>) -> Order? {
-  order = if fleet.is_blank(cell) { none } else { Order.of(cell) }
+  order = if typed_text.looks_blank(cell) { none } else { Order.of(cell) }
   if order is none { reasons.push("An order has 1 to 30 characters.") }
-  if fleet.has_control_character(cell) {
+  if typed_text.has_control_character(cell) {
     reasons.push("An order can't have control characters.")
     return none
   }
@@ -259,7 +261,7 @@ fn work_in(cell: Str, edit reasons: List<Text>) -> Work? {
   if cell.is_empty() { return none }
   work = Work.of(cell)
   if work is none { reasons.push("Work can have up to 80 characters.") }
-  if fleet.has_control_character(cell) {
+  if typed_text.has_control_character(cell) {
     reasons.push("Work can't have control characters.")
     return none
   }

@@ -2,7 +2,7 @@
 // that every wrong one can be reported.
 import csv
 import unicode
-import ../share/fleet
+import ../share/typed_text
 
 // A row goes by the line that it starts on. It has no `cells` if it can't be split.
 pub data Line { number: Int, cells: List<Text>? }
@@ -25,7 +25,7 @@ pub fn Sheet.new(text: Str, separator: csv.Separator, fleet_numbers: [Text]) -> 
     separator,
     // An earlier release may have saved a number that reads as blank.
     fleet_numbers: Set.of(
-      fleet_numbers.map(it => fleet.as_read(it)).filter(it => not it.is_empty())
+      fleet_numbers.map(it => typed_text.as_read(it)).filter(it => not it.is_empty())
     ),
     reader: csv.line_reader_with(csv.Options { separator, leniency }),
   }
@@ -76,7 +76,7 @@ fn Sheet.has_swallowed_row(self, cell: Str) -> Bool {
   if not cell.has('\n') { return false }
   for line in cell.split('\n') {
     for piece in line.split(@separator) {
-      if @fleet_numbers.has(fleet.as_read(piece)) { return true }
+      if @fleet_numbers.has(typed_text.as_read(piece)) { return true }
     }
   }
 

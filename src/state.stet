@@ -12,6 +12,7 @@ import server/store
 import ../share/fleet { Booking, Minutes, Model, Order, TruckDetails, UpdateDetails, VisitDetails }
 import ../share/regions { Region }
 import ../share/roles { Role }
+import ../share/typed_text
 
 // A form shows the message that follows each `where`.
 pub type UserName = Text
@@ -21,6 +22,9 @@ pub data Truck { details: TruckDetails, is_retired: Bool = false }
 
 pub data TruckIndexes { number: store.Index<Text> }
 
+// Numbers and updates' names go by `name_key`, which tells more apart than `as_read`. An early
+// release let two differ by just a dash or a space, and a stricter index wouldn't open its data.
+// trucks.stet and updates.stet refuse such a pair now.
 pub TruckIndexes is store.Indexes<Text, Truck> {
   fn add_keys(edit self, _id: Text, truck: Truck) {
     @number.add_unique(unicode.name_key(truck.details.number))
@@ -37,11 +41,12 @@ pub data VisitIndexes {
   truck_and_order: store.Index<(Text, Text)>,
 }
 
+// Orders have always been compared by `as_read`, and an import finds a row's visit by that.
 pub VisitIndexes is store.Indexes<Text, Visit> {
   fn add_keys(edit self, _id: Text, visit: Visit) {
     @truck_and_day.add_unique((copy visit.truck_id, visit.details.day))
     order = visit.order else return
-    @truck_and_order.add_unique((copy visit.truck_id, fleet.as_read(order)))
+    @truck_and_order.add_unique((copy visit.truck_id, typed_text.as_read(order)))
   }
 }
 
@@ -49,6 +54,7 @@ pub data Update { details: UpdateDetails, is_withdrawn: Bool = false }
 
 pub data UpdateIndexes { name: store.Index<Text> }
 
+// This goes by `name_key` for the reason that TruckIndexes gives.
 pub UpdateIndexes is store.Indexes<Text, Update> {
   fn add_keys(edit self, _id: Text, update: Update) {
     @name.add_unique(unicode.name_key(update.details.name))

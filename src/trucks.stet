@@ -3,6 +3,7 @@ import calls { Edit }
 import unicode
 import server/backend { Tx, User }
 import ../share/fleet { TruckDetails }
+import ../share/typed_text
 import ./access
 import ./entered
 import ./history
@@ -46,14 +47,14 @@ export mutation change(
 
   // A change of model adds one entry to the truck's history. rules.stet says what's in it.
   claim if succeeds and (old db).trucks.row(id) is some(was) {
-    fleet.is_same_name(was.details.model, result.model)
+    typed_text.is_same_name(was.details.model, result.model)
       or db.history.count_in(:under(id)) == (old db).history.count_in(:under(id)) + 1
   }
 
   access.permit(user, :change_trucks)
   truck = access.truck(db, user, id)
   changed = tidied(db, id, details.over(truck.details))
-  if not fleet.is_same_name(truck.details.model, changed.model) {
+  if not typed_text.is_same_name(truck.details.model, changed.model) {
     dropped = rollout.dropped(db, id, truck.details, changed)
     if dropped.any(job => not agreed_ids.has(job.update_id)) {
       names = dropped.map(job => copy job.name).join(", ")
@@ -82,9 +83,10 @@ export mutation set_retired(user: User, edit db: State, id: Text, is_retired: Bo
 // takes the spelling that the rest of the fleet has, so that it's only listed once.
 fn tidied(db: State, id: Str, typed: TruckDetails) -> TruckDetails {
   claim if succeeds {
-    (result.number == db.trucks.row(Text(id))?.details.number or fleet.is_readable(result.number))
+    (result.number == db.trucks.row(Text(id))?.details.number
+        or typed_text.is_readable(result.number))
       and (result.model == db.trucks.row(Text(id))?.details.model
-        or fleet.is_readable(result.model))
+        or typed_text.is_readable(result.model))
   }
 
   saved = db.trucks.get(id)?.details
@@ -98,15 +100,15 @@ fn tidied(db: State, id: Str, typed: TruckDetails) -> TruckDetails {
   )
   entered.check_name(model, saved?.model, "model", "Enter a model of up to 60 characters.")
   for row in db.trucks.all() {
-    invariant model == db.trucks.row(Text(id))?.details.model or fleet.is_readable(model)
+    invariant model == db.trucks.row(Text(id))?.details.model or typed_text.is_readable(model)
 
     if row.key() == id { continue }
     other = row.value().details
-    if fleet.is_same_name(other.number, typed.number) {
+    if typed_text.is_same_name(other.number, typed.number) {
       fail calls.invalid("{other.number} is already in the fleet.", field: "number")
     }
 
-    if fleet.is_same_name(other.model, model) and fleet.is_readable(other.model) {
+    if typed_text.is_same_name(other.model, model) and typed_text.is_readable(other.model) {
       model = other.model
     }
   }

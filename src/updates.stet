@@ -3,6 +3,7 @@ import calls { Edit }
 import unicode
 import server/backend { Tx, User }
 import ../share/fleet { UpdateDetails }
+import ../share/typed_text
 import ./access
 import ./entered
 import ./state { State, Update }
@@ -42,7 +43,7 @@ fn tidied(db: State, id: Str, typed: UpdateDetails) -> UpdateDetails {
   entered.check_day(typed.deadline, saved?.deadline, field: "deadline")
   for row in db.updates.all() {
     other = row.value().details
-    if row.key() != id and fleet.is_same_name(other.name, typed.name) {
+    if row.key() != id and typed_text.is_same_name(other.name, typed.name) {
       fail calls.invalid("“{other.name}” is already listed.", field: "name")
     }
   }

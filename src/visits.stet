@@ -5,6 +5,7 @@ import unicode
 import server/backend { Tx, User }
 import ../share/fleet { BookedVisit, Booking, VisitDetails }
 import ../share/later_visits
+import ../share/typed_text
 import ../share/words
 import ./access
 import ./entered
@@ -25,7 +26,7 @@ export mutation book(user: User, edit db: State, edit tx: Tx, truck_id: Text, bo
           and db.visits.row(id) is some(new)
           and new.truck_id == truck_id
           and new.order is none
-          and not fleet.has_control_character(new.details.work))
+          and not typed_text.has_control_character(new.details.work))
     }
 
     if why_not(db, tx, Set(), truck_id, details.day) is some(reason) {
