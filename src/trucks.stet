@@ -1,6 +1,5 @@
 // The fleet's trucks, which workshop planners keep up to date.
 import calls { Edit }
-import unicode
 import server/backend { Tx, User }
 import ../share/fleet { TruckDetails }
 import ../share/typed_text
@@ -23,7 +22,7 @@ pub fn models(db: State) -> List<Text> {
 export mutation add(user: User, edit db: State, edit tx: Tx, details: TruckDetails) -> Text {
   access.permit(user, :change_trucks)
   id = tx.new_id()
-  db.trucks.insert(id, Truck { details: tidied(db, id, details) })
+  db.trucks.insert(id, Truck { details: checked(db, id, details) })
   id
 }
 
@@ -53,7 +52,7 @@ export mutation change(
 
   access.permit(user, :change_trucks)
   truck = access.truck(db, user, id)
-  changed = tidied(db, id, details.over(truck.details))
+  changed = checked(db, id, details.over(truck.details))
   if not typed_text.is_same_name(truck.details.model, changed.model) {
     dropped = rollout.dropped(db, id, truck.details, changed)
     if dropped.any(job => not agreed_ids.has(job.update_id)) {
@@ -81,7 +80,7 @@ export mutation set_retired(user: User, edit db: State, id: Text, is_retired: Bo
 
 // Returns the details as they should be saved, and refuses a number that another truck has. A model
 // takes the spelling that the rest of the fleet has, so that it's only listed once.
-fn tidied(db: State, id: Str, typed: TruckDetails) -> TruckDetails {
+fn checked(db: State, id: Str, typed: TruckDetails) -> TruckDetails {
   claim if succeeds {
     (result.number == db.trucks.row(Text(id))?.details.number
         or typed_text.is_readable(result.number))
@@ -89,22 +88,14 @@ fn tidied(db: State, id: Str, typed: TruckDetails) -> TruckDetails {
         or typed_text.is_readable(result.model))
   }
 
-  saved = db.trucks.get(id)?.details
-  number = unicode.trim(typed.number)
-  var model = Text(unicode.trim(typed.model))
-  entered.check_name(
-    number,
-    saved?.number,
-    "number",
-    "Enter a fleet number of up to 20 characters.",
-  )
-  entered.check_name(model, saved?.model, "model", "Enter a model of up to 60 characters.")
+  details = entered.truck(typed, db.trucks.get(id)?.details)
+  var model = details.model
   for row in db.trucks.all() {
     invariant model == db.trucks.row(Text(id))?.details.model or typed_text.is_readable(model)
 
     if row.key() == id { continue }
     other = row.value().details
-    if typed_text.is_same_name(other.number, typed.number) {
+    if typed_text.is_same_name(other.number, details.number) {
       fail calls.invalid("{other.number} is already in the fleet.", field: "number")
     }
 
@@ -113,5 +104,5 @@ fn tidied(db: State, id: Str, typed: TruckDetails) -> TruckDetails {
     }
   }
 
-  TruckDetails { number, model }
+  TruckDetails { ..details, model }
 }

@@ -1,6 +1,5 @@
 // Software updates, which only the software team lists, changes and withdraws.
 import calls { Edit }
-import unicode
 import server/backend { Tx, User }
 import ../share/fleet { UpdateDetails }
 import ../share/typed_text
@@ -12,7 +11,7 @@ import ./trucks
 export mutation add(user: User, edit db: State, edit tx: Tx, details: UpdateDetails) -> Text {
   access.permit(user, :change_updates)
   id = tx.new_id()
-  db.updates.insert(id, Update { details: tidied(db, id, details) })
+  db.updates.insert(id, Update { details: checked(db, id, details) })
   id
 }
 
@@ -24,7 +23,7 @@ export mutation change(
 ) -> UpdateDetails {
   access.permit(user, :change_updates)
   var update = access.update(db, user, id)
-  update.details = tidied(db, id, details.over(update.details))
+  update.details = checked(db, id, details.over(update.details))
   db.updates.put(id, update)
   update.details
 }
@@ -36,27 +35,20 @@ export mutation set_withdrawn(user: User, edit db: State, id: Text, is_withdrawn
 
 // Returns the details as they should be saved. It refuses a name that another update has, and a
 // model that's new to this update if no truck has it.
-fn tidied(db: State, id: Str, typed: UpdateDetails) -> UpdateDetails {
+fn checked(db: State, id: Str, typed: UpdateDetails) -> UpdateDetails {
   saved = db.updates.get(id)?.details
-  name = unicode.trim(typed.name)
-  entered.check_name(name, saved?.name, "name", "Enter a name of up to 80 characters.")
-  entered.check_day(typed.deadline, saved?.deadline, field: "deadline")
+  details = entered.update(typed, saved)
   for row in db.updates.all() {
     other = row.value().details
-    if row.key() != id and typed_text.is_same_name(other.name, typed.name) {
+    if row.key() != id and typed_text.is_same_name(other.name, details.name) {
       fail calls.invalid("“{other.name}” is already listed.", field: "name")
     }
   }
 
   known = trucks.models(db) + (saved?.models else [])
-  if typed.models.first_where(model => not known.has(model)) is some(unknown) {
+  if details.models.first_where(model => not known.has(model)) is some(unknown) {
     fail calls.invalid("The fleet has no {unknown}.", field: "models")
   }
 
-  UpdateDetails {
-    ..typed,
-    name,
-    models: Set.of(typed.models).into_list(),
-    notes: unicode.trim(typed.notes),
-  }
+  details
 }

@@ -1,7 +1,6 @@
 // Workshop visits, which only planners book, move and cancel.
 import calls { Edit, Seen }
 import time { Date }
-import unicode
 import server/backend { Tx, User }
 import ../share/fleet { BookedVisit, Booking, VisitDetails }
 import ../share/later_visits
@@ -33,8 +32,7 @@ export mutation book(user: User, edit db: State, edit tx: Tx, truck_id: Text, bo
       fail calls.invalid(reason, field: "first.day")
     }
 
-    visit = Visit { truck_id, details: tidied(details) }
-    entered.check_text(visit.details.work, none, "first.work")
+    visit = Visit { truck_id, details: entered.visit(details, none, "first.work") }
     db.visits.insert(tx.new_id(), visit)
   }
 
@@ -90,8 +88,7 @@ export mutation change(
 
   access.permit(user, :change_visits)
   visit = access.visit(db, user, id)
-  changed = tidied(details.over(visit.details))
-  entered.check_text(changed.work, visit.details.work, "work")
+  changed = entered.visit(details.over(visit.details), visit.details, "work")
   (today, days) = (db.today(tx.now), time.days_between(visit.details.day, changed.day))
   later: List<BookedVisit> = if moves_later and days != 0 {
     later_than(db, visit, today)
@@ -175,10 +172,6 @@ fn why_not(db: State, tx: Tx, leaving_ids: Set<Text>, truck_id: Str, day: Date) 
 fn is_taken(db: State, leaving_ids: Set<Text>, truck_id: Str, day: Date) -> Bool {
   (id, _) = db.visits.find(it => it.truck_and_day, (Text(truck_id), day)) else return false
   not leaving_ids.has(id)
-}
-
-fn tidied(typed: VisitDetails) -> VisitDetails {
-  VisitDetails { ..typed, work: unicode.trim(typed.work) }
 }
 
 pub fn booked(id: Str, visit: Visit) -> BookedVisit {
