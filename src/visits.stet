@@ -18,6 +18,7 @@ export mutation book(user: User, edit db: State, edit tx: Tx, truck_id: Text, bo
   access.permit(user, :change_visits)
   _ = access.working_truck(db, user, truck_id)
   run = booking.visits() else fail calls.invalid(too_far)
+  diary = Diary { truck_id, today: db.today(tx.now) }
   for details in run {
     invariant every id: Text {
       db.visits.row(id) == (old db).visits.row(id)
@@ -28,10 +29,7 @@ export mutation book(user: User, edit db: State, edit tx: Tx, truck_id: Text, bo
           and not typed_text.has_control_character(new.details.work))
     }
 
-    if why_not(db, tx, Set(), truck_id, details.day) is some(reason) {
-      fail calls.invalid(reason, field: "first.day")
-    }
-
+    diary.check_free(db, details.day, "first.day")
     visit = Visit { truck_id, details: entered.visit(details, none, "first.work") }
     db.visits.insert(tx.new_id(), visit)
   }
@@ -89,38 +87,11 @@ export mutation change(
   access.permit(user, :change_visits)
   visit = access.visit(db, user, id)
   changed = entered.visit(details.over(visit.details), visit.details, "work")
-  (today, days) = (db.today(tx.now), time.days_between(visit.details.day, changed.day))
-  later: List<BookedVisit> = if moves_later and days != 0 {
-    later_than(db, visit, today)
-  } else {
-    []
-  }
-
-  var leaving_ids = Set.of(later.map(it => copy it.id))
-  leaving_ids.add(id)
-  if why_not(db, tx, leaving_ids, visit.truck_id, changed.day) is some(reason) {
-    fail calls.invalid(reason, field: "day")
-  }
-
-  moved = later_visits.moved_by(later, days) else fail calls.invalid(too_far, field: "day")
-  if moved.find_where(it => is_taken(db, leaving_ids, visit.truck_id, it.details.day)) is some(i) {
-    (was, now) = (words.day(later[i].details.day, today), words.day(moved[i].details.day, today))
-    reason: Text = "The visit on {was} would move to {now}, when this truck already has one."
-    fail calls.invalid(reason, field: "day")
-  }
-
-  if changed != visit.details {
-    put_all(edit db, visit.truck_id, moved)
-    db.visits.put(id, Visit { ..visit, details: changed })
-    deed: Deed = if moved.is_empty() {
-      :changed(visit.details, changed)
-    } else {
-      :moved_with_later(visit.details, changed, moved.size)
-    }
-
-    history.record(edit db, edit tx, visit.truck_id, deed)
-  }
-
+  today = db.today(tx.now)
+  has_followers = moves_later and changed.day != visit.details.day
+  later: List<BookedVisit> = if has_followers { later_than(db, visit, today) } else { [] }
+  moved = checked_move(db, id, visit, changed.day, later, today)
+  if changed != visit.details { save_change(edit db, edit tx, id, visit, changed, moved) }
   changed
 }
 
@@ -136,6 +107,50 @@ fn later_than(db: State, leader: Visit, today: Date) -> List<BookedVisit> {
   }
 
   later_visits.after(starting(db, leader.truck_id, today), leader.details.day)
+}
+
+// Returns `later` on their new days. It refuses unless those days are free, and the leader's too.
+fn checked_move(
+  db: State,
+  leader_id: Str,
+  leader: Visit,
+  day: Date,
+  later: [BookedVisit],
+  today: Date,
+) -> List<BookedVisit> {
+  var diary = Diary {
+    truck_id: leader.truck_id,
+    today,
+    leaving_ids: Set.of(later.map(it => copy it.id)),
+  }
+
+  diary.leaving_ids.add(leader_id)
+  diary.check_free(db, day, "day")
+
+  moved = later_visits.moved_by(later, time.days_between(leader.details.day, day))
+    else fail calls.invalid(too_far, field: "day")
+  for i, visit in moved {
+    diary.check_free(db, visit.details.day, "day", following_from: later[i].details.day)
+  }
+
+  moved
+}
+
+fn save_change(
+  edit db: State,
+  edit tx: Tx,
+  id: Text,
+  was: Visit,
+  changed: VisitDetails,
+  moved: [BookedVisit],
+) {
+  put_all(edit db, was.truck_id, moved)
+  db.visits.put(id, Visit { ..was, details: changed })
+  history.record(edit db, edit tx, was.truck_id, deed_of(was.details, changed, moved.size))
+}
+
+fn deed_of(was: VisitDetails, now: VisitDetails, later_count: Int) -> Deed {
+  if later_count == 0 { :changed(was, now) } else { :moved_with_later(was, now, later_count) }
 }
 
 fn put_all(edit db: State, truck_id: Text, visits: [BookedVisit]) {
@@ -159,19 +174,29 @@ export mutation cancel(user: User, edit db: State, edit tx: Tx, seen: Seen<Booke
   history.record(edit db, edit tx, visit.truck_id, :cancelled(visit.details.day))
 }
 
-// Says why the truck can't be given a visit on `day`, or returns none if it can.
-fn why_not(db: State, tx: Tx, leaving_ids: Set<Text>, truck_id: Str, day: Date) -> Text? {
-  today = db.today(tx.now)
-  if day < today { return "That day has passed. Choose today or a later one." }
+// Judges which days a truck's visits can have. Those in `leaving_ids` are being changed, so their
+// days are free.
+type Diary { truck_id: Text, today: Date, leaving_ids: Set<Text> = Set() }
 
-  if not is_taken(db, leaving_ids, truck_id, day) { return none }
-  "This truck already has a visit on {words.day(day, today)}. Change that one instead."
-}
+// Nobody typed the day of a visit that's following another, so its refusal says where it came from.
+fn Diary.check_free(self, db: State, day: Date, field: Str, following_from: Date? = none) {
+  if day < @today {
+    fail calls.invalid("That day has passed. Choose today or a later one.", field: field)
+  }
 
-// The visits in `leaving_ids` are being changed, so their days are free.
-fn is_taken(db: State, leaving_ids: Set<Text>, truck_id: Str, day: Date) -> Bool {
-  (id, _) = db.visits.find(it => it.truck_and_day, (Text(truck_id), day)) else return false
-  not leaving_ids.has(id)
+  (id, _) = db.visits.find(it => it.truck_and_day, (copy @truck_id, day)) else return
+  if @leaving_ids.has(id) { return }
+
+  taken = words.day(day, @today)
+  reason: Text = match following_from {
+    none => "This truck already has a visit on {taken}. Change that one instead."
+    some(old_day) => {
+      was = words.day(old_day, @today)
+      "The visit on {was} would move to {taken}, when this truck already has one."
+    }
+  }
+
+  fail calls.invalid(reason, field: field)
 }
 
 pub fn booked(id: Str, visit: Visit) -> BookedVisit {
