@@ -7,7 +7,6 @@ import ../../share/planning { PlannedVisit }
 import ../../share/words
 import ../../src/calendar { Calendar, CalendarDay, CalendarTruck }
 import ./plan_parts { MinutesBar }
-import ./stop_parts
 
 // What a planner wants when they press a square.
 pub type Errand = book(day: Date) | book_stop(ExtraStop) | change(BookedVisit)
@@ -41,7 +40,7 @@ pub view DayCell(calendar: Calendar, truck: CalendarTruck, date: Date, on.open: 
       label={place}
       tip={
         if stop is some(needed) {
-          stop_parts.advice(needed, calendar.today)
+          plan_parts.advice(needed, calendar.today)
         } else {
           describe(visit)
         }
@@ -64,7 +63,7 @@ pub view DayCell(calendar: Calendar, truck: CalendarTruck, date: Date, on.open: 
     <Tile
       truck_id={truck.id}
       label="Stop for {place}"
-      tip={stop_parts.advice(needed, calendar.today)}
+      tip={plan_parts.advice(needed, calendar.today)}
       kind="needed"
       may_change={may_change}
       on.open={on.open(:book_stop(needed))}

@@ -107,7 +107,7 @@ view StopRow(truck: TruckAtRisk, today: Date, may_book: Bool) {
       <small>{truck.details.model}</small>
     </div>
     <div>
-      <strong>{stop_parts.advice(truck.stop, today)}</strong>
+      <strong>{plan_parts.advice(truck.stop, today)}</strong>
       for forecast in truck.at_risk key forecast.job.update_id {
         <p class="reason"><span>{forecast.job.name}</span> <StandingBadge forecast={forecast}/></p>
       }

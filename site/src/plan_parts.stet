@@ -1,5 +1,6 @@
 // The pieces of a plan that several screens draw.
 import time { Date }
+import ../../share/extra_stop { ExtraStop }
 import ../../share/outlook { Finish, Forecast, Progress }
 import ../../share/planning { PlannedVisit }
 import ../../share/words
@@ -14,6 +15,19 @@ pub fn finish_text(finish: Finish, today: Date) -> Text {
 
 pub fn due_text(deadline: Date, today: Date) -> Text {
   "{if deadline < today { "was due" } else { "due" }} {words.day(deadline, today)}"
+}
+
+pub fn advice(stop: ExtraStop, today: Date) -> Text {
+  day = words.day(stop.day, today)
+  (by_day, on_day): (Text, Text) = if stop.day == today {
+    ("today", "today")
+  } else {
+    ("by {day}", "on {day}")
+  }
+
+  minutes = stop.spare_minutes else return "Needs more than a whole day's stop {by_day}"
+  visit = stop.booked else return "Needs a stop of {minutes} min {on_day}"
+  "Needs {minutes - visit.details.spare_minutes} min more in its visit on {day}"
 }
 
 pub view StandingBadge(forecast: Forecast) {

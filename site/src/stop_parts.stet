@@ -1,21 +1,6 @@
-// How a suggested extra stop is described and booked.
-import time { Date }
+// How a suggested extra stop is booked.
 import ../../share/extra_stop { ExtraStop }
-import ../../share/words
 import ./visit_forms { NewVisitDialog, VisitDialog }
-
-pub fn advice(stop: ExtraStop, today: Date) -> Text {
-  day = words.day(stop.day, today)
-  (by_day, on_day): (Text, Text) = if stop.day == today {
-    ("today", "today")
-  } else {
-    ("by {day}", "on {day}")
-  }
-
-  minutes = stop.spare_minutes else return "Needs more than a whole day's stop {by_day}"
-  visit = stop.booked else return "Needs a stop of {minutes} min {on_day}"
-  "Needs {minutes - visit.details.spare_minutes} min more in its visit on {day}"
-}
 
 pub view BookStop(truck_id: Text, number: Str, stop: ExtraStop) {
   // The dialog keeps the stop that was pressed, since anyone's change may bring another suggestion.

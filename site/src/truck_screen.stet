@@ -39,7 +39,7 @@ view TruckScreen(id: Text) at "/trucks/{id}" in Shell {
   }
   if @stop is some(stop) {
     <div class="alert warning advice">
-      <strong>{stop_parts.advice(stop, @plan.today)}</strong>
+      <strong>{plan_parts.advice(stop, @plan.today)}</strong>
       if @truck.may_change_visits { <BookStop truck_id={id} number={@number} stop={stop}/> }
     </div>
   }

@@ -3,19 +3,15 @@
 import calls
 import editing { Draft }
 import form_state
-import locale
 import time { Date }
 import widgets/dialog
-import ../../share/extra_stop
 import ../../share/fleet { BookedVisit, Booking, SpareMinutes, VisitDetails }
-import ../../share/later_visits
-import ../../share/outlook
-import ../../share/planning { Workload }
 import ../../share/words
 import ../../src/truck_report
 import ../../src/visits
+import ./later_visits_box { Followers, LaterVisitsBox }
 import ./layout { Field, FormButtons }
-import ./stop_parts
+import ./visit_preview { Preview }
 
 // The fields start with `day`, `minutes` and `work`.
 pub view NewVisitDialog(
@@ -82,11 +78,9 @@ pub view VisitDialog(
   live decision = calls.deciding_on(@saved)
   var draft = Draft.of(@saved.details)
 
-  live days = time.days_between(@saved.details.day, @draft.day.value() else @saved.details.day)
-  live later = later_visits.after(@truck?.workload.visits else [], @saved.details.day)
-  live has_box = @days != 0 and not @later.is_empty()
+  live offered = Followers(@truck?.workload.visits else [], @saved.details.day, @draft.day.value())
   var is_ticked = false
-  live moves_later = @has_box and @is_ticked
+  live following = if @is_ticked { @offered } else { Followers {} }
 
   // A preset would be saved over someone else's change without asking, but an entry isn't.
   task enter_suggestion {
@@ -100,7 +94,7 @@ pub view VisitDialog(
       edits={edit @draft}
       key={visit.id}
       on.submit={
-        await Server.visits.change(visit.id, form, moves_later: @moves_later)
+        await Server.visits.change(visit.id, form, moves_later: not @following.visits.is_empty())
         await on.close()
       }
     >
@@ -109,17 +103,11 @@ pub view VisitDialog(
         <p class="alert">"This visit has {has} now. The suggestion is {given}."</p>
       }
       <VisitFields visit={edit @draft}/>
-      if @has_box {
-        <label>
-          <input type="checkbox" checked={edit @is_ticked}/>
-          "Move {@later.size.with_noun("later visit", "later visits")} too"
-        </label>
-      }
-      following = if @moves_later { @later[..] } else { [] }
+      <LaterVisitsBox count={@offered.visits.size} is_ticked={edit @is_ticked}/>
       <Preview
         saved={@truck?.workload}
-        replaced_ids={[copy visit.id] + following.map(it => copy it.id)}
-        proposed={with_following(@draft.value(), following, @days)}
+        replaced_ids={[copy visit.id] + @following.visits.map(it => copy it.id)}
+        proposed={@following.behind(@draft.value())}
       />
       <FormButtons accept="Save" on.cancel={on.close()}>
         <button
@@ -137,15 +125,6 @@ pub view VisitDialog(
       </FormButtons>
     </form>
   </dialog.Dialog>
-}
-
-fn with_following(
-  typed: VisitDetails?,
-  following: [BookedVisit],
-  days: Int,
-) -> List<VisitDetails>? {
-  moved = try later_visits.moved_by(following, days)
-  [try typed] + moved.map(it => copy it.details)
 }
 
 fn confirm_removal(number: Str, day: Date) -> Bool {
@@ -170,41 +149,4 @@ view VisitFields(edit visit: Draft<VisitDetails>) {
     />
   </div>
   <Field label="What it's in for" placeholder="500-hour service" value={edit @visit.work}/>
-}
-
-// `proposed` takes the place of the visits in `replaced_ids`. It's none until the form is filled.
-view Preview(saved: Workload?, replaced_ids: [Text], proposed: List<VisitDetails>?) {
-  <div class="preview" role="status">
-    if saved is some(loaded)
-        and proposed is some(visits)
-        and tried(loaded, replaced_ids, visits) is some(workload) {
-      missed = outlook.forecasts(workload.plan()).filter(it => it.standing() != :on_time)
-      if workload.jobs.is_empty() {
-        <p class="alert">"This truck has no updates to install."</p>
-      } else if missed.is_empty() {
-        <p class="alert success">"With this, every update is on time."</p>
-      } else {
-        <p class="alert warning">
-          "With this, {locale.list(missed.map(it => copy it.job.name))} would miss the deadline."
-        </p>
-        // An overdue update misses its deadline whatever is booked, so that doesn't say enough.
-        if extra_stop.suggest(workload) is some(stop) {
-          <p class="alert warning">{stop_parts.advice(stop, workload.today)}</p>
-        } else {
-          <p class="alert success">"No extra stop is needed."</p>
-        }
-      }
-    }
-  </div>
-}
-
-// Returns none for visits that the server would refuse, which have no plan to show.
-fn tried(saved: Workload, replaced_ids: [Text], proposed: [VisitDetails]) -> Workload? {
-  leaving_ids = Set.of(replaced_ids)
-  taken_days = Set.of(saved.visits.filter_map(visit => {
-    if leaving_ids.has(visit.id) { none } else { some(visit.details.day) }
-  }))
-
-  if proposed.any(it => it.day < saved.today or taken_days.has(it.day)) { return none }
-  saved.with_visits(proposed, visit => leaving_ids.has(visit.id))
 }
