@@ -61,6 +61,14 @@ export mutation change(
     }
 
     dropped_ids = dropped.map(job => copy job.update_id)
+
+    // For the rule that the history has just the updates that are dropped.
+    prove every update_id: Text {
+      dropped_ids.has(update_id)
+        == (rollout.is_needed(db, id, truck.details, update_id)
+          and not rollout.is_needed(db, id, changed, update_id))
+    }
+
     history.record(
       edit db,
       edit tx,
