@@ -1,22 +1,33 @@
 # Updates During Truck Service
 
-A rollout planner for a mine's haul trucks. Workshop planners book each truck's service visits, with the minutes that they can spare, or import them from the maintenance system. The software team lists updates, and ticks them off truck by truck. The app fits what's outstanding into the earliest visits with room, nearest deadline first. It shows when the fleet will be finished, which trucks need an extra stop, and how long that stop has to be.
+This web app plans software updates for a mine's haul trucks, so that they go in while each truck is in the workshop anyway. Workshop planners book each truck's service visits, with the minutes that they can spare, or import them from the maintenance system. The software team lists updates, and ticks them off truck by truck. The app fits what's outstanding into the earliest visits with room, nearest deadline first. It shows when the fleet will be finished, which trucks need an extra stop, and how long that stop has to be.
 
-    ADMIN_EMAIL=you@example.com ADMIN_PASSWORD=… stet run
+NOTES.md says who may do what, and gives the rest of the rules.
 
-Open the address that it prints, and sign in. Under Admin, set the mine's time zone, and invite a workshop planner and someone for the software team, since an admin can't do their work. `stet run` prints each invitation's link in place of mailing it. `stet test` runs the tests, which need Node 22.15 or later, and Chromium for a few.
+## Making a first plan
+Run this in the project's folder. It starts an empty mine, which it saves in data/.
 
-NOTES.md has who may do what, and the rest of the rules.
+    ADMIN_EMAIL=admin@example.com ADMIN_PASSWORD=only-for-trying-it stet run
+
+1. Open http://127.0.0.1:8080, and sign in with that email and password. The overview says what day it is at the mine, which is on Perth time until you change that under Admin. That day is "today" in these steps.
+2. An admin can't do the others' work, so go to Admin and invite two people. Invite Sam, at sam@example.com, as "Software team", and Pat, at pat@example.com, as "Workshop planner". No mail is sent, and each invitation's link is printed in the terminal.
+3. Open Sam's link, choose a password, and sign in as Sam. Under Updates, press "List an update", and add Brakes, with 30 minutes to install and today as its deadline.
+4. Open Pat's link, and do the same to sign in as Pat. Under Trucks, press "Add truck" to add HT-101, and again for HT-102. Give both the model Cat 793F.
+5. Open HT-101, press "Book a visit", and book today with 60 spare minutes. Its plan now has Brakes in that visit, with "30 planned, 30 free of 60 min".
+6. Go to Overview. HT-102 has no visit for Brakes, so it "Needs a stop of 30 min today", and the fleet's finish is "No date yet".
+7. Press "Book stop", and then "Book". The overview now says "No truck needs an extra stop.", and the fleet finishes today.
 
 ## When a service slips
 A planner who changes a visit's day can tick "Move 3 later visits too". The truck's later visits then move by as many days, apart from those that have passed or have an order. If one would land on a visit that stays, nothing is saved.
 
 ## Importing a schedule
-On the calendar, a workshop planner presses "Import a schedule", and pastes CSV or cells from a spreadsheet, or chooses a file. They're shown what it would do before anything is saved. That includes the columns that are ignored, and any coming visit that would stay although the schedule only dates its order in the past. A schedule needs the columns Order, Truck and Day, and may have Minutes and Work. Minutes may also be headed "Spare minutes".
+On the calendar, a workshop planner presses "Import a schedule", and pastes CSV or cells from a spreadsheet, or chooses a file. A schedule needs the columns Order, Truck and Day, and may have Minutes and Work. Minutes may also be headed "Spare minutes". The planner is shown what it would do before anything is saved. That includes the columns that are ignored, and any coming visit that would stay although the schedule only dates its order in the past.
+
+To try it after the steps above, paste this as Pat, and press "Preview" and then "Go ahead". It books one more visit for each truck. Its days are far off because a row for a day that has passed is skipped.
 
     Order,Truck,Day,Minutes,Work
-    W1,HT-101,8/3/2027,60,500-hour service
-    W2,HT-102,2027-03-09,,"Tyres, front"
+    W1,HT-101,18/3/2099,60,500-hour service
+    W2,HT-102,2099-03-19,,"Tyres, front"
 
 A cell in quotes may run over a line break, which is read as a space. But two stray quotes, such as ditto marks, look just the same, and would swallow the rows between them. So **a quote that runs over a line break counts as never closed if any piece of its cell, between separators or line breaks, is one of the fleet's numbers.** A line with a quote that's never closed is wrong, and nothing can be saved.
 
@@ -29,7 +40,17 @@ A cell in quotes may run over a line break, which is read as a space. But two st
 - On a phone, a long name with no spaces runs off an update's screen.
 - Reloading while a confirmation such as "Withdraw?" is open warns of an unsaved change, though nothing was sent.
 
-## What's proved
+## What's proved, in short
+Stet proves these of the server, for every input:
+- A plan never splits an update, loses one or overfills a visit, and the nearest deadline chooses first.
+- A stop is suggested exactly when an update has no room, or is late and not going in today.
+- Only workshop planners change trucks and visits, and doing so never disturbs a recorded installation. Only the software team changes updates and installations.
+- Each change to a visit, a tick or a truck's model is added to that truck's history.
+- An import is saved only if its changes have the same checksum as those in the preview, and it never removes a visit that has no order.
+
+That a suggested stop is long enough is checked on every call. Some things are only tested: all that the page shows and sends, that valid changes are accepted, that a stop is the shortest that will do, how a schedule is read and matched with the visits, working out the day at the mine, and keeping out people who have no account. The next three sections give the detail.
+
+## What's proved, in detail
 These are about what the server saves and sends. See also "Where the proofs stop", below.
 
 A truck's plan (share/planning.stet and src/rollout.stet):
@@ -54,7 +75,7 @@ Moving later visits too (src/visits.stet):
 - Changing one visit never changes another truck's visits, or any other visit that has an order.
 - The whole move adds exactly one entry to the truck's history.
 
-Importing a schedule (src/imports.stet and src/matching.stet):
+Importing a schedule (src/imports.stet, src/matching.stet and src/past_orders.stet):
 - Going ahead works the changes out again, and saves them only if they have the same checksum (SHA-256) as those in the preview. That the checksum catches every difference is only tested.
 - An import makes each of those changes, alters no other visit, and adds one entry to a truck's history for each. One that's refused changes nothing.
 - It never changes a truck, an update, an installation or a retired truck's visits.
@@ -97,28 +118,25 @@ The compiler also checks that none of the fleet's routes looks up an account, wh
 - No two of a truck's visits have the same order, which the store also refuses. Each import checks that it changes no visit twice.
 
 ## What's only tested
-- That each valid change is accepted and saved as it was asked for, and that invalid ones are refused. Drawn runs of changes, with days passing, restarts and a change of time zone, are made on the server and in a plain model (src/drawn_runs.tests).
-- Reading a schedule, its wrong and skipped lines, which visit each row goes to, and the rest of a preview, including the stops and the finish. The drawn runs compare these with the model, and make other changes before going ahead.
-- That stray quotes lose no row, in drawn schedules whose free text is all on one side of the Truck column, and that each headed column is either read or named as ignored.
-- That importing the same schedule again changes nothing. The drawn runs repeat every import that they save.
-- The screens' other contents: the worklist, the screens about updates and the trucks that they name or count as having dropped one, the calendar's squares, the counts, the exact date with the extra stops, and the order of each list. The queries are compared with that model after every change, and the page's main figures at the end of a run. The screens are also read back against a small mine that's planned by hand (src/small_mine.tests).
-- The box for moving later visits, its number, and the preview of the move.
-- That a dialog's advice is what the truck's screen gives after saving, for drawn bookings and changes.
-- That leaving the page is quiet once a change is saved, and warns while a tick or its Undo is unanswered.
-- That data with names and days that are now refused still opens, on a sample that an earlier release wrote (src/earlier_data.tests).
-- That no shorter stop on that day would do, and that a stop has no length only when a whole day isn't enough. Both are compared with trying each length in turn.
-- That advice for a new stop is enough on every day that its words allow.
-- That of two updates, the one that was listed first wins a tie, and that a truck can't be ticked off twice for one update.
-- That visitors and leavers see nothing, that only admins invite people and give roles, and that nobody else can tell an email address from any reply. Everyone with an account sees the whole fleet, so no table is private.
-- Stale screens, changes while a dialog is open, people acting at once, lost replies and midnight. The five tests of people acting at once try only some ten orders each.
-- Size. With 200 trucks and a year of visits, the slowest query took about 0.2 s with 40 open updates, and under 1 s with 200. A change of model that drops 100 of them took under 10 ms. Moving 52,000 of one truck's visits took about 0.5 s, and a move of 520,000 was refused whole, for needing too much memory. Importing a year of their weekly visits took about 0.15 s to preview, and the same to save. The largest schedule took about 1 s and under 3 s, during which other changes wait, and the server peaked at 400 MB (test/large_fleet.mjs).
+- Drawn runs of changes, with days passing, restarts and a change of time zone, are made on the server and in a plain model (src/drawn_runs.tests). They test that each valid change is accepted and saved as it was asked for, and that invalid ones are refused.
+- Those runs also test how a schedule is read, its wrong and skipped lines, which visit each row goes to, and the rest of a preview, including the stops and the finish. They make other changes before going ahead, and repeat every import that they save, to see that it then changes nothing.
+- Drawn schedules test that stray quotes lose no row, where the free text is all on one side of the Truck column, and that each headed column is either read or named as ignored.
+- The screens' other contents are only tested. Those are the worklist, the screens about updates and the trucks that they name or count as having dropped one, the calendar's squares, the counts, the exact date with the extra stops, and the order of each list. The queries are compared with the model after every change, and the page's main figures at the end of a run. The screens are also read back against a small mine that's planned by hand (src/small_mine.tests).
+- Tests of the page cover the box for moving later visits, its number and the preview of the move. They check that a dialog's advice is what the truck's screen gives after saving, for drawn bookings and changes. They also check that leaving the page is quiet once a change is saved, and warns while a tick or its Undo is unanswered.
+- A sample that an earlier release wrote shows that data still opens with names and days that are now refused (src/earlier_data.tests).
+- A stop's length is compared with trying each length in turn. That tests that no shorter stop on that day would do, and that it has no length only when a whole day isn't enough. Advice for a new stop is tried on every day that its words allow.
+- Tests show that of two updates, the one that was listed first wins a tie, and that a truck can't be ticked off twice for one update.
+- Tests show that visitors and leavers see nothing, that only admins invite people and give roles, and that nobody else can tell an email address from any reply. Everyone with an account sees the whole fleet, so no table is private.
+- There are tests of stale screens, changes while a dialog is open, people acting at once, lost replies and midnight. The five tests of people acting at once try only some ten orders each.
+- This page's example is followed on several days of the year (src/first_plan.tests).
+- A very large mine is run through the built server (test/large_fleet.mjs). With 200 trucks and a year of visits, the slowest query took about 0.2 s with 40 open updates, and under 1 s with 200. A change of model that drops 100 of them took under 10 ms. Moving 52,000 of one truck's visits took about 0.5 s, and a move of 520,000 was refused whole, for needing too much memory. Importing a year of their weekly visits took about 0.15 s to preview, and the same to save. The largest schedule took about 1 s and under 3 s, during which other changes wait, and the server peaked at 400 MB.
 
 ## The code
 - share/ has the planner, which the page also runs to preview a change. A plan is never saved.
-- src/ is the server. Start at state.stet, rules.stet and access.stet. An import goes through sheet, schedule, matching and impact, which imports.stet calls.
+- src/ is the server. Start at state.stet, rules.stet and access.stet. An import goes through sheet, schedule, matching, past_orders and impact, which imports.stet calls.
 - site/ is the page, which starts in site/src/app.stet.
 
-The page uses Stet's look, data table, dialogs, menus, toasts, tooltips, combobox and the file button from uploads. It leaves that part's queue, since a schedule's file is read in the page, and extra/diff_view, since an import changes visits and not lines of text. It leaves extra/sortable, which orders lists, since a visit moves to a date and is previewed first. It leaves MultiSelect, since a fleet's few models fit as checkboxes, and tabs and shortcuts, since each screen has one job and its own address.
+`stet prove` checks the proofs, and `stet test` runs the tests, which need Node 22.15 or later, and Chromium for a few.
 
 ## Putting it online
 Stet's pages are experimental, and `stet doc KNOWN.pages` lists their known bugs.
