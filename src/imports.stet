@@ -122,6 +122,7 @@ fn make_all(edit db: State, edit tx: Tx, changes: [Change]) {
   claim are_made(changes, old db, db)
   claim are_all_that_differ(changes, old db, db)
   claim have_an_entry_each(changes, old db, db)
+  claim tx.user_id == old tx.user_id and only_adds_entries_by(tx.user_id, old db, db)
 
   var done_ids = Set<Text>()
   for done, change in changes {
@@ -136,6 +137,7 @@ fn make_all(edit db: State, edit tx: Tx, changes: [Change]) {
 
     invariant are_all_that_differ(changes, old db, db)
     invariant have_an_entry_each(changes[..done], old db, db)
+    invariant tx.user_id == old tx.user_id and only_adds_entries_by(tx.user_id, old db, db)
 
     id = change.was?.id else tx.new_id()
     if done_ids.has(id) { panic("an import changes a visit only once") }
@@ -226,6 +228,13 @@ spec fn have_an_entry_each(changes: [Change], before: State, after: State) -> Bo
   every truck_id: Text {
     after.history.count_in(:under(truck_id))
       == before.history.count_in(:under(truck_id)) + changes.count(it => it.truck_id == truck_id)
+  }
+}
+
+spec fn only_adds_entries_by(user_id: Text, before: State, after: State) -> Bool {
+  every key: (Text, Text) {
+    (was, now) = (before.history.row(key), after.history.row(key))
+    identical(now, was) or (was is none and now?.by == user_id)
   }
 }
 
