@@ -18,7 +18,7 @@ The plan:
 - An update that goes in on the day of its deadline is on time.
 - Nothing is suggested for a day that has passed, and nothing that's installed is suggested again.
 - A truck that would miss a deadline is always shown as needing an extra stop, unless the update is already overdue and goes in today.
-- Whenever a dialog's preview says that an update would miss its deadline, it adds the advice that the truck's screen would give once that's saved, or else "No extra stop is needed." So a planner may book any day and length, and is told if those won't do.
+- Whenever a dialog's preview says that an update would miss its deadline, it adds the advice for the stop that would still be needed, or else "No extra stop is needed." That's what the truck's screen gives once it's saved, if nothing else has changed. So a planner may book any day and length, and is told if those won't do.
 - The fleet has no finish date while any update has no room.
 
 Visits:
@@ -62,12 +62,13 @@ Trucks and updates:
 
 Ticks:
 - A tick is for today, even if the update was planned for another day or for none. Its day can then be corrected.
+- An update that wasn't ticked off by the end of its visit's day moves to the next visit with room.
 - An installation uses up minutes on the day that it was done. If that day's visit is moved, the installation stays behind, and the visit has all its minutes again.
 - Once a tick is saved, reloading or signing out neither warns nor waits, even while its Undo is on offer. A tick or an Undo that hasn't been answered does warn.
 
 Booking and changing visits:
 - A run of up to 52 repeating visits is booked whole or not at all. They're then like any other visits.
-- A visit that was missed stays on the calendar, where a planner can move it to a day that's to come. Its updates go to the next visits with room.
+- A visit that was missed stays on the calendar, where a planner can move it to a day that's to come.
 - A truck's suggested stop is one stop, for all that's at risk, and past 1,440 minutes it's given no length. Advice that gives a new stop's length says "on" its day, or "today", since it's only sure to be enough then.
 - A visit that's too short opens with the suggested minutes filled in, and says what it has now. An open dialog keeps the stop that was pressed, even if the suggestion changes. If another planner has changed that visit meanwhile, it says so before it saves.
 - The box that moves later visits too starts unticked. It's only shown, and only counts, while the day differs from the saved one and there's a later visit to move. The preview follows the box.
@@ -82,7 +83,7 @@ The screens:
 Reading a schedule:
 - It's CSV or tab-separated. Its first line that isn't blank names the columns, in any order and capitals. A heading of only invisible characters is no heading. Other columns, lines whose cells are all blank, and spaces around cells are ignored, and cells that a short row lacks are blank.
 - In README.md's rule for a quote that runs over a line break, the separator is the schedule's own, the fleet includes its retired trucks, and numbers match as names do. The line where the quote opens is the wrong one, and those after it are read as rows.
-- An order has 1 to 30 characters, and a year has all four of its digits. Minutes and Work have the limits that they have on the form.
+- An order has 1 to 30 characters. A day is written as 2027-03-08 or 8/3/2027, with all four digits of its year. Minutes and Work have the limits that they have on the form.
 - A row for a retired truck or a day that has passed is skipped, whatever its other cells say. It isn't a repeat, doesn't set the schedule's last day, and doesn't save a visit from removal.
 - These are errors, and nothing is saved: a missing or doubled column (Minutes with Spare minutes is doubled), a CSV row with filled cells beyond the first line's columns, an unknown truck, a bad value, and the later line of a repeat of a truck's order.
 - So is each row that would share its day with another visit. A row with wrong Minutes or Work still takes its day, and one that's wrong in another way doesn't.

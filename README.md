@@ -45,10 +45,10 @@ Stet proves these of the server, for every input:
 - A plan never splits an update, loses one or overfills a visit, and the nearest deadline chooses first.
 - A stop is suggested exactly when an update has no room, or is late and not going in today.
 - Only workshop planners change trucks and visits, and doing so never disturbs a recorded installation. Only the software team changes updates and installations.
-- Each change to a visit, a tick or a truck's model is added to that truck's history.
+- Each change to a visit, a tick or a truck's model adds to that truck's history.
 - An import is saved only if its changes have the same checksum as those in the preview, and it never removes a visit that has no order.
 
-That a suggested stop is long enough is checked on every call. Some things are only tested: all that the page shows and sends, that valid changes are accepted, that a stop is the shortest that will do, how a schedule is read and matched with the visits, working out the day at the mine, and keeping out people who have no account. The next three sections give the detail.
+That a suggested stop is long enough is checked on every call. Some things are only tested: all that the page shows and sends, that valid changes are accepted, that a stop is the shortest that will do, how a schedule is read and matched with the visits, working out the day at the mine, that only admins give roles, and keeping out people who have no account. The next three sections give the detail.
 
 ## What's proved, in detail
 These are about what the server saves and sends. See also "Where the proofs stop", below.
@@ -128,7 +128,7 @@ The compiler also checks that none of the fleet's routes looks up an account, wh
 - Tests show that of two updates, the one that was listed first wins a tie, and that a truck can't be ticked off twice for one update.
 - Tests show that visitors and leavers see nothing, that only admins invite people and give roles, and that nobody else can tell an email address from any reply. Everyone with an account sees the whole fleet, so no table is private.
 - There are tests of stale screens, changes while a dialog is open, people acting at once, lost replies and midnight. The five tests of people acting at once try only some ten orders each.
-- This page's example is followed on several days of the year (src/first_plan.tests).
+- The example above is followed on several days of the year (src/first_plan.tests).
 - A very large mine is run through the built server (test/large_fleet.mjs). With 200 trucks and a year of visits, the slowest query took about 0.2 s with 40 open updates, and under 1 s with 200. A change of model that drops 100 of them took under 10 ms. Moving 52,000 of one truck's visits took about 0.5 s, and a move of 520,000 was refused whole, for needing too much memory. Importing a year of their weekly visits took about 0.15 s to preview, and the same to save. The largest schedule took about 1 s and under 3 s, during which other changes wait, and the server peaked at 400 MB.
 
 ## The code
